@@ -1,0 +1,91 @@
+// Reads the two kinds of CSV file: the connections, and their meters' intervals.
+import csv
+import error
+import io
+import ./events { Event, Kilowatts }
+
+pub type ConnectionId = Text where not it.is_empty(), "can't be blank"
+
+// `email` is checked only when a notice is due, so that one bad address doesn't stop a whole run.
+pub data Connection { id: ConnectionId, cap: Kilowatts, owner: Text, email: Text }
+Connection is csv.Csv { id as "connection", cap as "cap_kw" }
+
+pub type Connections = Map<Text, Connection>
+
+data Interval { connection: ConnectionId, start: Moment, end: Moment, export: Kilowatts }
+Interval is csv.Csv { export as "export_kw" }
+
+// What the meter data showed. Only the breaches are kept, so the files can be larger than memory.
+pub data Findings {
+  interval_count: Int = 0,
+  breaches: Map<Text, List<Event>> = Map(),  // by connection, and not yet merged
+  unknown_connections: Set<Text> = Set(),
+}
+
+pub fn read_connections(path: Path) -> Connections {
+  var connections = Connections()
+  for_each_row<Connection>(path, connection => {
+    if connections.has(connection.id) {
+      fail BadRow { problem: "connection {connection.id} is listed twice" }
+    }
+
+    connections[connection.id] = connection
+  })
+
+  connections
+}
+
+// Fails at the first bad row. Skipping it could split one event in two, each with its own notice.
+pub fn find_breaches(paths: [Path], connections: Connections, now: Moment) -> Findings {
+  var findings = Findings {}
+  for path in paths {
+    for_each_row<Interval>(path, interval => findings.add(interval, connections, now))
+  }
+
+  findings
+}
+
+fn Findings.add(edit self, interval: Interval, connections: Connections, now: Moment) {
+  if interval.end <= interval.start { fail BadRow { problem: "the end isn't after the start" } }
+  if interval.end > now { fail BadRow { problem: "the interval ends in the future" } }
+
+  @interval_count += 1
+  connection = connections.get(interval.connection) else {
+    @unknown_connections.add(interval.connection)
+    return
+  }
+
+  if events.breach(interval.start, interval.end, interval.export, connection.cap) is some(breach) {
+    @breaches.get_or_insert(connection.id, []).push(breach)
+  }
+}
+
+data BadRow { problem: LogLine }
+
+fn for_each_row<T: csv.Csv + Owned>(path: Path, handle: fn(T) fails BadRow) {
+  file = io.reader(path)
+  name = file.name
+  var rows = csv.named_line_reader(',')
+  file.each_line(line => match rows.add_line(line) {
+    :row => {
+      row = rows.decode<T>(csv.RecordOptions { trim_cells: true }) catch e {
+        fail error.other("{name}: line {e.line}: {e.column} {e.message}")
+      }
+
+      handle(row) catch e { fail error.other("{name}: line {rows.line}: {e.problem}") }
+    }
+    :need_input => {}
+    :invalid(kind) => fail error.other("{name}: line {rows.error_line()}: {kind.message()}")
+  })
+
+  if rows.end() is :invalid(kind) {
+    fail error.other("{name}: line {rows.error_line()}: {kind.message()}")
+  }
+
+  // A file with no rows gets this far whatever its header is, and mustn't pass for a clean week.
+  for column in csv.column_names<T>() {
+    if not rows.names.any(header => header.trim() == column) {
+      fail error.other("{name}: there's no column {column}")
+    }
+  }
+}

@@ -1,0 +1,70 @@
+import system { FakeDisk }
+import time
+
+with Fs, Disk, FileInfo, FileControl = FakeDisk.new()
+
+const connections_header = "connection,cap_kw,owner,email\n"
+const intervals_header = "connection,start,end,export_kw\n"
+const half_hour = "2027-01-04T10:00:00Z,2027-01-04T10:30:00Z"
+
+fn moment(text: Str) -> Moment { time.parse(text) else panic("it's a timestamp") }
+
+fn findings_in(intervals: Str, connections: Str = "A,5,Ann,ann@x.test\nB,0,,") -> Findings {
+  io.save("connections", connections_header + connections)
+  io.save("intervals", intervals)
+  find_breaches(["intervals"], read_connections("connections"), moment("2027-01-05T00:00:00Z"))
+}
+
+fn refusal(intervals: Str, connections: Str = "A,5,Ann,ann@x.test") -> Text {
+  _ = findings_in(intervals, connections) catch e { return "{e}" }
+  "accepted"
+}
+
+test "each interval is judged by its own connection's cap" {
+  findings = findings_in("{intervals_header}A,{half_hour},5.000\nB,{half_hour},5\nC,{half_hour},9")
+  expect findings.interval_count == 3
+  expect findings.breaches.keys() == ["B"]
+  expect findings.unknown_connections.keys() == ["C"]
+}
+
+test "a spreadsheet's file is read, whatever its offsets and the order of its columns" {
+  header = "\u{feff}export_kw, note, end, start, connection\r\n"
+  row = "6.5,\"a, b\", 2027-01-04T20:30:00+10:00, 2027-01-04T10:00:00Z, A\r\n"
+  (start, end) = (moment("2027-01-04T10:00:00Z"), moment("2027-01-04T10:30:00Z"))
+  expect findings_in(header + row).breaches.values() == [[Event { start, end, peak: 6.5, cap: 5 }]]
+}
+
+test "a bad interval is refused with its line" {
+  (row, problem) = each(
+    ("A,{half_hour},-6", "export_kw must be at least 0"),
+    ("A,{half_hour},", "export_kw is empty"),
+    ("A,{half_hour},5.0000001", "export_kw must be a number with at most 6 decimal places"),
+    (",{half_hour},6", "connection can't be blank"),
+    ("A,2027-01-04T10:00:00,2027-01-04T10:30:00Z,6", "start must be a date and time"),
+    ("A,2027-01-04T10:00:00Z,2027-01-04T10:00:00Z,6", "the end isn't after the start"),
+    ("A,2027-01-04T10:00:00Z,9999-01-04T10:30:00Z,6", "the interval ends in the future"),
+    ("A,{half_hour}", "a row has a different number of cells than the header"),
+    ("\"A,{half_hour},6", "a quote isn't closed"),
+  )
+
+  expect refusal("{intervals_header}A,{half_hour},1\n{row}\n")
+    .starts_with("\"intervals\": line 3: {problem}")
+}
+
+test "a file without the right columns doesn't pass for a clean week" {
+  expect refusal("") == `"intervals": there's no column connection`
+  expect refusal("connection,start,end,export_kwh\n") == `"intervals": there's no column export_kw`
+  expect refusal("connection,start,end,export_kwh\nA,{half_hour},6").contains("export_kw")
+  expect refusal(intervals_header) == "accepted"
+}
+
+test "a connection can't have two caps" {
+  expect refusal(intervals_header, "A,5,,\nA,6,,")
+    == `"connections": line 3: connection A is listed twice`
+}
+
+test "damaged input is read or refused, and never panics" (position: u16, new_byte: u8) {
+  var intervals = copy "{intervals_header}\"A\",{half_hour},6.25\r\n".bytes
+  intervals[Int(position) % intervals.size] = new_byte
+  _ = refusal(intervals.utf8_lossy())
+}
