@@ -1,0 +1,78 @@
+// Decides which of a connection's events are owed a notice, and how serious each one is.
+import ./events { Event }
+
+pub const escalation_days = 30
+
+pub table Level | title: Str {
+  warning       | "warning"
+  disconnection | "disconnection notice"
+}
+
+// A notice is unconfirmed from just before it's sent until the mail relay is known to have taken
+// it. The owner may or may not have it, so it's neither sent again nor counted as a warning.
+pub type Delivery = unconfirmed | sent
+
+// `event` is as the email described it, since later data may extend it.
+pub data Notice { event: Event, level: Level, to: Text, at: Moment, delivery: Delivery }
+
+// All that's known about one connection. `breaches` aren't merged.
+pub data Record { breaches: List<Event> = [], notices: List<Notice> = [] }
+
+pub data Due { event: Event, level: Level }
+
+// Returns the notices that are owed, oldest first.
+pub fn Record.due(self) -> List<Due> {
+  // Every event that nobody has been told about is owed a notice.
+  claim result.map(owed => owed.event)
+    == events.merge(@breaches).filter(event => not @has_notice_for(event))
+
+  // Nobody is told twice about any moment of a breach, or about the same one going on for longer.
+  claim every owed in result {
+    every notice in @notices {
+      notice.event.end < owed.event.start or owed.event.end < notice.event.start
+    }
+  }
+
+  claim every owed in result {
+    (owed.level is :disconnection) == @is_repeat_after_warning(owed.event)
+  }
+
+  // Nobody is threatened with disconnection over a breach that began before they'd been warned.
+  claim every owed in result {
+    if owed.level is :disconnection {
+      any notice in @notices { notice.delivery is :sent and notice.at <= owed.event.start }
+    }
+  }
+
+  events.merge(@breaches)
+    .filter(event => not @has_notice_for(event))
+    .map(event => Due { event, level: @level_for(event) })
+}
+
+// The spec's rule, with its own copy of the thirty days.
+spec fn Record.is_repeat_after_warning(self, event: Event) -> Bool {
+  was_warned = any notice in @notices {
+    notice.level is :warning and notice.delivery is :sent and 0s <= event.start - notice.at <= 720h
+  }
+
+  had_breach = any earlier in @breaches { 0s < event.start - earlier.end <= 720h }
+  was_warned and had_breach
+}
+
+pub fn Record.has_notice_for(self, event: Event) -> Bool {
+  @notices.any(notice => notice.event.touches(event))
+}
+
+fn Record.level_for(self, event: Event) -> Level {
+  was_warned = @notices.any(notice => notice.is_warning_for(event))
+  had_breach = @breaches.any(other => other.end < event.start and is_recent(other.end, event.start))
+  if was_warned and had_breach { :disconnection } else { :warning }
+}
+
+fn Notice.is_warning_for(self, event: Event) -> Bool {
+  @level is :warning and @delivery is :sent and is_recent(@at, event.start)
+}
+
+fn is_recent(earlier: Moment, now: Moment) -> Bool {
+  earlier <= now and now - earlier <= 24h * escalation_days
+}
