@@ -1,4 +1,5 @@
 // Finds the intervals that export over a cap, and merges neighboring ones into events.
+import json { Json }
 
 // Exact, so that an export that equals the cap is never rounded over it.
 pub type Kilowatts = Decimal(6) where it >= 0
@@ -7,6 +8,11 @@ pub type Kilowatts = Decimal(6) where it >= 0
 // to `end`. `cap` is the one that applied at the peak.
 pub data Event { start: Moment, end: Moment, peak: Kilowatts, cap: Kilowatts }
   where start < end, peak > cap
+
+pub Event is Json {
+  peak as "peak_kw"
+  cap as "cap_kw"
+}
 
 // Returns a meter interval as an event of its own, or none if it's within the cap.
 pub fn breach(start: Moment, end: Moment, export: Kilowatts, cap: Kilowatts) -> Event? {

@@ -1,0 +1,76 @@
+// The history is a list of entries that only grows. Replaying them gives each connection's record.
+import json { Json }
+import ./events { Event }
+import ./notices { Level, Notice, Record }
+
+// Each `sending` is followed by a `sent` or a `not_sent`, unless the outcome was never learned.
+pub type Entry = breach(Breach) | sending(Attempt) | sent(Outcome) | not_sent(Outcome)
+
+pub Entry is Json {
+  tag = :member("type")
+  is_saved = true
+}
+
+pub data Breach { connection: Text, event: Event }
+pub data Attempt { connection: Text, event: Event, level: Level, to: Text, at: Moment }
+
+// `start` is that of the attempt's event.
+pub data Outcome { connection: Text, start: Moment, at: Moment, note: Text? = none }
+
+pub table Conflict    | message: LogLine {
+  already_notified    | "the event already has a notice"
+  nothing_unconfirmed | "there's no such unconfirmed notice"
+}
+
+pub type History { pub readonly records: Map<Text, Record> = Map() }
+
+pub fn History.new() -> History { History {} }
+
+// Returns the entries that would record these breaches, leaving out what's already recorded.
+pub fn History.news_in(self, breaches: Map<Text, List<Event>>) -> List<Entry> {
+  var entries = List<Entry>()
+  for connection, found in breaches {
+    known = if @records.get(connection) is some(record) {
+      events.merge(record.breaches)
+    } else {
+      []
+    }
+
+    for event in events.merge(found) {
+      if not known.any(past => past.includes(event)) {
+        entries.push(:breach(Breach { connection, event }))
+      }
+    }
+  }
+
+  entries
+}
+
+pub fn History.apply(edit self, entry: Entry) {
+  match entry {
+    :breach(breach) => {
+      @records.get_or_insert(breach.connection, Record {}).breaches.push(breach.event)
+    }
+    :sending(attempt) => {
+      Attempt { connection, event, level, to, at } = attempt
+      edit record = @records.get_or_insert(connection, Record {})
+      if record.has_notice_for(event) { fail Conflict.already_notified }
+      record.notices.push(Notice { event, level, to, at, delivery: :unconfirmed })
+    }
+    :sent(outcome) => {
+      edit record = @records.get(outcome.connection) else fail Conflict.nothing_unconfirmed
+      edit notice = record.notices[unconfirmed_index(record, outcome.start)]
+      (notice.delivery, notice.at) = (:sent, outcome.at)
+    }
+    :not_sent(outcome) => {
+      edit record = @records.get(outcome.connection) else fail Conflict.nothing_unconfirmed
+      _ = record.notices.remove(unconfirmed_index(record, outcome.start))
+    }
+  }
+}
+
+fn unconfirmed_index(record: Record, start: Moment) -> Int {
+  record.notices.find_last_where(notice => {
+    notice.delivery is :unconfirmed and notice.event.start == start
+  }) else fail Conflict.nothing_unconfirmed
+}
