@@ -4,6 +4,8 @@ import json { Json }
 // Exact, so that an export that equals the cap is never rounded over it.
 pub type Kilowatts = Decimal(6) where it >= 0
 
+pub fn kilowatts_text(power: Kilowatts) -> Text { "{power.text().without_trailing_zeros()} kW" }
+
 // A time during which a connection exported over its cap without a break. It runs from `start` up
 // to `end`. `cap` is the one that applied at the peak.
 pub data Event { start: Moment, end: Moment, peak: Kilowatts, cap: Kilowatts }

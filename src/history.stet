@@ -1,4 +1,6 @@
 // The history is a list of entries that only grows. Replaying them gives each connection's record.
+import error
+import io
 import json { Json }
 import ./events { Event }
 import ./notices { Level, Notice, Record }
@@ -20,6 +22,15 @@ pub data Outcome { connection: Text, start: Moment, at: Moment, note: Text? = no
 pub table Conflict    | message: LogLine {
   already_notified    | "the event already has a notice"
   nothing_unconfirmed | "there's no such unconfirmed notice"
+}
+
+pub Conflict is Shown {
+  fn text(self) -> LogLine { @message }
+}
+
+pub port Journal {
+  // The entries survive a power cut once this has returned `:saved`.
+  append(entries: [Entry]) keeps within forever -> saved | failed(io.Error)
 }
 
 pub type History { pub readonly records: Map<Text, Record> = Map() }
@@ -44,6 +55,18 @@ pub fn History.news_in(self, breaches: Map<Text, List<Event>>) -> List<Entry> {
   }
 
   entries
+}
+
+// Adds the entries here and in the journal. The run has to stop if this fails.
+pub fn History.save(edit self, entries: [Entry]) {
+  claim if succeeds { last Journal.append(entries) returned :saved }
+
+  for entry in entries { @apply(entry) }
+  match Journal.append(entries) {
+    :saved => {}
+    :failed(reason) => fail reason
+    :timed_out | :canceled | :malformed => fail error.other("the history wasn't saved")
+  }
 }
 
 pub fn History.apply(edit self, entry: Entry) {
