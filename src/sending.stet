@@ -1,0 +1,54 @@
+// Sends one notice, at most once, whatever fails.
+import smtp
+import ./history { Attempt, History, Journal, Outcome }
+import ./notices { Due }
+
+// `refused` is about this email alone, and `unavailable` is about the relay. Neither sent it.
+pub type Reply = accepted | refused(Text) | unavailable(Text) | unknown(Text)
+
+pub port Mailer {
+  send(mail: smtp.Mail) within forever -> Reply
+}
+
+pub data Letter { connection: Text, due: Due, to: Text, mail: smtp.Mail }
+
+// The attempt is saved first. If the run dies after that, the notice stays unconfirmed for a person
+// to look into, and isn't sent again.
+pub fn send(edit past: History, letter: Letter) -> Reply {
+  claim before Mailer.send(_) {
+    last Journal.append(entries) returned :saved
+      and entries is [:sending(attempt)]
+      and attempt.connection == letter.connection
+      and attempt.event == letter.due.event
+      and attempt.level == letter.due.level
+  }
+
+  claim Mailer.send.calls.size <= 1
+
+  // A notice is recorded as sent, or as owed again, only on the relay's word.
+  claim before Journal.append(entries) {
+    match entries {
+      [:sending(_)] => true
+      [:sent(_)] => last Mailer.send returned :ok(:accepted)
+      [:not_sent(_)] => last Mailer.send returned :ok(:refused(_) | :unavailable(_))
+      else => false
+    }
+  }
+
+  Letter { connection, due: Due { event, level }, to, mail } = letter
+  past.save([:sending(Attempt { connection, event, level, to, at: Clock.now() })])
+
+  reply: Reply = match Mailer.send(mail) {
+    :ok(answer) => answer
+    :timed_out | :canceled | :malformed => :unknown("the attempt was interrupted")
+  }
+
+  outcome = Outcome { connection, start: event.start, at: Clock.now() }
+  match reply {
+    :accepted => past.save([:sent(outcome)])
+    :refused(why) | :unavailable(why) => past.save([:not_sent(Outcome { ..outcome, note: why })])
+    :unknown(_) => {}
+  }
+
+  reply
+}
