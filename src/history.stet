@@ -37,6 +37,24 @@ pub type History { pub readonly records: Map<Text, Record> = Map() }
 
 pub fn History.new() -> History { History {} }
 
+pub fn History.owed_count(self) -> Int {
+  var count = 0
+  for _, record in @records { count += record.due().size }
+  count
+}
+
+// Returns each unconfirmed notice with its connection.
+pub fn History.unconfirmed(self) -> List<(Text, Notice)> {
+  var found = List<(Text, Notice)>()
+  for connection, record in @records {
+    for notice in record.notices {
+      if notice.delivery is :unconfirmed { found.push((connection, notice)) }
+    }
+  }
+
+  found
+}
+
 // Returns the entries that would record these breaches, leaving out what's already recorded.
 pub fn History.news_in(self, breaches: Map<Text, List<Event>>) -> List<Entry> {
   var entries = List<Entry>()

@@ -1,11 +1,28 @@
-// Words the history for the compliance officer. Times are in UTC, as they are in the history file.
+// Words events and notices for the compliance officer. Times are in UTC, as in the history file.
+import system
 import time
 import unicode
 import ./events { kilowatts_text }
 import ./history { History }
-import ./notices { Notice }
+import ./notices { Due, Notice }
+import ./sending { Letter }
 
 pub fn timestamp(moment: Moment) -> Text { "{time.Timestamp.of(moment)}" }
+
+pub fn letter_line(letter: Letter) -> Text {
+  event = letter.due.event
+  "{letter.due.level.title} to {letter.to} for {letter.connection}: "
+    + "{timestamp(event.start)} to {timestamp(event.end)}, peak {kilowatts_text(event.peak)}"
+}
+
+pub fn due_line(connection: Str, due: Due) -> LogLine {
+  system.unquoted_line("{due.level.title} for {connection} {timestamp(due.event.start)}")
+}
+
+pub fn unconfirmed_line(connection: Str, notice: Notice) -> LogLine {
+  name = due_line(connection, Due { event: notice.event, level: notice.level })
+  "unconfirmed: the {name} may have gone to {notice.to} at {timestamp(notice.at)}"
+}
 
 // Returns a row for each event. One has several notices if late data joined it to another.
 pub fn history_table(past: History) -> Text {

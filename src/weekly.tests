@@ -1,0 +1,96 @@
+import smtp
+import system { FakeStdout }
+import zone
+import ./events { Event }
+import ./history { Entry }
+import ./inputs { Connection }
+
+type WorkingJournal {}
+
+WorkingJournal is Journal {
+  fn append(self, _entries: [Entry]) -> Journal.append { :saved }
+}
+
+type WorkingMailer {}
+
+WorkingMailer is Mailer {
+  fn send(self, _mail: smtp.Mail) -> Mailer.send { :ok(:accepted) }
+}
+
+with Journal = WorkingJournal {}, Mailer = WorkingMailer {}, Stdout = FakeStdout.new()
+
+// A week in which connections A, B and C each had one event. An owner's name is its connection's.
+fn week() -> Week {
+  event = Event { start: Moment.epoch(), end: Moment.epoch() + 1h, peak: 6, cap: 5 }
+  var connections = Connections(), findings = Findings {}
+  for id in ["A", "B", "C"] {
+    connections[id] = Connection { id, cap: 5, owner: id, email: "{id}@home.test" }
+    findings.breaches[id] = [event]
+  }
+
+  sender = smtp.Address.parse("compliance@grid.test") else panic("it's an address")
+  Week { connections, findings, letterhead: Letterhead { sender, zone: zone.Zone.new_utc() } }
+}
+
+fn attempts() -> List<Text> { Mailer.send.calls.map(call => call.args.mail.to[0].name) }
+
+fn has_saved(is_wanted: fn(Entry) -> Bool) -> Bool {
+  Journal.append.calls.any(call => call.result == :saved and call.args.entries.any(is_wanted))
+}
+
+test "the history records an event and its notice before the notice is sent" {
+  var past = History.new()
+  expect run(edit past, week())
+  expect attempts() == ["A", "B", "C"]
+  expect before Mailer.send(mail) {
+    has_saved(entry => entry is :breach(breach) and breach.connection == mail.to[0].name)
+      and has_saved(entry => entry is :sending(attempt) and attempt.connection == mail.to[0].name)
+  }
+}
+
+test "nothing is sent if the events can't be saved" {
+  var past = History.new()
+  Journal.append.answer_next(:failed(io.error("history", :full)))
+  expect run(edit past, week()) fails _
+  expect Mailer.send never called
+}
+
+test "a refused notice holds up no other, and is sent by a later run without its meter data" {
+  var past = History.new()
+  Mailer.send.answer_next(:ok(:refused("550")))
+  expect not run(edit past, week())
+  expect run(edit past, Week { ..week(), findings: Findings {} })
+  expect attempts() == ["A", "B", "C", "A"]
+}
+
+test "a relay that's down stops the sending until the next run" {
+  var past = History.new()
+  Mailer.send.answer_next(:ok(:unavailable("down")))
+  expect not run(edit past, week())
+  expect run(edit past, week())
+  expect attempts() == ["A", "A", "B", "C"]
+}
+
+test "an unconfirmed notice isn't sent again, and every run reports it" {
+  var past = History.new()
+  Mailer.send.answer_next(:ok(:unknown("no reply")))
+  expect not run(edit past, week())
+  expect attempts() == ["A"]
+  expect not run(edit past, week())
+  expect not preview(past, week())
+  expect attempts() == ["A", "B", "C"]
+}
+
+test "a notice with nowhere to go waits for the connections file to be mended" {
+  var past = History.new(), broken = week()
+  if each(true, false) {
+    broken.connections["B"] = Connection { id: "B", cap: 5, owner: "B", email: "" }
+  } else {
+    _ = broken.connections.swap_remove("B")
+  }
+
+  expect not preview(past, broken)
+  expect not run(edit past, broken)
+  expect run(edit past, week())
+  expect attempts() == ["A", "C", "B"]
+}
