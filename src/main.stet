@@ -1,10 +1,22 @@
 // The command line of breach-notices.
 import cli
+import error
 import io
+import smtp
+import system
+import zone
 import ./history { Journal }
 import ./history_file
 import ./inputs
+import ./letters { Letterhead }
+import ./relay
 import ./report
+import ./sending { Mailer }
+import ./weekly { Week }
+
+// Every email goes through the one function that saves it in the history first.
+claim never uses Mailer except [sending.send]
+claim never uses network except [sending.send, relay.Relay.close]
 
 // Finds export-cap breaches in meter data, and emails their owners.
 data Options {
@@ -16,34 +28,59 @@ Options is cli.Cli { command as "COMMAND" }
 
 type Command =
   | init                                // start a new history file
-  | run(intervals: IntervalFiles, Run)  // find the breaches in CSV files of meter intervals
+  | run(intervals: IntervalFiles, Run)  // find breaches in CSV files of intervals, and email owners
   | history                             // list every event and its notice
 
 type IntervalFiles = List<cli.File> where it.size > 0
 
 data Run {
   connections: cli.File,  // the CSV file of caps and owners
+  from: Text,             // the address that notices come from
+  dry_run: Bool,          // list the notices, but send and save nothing
+  no_tls: Bool,           // the mail relay in $SMTP is on this machine, and has no TLS
 }
 
-fn run(history_path: Path, intervals: [cli.File], options: Run) {
+Run is cli.Cli { from as "--from ADDRESS" }
+
+fn read_week(intervals: [cli.File], options: Run) -> Week {
+  sender = smtp.Address.parse(options.from) else fail error.other("--from isn't an email address")
+  letterhead = Letterhead { sender, zone: zone.local(system.time_zone()) }
   connections = inputs.read_connections(options.connections.path())
   findings = inputs.find_breaches(intervals.map(file => file.path()), connections, Clock.now())
-  var (past, file) = history_file.open_to_change(history_path)
-  with Journal = edit file { past.save(past.news_in(findings.breaches)) }
+  Week { connections, findings, letterhead }
 }
 
-fn execute(options: Options) {
+// Returns true if nothing is left for the officer to look into.
+fn run(history_path: Path, intervals: [cli.File], options: Run) -> Bool {
+  claim if options.dry_run {
+    Mailer.send never called and history_file.open_to_change never called
+  }
+
+  if options.dry_run {
+    return weekly.preview(history_file.read(history_path), read_week(intervals, options))
+  }
+
+  var mailer = relay.from_settings(not options.no_tls)
+  week = read_week(intervals, options)
+  var (past, file) = history_file.open_to_change(history_path)
+  is_clear = with Journal = edit file, Mailer = edit mailer { weekly.run(edit past, week) }
+  mailer.close()
+  is_clear
+}
+
+// Returns the exit code.
+fn execute(options: Options) -> u8 {
   path = options.history.path()
   match options.command {
     :init => history_file.create(path)
-    :run(intervals, run_options) => run(path, intervals, run_options)
+    :run(intervals, run_options) => if not run(path, intervals, run_options) { return 1 }
     :history => io.write_stdout(report.history_table(history_file.read(path)))
   }
+
+  0
 }
 
 fn main() -> u8 {
   options = cli.read<Options>("breach-notices") catch e { return cli.report(e) }
-  execute(options) catch e { return io.report(2, "breach-notices: {e}") }
-
-  0
+  execute(options) catch e { io.report(2, "breach-notices: {e}") }
 }

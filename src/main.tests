@@ -1,5 +1,8 @@
 // These tests run the real main on a simulated machine, whose clock starts on 2027-03-01 at 09:00.
-import server/scenarios { CommandResult, read_file, run_command, write_file }
+import server/scenarios {
+  Checkpoint, CommandResult, checkpoint, mail_relay_address, move_clock, read_file, run_command,
+  set_peer, write_file,
+}
 
 const connections = """
   connection,cap_kw,owner,email
@@ -16,11 +19,12 @@ const week_one = """
   A,2027-02-25T12:30:00Z,2027-02-25T13:00:00Z,4
   """
 
-const weekly_run = "run --connections connections.csv --history history"
+const weekly_run = "run --connections connections.csv --history history --from co@grid.test"
 
 fn with_tool(scene: fn()) {
   files: [(Str, [u8])] = [("connections.csv", connections), ("week1.csv", week_one)]
-  scenarios.run(main, autostart: false, files: files, () => {
+  settings: [Str] = ["SMTP={mail_relay_address("relay")}"]
+  scenarios.run(main, autostart: false, settings: settings, files: files, () => {
     expect run_command("init --history history") == CommandResult {}
     scene()
   })
@@ -36,18 +40,114 @@ fn listed_history() -> List<Text> {
   run_command("history --history history").stdout.lines().map(line => line.words().list().join(" "))
 }
 
-test "a run records the events, and a rerun adds nothing" with scenarios {
+fn subjects(since: Checkpoint, to: Str = "") -> List<Text> {
+  since.outgoing_calls("MAIL {to}".trim()).map(mail => mail.header("subject"))
+}
+
+// Writes a file in which A is over its cap from `start` to `end`.
+fn write_breach(name: Str, start: Str, end: Str) {
+  write_file(name, "connection,start,end,export_kw\nA,{start}:00Z,{end}:00Z,7\n")
+}
+
+const warning_a = "Export cap warning for connection A"
+const warning_b = "Export cap warning for connection B"
+
+test "each owner is warned of their event, and a rerun adds nothing" with scenarios {
   with_tool(() => {
-    expect run_command("{weekly_run} week1.csv").exit_code == 0
+    since = checkpoint()
+    expect run_command("{weekly_run} week1.csv") == CommandResult {
+      stdout: """
+        sent warning to ann@home.test for A: 2027-02-25T11:30:00Z to 2027-02-25T12:30:00Z, peak 6.25 kW
+        sent warning to bo@home.test for B: 2027-02-25T11:30:00Z to 2027-02-25T12:00:00Z, peak 2 kW
+        5 intervals read, 2 notices sent, 0 still owed
+
+        """,
+    }
+
+    expect subjects(since, "ann@home.test") == [warning_a]
+    expect subjects(since, "bo@home.test") == [warning_b]
     expect listed_history() == [
       "CONNECTION START END PEAK CAP NOTICE",
-      "A 2027-02-25T11:30:00Z 2027-02-25T12:30:00Z 6.25 kW 5 kW owed",
-      "B 2027-02-25T11:30:00Z 2027-02-25T12:00:00Z 2 kW 1.5 kW owed",
+      "A 2027-02-25T11:30:00Z 2027-02-25T12:30:00Z 6.25 kW 5 kW "
+        + "warning to ann@home.test, sent 2027-03-01 09:00 UTC",
+      "B 2027-02-25T11:30:00Z 2027-02-25T12:00:00Z 2 kW 1.5 kW "
+        + "warning to bo@home.test, sent 2027-03-01 09:00 UTC",
     ]
 
     before = saved_history()
-    expect run_command("{weekly_run} week1.csv week1.csv").exit_code == 0
-    expect saved_history() == before
+    expect run_command("{weekly_run} week1.csv week1.csv")
+      == CommandResult { stdout: "10 intervals read, 0 notices sent, 0 still owed\n" }
+    expect saved_history() == before and subjects(since).size == 2
+  })
+}
+
+test "a repeat breach escalates, and one after a quiet month doesn't" with scenarios {
+  with_tool(() => {
+    since = checkpoint()
+    write_breach("week2.csv", "2027-03-03T12:00", "2027-03-03T12:30")
+    write_breach("week7.csv", "2027-04-08T12:00", "2027-04-08T12:30")
+    for (file, days_to_next) in [("week1.csv", 7), ("week2.csv", 35), ("week7.csv", 7)] {
+      expect run_command("{weekly_run} {file}").exit_code == 0
+      move_clock(24h * days_to_next)
+    }
+
+    expect subjects(since, "ann@home.test")
+      == [warning_a, "Export cap disconnection notice for connection A", warning_a]
+  })
+}
+
+test "an event that runs on into the next file is still one event" with scenarios {
+  with_tool(() => {
+    since = checkpoint()
+    write_breach("first.csv", "2027-02-21T23:30", "2027-02-22T00:00")
+    write_breach("second.csv", "2027-02-22T00:00", "2027-02-22T00:30")
+    expect run_command("{weekly_run} first.csv").exit_code == 0
+    expect run_command("{weekly_run} second.csv").exit_code == 0
+    expect subjects(since) == [warning_a]
+    expect listed_history() is [_, row]
+      and row.starts_with("A 2027-02-21T23:30:00Z 2027-02-22T00:30:00Z")
+  })
+}
+
+test "a dry run sends and saves nothing" with scenarios {
+  with_tool(() => {
+    since = checkpoint()
+    before = saved_history()
+    result = run_command("{weekly_run} --dry-run week1.csv")
+    expect result.exit_code == 0 and result.stdout.count("would send warning") == 2
+    expect saved_history() == before and subjects(since).is_empty()
+  })
+}
+
+test "what the relay doesn't take is sent by the next run" with scenarios {
+  with_tool(() => {
+    set_peer("relay", each(:down, :status(451), :status(550)))
+    result = run_command("{weekly_run} week1.csv")
+    expect result.exit_code == 1
+    expect result.stdout == "5 intervals read, 0 notices sent, 2 still owed\n"
+    expect listed_history().count(row => row.ends_with("owed")) == 2
+
+    set_peer("relay", :ok)
+    since = checkpoint()
+    expect run_command("{weekly_run} week1.csv").exit_code == 0
+    expect subjects(since) == [warning_a, warning_b]
+  })
+}
+
+test "intervals for an unlisted connection are reported, and hold up no notice" with scenarios {
+  with_tool(() => {
+    since = checkpoint()
+    write_file("week1.csv", week_one.replace("\nB,", "\nC,"))
+    result = run_command("{weekly_run} week1.csv")
+    expect result.exit_code == 1 and subjects(since) == [warning_a]
+    expect result.stderr == "connection C isn't listed, so its intervals weren't checked\n"
+  })
+}
+
+test "a run needs a real relay" with scenarios {
+  scenarios.run(main, autostart: false, settings: [each("SMTP=", "SMTP=log")], () => {
+    result = run_command("{weekly_run} week1.csv")
+    expect result.exit_code == 2 and result.stderr.contains("SMTP")
   })
 }
 
@@ -61,8 +161,9 @@ test "a missing input stops the run before anything is recorded" with scenarios 
 
 test "a history is never started by accident, or started again" with scenarios {
   with_tool(() => {
-    expect run_command("run --connections connections.csv --history typo week1.csv")
-      == refused(`"typo": no such history. To start one, use the init command`)
+    expect run_command(
+      "run --connections connections.csv --history typo --from co@grid.test week1.csv"
+    ) == refused(`"typo": no such history. To start one, use the init command`)
     expect read_file("typo") is none
     expect run_command("init --history history") == refused(`"history": it already exists`)
   })
@@ -81,8 +182,8 @@ test "a half-written last entry is dropped, but a damaged one is refused" with s
   with_tool(() => {
     _ = run_command("{weekly_run} week1.csv")
     whole = saved_history()
-    write_file("history", whole[..whole.size - 9])
-    expect listed_history().size == 2
+    write_file("history", whole + `{"type":"sen`)
+    expect listed_history().size == 3
     expect run_command("{weekly_run} week1.csv").exit_code == 0
     expect saved_history() == whole
 

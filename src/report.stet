@@ -2,12 +2,15 @@
 import system
 import time
 import unicode
+import zone
 import ./events { kilowatts_text }
 import ./history { History }
 import ./notices { Due, Notice }
 import ./sending { Letter }
 
-pub fn timestamp(moment: Moment) -> Text { "{time.Timestamp.of(moment)}" }
+fn timestamp(moment: Moment) -> Text { "{time.Timestamp.of(moment)}" }
+
+fn to_the_minute(moment: Moment) -> Text { zone.format("%Y-%m-%d %H:%M UTC", moment) }
 
 pub fn letter_line(letter: Letter) -> Text {
   event = letter.due.event
@@ -21,7 +24,7 @@ pub fn due_line(connection: Str, due: Due) -> LogLine {
 
 pub fn unconfirmed_line(connection: Str, notice: Notice) -> LogLine {
   name = due_line(connection, Due { event: notice.event, level: notice.level })
-  "unconfirmed: the {name} may have gone to {notice.to} at {timestamp(notice.at)}"
+  "unconfirmed: the {name} may have gone to {notice.to} at {to_the_minute(notice.at)}"
 }
 
 // Returns a row for each event. One has several notices if late data joined it to another.
@@ -45,5 +48,5 @@ pub fn history_table(past: History) -> Text {
 }
 
 fn status(notice: Notice) -> Text {
-  "{notice.level.title} to {notice.to}, {notice.delivery.name} {timestamp(notice.at)}"
+  "{notice.level.title} to {notice.to}, {notice.delivery.name} {to_the_minute(notice.at)}"
 }

@@ -1,0 +1,46 @@
+// Sends email through the SMTP relay that the environment names.
+import error
+import settings
+import smtp
+import server/mail
+import ./sending { Mailer, Reply }
+
+pub unique type Relay { session: mail.Session }
+
+// Nothing connects until the first email is sent.
+pub fn from_settings(uses_tls: Bool) -> Relay {
+  // This also refuses SMTP=log, with which the library only prints each email and calls it sent.
+  if settings.peer("SMTP") is none { fail error.other("set SMTP to the mail relay's HOST:PORT") }
+
+  var relay = if uses_tls { mail.relay("SMTP") } else { mail.relay_plain("SMTP") }
+  if settings.has("SMTP_LOGIN") { relay = relay.with_login_from_env("SMTP_LOGIN") }
+  Relay { session: mail.new_session(relay, mail.Options {}) }
+}
+
+pub fn Relay.close(edit self) { @session.close() }
+
+pub Relay is Mailer {
+  fn send(edit self, message: smtp.Mail) -> Mailer.send { :ok(reply_to(@session.send(message))) }
+}
+
+fn reply_to(result: mail.SendResult) -> Reply {
+  match result {
+    :accepted(_) => :accepted
+    :partly_accepted(_) => panic("a notice has one recipient")
+    :outcome_unknown(receipt) => :unknown(explain(receipt))
+    :rejected(receipt) | :retry(receipt) => {
+      if receipt.is_server_fault {
+        :unavailable(explain(receipt))
+      } else {
+        :refused(explain(receipt))
+      }
+    }
+  }
+}
+
+fn explain(receipt: mail.Receipt) -> Text {
+  if receipt.connect_error is some(reason) { return reason.unquoted() }
+  if receipt.code != 0 { return "{receipt.code} {receipt.message}" }
+  if not receipt.message.is_empty() { return receipt.message }
+  "no usable reply at the SMTP step {receipt.stage.name}"
+}
