@@ -87,6 +87,18 @@ pub fn History.save(edit self, entries: [Entry]) {
   }
 }
 
+// Records what a person found out about an unconfirmed notice.
+pub fn History.settle(edit self, connection: Str, start: Moment, was_sent: Bool, now: Moment) {
+  record = @records.get(connection) else fail Conflict.nothing_unconfirmed
+  attempted_at = record.notices[unconfirmed_index(record, start)].at
+  outcome = Outcome { connection, start, at: now, note: "settled by hand at {now}" }
+
+  // The thirty days run from when the owner got the notice, and not from when it was settled.
+  @save([
+    if was_sent { :sent(Outcome { ..outcome, at: attempted_at }) } else { :not_sent(outcome) },
+  ])
+}
+
 pub fn History.apply(edit self, entry: Entry) {
   match entry {
     :breach(breach) => {

@@ -4,6 +4,7 @@ import error
 import io
 import smtp
 import system
+import time { Timestamp }
 import zone
 import ./history { Journal }
 import ./history_file
@@ -27,9 +28,10 @@ data Options {
 Options is cli.Cli { command as "COMMAND" }
 
 type Command =
-  | init                                // start a new history file
-  | run(intervals: IntervalFiles, Run)  // find breaches in CSV files of intervals, and email owners
-  | history                             // list every event and its notice
+  | init                                                // start a new history file
+  | run(intervals: IntervalFiles, Run)                  // find breaches, and email the owners
+  | history                                             // list every event and its notice
+  | settle(connection: Text, start: Timestamp, Settle)  // resolve an unconfirmed notice
 
 type IntervalFiles = List<cli.File> where it.size > 0
 
@@ -41,6 +43,14 @@ data Run {
 }
 
 Run is cli.Cli { from as "--from ADDRESS" }
+
+data Settle {
+  outcome: Settlement,  // what the relay's log shows
+}
+
+Settle is cli.Cli { outcome as "--as" }
+
+type Settlement = sent | unsent
 
 fn read_week(intervals: [cli.File], options: Run) -> Week {
   sender = smtp.Address.parse(options.from) else fail error.other("--from isn't an email address")
@@ -68,6 +78,13 @@ fn run(history_path: Path, intervals: [cli.File], options: Run) -> Bool {
   is_clear
 }
 
+fn settle(history_path: Path, connection: Str, start: Moment, outcome: Settlement) {
+  var (past, file) = history_file.open_to_change(history_path)
+  with Journal = edit file {
+    past.settle(connection, start, outcome is :sent, Clock.now())
+  }
+}
+
 // Returns the exit code.
 fn execute(options: Options) -> u8 {
   path = options.history.path()
@@ -75,6 +92,7 @@ fn execute(options: Options) -> u8 {
     :init => history_file.create(path)
     :run(intervals, run_options) => if not run(path, intervals, run_options) { return 1 }
     :history => io.write_stdout(report.history_table(history_file.read(path)))
+    :settle(connection, start, settled) => settle(path, connection, start.moment(), settled.outcome)
   }
 
   0

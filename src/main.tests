@@ -134,6 +134,43 @@ test "what the relay doesn't take is sent by the next run" with scenarios {
   })
 }
 
+const settle_a = "settle --history history A 2027-02-25T11:30:00Z --as"
+
+// The relay gets A's warning, and hangs up without a reply.
+fn leave_a_warning_unconfirmed() {
+  set_peer("relay", :drop)
+  expect run_command("{weekly_run} week1.csv").exit_code == 1
+  set_peer("relay", :ok)
+
+  since = checkpoint()
+  rerun = run_command("{weekly_run} week1.csv")
+  expect rerun.exit_code == 1 and subjects(since) == [warning_b]
+  expect rerun.stderr.starts_with("unconfirmed: the warning for A 2027-02-25T11:30:00Z")
+}
+
+test "a notice that's settled as unsent is sent by the next run" with scenarios {
+  with_tool(() => {
+    leave_a_warning_unconfirmed()
+    since = checkpoint()
+    expect run_command("{settle_a} unsent") == CommandResult {}
+    expect run_command("{weekly_run} week1.csv").exit_code == 0
+    expect subjects(since) == [warning_a]
+    expect run_command("{settle_a} unsent") == refused("there's no such unconfirmed notice")
+  })
+}
+
+test "a warning that's settled as sent counts from when it was sent" with scenarios {
+  with_tool(() => {
+    leave_a_warning_unconfirmed()
+    move_clock(24h * 7)
+    since = checkpoint()
+    expect run_command("{settle_a} sent") == CommandResult {}
+    write_breach("week2.csv", "2027-03-03T12:00", "2027-03-03T12:30")
+    expect run_command("{weekly_run} week1.csv week2.csv").exit_code == 0
+    expect subjects(since) == ["Export cap disconnection notice for connection A"]
+  })
+}
+
 test "intervals for an unlisted connection are reported, and hold up no notice" with scenarios {
   with_tool(() => {
     since = checkpoint()

@@ -85,6 +85,10 @@ fn report_loose_ends(past: History, week: Week) -> Bool {
 
   unconfirmed = past.unconfirmed()
   for (id, notice) in unconfirmed { Log.line(report.unconfirmed_line(id, notice)) }
+  if not unconfirmed.is_empty() {
+    Log.line("look for each unconfirmed notice in the relay's log, and then use the settle command")
+  }
+
   unconfirmed.size > 0 or week.findings.unknown_connections.size > 0
 }
 
