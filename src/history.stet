@@ -29,8 +29,8 @@ pub Conflict is Shown {
 }
 
 pub port Journal {
-  // The entries survive a power cut once this has returned `:saved`.
-  append(entries: [Entry]) keeps within forever -> saved | failed(io.Error)
+  // The entry survives a power cut once this has returned `:saved`.
+  append(entry: Entry) keeps within forever -> saved | failed(io.Error)
 }
 
 pub type History { pub readonly records: Map<Text, Record> = Map() }
@@ -75,12 +75,12 @@ pub fn History.news_in(self, breaches: Map<Text, List<Event>>) -> List<Entry> {
   entries
 }
 
-// Adds the entries here and in the journal. The run has to stop if this fails.
-pub fn History.save(edit self, entries: [Entry]) {
-  claim if succeeds { last Journal.append(entries) returned :saved }
+// Adds the entry here and in the journal. The run has to stop if this fails.
+pub fn History.save(edit self, entry: Entry) {
+  claim if succeeds { last Journal.append(entry) returned :saved }
 
-  for entry in entries { @apply(entry) }
-  match Journal.append(entries) {
+  @apply(entry)
+  match Journal.append(entry) {
     :saved => {}
     :failed(reason) => fail reason
     :timed_out | :canceled | :malformed => fail error.other("the history wasn't saved")
@@ -94,9 +94,7 @@ pub fn History.settle(edit self, connection: Str, start: Moment, was_sent: Bool,
   outcome = Outcome { connection, start, at: now, note: "settled by hand at {now}" }
 
   // The thirty days run from when the owner got the notice, and not from when it was settled.
-  @save([
-    if was_sent { :sent(Outcome { ..outcome, at: attempted_at }) } else { :not_sent(outcome) },
-  ])
+  @save(if was_sent { :sent(Outcome { ..outcome, at: attempted_at }) } else { :not_sent(outcome) })
 }
 
 pub fn History.apply(edit self, entry: Entry) {

@@ -11,9 +11,9 @@ const header = "\{\"type\":\"export_breach_history\"\}\n"
 pub unique type HistoryFile { log: io.Appender }
 
 pub HistoryFile is Journal {
-  fn append(edit self, entries: [Entry]) -> Journal.append {
+  fn append(edit self, entry: Entry) -> Journal.append {
     {
-      @log.add(entries.map(entry => "{json.encode(entry)}\n").join(""))
+      @log.add("{json.encode(entry)}\n")
       @log.sync()
     } catch e {
       return :failed(e)
@@ -36,7 +36,12 @@ pub fn open_to_change(path: Path) -> (History, HistoryFile) {
   _ = open_existing(path)
   var log = io.open_appender(path)
   (past, end) = replay(log.file)
+  if end < log.size {
+    Log.line("{log.file.name}: dropping a last line that was never finished")
+  }
+
   log.cut_to(end)
+  log.sync()  // A run that was killed may have left an entry that isn't on the disk yet.
   (past, HistoryFile { log })
 }
 
@@ -48,16 +53,14 @@ fn open_existing(path: Path) -> io.File {
   }
 }
 
-// Returns the history, and where its last whole line ends. Anything after that is from a write
-// that never finished, so no email depended on it.
+// Returns the history, and where its last finished entry ends.
 fn replay(file: io.File) -> (History, Size) {
   contents = file.read_all()
-  entries =
-    contents.strip_prefix(header) else fail error.other("{file.name}: it isn't a history file")
-  whole_size = if entries.find_last('\n') is some(last) { last + 1 } else { 0 }
+  lines = without_torn_end(contents).strip_prefix(header)
+    else fail error.other("{file.name}: it isn't a history file")
 
   var past = History.new(), line_number = 1
-  for line in entries[..whole_size].split('\n') {
+  for line in lines.split('\n') {
     line_number += 1
     if line.is_empty() { continue }
     past.apply(json.decode_saved<Entry>(line)) catch e {
@@ -65,5 +68,18 @@ fn replay(file: io.File) -> (History, Size) {
     }
   }
 
-  (past, header.size + whole_size)
+  (past, header.size + lines.size)
+}
+
+// A crash can cut a line short, and a power cut can leave zeros in it. Each line is synced before
+// the next step is taken, so only the last can be torn, and nothing has depended on it.
+fn without_torn_end(contents: [u8]) -> [u8] {
+  if not contents.ends_with("\n") { return contents[..last_line_start(contents)] }
+  start = last_line_start(contents[..contents.size - 1])
+  _ = json.parse(contents[start..]) catch _ { return contents[..start] }
+  contents
+}
+
+fn last_line_start(contents: [u8]) -> Size {
+  if contents.find_last('\n') is some(newline) { newline + 1 } else { 0 }
 }

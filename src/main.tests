@@ -1,7 +1,8 @@
 // These tests run the real main on a simulated machine, whose clock starts on 2027-03-01 at 09:00.
+import tasks
 import server/scenarios {
   Checkpoint, CommandResult, checkpoint, mail_relay_address, move_clock, read_file, run_command,
-  set_peer, write_file,
+  power_loss, set_disk_fault, set_peer, write_file,
 }
 
 const connections = """
@@ -219,7 +220,7 @@ test "a half-written last entry is dropped, but a damaged one is refused" with s
   with_tool(() => {
     _ = run_command("{weekly_run} week1.csv")
     whole = saved_history()
-    write_file("history", whole + `{"type":"sen`)
+    write_file("history", whole + each(`{"type":"sen`, "\u{0}\u{0}\u{0}\u{0}\"\}\n"))
     expect listed_history().size == 3
     expect run_command("{weekly_run} week1.csv").exit_code == 0
     expect saved_history() == whole
@@ -227,5 +228,58 @@ test "a half-written last entry is dropped, but a damaged one is refused" with s
     write_file("history", whole.replace("6.25", "six"))
     result = run_command("{weekly_run} week1.csv")
     expect result.exit_code == 2 and result.stderr.contains("line 2 is damaged")
+  })
+}
+
+// Reruns the week with nothing failing. Each owner then has one email, or is reported as
+// unconfirmed, and nobody has two.
+fn expect_recovery(since: Checkpoint) {
+  result = run_command("{weekly_run} week1.csv")
+  expect result.stdout.ends_with("0 still owed\n")
+  for owner in ["ann@home.test", "bo@home.test"] {
+    received = subjects(since, owner).size
+    expect received == 1 or (received == 0 and result.stderr.contains("gone to \"{owner}\""))
+  }
+
+  expect result.exit_code == if result.stderr.contains("unconfirmed") { 1 } else { 0 }
+}
+
+test "whatever fails, no notice is sent twice or lost silently" with scenarios {
+  with_tool(() => {
+    since = checkpoint()
+    _ = simulate(() => run_command("{weekly_run} week1.csv"))
+    expect_recovery(since)
+  })
+}
+
+test "a power cut after a run doesn't make it forget" with scenarios {
+  with_tool(() => {
+    since = checkpoint()
+    expect run_command("{weekly_run} week1.csv").exit_code == 0
+    power_loss()
+    expect run_command("{weekly_run} week1.csv").exit_code == 0
+    expect subjects(since) == [warning_a, warning_b]
+  })
+}
+
+test "a disk that fails at any save stops the run" with scenarios {
+  with_tool(() => {
+    since = checkpoint()
+    set_disk_fault(:error_after(each(0..5)))
+    expect run_command("{weekly_run} week1.csv").exit_code == 2
+    set_disk_fault(:ok)
+    expect_recovery(since)
+  })
+}
+
+test "three officers can run the same week at once" with scenarios {
+  with_tool(() => {
+    since = checkpoint()
+    results = simulate(only: [], () => {
+      tasks.map_index(3, _ => run_command("{weekly_run} week1.csv"))
+    })
+
+    expect results.all(result => result.exit_code == 0)
+    expect subjects(since) == [warning_a, warning_b]
   })
 }

@@ -16,8 +16,8 @@ pub data Letter { connection: Text, due: Due, to: Text, mail: smtp.Mail }
 // to look into, and isn't sent again.
 pub fn send(edit past: History, letter: Letter) -> Reply {
   claim before Mailer.send(_) {
-    last Journal.append(entries) returned :saved
-      and entries is [:sending(attempt)]
+    last Journal.append(entry) returned :saved
+      and entry is :sending(attempt)
       and attempt.connection == letter.connection
       and attempt.event == letter.due.event
       and attempt.level == letter.due.level
@@ -26,17 +26,17 @@ pub fn send(edit past: History, letter: Letter) -> Reply {
   claim Mailer.send.calls.size <= 1
 
   // A notice is recorded as sent, or as owed again, only on the relay's word.
-  claim before Journal.append(entries) {
-    match entries {
-      [:sending(_)] => true
-      [:sent(_)] => last Mailer.send returned :ok(:accepted)
-      [:not_sent(_)] => last Mailer.send returned :ok(:refused(_) | :unavailable(_))
-      else => false
+  claim before Journal.append(entry) {
+    match entry {
+      :sending(_) => true
+      :sent(_) => last Mailer.send returned :ok(:accepted)
+      :not_sent(_) => last Mailer.send returned :ok(:refused(_) | :unavailable(_))
+      :breach(_) => false
     }
   }
 
   Letter { connection, due: Due { event, level }, to, mail } = letter
-  past.save([:sending(Attempt { connection, event, level, to, at: Clock.now() })])
+  past.save(:sending(Attempt { connection, event, level, to, at: Clock.now() }))
 
   reply: Reply = match Mailer.send(mail) {
     :ok(answer) => answer
@@ -45,8 +45,8 @@ pub fn send(edit past: History, letter: Letter) -> Reply {
 
   outcome = Outcome { connection, start: event.start, at: Clock.now() }
   match reply {
-    :accepted => past.save([:sent(outcome)])
-    :refused(why) | :unavailable(why) => past.save([:not_sent(Outcome { ..outcome, note: why })])
+    :accepted => past.save(:sent(outcome))
+    :refused(why) | :unavailable(why) => past.save(:not_sent(Outcome { ..outcome, note: why }))
     :unknown(_) => {}
   }
 

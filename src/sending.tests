@@ -5,7 +5,7 @@ import ./history { Breach, Entry }
 type WorkingJournal {}
 
 WorkingJournal is Journal {
-  fn append(self, _entries: [Entry]) -> Journal.append { :saved }
+  fn append(self, _entry: Entry) -> Journal.append { :saved }
 }
 
 type WorkingMailer {}

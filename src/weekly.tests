@@ -8,7 +8,7 @@ import ./inputs { Connection }
 type WorkingJournal {}
 
 WorkingJournal is Journal {
-  fn append(self, _entries: [Entry]) -> Journal.append { :saved }
+  fn append(self, _entry: Entry) -> Journal.append { :saved }
 }
 
 type WorkingMailer {}
@@ -35,7 +35,7 @@ fn week() -> Week {
 fn attempts() -> List<Text> { Mailer.send.calls.map(call => call.args.mail.to[0].name) }
 
 fn has_saved(is_wanted: fn(Entry) -> Bool) -> Bool {
-  Journal.append.calls.any(call => call.result == :saved and call.args.entries.any(is_wanted))
+  Journal.append.calls.any(call => call.result == :saved and is_wanted(call.args.entry))
 }
 
 test "the history records an event and its notice before the notice is sent" {
