@@ -1,5 +1,6 @@
 // These tests run the real main on a simulated machine, whose clock starts on 2027-03-01 at 09:00.
 import tasks
+import zone
 import server/scenarios {
   Checkpoint, CommandResult, checkpoint, mail_relay_address, move_clock, read_file, run_command,
   power_loss, set_disk_fault, set_peer, write_file,
@@ -281,5 +282,64 @@ test "three officers can run the same week at once" with scenarios {
 
     expect results.all(result => result.exit_code == 0)
     expect subjects(since) == [warning_a, warning_b]
+  })
+}
+
+// An interval of A's that lasts a whole day. Its cap is 5 kW.
+data DayReading { day: Int where 0 <= it < 63, export: Int where 4 <= it <= 7 }
+
+// Works out A's emails a day at a time from the rules in NOTES.md. Each is a kind, a first day, the
+// day after the last, and a peak. The tool runs on the morning of every seventh day.
+fn expected_emails(readings: [DayReading]) -> List<(Text, Int, Int, Int)> {
+  var highest = List.filled(63, 0)
+  for reading in readings {
+    highest[reading.day] = max(highest[reading.day], reading.export)
+  }
+
+  var emails = List<(Text, Int, Int, Int)>(), warning_days = List<Int>()
+  for start in 0..63 {
+    if highest[start] <= 5 or (start > 0 and highest[start - 1] > 5) { continue }
+    run_day = start / 7 * 7 + 7
+    var end = start
+    while end < run_day and highest[end] > 5 { end += 1 }
+
+    was_warned = warning_days.any(day => start - 30 <= day < start)
+    had_breach = highest[max(start - 31, 0)..start].any(export => export > 5)
+    kind = if was_warned and had_breach { "disconnection notice" } else { "warning" }
+    if kind == "warning" { warning_days.push(run_day) }
+    emails.push((kind, start, end, highest[start..end].max() else panic("it has a day")))
+  }
+
+  emails
+}
+
+fn midnight(day: Int) -> Moment {
+  (time.parse("2027-03-01T00:00:00Z") else panic("it's a timestamp")) + 24h * day
+}
+
+test "nine weekly runs send what a simple model does" (
+  readings: List<DayReading>,
+  repeats_old_data: Bool,
+) with scenarios {
+  with_tool(() => {
+    since = checkpoint()
+    for week in 0..9 {
+      move_clock(24h * 7)
+      rows = readings
+        .filter(reading => reading.day / 7 == week or (repeats_old_data and reading.day / 7 < week))
+        .map(reading => "A,{midnight(reading.day)},{midnight(reading.day + 1)},{reading.export}\n")
+      write_file("week.csv", "connection,start,end,export_kw\n" + rows.join(""))
+      expect run_command("{weekly_run} week.csv").exit_code == 0
+    }
+
+    mails = since.outgoing_calls("MAIL")
+    expected = expected_emails(readings)
+    expect mails.size == expected.size
+    for index, (kind, start, end, peak) in expected {
+      expect mails[index].header("subject") == "Export cap {kind} for connection A"
+      expect mails[index].body.contains(zone.format("Start: %-d %B 2027, 00:00", midnight(start)))
+      expect mails[index].body.contains(zone.format("End:   %-d %B 2027, 00:00", midnight(end)))
+      expect mails[index].body.contains("Peak:  {peak} kW")
+    }
   })
 }

@@ -1,0 +1,36 @@
+#!/bin/sh
+# Runs a week of half-hour intervals for many connections through the built program, $PROGRAM.
+# Every hundredth connection is over its cap for two hours a day.
+set -eu
+count=${CONNECTIONS:-10000}
+
+awk -v count="$count" 'BEGIN {
+  print "connection,cap_kw,owner,email"
+  for (id = 0; id < count; id++) printf "N%d,5,Owner %d,owner%d@home.test\n", id, id, id
+}' > connections.csv
+
+awk -v count="$count" '
+function at(slot) {
+  return sprintf("2026-01-%02dT%02d:%02d:00+10:00", 1 + slot / 48, slot % 48 / 2, slot % 2 * 30)
+}
+BEGIN {
+  print "connection,start,end,export_kw"
+  for (slot = 0; slot < 7 * 48; slot++) {
+    times = at(slot) "," at(slot + 1)
+    is_noon = slot % 48 >= 22 && slot % 48 < 26
+    for (id = 0; id < count; id++) print "N" id "," times "," (is_noon && id % 100 == 0 ? 5.125 : 5)
+  }
+}' > week.csv
+
+run() {
+  python3 "$(dirname "$0")/relay.py" "$PROGRAM" run --history history.jsonl --no-tls \
+    --connections connections.csv --from compliance@grid.test week.csv > out
+  tail -n 1 out | tr -d ,
+}
+
+events=$((count / 100 * 7))
+"$PROGRAM" init --history history.jsonl
+test "$(run)" = "$((count * 336)) intervals read $events notices sent 0 still owed"
+test "$(run)" = "$((count * 336)) intervals read 0 notices sent 0 still owed"
+test "$(grep -c '^Subject: Export cap warning' inbox)" = "$events"
+test "$("$PROGRAM" history --history history.jsonl | grep -c ', sent ')" = "$events"
