@@ -22,15 +22,13 @@ pub data Due { event: Event, level: Level }
 
 // Returns the notices that are owed, oldest first.
 pub fn Record.due(self) -> List<Due> {
-  // Every event that nobody has been told about is owed a notice.
+  // An event is owed a notice exactly if nobody has been told about any part of it.
   claim result.map(owed => owed.event)
-    == events.merge(@breaches).filter(event => not @has_notice_for(event))
+    == events.merge(@breaches).filter(event => @is_apart_from_notices(event))
 
-  // Nobody is told twice about any moment of a breach, or about the same one going on for longer.
-  claim every owed in result {
-    every notice in @notices {
-      notice.event.end < owed.event.start or owed.event.end < notice.event.start
-    }
+  // Nobody is owed two notices about the same moment.
+  claim every later in 0..result.size {
+    every earlier in 0..later { result[earlier].event.end < result[later].event.start }
   }
 
   claim every owed in result {
@@ -47,6 +45,12 @@ pub fn Record.due(self) -> List<Due> {
   events.merge(@breaches)
     .filter(event => not @has_notice_for(event))
     .map(event => Due { event, level: @level_for(event) })
+}
+
+spec fn Record.is_apart_from_notices(self, event: Event) -> Bool {
+  every notice in @notices {
+    notice.event.end < event.start or event.end < notice.event.start
+  }
 }
 
 // The spec's rule, with its own copy of the thirty days.
