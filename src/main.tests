@@ -190,6 +190,13 @@ test "a run needs a real relay" with scenarios {
   })
 }
 
+test "email never leaves this machine without TLS" with scenarios {
+  scenarios.run(main, autostart: false, settings: ["SMTP=mail.grid.test:25"], () => {
+    expect run_command("{weekly_run} --no-tls week1.csv")
+      == refused("--no-tls is only for a relay on this machine, and SMTP names another")
+  })
+}
+
 test "a missing input stops the run before anything is recorded" with scenarios {
   with_tool(() => {
     before = saved_history()

@@ -12,9 +12,15 @@ pub fn from_settings(uses_tls: Bool) -> Relay {
   // This also refuses SMTP=log, with which the library only prints each email and calls it sent.
   if settings.peer("SMTP") is none { fail error.other("set SMTP to the mail relay's HOST:PORT") }
 
-  var relay = if uses_tls { mail.relay("SMTP") } else { mail.relay_plain("SMTP") }
+  var relay = if uses_tls { mail.relay("SMTP") } else { local_relay() }
   if settings.has("SMTP_LOGIN") { relay = relay.with_login_from_env("SMTP_LOGIN") }
   Relay { session: mail.new_session(relay, mail.Options {}) }
+}
+
+fn local_relay() -> mail.Relay {
+  mail.relay_plain("SMTP") catch _ {
+    fail error.other("--no-tls is only for a relay on this machine, and SMTP names another")
+  }
 }
 
 pub fn Relay.close(edit self) { @session.close() }
