@@ -24,3 +24,26 @@
 4. Nobody is emailed twice about one event, however often the tool is rerun and wherever it stops.
 5. No notice is lost silently. One that isn't known to have been sent is reported by every run.
 6. An event and its notice are in the history before the email leaves.
+
+## Other rules
+
+- Thirty days are 720 hours, inclusive. They're counted back from the breach's start, to when the
+  warning was sent and to when the other breach ended. How late the tool is run doesn't matter.
+- A notice is sent once the relay accepts it. A later bounce isn't seen.
+- An unconfirmed warning doesn't count toward a disconnection notice. If it's settled as sent, it
+  counts from the time of the attempt.
+- An event that later data extends, or joins to another, gets no further notice.
+- A missing interval is a gap. Intervals may have any length, and may be unsorted, repeated or
+  overlapping. If two readings for the same time disagree, the higher one counts.
+- A run judges all of its intervals by the caps in its connections file, so rerunning an old week
+  after a cap was lowered finds new breaches.
+- A recorded event stays, and is still owed its notice, even if its readings or cap are corrected
+  later. Use `--dry-run` to catch such mistakes first.
+- A bad row stops the run before anything is saved or sent. That includes a blank or negative
+  export, one with over six decimal places, an interval that ends in the future, and a connection
+  that's listed twice. A row can be up to 1 MiB.
+- Connection names are compared exactly, apart from the spaces around them.
+- A run stops sending when the relay is down or leaves a notice unconfirmed. The rest stay owed.
+- Only `init` starts a history, and it never replaces a file. Commands on one history take turns.
+- A history's last line is dropped, with a message, if a crash left it unfinished or it isn't JSON.
+  Any other line that can't be read stops the tool.
