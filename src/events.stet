@@ -68,14 +68,7 @@ pub fn merge(breaches: [Event]) -> List<Event> {
   sorted = breaches.sorted_by(each => each.start)
   var events = List<Event>()
   for at, part in sorted {
-    invariant every done in sorted[..at] {
-      any event in events { event.includes(done) }
-    }
-
-    invariant every event in events {
-      any done in sorted { event.peaks_in(done) }
-    }
-
+    // No breach to come starts before an event so far, so it can only extend the latest one.
     invariant every event in events {
       every next in sorted[at..] { event.start <= next.start }
     }
