@@ -64,14 +64,16 @@ it, such as a bad row or a full disk. It's always safe to run it again.
   touches it. That's a disconnection notice exactly if a warning was sent, and another breach ended,
   in the thirty days before the event began.
 - An email goes to the relay only after the history has reported that the attempt was saved. A run
-  then records it as sent, or as owed again, only on the relay's answer.
-- A dry run sends no email and saves nothing.
+  then records it as sent only if the attempt is reported to have succeeded, and as owed again only
+  if it's reported to have sent nothing.
+- A dry run sends no email, and never opens the history to change it.
 
 ## What's only tested
 
 - Reading the CSV files, and matching each interval to its cap.
 - Building each connection's record from the history, and writing the right email to its owner.
   Nine generated weeks are compared with a simple model.
+- Telling from the relay's replies whether an email was sent.
 - That no notice is sent twice or lost silently from one run to the next, with simulated kills,
   power cuts, disk and relay failures, and runs at the same time. Each attempt is also checked at
   run time against the notices in the history.
