@@ -12,6 +12,13 @@ pub unique type HistoryFile { log: io.Appender }
 
 pub HistoryFile is Journal {
   fn append(edit self, entry: Entry) -> Journal.append {
+    // An entry is only reported as saved once it has been written, and then synced.
+    claim if result is :saved {
+      @log.added == old @log.added + "{json.encode(entry)}\n".bytes
+    }
+
+    claim if result is :saved { @log.synced_size == @log.size }
+
     {
       @log.add("{json.encode(entry)}\n")
       @log.sync()
@@ -33,6 +40,11 @@ pub fn read(path: Path) -> History {
 
 // Returns the history, and the journal to save its changes in.
 pub fn open_to_change(path: Path) -> (History, HistoryFile) {
+  // What is kept of the file is synced, so a run never acts on an entry that a power cut can undo.
+  claim if succeeds {
+    after io.Appender.cut_to(_, _) returned _ { io.Appender.sync returned _ }
+  }
+
   _ = open_existing(path)
   var log = io.open_appender(path)
   (past, end) = replay(log.file)
