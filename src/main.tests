@@ -5,6 +5,7 @@ import server/scenarios {
   Checkpoint, CommandResult, checkpoint, mail_relay_address, move_clock, read_file, run_command,
   power_loss, set_disk_fault, set_peer, write_file,
 }
+import ./strict_relay
 
 const connections = """
   connection,cap_kw,owner,email
@@ -195,6 +196,54 @@ test "email never leaves this machine without TLS" with scenarios {
     expect run_command("{weekly_run} --no-tls week1.csv")
       == refused("--no-tls is only for a relay on this machine, and SMTP names another")
   })
+}
+
+// Runs the first week against the strict relay, with `login` as SMTP_LOGIN unless it's empty.
+fn run_with_login(login: Str, options: Str = "", offers_tls: Bool = true) -> CommandResult {
+  files: [(Str, [u8])] = [("connections.csv", connections), ("week1.csv", week_one)]
+  settings: [Str] = ["SMTP={strict_relay.address}", "SMTP_LOGIN={login}"]
+  var result = CommandResult {}
+  scenarios.run(
+    main,
+    autostart: false,
+    settings: settings,
+    files: files,
+    beside: () => strict_relay.serve(offers_tls),
+    () => {
+      expect run_command("init --history history") == CommandResult {}
+      result = run_command("{weekly_run} {options} week1.csv")
+      expect not "{result.stdout}{result.stderr}{saved_history()}".contains("s3cret")
+    },
+  )
+
+  result
+}
+
+const main_steps: [Str] = ["STARTTLS", "AUTH", "DATA"]
+
+test "the tool starts TLS, signs in, and then sends" with scenarios {
+  expect run_with_login("officer:s3cret@127.0.0.1").exit_code == 0
+  expect strict_relay.heard(main_steps) == ["STARTTLS", "AUTH", "DATA", "DATA"]
+}
+
+test "a wrong or missing login is tried once, and leaves every notice owed" with scenarios {
+  (login, step, code) = each(("officer:not-s3cret@127.0.0.1", "AUTH", 535), ("", "MAIL", 530))
+  result = run_with_login(login)
+  expect result.exit_code == 1
+  expect result.stdout == "5 intervals read, 0 notices sent, 2 still owed\n"
+  expect result.stderr.starts_with("stopped sending") and result.stderr.contains("{code}")
+  expect strict_relay.heard(["AUTH", "MAIL", "DATA"]) == [step]
+}
+
+test "the password isn't sent without TLS, or to another host" with scenarios {
+  (offers_tls, host, options, exit_code) = each(
+    (false, "127.0.0.1", "", 1),
+    (true, "127.0.0.1", "--no-tls", 2),
+    (true, "mail.grid.test", "", 2),
+  )
+
+  expect run_with_login("officer:s3cret@{host}", options, offers_tls).exit_code == exit_code
+  expect strict_relay.heard(main_steps).is_empty()
 }
 
 test "a missing input stops the run before anything is recorded" with scenarios {
