@@ -34,8 +34,86 @@ pub port Journal {
 }
 
 pub type History { pub readonly records: Map<Text, Record> = Map() }
+  // No two of a connection's notices are about the same moment, or about breaches that touch.
+  claim every _, record in @records { has_no_repeats(record.notices) }
+  // Nothing forgets a breach, or a notice that was sent.
+  claim every method {
+    every connection: Text {
+      remembers(@record_of(connection), (old self).record_of(connection))
+    }
+  }
+
+spec fn remembers(now: Record, was: Record) -> Bool {
+  was.breaches.is_prefix_of(now.breaches)
+    and every notice in was.notices { notice.delivery is :unconfirmed or now.notices.has(notice) }
+}
+
+spec fn has_no_repeats(given: [Notice]) -> Bool {
+  every later in 0..given.size {
+    every earlier in 0..later { are_apart(given[earlier].event, given[later].event) }
+  }
+}
+
+pub spec fn are_apart(one: Event, other: Event) -> Bool {
+  one.end < other.start or other.end < one.start
+}
 
 pub fn History.new() -> History { History {} }
+
+// A connection that the history doesn't mention has an empty record.
+pub spec fn History.record_of(self, connection: Str) -> Record {
+  @records.get(connection) else Record {}
+}
+
+spec fn Entry.connection(self) -> Text {
+  match self {
+    :breach(breach) => breach.connection
+    :sending(attempt) => attempt.connection
+    :sent(outcome) | :not_sent(outcome) => outcome.connection
+  }
+}
+
+spec fn is_unconfirmed(notice: Notice, start: Moment) -> Bool {
+  notice.delivery is :unconfirmed and notice.event.start == start
+}
+
+// Returns true if the entry may be added to its connection's record.
+spec fn Entry.fits(self, record: Record) -> Bool {
+  match self {
+    :breach(_) => true
+    :sending(attempt) => every notice in record.notices { are_apart(notice.event, attempt.event) }
+    :sent(outcome) | :not_sent(outcome) => {
+      any notice in record.notices { is_unconfirmed(notice, outcome.start) }
+    }
+  }
+}
+
+// Returns true if the entry is all that lies between these two states of its connection's record.
+spec fn Entry.leads(self, was: Record, now: Record) -> Bool {
+  match self {
+    :breach(breach) => now.breaches == was.breaches + [breach.event] and now.notices == was.notices
+    :sending(Attempt { event, level, to, at, .. }) => {
+      now.breaches == was.breaches
+        and now.notices == was.notices + [Notice { event, level, to, at, delivery: :unconfirmed }]
+    }
+    :sent(outcome) => now.breaches == was.breaches and any index, notice in was.notices {
+      is_unconfirmed(notice, outcome.start)
+        and now.notices
+          == was.notices.with_item_at(index, Notice { ..notice, delivery: :sent, at: outcome.at })
+    }
+    :not_sent(outcome) => now.breaches == was.breaches and any index, notice in was.notices {
+      is_unconfirmed(notice, outcome.start) and now.notices == was.notices.without(index)
+    }
+  }
+}
+
+// Returns true if this is `was` with the entry added, and no other change.
+pub spec fn History.follows(self, was: History, entry: Entry) -> Bool {
+  connection = entry.connection()
+  entry.leads(was.record_of(connection), @record_of(connection)) and every other: Text {
+    other == connection or @records.get(other) == was.records.get(other)
+  }
+}
 
 pub fn History.owed_count(self) -> Int {
   var count = 0
@@ -77,7 +155,15 @@ pub fn History.news_in(self, breaches: Map<Text, List<Event>>) -> List<Entry> {
 
 // Adds the entry here and in the journal. The run has to stop if this fails.
 pub fn History.save(edit self, entry: Entry) {
-  claim if succeeds { last Journal.append(entry) returned :saved }
+  claim if succeeds {
+    last Journal.append(entry) returned :saved and @follows(old self, entry)
+  }
+
+  // The journal gets only this entry, once, and only if replaying it will work.
+  claim Journal.append.calls.size <= 1
+  claim before Journal.append(saved) {
+    saved == entry and entry.fits((old self).record_of(entry.connection()))
+  }
 
   @apply(entry)
   match Journal.append(entry) {
@@ -89,6 +175,27 @@ pub fn History.save(edit self, entry: Entry) {
 
 // Records what a person found out about an unconfirmed notice.
 pub fn History.settle(edit self, connection: Str, start: Moment, was_sent: Bool, now: Moment) {
+  // It changes only that notice. One that's settled as sent keeps the time of its attempt.
+  spec was = (old self).record_of(connection)
+  claim if succeeds {
+    any index, notice in was.notices {
+      is_unconfirmed(notice, start)
+        and @record_of(connection).notices
+          == if was_sent {
+            was.notices.with_item_at(index, Notice { ..notice, delivery: :sent })
+          } else {
+            was.notices.without(index)
+          }
+    }
+  }
+
+  claim if succeeds {
+    last Journal.append(entry) returned :saved and @follows(old self, entry)
+  }
+
+  // Any unconfirmed notice can be settled, and nothing else can.
+  claim (Journal.append called) == any notice in was.notices { is_unconfirmed(notice, start) }
+
   record = @records.get(connection) else fail Conflict.nothing_unconfirmed
   attempted_at = record.notices[unconfirmed_index(record, start)].at
   outcome = Outcome { connection, start, at: now, note: "settled by hand at {now}" }
@@ -98,6 +205,10 @@ pub fn History.settle(edit self, connection: Str, start: Moment, was_sent: Bool,
 }
 
 pub fn History.apply(edit self, entry: Entry) {
+  claim succeeds == entry.fits((old self).record_of(entry.connection()))
+  claim if succeeds { @follows(old self, entry) }
+  claim if fails { identical(self, old self) }
+
   match entry {
     :breach(breach) => {
       @records.get_or_insert(breach.connection, Record {}).breaches.push(breach.event)
