@@ -39,7 +39,7 @@ spec fn Event.peaks_in(self, part: Event) -> Bool {
   @start <= part.start and part.end <= @end and part.peak == @peak and part.cap == @cap
 }
 
-spec fn is_during(events: [Event], moment: Moment) -> Bool {
+pub spec fn is_during(events: [Event], moment: Moment) -> Bool {
   any event in events { event.start <= moment < event.end }
 }
 

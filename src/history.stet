@@ -2,7 +2,7 @@
 import error
 import io
 import json { Json }
-import ./events { Event }
+import ./events { Event, is_during }
 import ./notices { Level, Notice, Record }
 
 // Each `sending` is followed by a `sent` or a `not_sent`, unless the outcome was never learned.
@@ -135,6 +135,24 @@ pub fn History.unconfirmed(self) -> List<(Text, Notice)> {
 
 // Returns the entries that would record these breaches, leaving out what's already recorded.
 pub fn History.news_in(self, breaches: Map<Text, List<Event>>) -> List<Entry> {
+  // Each event is either news, or inside one that's recorded with as high a peak.
+  claim every connection, found in breaches {
+    every event in events.merge(found) {
+      result.has(:breach(Breach { connection, event }))
+        or any past in events.merge(@record_of(connection).breaches) { past.includes(event) }
+    }
+  }
+
+  // Nothing else is news, so a rerun adds nothing.
+  claim every entry in result {
+    entry is :breach(breach)
+      and breaches.get(breach.connection) is some(found)
+      and events.merge(found).has(breach.event)
+      and every past in events.merge(@record_of(breach.connection).breaches) {
+        not past.includes(breach.event)
+      }
+  }
+
   var entries = List<Entry>()
   for connection, found in breaches {
     known = if @records.get(connection) is some(record) {
@@ -151,6 +169,87 @@ pub fn History.news_in(self, breaches: Map<Text, List<Event>>) -> List<Entry> {
   }
 
   entries
+}
+
+// Saves whatever the history lacks of these breaches, which are by connection.
+pub fn History.save_breaches(edit self, breaches: Map<Text, List<Event>>) {
+  // A connection is then in breach at just the moments that it was before, or was found to be.
+  claim if succeeds {
+    every connection: Text {
+      every moment: Moment {
+        is_during(@record_of(connection).breaches, moment)
+          == (is_during((old self).record_of(connection).breaches, moment)
+            or is_during(breaches.get(connection) else [], moment))
+      }
+    }
+  }
+
+  // No peak is lost either.
+  claim if succeeds {
+    every connection, found in breaches {
+      every event in events.merge(found) {
+        @record_of(connection).breaches.has(event)
+          or any past in events.merge((old self).record_of(connection).breaches) {
+            past.includes(event)
+          }
+      }
+    }
+  }
+
+  claim every connection: Text {
+    @record_of(connection).notices == (old self).record_of(connection).notices
+  }
+
+  spec was = self
+  news = @news_in(breaches)
+  prove every connection: Text {
+    every moment: Moment {
+      if reports(news, connection, moment) { is_during(breaches.get(connection) else [], moment) }
+    }
+  }
+
+  prove every _, found in breaches {
+    every moment: Moment {
+      if is_during(found, moment) { is_during(events.merge(found), moment) }
+    }
+  }
+
+  prove every connection, found in breaches {
+    every moment: Moment {
+      if is_during(found, moment) {
+        reports(news, connection, moment) or is_during(was.record_of(connection).breaches, moment)
+      }
+    }
+  }
+
+  for at, entry in news {
+    invariant every connection: Text {
+      @record_of(connection).notices == was.record_of(connection).notices
+    }
+
+    invariant every connection: Text {
+      every moment: Moment {
+        is_during(@record_of(connection).breaches, moment)
+          == (is_during(was.record_of(connection).breaches, moment)
+            or reports(news[..at], connection, moment))
+      }
+    }
+
+    invariant every saved in news[..at] {
+      if saved is :breach(breach) { @record_of(breach.connection).breaches.has(breach.event) }
+    }
+
+    @save(entry)
+  }
+}
+
+// Returns true if one of the entries says that the connection was in breach at that moment.
+spec fn reports(entries: [Entry], connection: Text, moment: Moment) -> Bool {
+  any entry in entries {
+    entry is :breach(breach)
+      and breach.connection == connection
+      and breach.event.start <= moment < breach.event.end
+  }
 }
 
 // Adds the entry here and in the journal. The run has to stop if this fails.

@@ -11,7 +11,7 @@ pub data Week { connections: Connections, findings: Findings, letterhead: Letter
 
 // Returns true if nothing is left for the officer to look into.
 pub fn run(edit past: History, week: Week) -> Bool {
-  for entry in past.news_in(week.findings.breaches) { past.save(entry) }
+  past.save_breaches(week.findings.breaches)
   sent_count = send_all(edit past, owed_letters(past, week))
   owed_count = past.owed_count()
   print_summary(week, "{sent_count.with_noun("notice", "notices")} sent, {owed_count} still owed")
