@@ -22,7 +22,14 @@ pub data Findings {
   unknown_connections: Set<Text> = Set(),
 }
 
+spec fn Findings.breaches_of(self, connection: Str) -> [Event] { @breaches.get(connection) else [] }
+
 pub fn read_connections(path: Path) -> Connections {
+  // Each connection is filed under its own name.
+  claim if succeeds {
+    every id, connection in result { connection.id == id }
+  }
+
   var connections = Connections()
   for_each_row<Connection>(path, connection => {
     if connections.has(connection.id) {
@@ -37,6 +44,18 @@ pub fn read_connections(path: Path) -> Connections {
 
 // Fails at the first bad row. Skipping it could split one event in two, each with its own notice.
 pub fn find_breaches(paths: [Path], connections: Connections, now: Moment) -> Findings {
+  // Every breach is over its own connection's cap, and has ended.
+  claim if succeeds {
+    every id, found in result.breaches {
+      every event in found {
+        connections.get(id) is some(connection) and event.cap == connection.cap and event.end <= now
+      }
+    }
+  }
+
+  // No interval that was refused is passed over.
+  claim if succeeds { Findings.add never failed }
+
   var findings = Findings {}
   for path in paths {
     for_each_row<Interval>(path, interval => findings.add(interval, connections, now))
@@ -46,6 +65,27 @@ pub fn find_breaches(paths: [Path], connections: Connections, now: Moment) -> Fi
 }
 
 fn Findings.add(edit self, interval: Interval, connections: Connections, now: Moment) {
+  claim succeeds == (interval.start < interval.end <= now)
+
+  // An interval is a breach exactly if it's over its own connection's cap.
+  claim if succeeds {
+    @breaches_of(interval.connection)
+      == (old self).breaches_of(interval.connection) + interval.as_breaches(connections)
+  }
+
+  claim every other: Text {
+    other == interval.connection or @breaches.get(other) == (old @breaches).get(other)
+  }
+
+  // One that has no cap to be judged by is reported.
+  claim if succeeds {
+    every id: Text {
+      @unknown_connections.has(id)
+        == ((old @unknown_connections).has(id)
+          or (id == interval.connection and not connections.has(id)))
+    }
+  }
+
   if interval.end <= interval.start { fail BadRow { problem: "the end isn't after the start" } }
   if interval.end > now { fail BadRow { problem: "the interval ends in the future" } }
 
@@ -56,8 +96,14 @@ fn Findings.add(edit self, interval: Interval, connections: Connections, now: Mo
   }
 
   if events.breach(interval.start, interval.end, interval.export, connection.cap) is some(breach) {
-    @breaches.get_or_insert(connection.id, []).push(breach)
+    @breaches.get_or_insert(interval.connection, []).push(breach)
   }
+}
+
+spec fn Interval.as_breaches(self, connections: Connections) -> [Event] {
+  connection = connections.get(@connection) else return []
+  if @end <= @start or @export <= connection.cap { return [] }
+  [Event { start: @start, end: @end, peak: @export, cap: connection.cap }]
 }
 
 data BadRow { problem: LogLine }
