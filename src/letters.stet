@@ -10,6 +10,17 @@ pub data Letterhead { sender: smtp.Address, zone: zone.Zone }
 
 // Returns none if the owner's address isn't valid.
 pub fn Letterhead.write(self, connection: Connection, due: Due) -> smtp.Mail? {
+  claim (result is none) == (smtp.Address.parse_international(connection.email) is none)
+
+  // It goes to the owner alone, and its subject says which kind of notice it is.
+  claim if result is some(mail) {
+    mail.to is [owner]
+      and owner.address.as_str() == connection.email
+      and mail.cc.is_empty()
+      and mail.bcc.is_empty()
+      and mail.subject == "Export cap {due.level.title} for connection {connection.id}"
+  }
+
   address = try smtp.Address.parse_international(connection.email)
   text = """
     Dear {if connection.owner.is_empty() { "owner" } else { connection.owner }},

@@ -19,6 +19,9 @@ import ./weekly { Week }
 claim never uses Mailer except [sending.send]
 claim never uses network except [sending.send, relay.Relay.close]
 
+// Only the weekly run sends notices, so its claims are about all of them.
+claim never uses sending.send except [weekly.run]
+
 // Finds export-cap breaches in meter data, and emails their owners.
 data Options {
   history: cli.File,  // the file that keeps past events and notices

@@ -15,15 +15,18 @@ pub data Letter { connection: Text, due: Due, to: Text, mail: smtp.Mail }
 // The attempt is saved first. If the run dies after that, the notice stays unconfirmed for a person
 // to look into, and isn't sent again.
 pub fn send(edit past: History, letter: Letter) -> Reply {
-  claim before Mailer.send(_) {
-    last Journal.append(entry) returned :saved
+  claim before Mailer.send(mail) {
+    mail == letter.mail
+      and last Journal.append(entry) returned :saved
       and entry is :sending(attempt)
       and attempt.connection == letter.connection
       and attempt.event == letter.due.event
       and attempt.level == letter.due.level
+      and attempt.to == letter.to
   }
 
   claim Mailer.send.calls.size <= 1
+  claim if succeeds { Mailer.send called }
 
   // A notice is recorded as sent, or as owed again, only on the relay's word.
   claim before Journal.append(entry) {

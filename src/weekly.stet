@@ -11,12 +11,49 @@ pub data Week { connections: Connections, findings: Findings, letterhead: Letter
 
 // Returns true if nothing is left for the officer to look into.
 pub fn run(edit past: History, week: Week) -> Bool {
+  // The week's breaches are saved first, and every letter is for a notice that's then owed.
+  claim before sending.send(_, letter) {
+    any History.save_breaches(saved, found) returned _ {
+      identical(found, week.findings.breaches) and is_owed(letter, saved, week)
+    }
+  }
+
+  // It tries every owed notice that has an address, unless the relay itself is in trouble.
+  claim if succeeds {
+    is_relay_in_trouble() or any owed_letters(_, _) returned owed { has_tried(owed) }
+  }
+
+  claim before owed_letters(known, given) {
+    any History.save_breaches(saved, found) returned _ {
+      identical(found, week.findings.breaches)
+        and identical(known, saved)
+        and identical(given, week)
+    }
+  }
+
   past.save_breaches(week.findings.breaches)
   sent_count = send_all(edit past, owed_letters(past, week))
   owed_count = past.owed_count()
   print_summary(week, "{sent_count.with_noun("notice", "notices")} sent, {owed_count} still owed")
   has_loose_ends = report_loose_ends(past, week)
   owed_count == 0 and not has_loose_ends
+}
+
+// Returns true if the letter is the email for one of its connection's owed notices, to its owner.
+spec fn is_owed(letter: Letter, past: History, week: Week) -> Bool {
+  past.records.get(letter.connection) is some(record)
+    and record.due().has(letter.due)
+    and week.connections.get(letter.connection) is some(connection)
+    and letter.to == connection.email
+    and week.letterhead.write(connection, letter.due) == letter.mail
+}
+
+spec fn is_relay_in_trouble() -> Bool { last sending.send returned :unavailable(_) | :unknown(_) }
+
+spec fn has_tried(owed: [Letter]) -> Bool {
+  every letter in owed {
+    any sending.send(_, tried) returned _ { tried == letter }
+  }
 }
 
 // Lists the notices that `run` would send, and returns what it would if they were all accepted.
@@ -34,6 +71,18 @@ pub fn preview(take past: History, week: Week) -> Bool {
 
 // Reports the notices that can't be addressed. They stay owed until the connections file is mended.
 fn owed_letters(past: History, week: Week) -> List<Letter> {
+  claim every letter in result { is_owed(letter, past, week) }
+
+  // Only a notice that has no address is left out.
+  claim every id, record in past.records {
+    every due in record.due() {
+      if week.connections.get(id) is some(connection)
+          and week.letterhead.write(connection, due) is not none {
+        any letter in result { letter.connection == id and letter.due == due }
+      }
+    }
+  }
+
   var owed = List<Letter>()
   for id, record in past.records {
     for due in record.due() {
@@ -57,8 +106,12 @@ fn owed_letters(past: History, week: Week) -> List<Letter> {
 // Returns how many were sent. It stops if the relay itself is in trouble, so that one fault can't
 // leave every notice unconfirmed.
 fn send_all(edit past: History, owed: [Letter]) -> Int {
+  claim if succeeds { is_relay_in_trouble() or has_tried(owed) }
+
   var sent_count = 0
-  for letter in owed {
+  for at, letter in owed {
+    invariant has_tried(owed[..at])
+
     match sending.send(edit past, letter) {
       :accepted => {
         sent_count += 1
