@@ -65,6 +65,18 @@ pub spec fn History.record_of(self, connection: Str) -> Record {
   @records.get(connection) else Record {}
 }
 
+// Returns true if none of the connection's notices overlaps or touches the event.
+pub spec fn History.is_untold(self, connection: Str, event: Event) -> Bool {
+  every notice in @record_of(connection).notices { are_apart(notice.event, event) }
+}
+
+// Returns true if each notice in `was` is still here, unchanged.
+pub spec fn History.keeps_notices_of(self, was: History) -> Bool {
+  every connection: Text {
+    was.record_of(connection).notices.is_prefix_of(@record_of(connection).notices)
+  }
+}
+
 spec fn Entry.connection(self) -> Text {
   match self {
     :breach(breach) => breach.connection

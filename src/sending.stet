@@ -38,6 +38,22 @@ pub fn send(edit past: History, letter: Letter) -> Reply {
     }
   }
 
+  // Nothing is sent about an event that has a notice, and afterward this one has, unless the relay
+  // said that it sent nothing.
+  claim before Mailer.send(_) { (old past).is_untold(letter.connection, letter.due.event) }
+  claim if succeeds {
+    past.is_untold(letter.connection, letter.due.event) == (result is :refused(_) | :unavailable(_))
+  }
+
+  claim if succeeds and result is :refused(_) | :unavailable(_) {
+    last Mailer.send returned :ok(:refused(_) | :unavailable(_))
+  }
+
+  claim past.keeps_notices_of(old past)
+  claim every connection: Text {
+    past.record_of(connection).breaches == (old past).record_of(connection).breaches
+  }
+
   Letter { connection, due: Due { event, level }, to, mail } = letter
   past.save(:sending(Attempt { connection, event, level, to, at: Clock.now() }))
 

@@ -1,9 +1,11 @@
 // The weekly run: records the new events, sends what's owed, and reports what's left.
 import io
 import printf
-import ./history { History, Journal }
+import smtp
+import ./history { History, Journal, are_apart }
 import ./inputs { Connections, Findings }
 import ./letters { Letterhead }
+import ./notices { Due }
 import ./report
 import ./sending { Letter, Mailer }
 
@@ -31,6 +33,16 @@ pub fn run(edit past: History, week: Week) -> Bool {
     }
   }
 
+  // Together, these say that an event is notified once however often this runs. A run sends nothing
+  // about an event that had a notice, or twice about any, and it keeps every notice, old or new.
+  claim before sending.send(_, letter) { (old past).is_untold(letter.connection, letter.due.event) }
+  claim before sending.send(_, letter) {
+    every sending.send(_, earlier) returned _ { are_unrelated(earlier, letter) }
+  }
+
+  claim past.keeps_notices_of(old past)
+  claim has_every_attempt(past)
+
   past.save_breaches(week.findings.breaches)
   sent_count = send_all(edit past, owed_letters(past, week))
   owed_count = past.owed_count()
@@ -43,9 +55,47 @@ pub fn run(edit past: History, week: Week) -> Bool {
 spec fn is_owed(letter: Letter, past: History, week: Week) -> Bool {
   past.records.get(letter.connection) is some(record)
     and record.due().has(letter.due)
-    and week.connections.get(letter.connection) is some(connection)
+    and is_to_owner(letter, week)
+}
+
+spec fn is_to_owner(letter: Letter, week: Week) -> Bool {
+  week.connections.get(letter.connection) is some(connection)
     and letter.to == connection.email
     and week.letterhead.write(connection, letter.due) == letter.mail
+}
+
+// Returns true if there's a letter for each of a connection's notices, unless it has no address.
+spec fn has_letters(owed: [Letter], id: Str, dues: [Due], week: Week) -> Bool {
+  if week.connections.get(id) is some(connection)
+      and smtp.Address.parse_international(connection.email) is not none {
+    every due in dues {
+      any letter in owed { letter.connection == id and letter.due == due }
+    }
+  }
+}
+
+spec fn is_in_order(dues: [Due]) -> Bool {
+  every later in 0..dues.size {
+    every earlier in 0..later { dues[earlier].event.end < dues[later].event.start }
+  }
+}
+
+spec fn are_all_unrelated(owed: [Letter]) -> Bool {
+  every later in 0..owed.size {
+    every earlier in 0..later { are_unrelated(owed[earlier], owed[later]) }
+  }
+}
+
+spec fn are_unrelated(one: Letter, other: Letter) -> Bool {
+  one.connection != other.connection or are_apart(one.due.event, other.due.event)
+}
+
+// Returns true if the history has a notice for each letter so far that may have gone out.
+spec fn has_every_attempt(past: History) -> Bool {
+  every sending.send(_, letter) returned reply {
+    reply is :refused(_) | :unavailable(_)
+      or not past.is_untold(letter.connection, letter.due.event)
+  }
 }
 
 spec fn is_relay_in_trouble() -> Bool { last sending.send returned :unavailable(_) | :unknown(_) }
@@ -69,48 +119,77 @@ pub fn preview(take past: History, week: Week) -> Bool {
   past.owed_count() == owed.size and not has_loose_ends
 }
 
-// Reports the notices that can't be addressed. They stay owed until the connections file is mended.
 fn owed_letters(past: History, week: Week) -> List<Letter> {
   claim every letter in result { is_owed(letter, past, week) }
+  claim every letter in result { past.is_untold(letter.connection, letter.due.event) }
+  claim are_all_unrelated(result)
 
   // Only a notice that has no address is left out.
-  claim every id, record in past.records {
-    every due in record.due() {
-      if week.connections.get(id) is some(connection)
-          and week.letterhead.write(connection, due) is not none {
-        any letter in result { letter.connection == id and letter.due == due }
-      }
-    }
-  }
+  claim every id, record in past.records { has_letters(result, id, record.due(), week) }
 
   var owed = List<Letter>()
   for id, record in past.records {
-    for due in record.due() {
-      connection = week.connections.get(id) else {
-        Log.line("can't send the {report.due_line(id, due)}: the connection isn't listed")
-        continue
-      }
-
-      mail = week.letterhead.write(connection, due) else {
-        Log.line("can't send the {report.due_line(id, due)}: bad address {connection.email}")
-        continue
-      }
-
-      owed.push(Letter { connection: id, due, to: connection.email, mail })
+    invariant are_all_unrelated(owed)
+    invariant every letter in owed { not _rest.has(letter.connection) }
+    invariant every letter in owed { is_owed(letter, past, week) }
+    invariant every letter in owed { past.is_untold(letter.connection, letter.due.event) }
+    invariant every done, listed in past.records {
+      _rest.has(done) or has_letters(owed, done, listed.due(), week)
     }
+
+    owed.append(letters_to(id, record.due(), week))
   }
 
   owed
+}
+
+// Reports the notices that can't be addressed. They stay owed until the connections file is mended.
+fn letters_to(id: Str, dues: [Due], week: Week) -> List<Letter> {
+  claim every letter in result {
+    letter.connection == id and dues.has(letter.due) and is_to_owner(letter, week)
+  }
+
+  claim has_letters(result, id, dues, week)
+  claim if is_in_order(dues) { are_all_unrelated(result) }
+
+  var written = List<Letter>()
+  for at, due in dues {
+    invariant every letter in written {
+      letter.connection == id and dues[..at].has(letter.due) and is_to_owner(letter, week)
+    }
+
+    invariant has_letters(written, id, dues[..at], week)
+    invariant if is_in_order(dues) { are_all_unrelated(written) }
+
+    connection = week.connections.get(id) else {
+      Log.line("can't send the {report.due_line(id, due)}: the connection isn't listed")
+      continue
+    }
+
+    mail = week.letterhead.write(connection, due) else {
+      Log.line("can't send the {report.due_line(id, due)}: bad address {connection.email}")
+      continue
+    }
+
+    written.push(Letter { connection: id, due, to: connection.email, mail })
+  }
+
+  written
 }
 
 // Returns how many were sent. It stops if the relay itself is in trouble, so that one fault can't
 // leave every notice unconfirmed.
 fn send_all(edit past: History, owed: [Letter]) -> Int {
   claim if succeeds { is_relay_in_trouble() or has_tried(owed) }
+  claim past.keeps_notices_of(old past)
+  claim has_every_attempt(past)
 
   var sent_count = 0
   for at, letter in owed {
     invariant has_tried(owed[..at])
+    invariant past.keeps_notices_of(old past)
+    invariant has_every_attempt(past)
+    invariant every sending.send(_, tried) returned _ { owed[..at].has(tried) }
 
     match sending.send(edit past, letter) {
       :accepted => {
