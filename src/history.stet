@@ -77,6 +77,12 @@ pub spec fn History.keeps_notices_of(self, was: History) -> Bool {
   }
 }
 
+pub spec fn History.has_breaches_of(self, was: History) -> Bool {
+  every connection: Text {
+    @record_of(connection).breaches == was.record_of(connection).breaches
+  }
+}
+
 spec fn Entry.connection(self) -> Text {
   match self {
     :breach(breach) => breach.connection
@@ -128,6 +134,8 @@ pub spec fn History.follows(self, was: History, entry: Entry) -> Bool {
 }
 
 pub fn History.owed_count(self) -> Int {
+  claim (result == 0) == every _, record in @records { record.due().is_empty() }
+
   var count = 0
   for _, record in @records { count += record.due().size }
   count
@@ -135,6 +143,14 @@ pub fn History.owed_count(self) -> Int {
 
 // Returns each unconfirmed notice with its connection.
 pub fn History.unconfirmed(self) -> List<(Text, Notice)> {
+  claim every connection, record in @records {
+    every notice in record.notices { notice.delivery is :sent or result.has((connection, notice)) }
+  }
+
+  claim every (connection, notice) in result {
+    notice.delivery is :unconfirmed and @record_of(connection).notices.has(notice)
+  }
+
   var found = List<(Text, Notice)>()
   for connection, record in @records {
     for notice in record.notices {
@@ -183,18 +199,20 @@ pub fn History.news_in(self, breaches: Map<Text, List<Event>>) -> List<Entry> {
   entries
 }
 
-// Saves whatever the history lacks of these breaches, which are by connection.
-pub fn History.save_breaches(edit self, breaches: Map<Text, List<Event>>) {
-  // A connection is then in breach at just the moments that it was before, or was found to be.
-  claim if succeeds {
-    every connection: Text {
-      every moment: Moment {
-        is_during(@record_of(connection).breaches, moment)
-          == (is_during((old self).record_of(connection).breaches, moment)
-            or is_during(breaches.get(connection) else [], moment))
-      }
+// Returns true if each connection is in breach at just the moments that it is in `was` or `found`.
+pub spec fn History.has_gained(self, was: History, found: Map<Text, List<Event>>) -> Bool {
+  every connection: Text {
+    every moment: Moment {
+      is_during(@record_of(connection).breaches, moment)
+        == (is_during(was.record_of(connection).breaches, moment)
+          or is_during(found.get(connection) else [], moment))
     }
   }
+}
+
+// Saves whatever the history lacks of these breaches, which are by connection.
+pub fn History.save_breaches(edit self, breaches: Map<Text, List<Event>>) {
+  claim if succeeds { @has_gained(old self, breaches) }
 
   // No peak is lost either.
   claim if succeeds {

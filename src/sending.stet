@@ -49,10 +49,7 @@ pub fn send(edit past: History, letter: Letter) -> Reply {
     last Mailer.send returned :ok(:refused(_) | :unavailable(_))
   }
 
-  claim past.keeps_notices_of(old past)
-  claim every connection: Text {
-    past.record_of(connection).breaches == (old past).record_of(connection).breaches
-  }
+  claim past.keeps_notices_of(old past) and past.has_breaches_of(old past)
 
   Letter { connection, due: Due { event, level }, to, mail } = letter
   past.save(:sending(Attempt { connection, event, level, to, at: Clock.now() }))

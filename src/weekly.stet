@@ -43,6 +43,17 @@ pub fn run(edit past: History, week: Week) -> Bool {
   claim past.keeps_notices_of(old past)
   claim has_every_attempt(past)
 
+  // No breach is left out of the history, and none is made up.
+  claim if succeeds { past.has_gained(old past, week.findings.breaches) }
+
+  // All is clear exactly if every interval had a cap, and every event's notice is known to be sent.
+  claim if succeeds {
+    result
+      == (week.findings.unknown_connections.is_empty()
+        and is_all_confirmed(past)
+        and every _, record in past.records { record.due().is_empty() })
+  }
+
   past.save_breaches(week.findings.breaches)
   sent_count = send_all(edit past, owed_letters(past, week))
   owed_count = past.owed_count()
@@ -95,6 +106,12 @@ spec fn has_every_attempt(past: History) -> Bool {
   every sending.send(_, letter) returned reply {
     reply is :refused(_) | :unavailable(_)
       or not past.is_untold(letter.connection, letter.due.event)
+  }
+}
+
+spec fn is_all_confirmed(past: History) -> Bool {
+  every _, record in past.records {
+    every notice in record.notices { notice.delivery is :sent }
   }
 }
 
@@ -181,13 +198,13 @@ fn letters_to(id: Str, dues: [Due], week: Week) -> List<Letter> {
 // leave every notice unconfirmed.
 fn send_all(edit past: History, owed: [Letter]) -> Int {
   claim if succeeds { is_relay_in_trouble() or has_tried(owed) }
-  claim past.keeps_notices_of(old past)
+  claim past.keeps_notices_of(old past) and past.has_breaches_of(old past)
   claim has_every_attempt(past)
 
   var sent_count = 0
   for at, letter in owed {
     invariant has_tried(owed[..at])
-    invariant past.keeps_notices_of(old past)
+    invariant past.keeps_notices_of(old past) and past.has_breaches_of(old past)
     invariant has_every_attempt(past)
     invariant every sending.send(_, tried) returned _ { owed[..at].has(tried) }
 
@@ -211,11 +228,17 @@ fn send_all(edit past: History, owed: [Letter]) -> Int {
 
 // Returns true if there were any.
 fn report_loose_ends(past: History, week: Week) -> Bool {
+  claim result == not (week.findings.unknown_connections.is_empty() and is_all_confirmed(past))
+
   for id in week.findings.unknown_connections {
     Log.line("connection {id} isn't listed, so its intervals weren't checked")
   }
 
   unconfirmed = past.unconfirmed()
+  prove if unconfirmed.first() is some((id, notice)) {
+    past.record_of(id).notices.has(notice) and not is_all_confirmed(past)
+  }
+
   for (id, notice) in unconfirmed { Log.line(report.unconfirmed_line(id, notice)) }
   if not unconfirmed.is_empty() {
     Log.line("look for each unconfirmed notice in the relay's log, and then use the settle command")
