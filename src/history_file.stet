@@ -30,6 +30,11 @@ pub HistoryFile is Journal {
   }
 }
 
+pub proof fn entry_reads_back(entry: Entry) {
+  claim json.decode_saved<Entry>(json.encode(entry)) == entry
+  claim not json.encode(entry).has('\n')
+}
+
 pub fn create(path: Path) { io.save_new(path, header) }
 
 pub fn read(path: Path) -> History {
@@ -67,6 +72,11 @@ fn open_existing(path: Path) -> io.File {
 
 // Returns the history, and where its last finished entry ends.
 fn replay(file: io.File) -> (History, Size) {
+  // A line that can't be read or applied is never passed over.
+  claim if succeeds {
+    json.decode_saved never failed and History.apply never failed
+  }
+
   contents = file.read_all()
   lines = without_torn_end(contents).strip_prefix(header)
     else fail error.other("{file.name}: it isn't a history file")
@@ -86,6 +96,10 @@ fn replay(file: io.File) -> (History, Size) {
 // A crash can cut a line short, and a power cut can leave zeros in it. Each line is synced before
 // the next step is taken, so only the last can be torn, and nothing has depended on it.
 fn without_torn_end(contents: [u8]) -> [u8] {
+  // At most one line is dropped.
+  claim result.is_prefix_of(contents)
+  claim every at in result.size..contents.size - 1 { contents[at] != '\n' }
+
   if not contents.ends_with("\n") { return contents[..last_line_start(contents)] }
   start = last_line_start(contents[..contents.size - 1])
   _ = json.parse(contents[start..]) catch _ { return contents[..start] }

@@ -22,6 +22,15 @@ claim never uses network except [sending.send, relay.Relay.close]
 // Only the weekly run sends notices, so its claims are about all of them.
 claim never uses sending.send except [weekly.run]
 
+// A command that saves changes the history in memory and in its file together.
+claim never uses Journal except [history.History.save]
+
+claim never uses history.History.apply except [
+  history.History.save,
+  history_file.replay,
+  weekly.preview,
+]
+
 // Finds export-cap breaches in meter data, and emails their owners.
 data Options {
   history: cli.File,  // the file that keeps past events and notices
