@@ -2,9 +2,10 @@
 import tasks
 import zone
 import server/scenarios {
-  Checkpoint, CommandResult, checkpoint, mail_relay_address, move_clock, read_file, run_command,
-  power_loss, set_disk_fault, set_peer, write_file,
+  Checkpoint, CommandResult, OutgoingCall, checkpoint, mail_relay_address, move_clock, read_file,
+  run_command, power_loss, set_disk_fault, set_peer, write_file,
 }
+import ./model { Email, Model, Reading, Site, Span, slots_per_week }
 import ./strict_relay
 
 const connections = """
@@ -398,4 +399,155 @@ test "nine weekly runs send what a simple model does" (
       expect mails[index].body.contains("Peak:  {peak} kW")
     }
   })
+}
+
+// A reading that reaches the officer `weeks_late`, and ends `slots_early` before its week does.
+data Arrival {
+  site: Site,
+  weeks_late: Int where 0 <= it <= 5,
+  slots_early: Int where 0 <= it < 28,
+  length: Int where 1 <= it <= 4,
+  export: Int where 4 <= it <= 8,
+}
+
+type Arrivals = List<Arrival> where it.size <= 5
+type Cap = Int where 3 <= it <= 6
+type Change = cap(Site, Cap) | owner(Site) | no_address(Site)
+type RelayMood = accepts | refuses | is_down | hangs_up
+
+data WeekPlan {
+  arrivals: Arrivals,
+  repeats_old_data: Bool,
+  change: Change?,
+  settlement: Settlement?,  // of the oldest unconfirmed notice, before the run
+  relay: RelayMood,
+}
+
+fn slot_start(slot: Int) -> Moment { midnight(0) + 6h * slot }
+
+fn slot_text(slot: Int) -> Text { "{Timestamp.of(slot_start(slot))}" }
+
+fn Model.change(edit self, change: Change, week: Int) {
+  match change {
+    :cap(site, cap) => @caps[Int(site)] = cap
+    :owner(site) => @owners[Int(site)] = "{site.name}{week}@home.test"
+    :no_address(site) => @owners[Int(site)] = ""
+  }
+}
+
+fn write_inputs(expected: Model, readings: [Reading]) {
+  sites = Site.all.map(site => {
+    "{site.name},{expected.caps[Int(site)]},,{expected.owners[Int(site)]}\n"
+  })
+
+  rows = readings.map(reading => {
+    "{reading.site.name},{slot_text(reading.start)},{slot_text(reading.end)},{reading.export}\n"
+  })
+
+  write_file("connections.csv", "connection,cap_kw,owner,email\n" + sites.join(""))
+  write_file("week.csv", "connection,start,end,export_kw\n" + rows.join(""))
+}
+
+fn settle_oldest(edit expected: Model, settlement: Settlement) {
+  index = expected.emails.find_where(email => not email.is_confirmed) else return
+  Span { site, start, .. } = expected.emails[index].span
+  expect run_command(
+    "settle --history history {site.name} {slot_text(start)} --as {settlement.name}"
+  ) == CommandResult {}
+  match settlement {
+    :sent => expected.emails[index].is_confirmed = true
+    :unsent => _ = expected.emails.remove(index)
+  }
+}
+
+fn expect_mail(mail: OutgoingCall, email: Email, caps: [Int]) {
+  Span { site, start, end, peak } = email.span
+  expect mail.text.starts_with("MAIL {email.to} ")
+  expect mail.header("subject") == "Export cap {email.kind} for connection {site.name}"
+  expect mail.body.contains("This is a {email.kind}.")
+  expect mail.body.contains(zone.format("Start: %-d %B 2027, %H:00", slot_start(start)))
+  expect mail.body.contains(zone.format("End:   %-d %B 2027, %H:00", slot_start(end)))
+  expect mail.body.contains("Peak:  {peak} kW")
+  expect caps.any(cap => mail.body.contains("Cap:   {cap} kW"))
+}
+
+fn expect_dry_run(sendable: [Email]) {
+  lines = run_command("{weekly_run} --dry-run week.csv").stdout.lines().map(line => copy line)
+  expect lines[..lines.size - 1] == sendable.map(email => {
+    Span { site, start, end, peak } = email.span
+    "would send {email.kind} to {email.to} for {site.name}: {slot_text(start)} to {slot_text(end)}, "
+      + "peak {peak} kW"
+  })
+}
+
+fn expect_run(edit expected: Model, relay: RelayMood, now: Int) {
+  sendable = expected.owed(now).filter(email => not email.to.is_empty())
+  expect_dry_run(sendable)
+
+  (response, taken): (scenarios.PeerResponse, List<Email>) = match relay {
+    :accepts => (:ok, sendable)
+    :refuses => (:status(550), [])
+    :is_down => (:down, [])
+    :hangs_up =>
+      (:drop, sendable.first_items(1).map(email => Email { ..email, is_confirmed: false }))
+  }
+
+  set_peer("relay", response, optional: true)
+  since = checkpoint()
+  result = run_command("{weekly_run} week.csv")
+  mails = since.outgoing_calls("MAIL")
+  expect mails.size == taken.size
+  for index, email in taken {
+    expect_mail(mails[index], email, expected.caps_at_peak(email.span))
+  }
+
+  expected.emails.extend(taken)
+  owed_count = expected.owed(now).size
+  unconfirmed_count = expected.emails.count(email => not email.is_confirmed)
+  expect result.stdout.ends_with(" sent, {owed_count} still owed\n")
+  expect result.stderr.count("the relay refused")
+    == if relay is :refuses { sendable.size } else { 0 }
+  expect result.stderr.count("unconfirmed: the") == unconfirmed_count
+  expect result.exit_code == if owed_count + unconfirmed_count == 0 { 0 } else { 1 }
+}
+
+fn expect_listing(spans: [Span]) {
+  rows = listed_history()[1..].map(row => row.words().list()[..4].join(" "))
+  expect rows == spans.map(span => {
+    "{span.site.name} {slot_text(span.start)} {slot_text(span.end)} {span.peak}"
+  })
+}
+
+// Follows the plans in the tool and in the model, and compares them after each week.
+fn follow(plans: [WeekPlan]) {
+  with_tool(() => {
+    var expected = Model {}, all_readings = List<Reading>()
+    for week, plan in plans {
+      move_clock(24h * 7)
+      week_end = (week + 1) * slots_per_week
+      now = week_end + 1  // 09:00 is in the day's second slot.
+      readings = plan.arrivals.map(arrival => {
+        end = max(
+          week_end - arrival.weeks_late * slots_per_week - arrival.slots_early,
+          arrival.length,
+        )
+        Reading { site: arrival.site, start: end - arrival.length, end, export: arrival.export }
+      })
+
+      all_readings.extend(readings)
+      given = if plan.repeats_old_data { all_readings } else { readings }
+      if plan.change is some(change) { expected.change(change, week) }
+      if plan.settlement is some(settlement) { settle_oldest(edit expected, settlement) }
+      write_inputs(expected, given)
+      expected.judge(given)
+      expect_run(edit expected, plan.relay, now)
+      expect_listing(expected.events(now))
+    }
+  })
+}
+
+test "nine weeks of late data, changes and relay trouble go as the model says" (
+  plans: [WeekPlan; 9],
+) with scenarios {
+  follow(plans)
 }

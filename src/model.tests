@@ -1,0 +1,90 @@
+// A slow, plain model of the tool, written from SPEC.md and NOTES.md. It shares no code with it.
+// Time is counted in slots of six hours, and the tool runs partway through a slot.
+pub const slots_per_week = 28
+const thirty_days = 120
+
+pub type Site = a | b
+
+// It runs from the start of slot `start` to the start of slot `end`.
+pub data Reading { site: Site, start: Int, end: Int, export: Int }
+
+pub data Span { site: Site, start: Int, end: Int, peak: Int }
+
+// `at` is the slot in which it was tried.
+pub data Email { span: Span, to: Text, kind: Text, at: Int, is_confirmed: Bool = true }
+
+pub data Model {
+  caps: [Int; 2] = [5, 4],
+  owners: [Text; 2] = ["ann@home.test", "bo@home.test"],  // blank if there's no address
+  breaches: List<(Reading, Int)> = [],                    // each with the cap that it was judged by
+  emails: List<Email> = [],                               // those that were or may have been sent
+}
+
+pub fn Model.judge(edit self, readings: [Reading]) {
+  for reading in readings {
+    cap = @caps[Int(reading.site)]
+    if reading.export > cap { @breaches.push((reading, cap)) }
+  }
+}
+
+// Returns the highest export over the cap in that slot, or 0.
+fn Model.excess(self, site: Site, slot: Int) -> Int {
+  var highest = 0
+  for (reading, _) in @breaches {
+    if reading.site == site and reading.start <= slot < reading.end {
+      highest = max(highest, reading.export)
+    }
+  }
+
+  highest
+}
+
+// The sites come in the order of their first breaches, and each one's events from oldest to newest.
+pub fn Model.events(self, now: Int) -> List<Span> {
+  var sites = List<Site>(), spans = List<Span>()
+  for (reading, _) in @breaches { sites.push_unique(reading.site) }
+  for site in sites {
+    var start = 0, peak = 0
+    for slot in 0..=now {
+      excess = @excess(site, slot)
+      if excess == 0 and peak > 0 { spans.push(Span { site, start, end: slot, peak }) }
+      if excess == 0 { (start, peak) = (slot + 1, 0) } else { peak = max(peak, excess) }
+    }
+  }
+
+  spans
+}
+
+// There are several if the same peak was judged by different caps.
+pub fn Model.caps_at_peak(self, span: Span) -> List<Int> {
+  @breaches
+    .filter(((reading, _)) => {
+      reading.site == span.site
+        and span.start <= reading.start < span.end
+        and reading.export == span.peak
+    })
+    .map(((_, cap)) => cap)
+}
+
+pub fn Model.owed(self, now: Int) -> List<Email> {
+  var owed = List<Email>()
+  for span in @events(now) {
+    earlier = @emails.filter(email => email.span.site == span.site)
+    if earlier.any(email => span.start <= email.span.start < span.end) { continue }
+
+    was_warned = earlier.any(email => {
+      email.kind == "warning"
+        and email.is_confirmed
+        and span.start - thirty_days <= email.at < span.start
+    })
+
+    had_breach = @breaches.any(((reading, _)) => {
+      reading.site == span.site and span.start - thirty_days <= reading.end < span.start
+    })
+
+    kind = if was_warned and had_breach { "disconnection notice" } else { "warning" }
+    owed.push(Email { span, to: @owners[Int(span.site)], kind, at: now })
+  }
+
+  owed
+}
