@@ -2,8 +2,9 @@
 import tasks
 import zone
 import server/scenarios {
-  Checkpoint, CommandResult, OutgoingCall, checkpoint, mail_relay_address, move_clock, read_file,
-  run_command, power_loss, set_disk_fault, set_peer, write_file,
+  Checkpoint, CommandResult, OutgoingCall, check_all_or_nothing, check_concurrent, start_command,
+  wait, checkpoint, mail_relay_address, move_clock, read_file, run_command, power_loss,
+  set_disk_fault, set_peer, write_file,
 }
 import ./model { Email, Model, Reading, Site, Span, slots_per_week }
 import ./strict_relay
@@ -339,6 +340,60 @@ test "three officers can run the same week at once" with scenarios {
 
     expect results.all(result => result.exit_code == 0)
     expect subjects(since) == [warning_a, warning_b]
+  })
+}
+
+test "settling happens completely or not at all" with scenarios {
+  with_tool(() => {
+    leave_a_warning_unconfirmed()
+    check_all_or_nothing("{settle_a} {each("sent", "unsent")}", reads: [
+      "history --history history",
+    ])
+  })
+}
+
+test "of two officers who settle a notice at once, one is refused" with scenarios {
+  with_tool(() => {
+    leave_a_warning_unconfirmed()
+    check_concurrent("{settle_a} sent", "{settle_a} unsent", reads: ["history --history history"])
+  })
+}
+
+test "a notice can't be settled, or listed as unconfirmed, while it's being sent" with scenarios {
+  with_tool(() => {
+    since = checkpoint()
+    set_peer("relay", :slow(5s))
+    running = start_command("{weekly_run} week1.csv")
+    wait(1s)
+    expect saved_history().contains(`"sending"`) and not saved_history().contains(`"sent"`)
+
+    listing = start_command("history --history history")
+    expect run_command("{settle_a} unsent") == refused("there's no such unconfirmed notice")
+    expect running.wait_for_exit(1m) == 0 and listing.wait_for_exit(1m) == 0
+    expect listing.stdout().count(", sent ") == 2
+    expect subjects(since) == [warning_a, warning_b]
+  })
+}
+
+test "a relay that takes an email and never replies doesn't get it again" with scenarios {
+  with_tool(() => {
+    since = checkpoint()
+    set_peer("relay", :stall)
+    expect start_command("{weekly_run} week1.csv").wait_for_exit(1h) == 1
+    set_peer("relay", :ok)
+    rerun = run_command("{weekly_run} week1.csv")
+    expect rerun.exit_code == 1 and rerun.stderr.starts_with("unconfirmed: the warning for A")
+    expect subjects(since) == [warning_a, warning_b]
+  })
+}
+
+test "whatever fails in two runs in a row, no notice is sent twice or lost silently"
+    with scenarios {
+  with_tool(() => {
+    since = checkpoint()
+    simulate(() => for _ in 0..2 { _ = run_command("{weekly_run} week1.csv") })
+    power_loss()
+    expect_recovery(since)
   })
 }
 
