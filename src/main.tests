@@ -248,6 +248,11 @@ test "the password isn't sent without TLS, or to another host" with scenarios {
   expect strict_relay.heard(main_steps).is_empty()
 }
 
+test "a relay that has no TLS is reported as lacking something" with scenarios {
+  expect run_with_login("", offers_tls: false).stderr
+    .contains("doesn't offer something that's needed")
+}
+
 test "a missing input stops the run before anything is recorded" with scenarios {
   with_tool(() => {
     before = saved_history()

@@ -46,6 +46,12 @@ fn reply_to(result: mail.SendResult) -> Reply {
 
 fn explain(receipt: mail.Receipt) -> Text {
   if receipt.connect_error is some(reason) { return reason.unquoted() }
+
+  // The library gives up after the relay's "250" if that doesn't list a feature that it needs.
+  if receipt.code == 250 {
+    return "it doesn't offer something that's needed, such as TLS, a login or non-ASCII addresses"
+  }
+
   if receipt.code != 0 { return "{receipt.code} {receipt.message}" }
   if not receipt.message.is_empty() { return receipt.message }
   "no usable reply at the SMTP step {receipt.stage.name}"
