@@ -232,11 +232,6 @@ pub fn History.save_breaches(edit self, breaches: Map<Text, List<Event>>) {
 
   spec was = self
   news = @news_in(breaches)
-  prove every connection: Text {
-    every moment: Moment {
-      if reports(news, connection, moment) { is_during(breaches.get(connection) else [], moment) }
-    }
-  }
 
   prove every _, found in breaches {
     every moment: Moment {

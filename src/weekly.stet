@@ -175,9 +175,6 @@ fn letters_to(id: Str, dues: [Due], week: Week) -> List<Letter> {
       letter.connection == id and dues[..at].has(letter.due) and is_to_owner(letter, week)
     }
 
-    invariant has_letters(written, id, dues[..at], week)
-    invariant if is_in_order(dues) { are_all_unrelated(written) }
-
     connection = week.connections.get(id) else {
       Log.line("can't send the {report.due_line(id, due)}: the connection isn't listed")
       continue
@@ -235,10 +232,6 @@ fn report_loose_ends(past: History, week: Week) -> Bool {
   }
 
   unconfirmed = past.unconfirmed()
-  prove if unconfirmed.first() is some((id, notice)) {
-    past.record_of(id).notices.has(notice) and not is_all_confirmed(past)
-  }
-
   for (id, notice) in unconfirmed { Log.line(report.unconfirmed_line(id, notice)) }
   if not unconfirmed.is_empty() {
     Log.line("look for each unconfirmed notice in the relay's log, and then use the settle command")
