@@ -32,6 +32,9 @@ pub fn Event.touches(self, other: Event) -> Bool { @start <= other.end and other
 
 // Returns true if `part` is inside this event, and peaks no higher.
 pub fn Event.includes(self, part: Event) -> Bool {
+  // Both the code and other claims call this, so a slip here would otherwise be in both.
+  claim result == not (part.start < @start or part.end > @end or part.peak > @peak)
+
   @start <= part.start and part.end <= @end and part.peak <= @peak
 }
 

@@ -26,7 +26,17 @@ fn local_relay() -> mail.Relay {
 pub fn Relay.close(edit self) { @session.close() }
 
 pub Relay is Mailer {
-  fn send(edit self, message: smtp.Mail) -> Mailer.send { :ok(reply_to(@session.send(message))) }
+  fn send(edit self, message: smtp.Mail) -> Mailer.send {
+    claim mail.Session.send.calls.size <= 1
+    claim before mail.Session.send(_, sent) { sent == message }
+
+    // An email that may have been sent is never reported as unsent, or as sent.
+    claim (result is :ok(:accepted)) == (last mail.Session.send returned :accepted(_))
+    claim (result is :ok(:refused(_) | :unavailable(_)))
+      == (last mail.Session.send returned :rejected(_) | :retry(_))
+
+    :ok(reply_to(@session.send(message)))
+  }
 }
 
 fn reply_to(result: mail.SendResult) -> Reply {

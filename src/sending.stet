@@ -49,6 +49,15 @@ pub fn send(edit past: History, letter: Letter) -> Reply {
     last Mailer.send returned :ok(:refused(_) | :unavailable(_))
   }
 
+  // An email that the relay took is recorded as sent, and so counts toward escalation.
+  claim if succeeds and last Mailer.send returned :ok(:accepted) {
+    result is :accepted
+      and past.record_of(letter.connection).notices.last() is some(notice)
+      and notice.event == letter.due.event
+      and notice.level == letter.due.level
+      and notice.delivery is :sent
+  }
+
   claim past.keeps_notices_of(old past) and past.has_breaches_of(old past)
 
   Letter { connection, due: Due { event, level }, to, mail } = letter
