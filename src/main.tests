@@ -261,6 +261,16 @@ test "a missing input stops the run before anything is recorded" with scenarios 
   })
 }
 
+test "an interval that hasn't ended yet stops the run before anything is recorded" with scenarios {
+  with_tool(() => {
+    before = saved_history()
+    write_breach("today.csv", "2027-03-01T08:31", "2027-03-01T09:01")
+    expect run_command("{weekly_run} week1.csv today.csv")
+      == refused(`"today.csv": line 2: the interval ends in the future`)
+    expect saved_history() == before
+  })
+}
+
 test "a history is never started by accident, or started again" with scenarios {
   with_tool(() => {
     expect run_command(
@@ -522,7 +532,7 @@ fn settle_oldest(edit expected: Model, settlement: Settlement) {
 
 fn expect_mail(mail: OutgoingCall, email: Email, caps: [Int]) {
   Span { site, start, end, peak } = email.span
-  expect mail.text.starts_with("MAIL {email.to} ")
+  expect mail.text.starts_with("MAIL {email.to} from co@grid.test\r\n")
   expect mail.header("subject") == "Export cap {email.kind} for connection {site.name}"
   expect mail.body.contains("This is a {email.kind}.")
   expect mail.body.contains(zone.format("Start: %-d %B 2027, %H:00", slot_start(start)))
@@ -531,8 +541,10 @@ fn expect_mail(mail: OutgoingCall, email: Email, caps: [Int]) {
   expect caps.any(cap => mail.body.contains("Cap:   {cap} kW"))
 }
 
-fn expect_dry_run(sendable: [Email]) {
-  lines = run_command("{weekly_run} --dry-run week.csv").stdout.lines().map(line => copy line)
+fn expect_dry_run(sendable: [Email], would_be_clear: Bool) {
+  result = run_command("{weekly_run} --dry-run week.csv")
+  expect result.exit_code == if would_be_clear { 0 } else { 1 }
+  lines = result.stdout.lines().map(line => copy line)
   expect lines[..lines.size - 1] == sendable.map(email => {
     Span { site, start, end, peak } = email.span
     "would send {email.kind} to {email.to} for {site.name}: {slot_text(start)} to {slot_text(end)}, "
@@ -542,7 +554,11 @@ fn expect_dry_run(sendable: [Email]) {
 
 fn expect_run(edit expected: Model, relay: RelayMood, now: Int) {
   sendable = expected.owed(now).filter(email => not email.to.is_empty())
-  expect_dry_run(sendable)
+  unaddressed_count = expected.owed(now).size - sendable.size
+  expect_dry_run(
+    sendable,
+    unaddressed_count == 0 and expected.emails.all(email => email.is_confirmed),
+  )
 
   (response, taken): (scenarios.PeerResponse, List<Email>) = match relay {
     :accepts => (:ok, sendable)
@@ -567,15 +583,28 @@ fn expect_run(edit expected: Model, relay: RelayMood, now: Int) {
   expect result.stdout.ends_with(" sent, {owed_count} still owed\n")
   expect result.stderr.count("the relay refused")
     == if relay is :refuses { sendable.size } else { 0 }
+  expect result.stderr.count("bad address") == unaddressed_count
   expect result.stderr.count("unconfirmed: the") == unconfirmed_count
   expect result.exit_code == if owed_count + unconfirmed_count == 0 { 0 } else { 1 }
 }
 
-fn expect_listing(spans: [Span]) {
-  rows = listed_history()[1..].map(row => row.words().list()[..4].join(" "))
-  expect rows == spans.map(span => {
-    "{span.site.name} {slot_text(span.start)} {slot_text(span.end)} {span.peak}"
-  })
+fn expect_listing(expected: Model, now: Int) {
+  (rows, spans) = (listed_history(), expected.events(now))
+  expect rows.size == 1 + spans.size
+  for index, span in spans {
+    row = rows[1 + index]
+    expect row.starts_with(
+      "{span.site.name} {slot_text(span.start)} {slot_text(span.end)} {span.peak} kW"
+    )
+
+    emails = expected.emails_about(span)
+    expect row.ends_with(" owed") == emails.is_empty() and row.count(" UTC") == emails.size
+    for email in emails {
+      delivery = if email.is_confirmed { "sent" } else { "unconfirmed" }
+      day = zone.format("%Y-%m-%d", slot_start(email.at))
+      expect row.contains("{email.kind} to {email.to}, {delivery} {day}")
+    }
+  }
 }
 
 // Follows the plans in the tool and in the model, and compares them after each week.
@@ -601,7 +630,7 @@ fn follow(plans: [WeekPlan]) {
       write_inputs(expected, given)
       expected.judge(given)
       expect_run(edit expected, plan.relay, now)
-      expect_listing(expected.events(now))
+      expect_listing(expected, now)
     }
   })
 }

@@ -66,12 +66,18 @@ pub fn Model.caps_at_peak(self, span: Span) -> List<Int> {
     .map(((_, cap)) => cap)
 }
 
+pub fn Model.emails_about(self, span: Span) -> List<Email> {
+  @emails.filter(
+    email => email.span.site == span.site and span.start <= email.span.start < span.end
+  )
+}
+
 pub fn Model.owed(self, now: Int) -> List<Email> {
   var owed = List<Email>()
   for span in @events(now) {
-    earlier = @emails.filter(email => email.span.site == span.site)
-    if earlier.any(email => span.start <= email.span.start < span.end) { continue }
+    if not @emails_about(span).is_empty() { continue }
 
+    earlier = @emails.filter(email => email.span.site == span.site)
     was_warned = earlier.any(email => {
       email.kind == "warning"
         and email.is_confirmed
