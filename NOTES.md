@@ -44,6 +44,8 @@
   that's listed twice. A row can be up to 1 MiB.
 - Connection names are compared exactly, apart from the spaces around them.
 - A run stops sending when the relay is down or leaves a notice unconfirmed. The rest stay owed.
+- A login is never sent without TLS, or to a host other than the one that it names. `SMTP_LOGIN`
+  with `--no-tls` stops the run.
 - Only `init` starts a history, and it never replaces a file. Commands on one history take turns.
 - A history's last line is dropped, with a message, if a crash left it unfinished or it isn't JSON.
   Any other line that can't be read stops the tool.

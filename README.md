@@ -57,27 +57,61 @@ it, such as a bad row or a full disk. It's always safe to run it again.
 
 ## What's proved
 
-- An interval is a breach exactly if its export is over the cap.
+**Finding events,** from the rows as they were parsed:
+
+- An interval is a breach exactly if its export is over its own connection's cap. A connection that
+  isn't listed is noted as unknown.
 - Merging leaves out no breach, never splits breaches that touch, and never bridges a gap. An
   event's peak is the highest of its breaches.
-- Given a connection's record, an event is owed a notice exactly if no notice so far overlaps or
-  touches it. That's a disconnection notice exactly if a warning was sent, and another breach ended,
-  in the thirty days before the event began.
-- An email goes to the relay only after the history has reported that the attempt was saved. A run
-  then records it as sent only if the attempt is reported to have succeeded, and as owed again only
-  if it's reported to have sent nothing.
+
+**The history,** as a command holds it in memory:
+
+- After a run that ends without an error, a connection is recorded as in breach at just the moments
+  that it was before, or that the run found. No event's peak is lost, and an event that's already
+  recorded isn't saved again.
+- No entry removes a breach or a sent notice, or changes another connection's record. No two of a
+  connection's notices overlap or touch. An entry that would break that is refused at run time.
+- Only an unconfirmed notice can be settled, and that changes no other. One that's settled as sent
+  keeps the time of its attempt.
+
+**Notices,** given the history that a run opened, and the week's breaches and connections:
+
+- An event is owed a notice exactly if no notice so far overlaps or touches it. That's a
+  disconnection notice exactly if a warning was sent, and another breach ended, in the thirty days
+  before the event began.
+- A run saves the week's breaches first. It then sends only notices that are owed, each addressed
+  to its own connection's owner and nobody else. It tries all that have a valid address, unless the
+  relay's trouble or an error stops it.
+- A run sends nothing about an event that already has a notice, and tries none twice. It keeps every
+  notice, and records each new one unless the mail library said that nothing was sent. So a rerun
+  that reads that history back notifies no event again, unless its notice was settled as unsent.
+- An email goes to the relay only after its attempt was written and synced. A run then records it
+  as sent only if the mail library said that the relay accepted it.
+- A run finds that all is clear exactly if nothing is owed or unconfirmed, and no connection was
+  unknown.
 - A dry run sends no email, and never opens the history to change it.
+
+**The history file,** a piece at a time:
+
+- An entry is written as one line of JSON, which decodes to the same entry.
+- A command that opens the file to change it syncs what it keeps, before it goes on.
+- Reading cuts at most one line off the end. Any other line that fails to decode or to apply stops
+  the command.
 
 ## What's only tested
 
-- Reading the CSV files, and matching each interval to its cap.
-- Building each connection's record from the history, and writing the right email to its owner.
-  Nine generated weeks are compared with a simple model.
-- Telling from the relay's replies whether an email was sent.
-- That no notice is sent twice or lost silently from one run to the next, with simulated kills,
-  power cuts, disk and relay failures, and runs at the same time. Each attempt is also checked at
-  run time against the notices in the history.
+- **That the next run reads back the history that the last one saved.** The proofs cover the pieces
+  above, but not splitting the file into lines, the lock or the disk. So that no notice is sent
+  twice or lost silently is also tested with simulated kills, power cuts, disk and relay failures,
+  and with runs and settlements at the same time.
+- Reading the CSV files, and that every row of every file gets judged.
+- That the command line's files and options reach the proved code, and the exit code reports it.
+- The words and figures in an email's body, what's printed, and what a dry run lists.
+- That the mail library reads the relay's replies correctly.
+- Signing in, against a simulated relay that checks the password and that STARTTLS came first.
+- The whole tool against two simple models, for nine generated weeks. One has two connections, late
+  and repeated data, changed caps and owners, and notices that are refused, unconfirmed or settled.
 - Size: a week of half hours for 10,000 connections. By hand, checking 100,000 connections (2 GB)
   took 11 s and 28 MB, before any sending.
 
-Signing in to a relay was only tried by hand.
+The tests' TLS is simulated, so a real handshake with a relay was only tried by hand.
