@@ -230,6 +230,13 @@ pub fn History.save_breaches(edit self, breaches: Map<Text, List<Event>>) {
     @record_of(connection).notices == (old self).record_of(connection).notices
   }
 
+  // Only news is saved.
+  claim before History.save(_, entry) {
+    any History.news_in(known, _) returned entries {
+      identical(known, old self) and entries.has(entry)
+    }
+  }
+
   spec was = self
   news = @news_in(breaches)
 

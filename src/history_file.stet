@@ -47,7 +47,8 @@ pub fn read(path: Path) -> History {
 pub fn open_to_change(path: Path) -> (History, HistoryFile) {
   // What is kept of the file is synced, so a run never acts on an entry that a power cut can undo.
   claim if succeeds {
-    after io.Appender.cut_to(_, _) returned _ { io.Appender.sync returned _ }
+    io.Appender.sync returned _
+      and after io.Appender.cut_to(_, _) returned _ { io.Appender.sync returned _ }
   }
 
   _ = open_existing(path)
