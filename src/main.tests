@@ -305,6 +305,49 @@ test "a half-written last entry is dropped, but a damaged one is refused" with s
   })
 }
 
+// The relay gets A's warning and hangs up, so the attempt is the history's last line.
+fn end_history_with_an_attempt() -> Text {
+  set_peer("relay", :drop)
+  expect run_command("{weekly_run} week1.csv").exit_code == 1
+  set_peer("relay", :ok)
+  saved_history()
+}
+
+test "a history that has lost its final newline still remembers its last notice" with scenarios {
+  with_tool(() => {
+    since = checkpoint()
+    write_file("history", end_history_with_an_attempt().trim_end())
+    expect run_command("{weekly_run} week1.csv").stderr
+      .starts_with("unconfirmed: the warning for A")
+    expect subjects(since) == [warning_a, warning_b]
+    expect listed_history().size == 3
+  })
+}
+
+test "damage at the end of the history stops the run, and nobody is emailed again" with scenarios {
+  with_tool(() => {
+    whole = end_history_with_an_attempt()
+    damaged = each(
+      whole.trim_suffix("\}\n") + "\n",
+      whole.first_bytes(whole.size - 20) + "\u{0}".repeat(4096),
+    )
+
+    write_file("history", damaged)
+    since = checkpoint()
+    result = run_command("{weekly_run} week1.csv")
+    expect subjects(since).is_empty() and saved_history() == damaged
+    expect result.exit_code == 2 and result.stderr.contains("line 4 is damaged")
+  })
+}
+
+test "a command that only reads the history says when it leaves a line out" with scenarios {
+  with_tool(() => {
+    write_file("history", saved_history() + `{"type":"sen`)
+    command = each("history --history history", "{weekly_run} --dry-run week1.csv")
+    expect run_command(command).stderr.contains("a last line that was never finished")
+  })
+}
+
 // Reruns the week with nothing failing. Each owner then has one email, or is reported as
 // unconfirmed, and nobody has two.
 fn expect_recovery(since: Checkpoint) {
