@@ -101,6 +101,11 @@ fn without_torn_end(contents: [u8]) -> [u8] {
   claim result.is_prefix_of(contents)
   claim every at in result.size..contents.size - 1 { contents[at] != '\n' }
 
+  // A line that was written to its end is dropped only if it has zeros in it.
+  claim if result.size < contents.size and contents[contents.size - 1] == '\n' {
+    contents[result.size..].has(0)
+  }
+
   if not contents.ends_with("\n") { return contents[..last_line_start(contents)] }
   start = last_line_start(contents[..contents.size - 1])
   _ = json.parse(contents[start..]) catch _ { return contents[..start] }

@@ -59,3 +59,56 @@ test "a line that's cut off anywhere is dropped, and the next entry takes its pl
   save_breach("C")
   expect io.read_text("history") == header + line_for("A") + line_for("C")
 }
+
+// Returns how many breaches are read from these bytes, or none if they're refused.
+fn breaches_read(contents: [u8]) -> Int? {
+  io.save("history", contents)
+  past = read("history") catch _ { return none }
+  past.records.values().sum(record => record.breaches.size)
+}
+
+// Only zeros can come from a power cut, and the next test has those.
+type NonZero = u8 where it != 0
+type Typo = removed | replaced(NonZero) | inserted(NonZero)
+
+fn expect_typo_to_lose_nothing(connections: [Text], bytes_from_end: Size, typo: Typo) {
+  var contents = copy (header + connections.map(id => line_for(id)).join("")).bytes
+  at = contents.size - 1 - bytes_from_end % contents.size
+  match typo {
+    :removed => _ = contents.remove(at)
+    :replaced(byte) => contents[at] = byte
+    :inserted(byte) => contents.insert(at + 1, byte)
+  }
+
+  expect breaches_read(contents) is none or breaches_read(contents) == connections.size
+}
+
+test "a wrong byte never makes the history forget an entry" (
+  connections: List<Text>,
+  bytes_from_end: u16,
+  typo: Typo,
+) {
+  expect_typo_to_lose_nothing(connections, bytes_from_end, typo)
+}
+
+test "nor does a wrong byte anywhere in its last line, or the newline before that" {
+  byte = each<NonZero>('\n', '"', '}', 'x', 0xff)
+  typo: Typo = each(:removed, :replaced(byte), :inserted(byte))
+  for at in 0..=line_for("B").size { expect_typo_to_lose_nothing(["A", "B"], at, typo) }
+}
+
+test "zeros over more than the last KiB are never taken for one unfinished line" (more: u16) {
+  var contents = copy (header + line_for("A").repeat(60)).bytes
+  zero_count = 1025 + Int(more) % (contents.size - 1024)
+  contents.truncate(contents.size - zero_count)
+  contents.grow_by(zero_count, 0)
+  expect breaches_read(contents) is none
+}
+
+// The other side of the rule: a crash never leaves a history that needs repair by hand.
+test "any entry that's cut short is left out" (entry: Entry) {
+  line = json.encode(entry)
+  for size in 0..line.size {
+    expect breaches_read(concat([header, line_for("A"), line.bytes[..size]])) == 1
+  }
+}
