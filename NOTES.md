@@ -47,5 +47,6 @@
 - A login is never sent without TLS, or to a host other than the one that it names. `SMTP_LOGIN`
   with `--no-tls` stops the run.
 - Only `init` starts a history, and it never replaces a file. Commands on one history take turns.
-- A history's last line is dropped, with a message, if a crash left it unfinished or it isn't JSON.
+- A history's last line is left out, with a message, only if a crash could have left it so: it's cut
+  short, or it has zeros in it and is at most 1 KiB. A whole entry that lacks its newline is kept.
   Any other line that can't be read stops the tool.

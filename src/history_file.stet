@@ -7,6 +7,9 @@ import ./history { Entry, History, Journal }
 // This keeps the tool from writing to some other file, or taking an emptied one for a new history.
 const header = "\{\"type\":\"export_breach_history\"\}\n"
 
+// An entry takes some 250 bytes. A damaged end that's much longer may hide several.
+const max_torn_bytes = 1024
+
 // Other runs wait until this is dropped, so two of them never decide on the same notice.
 pub unique type HistoryFile { log: io.Appender }
 
@@ -40,7 +43,7 @@ pub fn create(path: Path) { io.save_new(path, header) }
 pub fn read(path: Path) -> History {
   file = open_existing(path)
   file.lock(shared: true)
-  replay(file).0
+  replay(file.name, finished_contents(file))
 }
 
 // Returns the history, and the journal to save its changes in.
@@ -53,12 +56,10 @@ pub fn open_to_change(path: Path) -> (History, HistoryFile) {
 
   _ = open_existing(path)
   var log = io.open_appender(path)
-  (past, end) = replay(log.file)
-  if end < log.size {
-    Log.line("{log.file.name}: dropping a last line that was never finished")
-  }
-
-  log.cut_to(end)
+  contents = finished_contents(log.file)
+  past = replay(log.file.name, contents)
+  log.cut_to(contents.size)
+  if not contents.ends_with("\n") { log.add("\n") }
   log.sync()  // A run that was killed may have left an entry that isn't on the disk yet.
   (past, HistoryFile { log })
 }
@@ -71,31 +72,39 @@ fn open_existing(path: Path) -> io.File {
   }
 }
 
-// Returns the history, and where its last finished entry ends.
-fn replay(file: io.File) -> (History, Size) {
+fn replay(name: Str, contents: [u8]) -> History {
   // A line that can't be read or applied is never passed over.
   claim if succeeds {
     json.decode_saved never failed and History.apply never failed
   }
 
-  contents = file.read_all()
-  lines = without_torn_end(contents).strip_prefix(header)
-    else fail error.other("{file.name}: it isn't a history file")
+  lines = contents.strip_prefix(header) else fail error.other("{name}: it isn't a history file")
 
   var past = History.new(), line_number = 1
   for line in lines.split('\n') {
     line_number += 1
     if line.is_empty() { continue }
     past.apply(json.decode_saved<Entry>(line)) catch e {
-      fail error.other("{file.name}: line {line_number} is damaged: {e}")
+      fail error.other("{name}: line {line_number} is damaged: {e}")
     }
   }
 
-  (past, header.size + lines.size)
+  past
 }
 
-// A crash can cut a line short, and a power cut can leave zeros in it. Each line is synced before
-// the next step is taken, so only the last can be torn, and nothing has depended on it.
+fn finished_contents(file: io.File) -> List<u8> {
+  var contents = file.read_all()
+  finished_size = without_torn_end(contents).size
+  if header.size <= finished_size < contents.size {
+    Log.line("{file.name}: leaving out a last line that was never finished")
+  }
+
+  contents.truncate(finished_size)
+  contents
+}
+
+// Each line is synced before the next step is taken, so only the last can be torn, and nothing has
+// depended on it. Any other damage is kept, for `replay` to refuse.
 fn without_torn_end(contents: [u8]) -> [u8] {
   // At most one line is dropped.
   claim result.is_prefix_of(contents)
@@ -106,10 +115,23 @@ fn without_torn_end(contents: [u8]) -> [u8] {
     contents[result.size..].has(0)
   }
 
-  if not contents.ends_with("\n") { return contents[..last_line_start(contents)] }
+  if contents.is_empty() { return contents }
   start = last_line_start(contents[..contents.size - 1])
-  _ = json.parse(contents[start..]) catch _ { return contents[..start] }
-  contents
+  if is_torn(contents[start..]) { contents[..start] } else { contents }
+}
+
+// A crash can cut a line short, and a power cut can leave zeros in it.
+fn is_torn(line: [u8]) -> Bool {
+  if line.has(0) { line.size <= max_torn_bytes } else { line.last() != '\n' and is_cut_short(line) }
+}
+
+// Returns true if the line begins a JSON object, and never gets to its end.
+fn is_cut_short(line: [u8]) -> Bool {
+  for at, byte in line {
+    if byte == '}' and json.find_error(line[..=at], from_request: false) is none { return false }
+  }
+
+  line.trim_partial_char().utf8() is some(text) and json.complete_partial(text) is not none
 }
 
 fn last_line_start(contents: [u8]) -> Size {

@@ -55,9 +55,15 @@ test "a power cut during the run after a killed one leaves a history that can be
 
 test "a line that's cut off anywhere is dropped, and the next entry takes its place" {
   torn = line_for("B")
-  io.save("history", header + line_for("A") + torn.first_bytes(each(0..torn.size)))
+  io.save("history", header + line_for("A") + torn.first_bytes(each(0..torn.size - 1)))
   save_breach("C")
   expect io.read_text("history") == header + line_for("A") + line_for("C")
+}
+
+test "a whole entry that only lacks its newline is kept" {
+  io.save("history", header + line_for("B").trim_end())
+  save_breach("C")
+  expect io.read_text("history") == header + line_for("B") + line_for("C")
 }
 
 // Returns how many breaches are read from these bytes, or none if they're refused.
