@@ -118,3 +118,14 @@ test "any entry that's cut short is left out" (entry: Entry) {
     expect breaches_read(concat([header, line_for("A"), line.bytes[..size]])) == 1
   }
 }
+
+// The disk's blocks have 4,096 bytes, and a failed sync loses a new one for good.
+test "entries that are saved after a failed sync at opening survive a restart" {
+  io.save("history", header + line_for("A").repeat((4096 - header.size) / line_for("A").size))
+  add_unsynced(line_for("B"))
+  Fs.failing_syncs = 1
+  expect open_to_change("history") fails _
+
+  save_breach("C")
+  expect connections_after_power_cut() == ["A", "B", "C"]
+}
