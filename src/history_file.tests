@@ -129,3 +129,17 @@ test "entries that are saved after a failed sync at opening survive a restart" {
   save_breach("C")
   expect connections_after_power_cut() == ["A", "B", "C"]
 }
+
+test "wherever a run was killed and the disk then fails once, what's saved afterward lasts" {
+  line = line_for("A")
+  io.save("history", header + line.repeat(each(1, 25, 26, 27)))
+  add_unsynced(line.first_bytes(each(0, 20, line.size - 1, line.size)))
+  Fs.failing_changes = [each(0..6)]
+  save_breach("B") catch _ {}
+  Fs.failing_changes = []
+
+  save_breach("C")
+  saved = read("history")
+  Disk.restart(each(0..3))
+  expect read("history").records == saved.records and saved.records.has("C")
+}
