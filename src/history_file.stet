@@ -60,8 +60,24 @@ pub fn open_to_change(path: Path) -> (History, HistoryFile) {
   past = replay(log.file.name, contents)
   log.cut_to(contents.size)
   if not contents.ends_with("\n") { log.add("\n") }
-  log.sync()  // A run that was killed may have left an entry that isn't on the disk yet.
+
+  // A run that was killed may have left an entry that isn't on the disk yet.
+  log.sync() catch e {
+    if e.reason is not :changed { replace_with_copy(path, contents) }
+    fail e
+  }
+
   (past, HistoryFile { log })
+}
+
+// What a failed sync has lost still reads back, but no later sync saves it or what's added after
+// it.
+fn replace_with_copy(path: Path, contents: [u8]) {
+  io.save(path, contents) catch e {
+    fail error.other(
+      "{e}. The history may not be on the disk, so replace it with a copy before the next run"
+    )
+  }
 }
 
 // A mistyped name mustn't start an empty history, since every owner would be emailed again.

@@ -143,3 +143,10 @@ test "wherever a run was killed and the disk then fails once, what's saved after
   Disk.restart(each(0..3))
   expect read("history").records == saved.records and saved.records.has("C")
 }
+
+test "if the disk fails again while the history is copied, the officer is told what to do" {
+  io.save("history", header + line_for("A"))
+  Fs.syncs_before_failure = 0
+  expect open_to_change("history") fails error.Error(e) and "{e}".contains("replace it with a copy")
+  expect io.read_text("history") == header + line_for("A")
+}
