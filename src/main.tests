@@ -7,7 +7,7 @@ import server/scenarios {
   set_disk_fault, set_peer, write_file,
 }
 import ./model { Email, Model, Reading, Site, Span, slots_per_week }
-import ./strict_relay
+import ./strict_relay { Silence }
 
 const connections = """
   connection,cap_kw,owner,email
@@ -251,6 +251,40 @@ test "the password isn't sent without TLS, or to another host" with scenarios {
 test "a relay that has no TLS is reported as lacking something" with scenarios {
   expect run_with_login("", offers_tls: false).stderr
     .contains("doesn't offer something that's needed")
+}
+
+// Runs a week with one event for each of these owners, against a relay that goes silent.
+fn run_with_silence(owners: [Text], silence: Silence) -> CommandResult {
+  var listed = "connection,cap_kw,owner,email\n", week = "connection,start,end,export_kw\n"
+  for index, owner in owners {
+    listed.add("N{index},5,,{owner}@home.test\n")
+    week.add("N{index},2027-02-25T11:00:00Z,2027-02-25T11:30:00Z,6\n")
+  }
+
+  files: [(Str, [u8])] = [("connections.csv", listed), ("week.csv", week)]
+  settings: [Str] = ["SMTP={strict_relay.address}", "SMTP_LOGIN=officer:s3cret@127.0.0.1"]
+  var result = CommandResult {}
+  scenarios.run(
+    main,
+    autostart: false,
+    settings: settings,
+    files: files,
+    beside: () => strict_relay.serve(offers_tls: true, silence: silence),
+    () => {
+      expect run_command("init --history history") == CommandResult {}
+      running = start_command("{weekly_run} week.csv")
+      exit_code = running.wait_for_exit(20m) else panic("the run is still waiting")
+      result = CommandResult { exit_code, stdout: running.stdout(), stderr: running.stderr() }
+    },
+  )
+
+  result
+}
+
+test "a relay that greets and then stops answering isn't waited on for every owner" with scenarios {
+  result = run_with_silence(List.filled_by(20, n => "owner{n}"), Silence { command: "MAIL" })
+  expect result.exit_code == 1 and result.stderr.contains("stopped sending")
+  expect result.stdout == "20 intervals read, 0 notices sent, 20 still owed\n"
 }
 
 test "a missing input stops the run before anything is recorded" with scenarios {
