@@ -287,6 +287,22 @@ test "a relay that greets and then stops answering isn't waited on for every own
   expect result.stdout == "20 intervals read, 0 notices sent, 20 still owed\n"
 }
 
+test "wherever the relay goes silent, the run gives up and leaves every notice owed"
+    with scenarios {
+  command = each("EHLO", "STARTTLS", "AUTH", "MAIL", "RCPT", "DATA")
+  silence = Silence { command, hangs_up: each(false, true) }
+  result = run_with_silence(List.filled_by(20, n => "owner{n}"), silence)
+  expect result.exit_code == 1 and result.stderr.contains("stopped sending")
+  expect result.stdout == "20 intervals read, 0 notices sent, 20 still owed\n"
+}
+
+test "silence about one address holds up no other owner" with scenarios {
+  silence = Silence { command: "RCPT TO:<ann@", hangs_up: each(false, true) }
+  owners: List<Text> = each(["ann", "ann", "bo", "cy"], ["ann", "bo", "ann", "cy"])
+  expect run_with_silence(owners, silence).stdout
+    .ends_with("\n4 intervals read, 2 notices sent, 2 still owed\n")
+}
+
 test "a missing input stops the run before anything is recorded" with scenarios {
   with_tool(() => {
     before = saved_history()
