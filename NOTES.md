@@ -43,7 +43,9 @@
   export, one with over six decimal places, an interval that ends in the future, and a connection
   that's listed twice. A row can be up to 1 MiB.
 - Connection names are compared exactly, apart from the spaces around them.
-- A run stops sending when the relay is down or leaves a notice unconfirmed. The rest stay owed.
+- A run stops sending when the relay is down, leaves a notice unconfirmed, or gives no reply about
+  two different addresses in a row. The rest stay owed. Each wait for a reply can take five minutes,
+  or ten once the email has been handed over.
 - A login is never sent without TLS, or to a host other than the one that it names. `SMTP_LOGIN`
   with `--no-tls` stops the run.
 - Only `init` starts a history, and it never replaces a file. Commands on one history take turns.

@@ -5,7 +5,8 @@ import smtp
 import server/mail
 import ./sending { Mailer, Reply }
 
-pub unique type Relay { session: mail.Session }
+// `unanswered` is the last email's address, if the relay gave no reply and didn't take it.
+pub unique type Relay { session: mail.Session, unanswered: Text? = none }
 
 // Nothing connects until the first email is sent.
 pub fn from_settings(uses_tls: Bool) -> Relay {
@@ -35,17 +36,27 @@ pub Relay is Mailer {
     claim (result is :ok(:refused(_) | :unavailable(_)))
       == (last mail.Session.send returned :rejected(_) | :retry(_))
 
-    :ok(reply_to(@session.send(message)))
+    outcome = @session.send(message)
+    to = message.to[0].address.as_str()
+
+    // Silence may be about one address. If the next one gets it too, it's the relay's own trouble.
+    was_silent_to_another = @unanswered is some(other) and other != to
+    @unanswered = if is_unanswered(outcome) { to } else { none }
+    :ok(reply_to(outcome, was_silent_to_another and is_unanswered(outcome)))
   }
 }
 
-fn reply_to(result: mail.SendResult) -> Reply {
+fn is_unanswered(result: mail.SendResult) -> Bool {
+  result is :retry(receipt) and receipt.code == 0
+}
+
+fn reply_to(result: mail.SendResult, has_gone_silent: Bool) -> Reply {
   match result {
     :accepted(_) => :accepted
     :partly_accepted(_) => panic("a notice has one recipient")
     :outcome_unknown(receipt) => :unknown(explain(receipt))
     :rejected(receipt) | :retry(receipt) => {
-      if receipt.is_server_fault {
+      if receipt.is_server_fault or has_gone_silent {
         :unavailable(explain(receipt))
       } else {
         :refused(explain(receipt))
