@@ -34,6 +34,12 @@ test "a spreadsheet's file is read, whatever its offsets and the order of its co
   expect findings_in(header + row).breaches.values() == [[Event { start, end, peak: 6.5, cap: 5 }]]
 }
 
+test "other columns are ignored, even if two of them have the same name" {
+  header = "connection,start,quality,end,quality,export_kw\n"
+  row = "A,2027-01-04T10:00:00Z,good,2027-01-04T10:30:00Z,good,6"
+  expect findings_in(header + row).breaches.has("A")
+}
+
 test "a bad interval is refused with its line" {
   (row, problem) = each(
     ("A,{half_hour},-6", "export_kw must be at least 0"),
