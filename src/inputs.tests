@@ -40,6 +40,24 @@ test "other columns are ignored, even if two of them have the same name" {
   expect findings_in(header + row).breaches.has("A")
 }
 
+type OtherColumn = quality | note | unnamed
+
+test "other columns never change what's found" (first: List<OtherColumn>, last: List<OtherColumn>) {
+  (names_before, names_after) = (first.map(column_name), last.map(column_name))
+  header = (names_before + ["connection,start,end,export_kw"] + names_after).join(",")
+  row = "{"9,".repeat(first.size)}A,{half_hour},6{",9".repeat(last.size)}"
+  expect findings_in("{header}\n{row}") == findings_in("{intervals_header}A,{half_hour},6")
+}
+
+fn column_name(column: OtherColumn) -> Text {
+  if column is :unnamed { "" } else { column.name }
+}
+
+test "a column that's used can't appear twice" {
+  header = "connection,start,end,export_kw,{each("export_kw", " export_kw")}\n"
+  expect refusal(header + "A,{half_hour},1,9") != "accepted"
+}
+
 test "a bad interval is refused with its line" {
   (row, problem) = each(
     ("A,{half_hour},-6", "export_kw must be at least 0"),
