@@ -111,7 +111,10 @@ data BadRow { problem: LogLine }
 fn for_each_row<T: csv.Csv + Owned>(path: Path, handle: fn(T) fails BadRow) {
   file = io.reader(path)
   name = file.name
-  var rows = csv.named_line_reader(',')
+
+  // Only the columns that are used need names of their own, which is checked below.
+  header_rules = csv.HeaderRules { duplicate_names: :first }
+  var rows = csv.named_line_reader_with(csv.Options { header_rules })
   file.each_line(line => match rows.add_line(line) {
     :row => {
       row = rows.decode<T>(csv.RecordOptions { trim_cells: true }) catch e {
@@ -130,8 +133,8 @@ fn for_each_row<T: csv.Csv + Owned>(path: Path, handle: fn(T) fails BadRow) {
 
   // A file with no rows gets this far whatever its header is, and mustn't pass for a clean week.
   for column in csv.column_names<T>() {
-    if not rows.names.any(header => header.trim() == column) {
-      fail error.other("{name}: there's no column {column}")
-    }
+    count = rows.names.count(header => header.trim() == column)
+    if count == 0 { fail error.other("{name}: there's no column {column}") }
+    if count > 1 { fail error.other("{name}: two columns are named {column}") }
   }
 }
