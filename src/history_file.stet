@@ -141,13 +141,13 @@ fn is_torn(line: [u8]) -> Bool {
   if line.has(0) { line.size <= max_torn_bytes } else { line.last() != '\n' and is_cut_short(line) }
 }
 
-// Returns true if the line begins a JSON object, and never gets to its end.
+// Returns true if the line begins a JSON value, and never gets to its end.
 fn is_cut_short(line: [u8]) -> Bool {
-  for at, byte in line {
-    if byte == '}' and json.find_error(line[..=at], from_request: false) is none { return false }
-  }
-
-  line.trim_partial_char().utf8() is some(text) and json.complete_partial(text) is not none
+  text = line.trim_partial_char().utf8() else return false
+  problem = json.find_error(text, from_request: false) else return false
+  before_problem = text.bytes.first_items(problem.offset else 0)
+  has_whole_value = json.find_error(before_problem, from_request: false) is none
+  not has_whole_value and json.complete_partial(text) is not none
 }
 
 fn last_line_start(contents: [u8]) -> Size {

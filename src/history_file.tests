@@ -98,7 +98,7 @@ test "a wrong byte never makes the history forget an entry" (
 }
 
 test "nor does a wrong byte anywhere in its last line, or the newline before that" {
-  byte = each<NonZero>('\n', '"', '}', 'x', 0xff)
+  byte = each<NonZero>('\n', '"', '}', 'x', 0xc3, 0xff)
   typo: Typo = each(:removed, :replaced(byte), :inserted(byte))
   for at in 0..=line_for("B").size { expect_typo_to_lose_nothing(["A", "B"], at, typo) }
 }
@@ -117,6 +117,11 @@ test "any entry that's cut short is left out" (entry: Entry) {
   for size in 0..line.size {
     expect breaches_read(concat([header, line_for("A"), line.bytes[..size]])) == 1
   }
+}
+
+test "a long line that's cut short takes no longer for being full of braces" {
+  torn = line_for("\}".repeat(200_000)).first_bytes(200_000)
+  expect breaches_read(concat([header, line_for("A"), torn])) == 1
 }
 
 // The disk's blocks have 4,096 bytes, and a failed sync loses a new one for good.
