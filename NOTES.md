@@ -12,7 +12,30 @@
    had no chance to act. Five breaches in a connection's first week get five warnings.
 3. **Is there a step between a warning and a disconnection notice?** The spec names none, so there
    is none.
-4. **Does a new owner inherit a warning?** The spec speaks of the connection, so yes.
+4. **Does a new owner inherit a warning?** The spec speaks of the connection, so yes. A notice
+   that's still owed also goes to the new owner.
+5. **Should an old week be judged by the caps that applied then?** The connections file has no
+   dates, so a run uses today's. Rerun a 4 kW week after the cap was lowered from 5 to 3, and the
+   owner is accused of a breach. The alternative is a start date for each cap.
+6. **Should the officer be able to withdraw an event?** Not here. If a cap is mistyped as 0.5 while
+   the relay is down, the notice still goes out after it's corrected. And a notice that's owed to a
+   closed account makes every run exit with 1. The alternative is a `withdraw` command.
+7. **Should a notice wait until its event is known to have ended?** Not here. An event that runs on
+   into next week's file is notified with this week's end and peak, and never corrected. So a breach
+   that never pauses gets one warning, and never escalates. Waiting would delay such notices.
+8. **Should the tool check that a week's data is complete and plausible?** It doesn't, and each of
+   these can hide a breach while the run exits with 0:
+   - a listed connection has no intervals, or the file has only its header
+   - the file was cut off, even in its last number, so that 12.5 is read as 1
+   - an unused column has a lone `"` on two rows, so that CSV reads the rows between as one cell
+   - a mistyped year makes an interval reach back to an event that already has its notice
+9. **Should one bad reading hold up everyone's notices?** It does, until the row is mended, since
+   skipping it could split an event in two. The alternative is to hold back just that connection.
+10. **Should a history that may have lost its end need a person's approval?** It doesn't, so the
+    notices that it has forgotten are sent again if their week is rerun or their event is still
+    there. That happens if an older copy is restored, or a failing disk zeroes up to its last KiB,
+    which looks like a power cut. Refusing all zeros would mean repair by hand after some power
+    cuts, and only a second record, such as the relay's log, could reveal an older copy.
 
 ## Rules that must always hold
 
@@ -35,8 +58,7 @@
 - An event that later data extends, or joins to another, gets no further notice.
 - A missing interval is a gap. Intervals may have any length, and may be unsorted, repeated or
   overlapping. If two readings for the same time disagree, the higher one counts.
-- A run judges all of its intervals by the caps in its connections file, so rerunning an old week
-  after a cap was lowered finds new breaches.
+- A run judges all of its intervals by the caps in its connections file.
 - A recorded event stays, and is still owed its notice, even if its readings or cap are corrected
   later. Use `--dry-run` to catch such mistakes first.
 - A bad row stops the run before anything is saved or sent. That includes a blank or negative

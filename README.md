@@ -44,7 +44,8 @@ To list every event and its notice:
 ## When something goes wrong
 
 `run` exits with 0 if all is done, 1 if something below needs attention, and 2 if an error stopped
-it, such as a bad row or a full disk. It's always safe to run it again.
+it, such as a bad row or a full disk. It's safe to run it again. But an old week is judged by the
+caps that you pass now, so if one has been lowered since, rerun it with that week's caps.
 
 - **A notice is still owed,** because its address is bad or the relay didn't take it. Every run
   tries again, even without that week's meter data.
@@ -54,6 +55,9 @@ it, such as a bad row or a full disk. It's always safe to run it again.
   and the start that `run` reported, with `--as sent` or `--as unsent`:
 
       tmp/main settle --history tmp/history.jsonl N1001 2026-12-28T01:30:00Z --as unsent
+
+- **A line of the history is damaged.** Mend it by hand. If you delete it or restore an older copy,
+  the notices that are lost can be sent again, so compare a `--dry-run` with the relay's log first.
 
 ## What's proved
 
@@ -95,8 +99,8 @@ it, such as a bad row or a full disk. It's always safe to run it again.
 
 - An entry is written as one line of JSON, which decodes to the same entry.
 - A command that opens the file to change it syncs what it keeps, before it goes on.
-- Reading cuts at most one line off the end. Any other line that fails to decode or to apply stops
-  the command.
+- Reading leaves out at most one line at the end, and only if it has no newline or has zeros in it.
+  Any other line that fails to decode or to apply stops the command.
 
 ## What's only tested
 
@@ -104,6 +108,10 @@ it, such as a bad row or a full disk. It's always safe to run it again.
   above, but not splitting the file into lines, the lock or the disk. So that no notice is sent
   twice or lost silently is also tested with simulated kills, power cuts, disk and relay failures,
   and with runs and settlements at the same time.
+- Telling a line that a crash tore from a damaged one, and recovering from a failed sync. A wrong
+  byte that leaves a valid entry, as in a date, isn't noticed.
+- That the time recorded for a notice, from which its thirty days run, is when it was sent.
+- Which of the relay's failures stop the sending, and which only hold up one notice.
 - Reading the CSV files, and that every row of every file gets judged.
 - That the command line's files and options reach the proved code, and the exit code reports it.
 - The words and figures in an email's body, what's printed, and what a dry run lists.
