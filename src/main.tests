@@ -101,6 +101,154 @@ test "a repeat breach escalates, and one after a quiet month doesn't" with scena
   })
 }
 
+const listed_ann = "N1001,5,Ann,ann@home.example"
+const listed_bo = "N1002,5,Bo,bo@home.example"
+const listed_cy = "N1003,5,Cy,cy@home.example"
+
+// The next three write history lines by hand, as earlier versions saved them. Each event is half an
+// hour from 10:00 on a day in 2026, and its notice is tried at 09:00 on the day `on`.
+fn event_members(connection: Str, day: Str) -> Text {
+  `"connection":"ID","event":{"start":"2026-DAYT10:00:00.000Z","end":"2026-DAYT10:30:00.000Z",`
+      .replace("ID", connection)
+      .replace("DAY", day)
+    + `"peak_kw":6.000000,"cap_kw":5.000000}`
+}
+
+fn breach_line(connection: Str, day: Str) -> Text {
+  `{"type":"breach",` + event_members(connection, day) + "\}\n"
+}
+
+fn notice_lines(
+  connection: Str,
+  day: Str,
+  level: Str,
+  to: Str,
+  on: Str,
+  is_confirmed: Bool = true,
+) -> Text {
+  at = "\"at\":\"2026-{on}T09:00:00.000Z\"\}\n"
+  sending = `{"type":"sending",`
+    + event_members(connection, day)
+    + ",\"level\":\"{level}\",\"to\":\"{to}@home.example\",{at}"
+  sent = `{"type":"sent",`
+    + "\"connection\":\"{connection}\",\"start\":\"2026-{day}T10:00:00.000Z\",{at}"
+  breach_line(connection, day) + sending + if is_confirmed { sent } else { "" }
+}
+
+fn warned_on_3_march(connection: Str, to: Str) -> Text {
+  notice_lines(connection, "03-02", "warning", to, "03-03")
+}
+
+fn threatened_on_31_march(connection: Str, to: Str, is_confirmed: Bool = true) -> Text {
+  notice_lines(connection, "03-30", "disconnection", to, "03-31", is_confirmed)
+}
+
+fn write_intervals(name: Str, rows: [Str]) {
+  write_file(name, "connection,start,end,export_kw\n" + rows.map(row => "{row}\n").join(""))
+}
+
+// Returns what a dry run does, once a real run has been seen to do the same.
+fn try_week(past: [Text], listed: [Str], files: Str = "w.csv") -> CommandResult {
+  write_file("history", saved_history() + past.join(""))
+  write_file("connections.csv", "connection,cap_kw,owner,email\n" + listed.join("\n"))
+  before = saved_history()
+  since = checkpoint()
+  dry = run_command("{weekly_run} --dry-run {files}")
+  expect saved_history() == before and subjects(since).is_empty()
+
+  real = run_command("{weekly_run} {files}")
+  stdout = dry.stdout.replace("would send", "sent").replace("to send", "sent, 0 still owed")
+  expect real == CommandResult { ..dry, stdout }
+  expect subjects(since).size == dry.stdout.count("would send")
+  expect saved_history().starts_with(before)
+  if real.exit_code == 2 { expect saved_history() == before }
+  dry
+}
+
+test "a steady offender doesn't drop back to a warning" with scenarios {
+  with_tool(() => {
+    past = [warned_on_3_march("N1001", "ann"), threatened_on_31_march("N1001", "ann")]
+    write_intervals("w.csv", ["N1001,2026-04-10T10:00:00Z,2026-04-10T10:30:00Z,7"])
+    expect try_week(past, [listed_ann]) == CommandResult {
+      stdout: """
+        would send disconnection notice to ann@home.example for N1001: 2026-04-10T10:00:00Z to 2026-04-10T10:30:00Z, peak 7 kW
+        1 interval read, 1 notice to send
+
+        """,
+    }
+  })
+}
+
+test "the last notice and the last breach both have to be within thirty days" with scenarios {
+  with_tool(() => {
+    past = [("N1001", "ann"), ("N1002", "bo"), ("N1003", "cy")].map(
+      ((id, to)) => warned_on_3_march(id, to) + threatened_on_31_march(id, to)
+    )
+    write_intervals("w.csv", [
+      "N1001,2026-04-29T08:00:00Z,2026-04-29T08:30:00Z,6",
+      "N1001,2026-04-30T09:00:00Z,2026-04-30T09:30:00Z,7",
+      "N1002,2026-04-29T11:00:00Z,2026-04-29T11:30:00Z,6",
+      "N1002,2026-04-30T09:01:00Z,2026-04-30T09:30:00Z,7",
+      "N1003,2026-04-30T09:00:00Z,2026-04-30T09:30:00Z,7",
+    ])
+
+    expect try_week(past, [listed_ann, listed_bo, listed_cy]) == CommandResult {
+      stdout: """
+        would send disconnection notice to ann@home.example for N1001: 2026-04-29T08:00:00Z to 2026-04-29T08:30:00Z, peak 6 kW
+        would send disconnection notice to ann@home.example for N1001: 2026-04-30T09:00:00Z to 2026-04-30T09:30:00Z, peak 7 kW
+        would send warning to bo@home.example for N1002: 2026-04-29T11:00:00Z to 2026-04-29T11:30:00Z, peak 6 kW
+        would send warning to bo@home.example for N1002: 2026-04-30T09:01:00Z to 2026-04-30T09:30:00Z, peak 7 kW
+        would send warning to cy@home.example for N1003: 2026-04-30T09:00:00Z to 2026-04-30T09:30:00Z, peak 7 kW
+        5 intervals read, 5 notices to send
+
+        """,
+    }
+  })
+}
+
+test "an unconfirmed disconnection notice doesn't keep an old warning alive" with scenarios {
+  with_tool(() => {
+    past = [warned_on_3_march("N1001", "ann"), threatened_on_31_march("N1001", "ann", false)]
+    write_intervals("w.csv", ["N1001,2026-04-10T10:00:00Z,2026-04-10T10:30:00Z,7"])
+    result = try_week(past, [listed_ann])
+    expect result.exit_code == 1 and result.stderr.starts_with("unconfirmed")
+    expect result.stdout == """
+      would send warning to ann@home.example for N1001: 2026-04-10T10:00:00Z to 2026-04-10T10:30:00Z, peak 7 kW
+      1 interval read, 1 notice to send
+
+      """
+  })
+}
+
+test "a new owner isn't threatened before being warned" with scenarios {
+  with_tool(() => {
+    past = [
+      warned_on_3_march("N1001", "ann"),
+      warned_on_3_march("N1002", "bo"),
+      warned_on_3_march("N1003", "ed") + threatened_on_31_march("N1003", "di"),
+    ]
+
+    write_intervals("w.csv", [
+      "N1001,2026-03-10T10:00:00Z,2026-03-10T10:30:00Z,7",
+      "N1002,2026-03-10T10:00:00Z,2026-03-10T10:30:00Z,7",
+      "N1003,2026-04-01T10:00:00Z,2026-04-01T10:30:00Z,7",
+    ])
+
+    listed: [Str] = [
+      "N1001,5,Cy,cy@home.example", "N1002,5,Bo,Bo@Home.example", "N1003,5,Di,di@home.example",
+    ]
+    expect try_week(past, listed) == CommandResult {
+      stdout: """
+        would send warning to cy@home.example for N1001: 2026-03-10T10:00:00Z to 2026-03-10T10:30:00Z, peak 7 kW
+        would send disconnection notice to Bo@Home.example for N1002: 2026-03-10T10:00:00Z to 2026-03-10T10:30:00Z, peak 7 kW
+        would send warning to di@home.example for N1003: 2026-04-01T10:00:00Z to 2026-04-01T10:30:00Z, peak 7 kW
+        3 intervals read, 3 notices to send
+
+        """,
+    }
+  })
+}
+
 test "an event that runs on into the next file is still one event" with scenarios {
   with_tool(() => {
     since = checkpoint()
