@@ -664,17 +664,18 @@ fn expected_emails(readings: [DayReading]) -> List<(Text, Int, Int, Int)> {
     highest[reading.day] = max(highest[reading.day], reading.export)
   }
 
-  var emails = List<(Text, Int, Int, Int)>(), warning_days = List<Int>()
+  var emails = List<(Text, Int, Int, Int)>(), notice_days = List<Int>()
   for start in 0..63 {
     if highest[start] <= 5 or (start > 0 and highest[start - 1] > 5) { continue }
     run_day = start / 7 * 7 + 7
     var end = start
     while end < run_day and highest[end] > 5 { end += 1 }
 
-    was_warned = warning_days.any(day => start - 30 <= day < start)
+    // A has one owner, and the first notice is always a warning.
+    had_notice = notice_days.any(day => start - 30 <= day < start)
     had_breach = highest[max(start - 31, 0)..start].any(export => export > 5)
-    kind = if was_warned and had_breach { "disconnection notice" } else { "warning" }
-    if kind == "warning" { warning_days.push(run_day) }
+    kind = if had_notice and had_breach { "disconnection notice" } else { "warning" }
+    notice_days.push(run_day)
     emails.push((kind, start, end, highest[start..end].max() else panic("it has a day")))
   }
 
@@ -723,7 +724,7 @@ data Arrival {
 
 type Arrivals = List<Arrival> where it.size <= 5
 type Cap = Int where 3 <= it <= 6
-type Change = cap(Site, Cap) | owner(Site) | no_address(Site)
+type Change = cap(Site, Cap) | owner(Site) | first_owner_in_capitals(Site) | no_address(Site)
 type RelayMood = accepts | refuses | is_down | hangs_up
 
 data WeekPlan {
@@ -742,6 +743,7 @@ fn Model.change(edit self, change: Change, week: Int) {
   match change {
     :cap(site, cap) => @caps[Int(site)] = cap
     :owner(site) => @owners[Int(site)] = "{site.name}{week}@home.test"
+    :first_owner_in_capitals(site) => @owners[Int(site)] = Model {}.owners[Int(site)].upper_ascii()
     :no_address(site) => @owners[Int(site)] = ""
   }
 }

@@ -77,19 +77,22 @@ pub fn Model.owed(self, now: Int) -> List<Email> {
   for span in @events(now) {
     if not @emails_about(span).is_empty() { continue }
 
-    earlier = @emails.filter(email => email.span.site == span.site)
-    was_warned = earlier.any(email => {
-      email.kind == "warning"
+    to = @owners[Int(span.site)]
+    counted = @emails.filter(email => {
+      email.span.site == span.site
         and email.is_confirmed
-        and span.start - thirty_days <= email.at < span.start
+        and email.at < span.start
+        and email.to.lower_ascii() == to.lower_ascii()
     })
 
+    was_warned = counted.any(email => email.kind == "warning")
+    had_notice = counted.any(email => span.start - thirty_days <= email.at)
     had_breach = @breaches.any(((reading, _)) => {
       reading.site == span.site and span.start - thirty_days <= reading.end < span.start
     })
 
-    kind = if was_warned and had_breach { "disconnection notice" } else { "warning" }
-    owed.push(Email { span, to: @owners[Int(span.site)], kind, at: now })
+    kind = if was_warned and had_notice and had_breach { "disconnection notice" } else { "warning" }
+    owed.push(Email { span, to, kind, at: now })
   }
 
   owed

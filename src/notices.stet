@@ -53,6 +53,24 @@ spec fn Record.is_apart_from_notices(self, event: Event) -> Bool {
   }
 }
 
+// The rule for a disconnection notice to `address`, with its own copy of the thirty days.
+pub spec fn Record.calls_for_disconnection(self, event: Event, address: Str) -> Bool {
+  was_warned = any notice in @notices {
+    notice.level is :warning and notice.had_reached(address, event.start)
+  }
+
+  had_notice = any notice in @notices {
+    notice.had_reached(address, event.start) and event.start - notice.at <= 720h
+  }
+
+  had_breach = any earlier in @breaches { 0s < event.start - earlier.end <= 720h }
+  was_warned and had_notice and had_breach
+}
+
+spec fn Notice.had_reached(self, address: Str, moment: Moment) -> Bool {
+  @delivery is :sent and @at <= moment and @to.bytes.equals_no_case_ascii(address)
+}
+
 // The spec's rule, with its own copy of the thirty days.
 spec fn Record.is_repeat_after_warning(self, event: Event) -> Bool {
   was_warned = any notice in @notices {

@@ -20,6 +20,11 @@ pub fn run(edit past: History, week: Week) -> Bool {
     }
   }
 
+  // Nobody is threatened with disconnection unless they were warned themselves before this run.
+  claim before sending.send(_, letter) {
+    if letter.due.level is :disconnection { was_warned(letter, old past) }
+  }
+
   // It tries every owed notice that has an address, unless the relay itself is in trouble.
   claim if succeeds {
     is_relay_in_trouble() or any owed_letters(_, _) returned owed { has_tried(owed) }
@@ -67,6 +72,18 @@ spec fn is_owed(letter: Letter, past: History, week: Week) -> Bool {
   past.records.get(letter.connection) is some(record)
     and record.due().has(letter.due)
     and is_to_owner(letter, week)
+    and (letter.due.level is :disconnection)
+      == record.calls_for_disconnection(letter.due.event, letter.to)
+}
+
+// Returns true if the letter's own address had been sent a warning by the time its event began.
+spec fn was_warned(letter: Letter, past: History) -> Bool {
+  any notice in past.record_of(letter.connection).notices {
+    notice.level is :warning
+      and notice.delivery is :sent
+      and notice.to.bytes.equals_no_case_ascii(letter.to)
+      and notice.at <= letter.due.event.start
+  }
 }
 
 spec fn is_to_owner(letter: Letter, week: Week) -> Bool {
