@@ -2,18 +2,10 @@
 
 ## Open questions about the spec
 
-1. **What if a breach is within thirty days of an earlier notice, but not of both a warning and
-   another breach?** The spec says that it escalates, and also that a disconnection notice goes
-   *only* after both. The second sentence wins here, since a wrong disconnection notice does more
-   harm than an extra warning. So these get a warning:
-   - a breach 28 days after a warning whose own breach was 34 days ago
-   - a breach 10 days after a disconnection notice, when the last warning was 40 days ago
 2. **Does a breach escalate if it began before the warning was sent?** Not here, since the owner
    had no chance to act. Five breaches in a connection's first week get five warnings.
 3. **Is there a step between a warning and a disconnection notice?** The spec names none, so there
    is none.
-4. **Does a new owner inherit a warning?** The spec speaks of the connection, so yes. A notice
-   that's still owed also goes to the new owner.
 5. **Should an old week be judged by the caps that applied then?** The connections file has no
    dates, so a run uses today's. Rerun a 4 kW week after the cap was lowered from 5 to 3, and the
    owner is accused of a breach. The alternative is a start date for each cap.
@@ -42,8 +34,8 @@
 1. Nobody is accused of a breach for exporting the cap or less, and no export over it is missed.
 2. Breaching intervals with no gap between them are one event, even if they come in different
    weeks' files. Intervals with a gap between them never are.
-3. Nobody gets a disconnection notice unless, in the thirty days before the breach began, their
-   connection was sent a warning and had another breach.
+3. Nobody gets a disconnection notice unless their own address was warned before the breach began,
+   and the connection had another breach in the thirty days before it.
 4. Nobody is emailed twice about one event, however often the tool is rerun and wherever it stops.
 5. No notice is lost silently. One that isn't known to have been sent is reported by every run.
 6. An event and its notice are in the history before the email leaves.
@@ -51,9 +43,13 @@
 ## Other rules
 
 - Thirty days are 720 hours, inclusive. They're counted back from the breach's start, to when the
-  warning was sent and to when the other breach ended. How late the tool is run doesn't matter.
+  notice was sent and to when the other breach ended. How late the tool is run doesn't matter.
+- A notice that's sent at the very moment that a breach begins counts as before it.
+- An owner is known by their address alone. One who changes it is warned afresh, and a buyer who's
+  listed with the seller's address isn't. A notice that's still owed goes to the address that's
+  listed when it's sent, and its level is decided for that address.
 - A notice is sent once the relay accepts it. A later bounce isn't seen.
-- An unconfirmed warning doesn't count toward a disconnection notice. If it's settled as sent, it
+- An unconfirmed notice doesn't count toward a disconnection notice. If it's settled as sent, it
   counts from the time of the attempt.
 - An event that later data extends, or joins to another, gets no further notice.
 - A missing interval is a gap. Intervals may have any length, and may be unsorted, repeated or

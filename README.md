@@ -1,9 +1,16 @@
 # Export breach notices
 
 Finds where connections exported more than their cap, merges neighboring meter intervals into
-events, and emails each owner once for each event. The notice is a warning, unless the connection
-was sent a warning and had another breach in the thirty days before the event began. Then it's a
-disconnection notice. [NOTES.md](NOTES.md) has the open questions and the finer rules.
+events, and emails each owner once for each event. [NOTES.md](NOTES.md) has the finer rules.
+
+An event gets a disconnection notice if all three of these hold, and otherwise a warning:
+
+- A warning counts, however long ago it was sent.
+- A notice of either level counts, and was sent in the thirty days before the event began.
+- Another breach of the connection ended in those thirty days.
+
+A notice counts only if it's known to have been sent, no later than the event's start, to the
+address that's now listed for the connection, ignoring the case of ASCII letters.
 
 ## Running it
 
@@ -81,8 +88,8 @@ caps that you pass now, so if one has been lowered since, rerun it with that wee
 **Notices,** given the history that a run opened, and the week's breaches and connections:
 
 - An event is owed a notice exactly if no notice so far overlaps or touches it. That's a
-  disconnection notice exactly if a warning was sent, and another breach ended, in the thirty days
-  before the event began.
+  disconnection notice exactly if the three conditions at the top of this page hold. So no address
+  is sent one unless the history shows a warning to it by the time that the event began.
 - A run saves the week's breaches first. It then sends only notices that are owed, each addressed
   to its own connection's owner and nobody else. It tries all that have a valid address, unless the
   relay's trouble or an error stops it.

@@ -134,10 +134,10 @@ pub spec fn History.follows(self, was: History, entry: Entry) -> Bool {
 }
 
 pub fn History.owed_count(self) -> Int {
-  claim (result == 0) == every _, record in @records { record.due().is_empty() }
+  claim (result == 0) == every _, record in @records { record.owed_events().is_empty() }
 
   var count = 0
-  for _, record in @records { count += record.due().size }
+  for _, record in @records { count += record.owed_events().size }
   count
 }
 

@@ -59,9 +59,10 @@ fn consequence(level: Level) -> Text {
       disconnection notice.
       """
     :disconnection => """
-      This is a disconnection notice. In the {escalation_days} days before this breach, the
-      connection had another breach and was sent a warning. It may now be
-      disconnected from the grid.
+      This is a disconnection notice. A warning was sent to this address before
+      this breach began. In the {escalation_days} days before it began, the connection had
+      another breach, and a warning or a disconnection notice was sent to this
+      address. The connection may now be disconnected from the grid.
       """
   }
 }

@@ -33,11 +33,16 @@ test "a warning names the start, end and peak, and the cap that applied then" {
     """
 }
 
-test "a disconnection notice says that it is one" {
+test "a disconnection notice says that it is one, and why" {
   mail = letter(Connection { ..ann, owner: "" }, :disconnection) else panic("the address is valid")
   expect mail.subject == "Export cap disconnection notice for connection A"
   expect mail.text.starts_with("Dear owner,")
-  expect mail.text.contains("This is a disconnection notice.")
+  expect mail.text.contains("""
+    This is a disconnection notice. A warning was sent to this address before
+    this breach began. In the 30 days before it began, the connection had
+    another breach, and a warning or a disconnection notice was sent to this
+    address. The connection may now be disconnected from the grid.
+    """)
 }
 
 test "there's no letter without exactly one valid address" {

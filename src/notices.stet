@@ -9,7 +9,7 @@ pub table Level | title: Str {
 }
 
 // A notice is unconfirmed from just before it's sent until the mail relay is known to have taken
-// it. The owner may or may not have it, so it's neither sent again nor counted as a warning.
+// it. The owner may or may not have it, so it's neither sent again nor counted toward escalation.
 pub type Delivery = unconfirmed | sent
 
 // `event` is as the email described it, since later data may extend it.
@@ -20,11 +20,17 @@ pub data Record { breaches: List<Event> = [], notices: List<Notice> = [] }
 
 pub data Due { event: Event, level: Level }
 
-// Returns the notices that are owed, oldest first.
-pub fn Record.due(self) -> List<Due> {
+// Returns the events that are owed a notice, oldest first.
+pub fn Record.owed_events(self) -> List<Event> {
   // An event is owed a notice exactly if nobody has been told about any part of it.
-  claim result.map(owed => owed.event)
-    == events.merge(@breaches).filter(event => @is_apart_from_notices(event))
+  claim result == events.merge(@breaches).filter(event => @is_apart_from_notices(event))
+
+  events.merge(@breaches).filter(event => not @has_notice_for(event))
+}
+
+// Returns the notices that are owed, oldest first. `address` is the one that's now listed.
+pub fn Record.due(self, address: Str) -> List<Due> {
+  claim result.map(owed => owed.event) == @owed_events()
 
   // Nobody is owed two notices about the same moment.
   claim every later in 0..result.size {
@@ -32,7 +38,7 @@ pub fn Record.due(self) -> List<Due> {
   }
 
   claim every owed in result {
-    (owed.level is :disconnection) == @is_repeat_after_warning(owed.event)
+    (owed.level is :disconnection) == @calls_for_disconnection(owed.event, address)
   }
 
   // Nobody is threatened with disconnection over a breach that began before they'd been warned.
@@ -42,9 +48,7 @@ pub fn Record.due(self) -> List<Due> {
     }
   }
 
-  events.merge(@breaches)
-    .filter(event => not @has_notice_for(event))
-    .map(event => Due { event, level: @level_for(event) })
+  @owed_events().map(event => Due { event, level: @level_for(event, address) })
 }
 
 spec fn Record.is_apart_from_notices(self, event: Event) -> Bool {
@@ -71,28 +75,21 @@ spec fn Notice.had_reached(self, address: Str, moment: Moment) -> Bool {
   @delivery is :sent and @at <= moment and @to.bytes.equals_no_case_ascii(address)
 }
 
-// The spec's rule, with its own copy of the thirty days.
-spec fn Record.is_repeat_after_warning(self, event: Event) -> Bool {
-  was_warned = any notice in @notices {
-    notice.level is :warning and notice.delivery is :sent and 0s <= event.start - notice.at <= 720h
-  }
-
-  had_breach = any earlier in @breaches { 0s < event.start - earlier.end <= 720h }
-  was_warned and had_breach
-}
-
 pub fn Record.has_notice_for(self, event: Event) -> Bool {
   @notices.any(notice => notice.event.touches(event))
 }
 
-fn Record.level_for(self, event: Event) -> Level {
-  was_warned = @notices.any(notice => notice.is_warning_for(event))
+fn Record.level_for(self, event: Event, address: Str) -> Level {
+  was_warned =
+    @notices.any(notice => notice.level is :warning and notice.counts_for(event, address))
+  had_notice =
+    @notices.any(notice => is_recent(notice.at, event.start) and notice.counts_for(event, address))
   had_breach = @breaches.any(other => other.end < event.start and is_recent(other.end, event.start))
-  if was_warned and had_breach { :disconnection } else { :warning }
+  if was_warned and had_notice and had_breach { :disconnection } else { :warning }
 }
 
-fn Notice.is_warning_for(self, event: Event) -> Bool {
-  @level is :warning and @delivery is :sent and is_recent(@at, event.start)
+fn Notice.counts_for(self, event: Event, address: Str) -> Bool {
+  @delivery is :sent and @at <= event.start and @to.bytes.equals_no_case_ascii(address)
 }
 
 fn is_recent(earlier: Moment, now: Moment) -> Bool {

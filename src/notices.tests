@@ -1,3 +1,5 @@
+const ann = "ann@home.test"
+
 fn day(number: Int) -> Moment { Moment.epoch() + 24h * number }
 
 fn hour_from(start: Moment) -> Event { Event { start, end: start + 1h, peak: 6, cap: 5 } }
@@ -9,17 +11,18 @@ fn Record.notified(
   at: Moment,
   level: Level = :warning,
   delivery: Delivery = :sent,
+  to: Str = ann,
 ) -> Record {
   event = hour_from(ended - 1h)
   @breaches.push(event)
-  @notices.push(Notice { event, level, to: "ann@home.test", at, delivery })
+  @notices.push(Notice { event, level, to, at, delivery })
   self
 }
 
 // Returns what's owed after more breaches, which begin at `starts`.
-fn Record.levels_after(take self, starts: [Moment]) -> List<Level> {
+fn Record.levels_after(take self, starts: [Moment], address: Str = ann) -> List<Level> {
   for start in starts { @breaches.push(hour_from(start)) }
-  @due().map(owed => owed.level)
+  @due(address).map(owed => owed.level)
 }
 
 test "breaches before any warning was sent all get warnings" {
@@ -33,21 +36,40 @@ test "a breach after a warning escalates, for exactly thirty days" {
   expect warned.levels_after([day(31) + 1us]) == [:warning]
 }
 
-test "the warning and the other breach both have to be recent" {
+test "the notice and the other breach both have to be recent" {
   warned = Record {}.notified(day(1), day(7))
   expect warned.levels_after([day(35)]) == [:warning]
   expect warned.levels_after([day(20), day(37)]) == [:disconnection, :disconnection]
   expect warned.levels_after([day(20), day(37) + 1us]) == [:disconnection, :warning]
 }
 
+test "a warning that's sent just as a breach begins counts" {
+  expect Record {}.notified(day(1), day(7)).levels_after([day(7)]) == [:disconnection]
+}
+
+test "a warning of any age counts, while a notice of either level is recent" {
+  repeated = Record {}.notified(day(1), day(7)).notified(day(3000), day(3005), :disconnection)
+  expect repeated.levels_after([day(3006), day(3035)]) == [:disconnection, :disconnection]
+  expect repeated.levels_after([day(3006), day(3035) + 1us]) == [:disconnection, :warning]
+}
+
 test "a disconnection notice doesn't stand in for a warning" {
-  repeated = Record {}.notified(day(1), day(7)).notified(day(30), day(35), :disconnection)
-  expect repeated.levels_after([day(36), day(45)]) == [:disconnection, :warning]
+  expect Record {}.notified(day(30), day(35), :disconnection).levels_after([day(36)]) == [:warning]
+}
+
+test "only the notices to the listed address count, whatever the case of its ASCII letters" {
+  warned = Record {}.notified(day(1), day(7), to: "zoë@home.test")
+  expect warned.levels_after([day(8)], "ZOë@Home.Test") == [:disconnection]
+  expect warned.levels_after([day(8)], each("zoË@home.test", "zoë@home.tes", ann, "")) == [:warning]
+
+  // Ann's old warning counts, but the recent notice was someone else's.
+  returned = Record {}.notified(day(1), day(7)).notified(day(50), day(56), to: "cy@home.test")
+  expect returned.levels_after([day(57)]) == [:warning]
 }
 
 test "an unconfirmed warning isn't repeated, and doesn't count" {
   unsure = Record {}.notified(day(1), day(7), delivery: :unconfirmed)
-  expect unsure.due().is_empty()
+  expect unsure.due(ann).is_empty()
   expect unsure.levels_after([day(8)]) == [:warning]
 }
 

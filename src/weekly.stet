@@ -11,6 +11,11 @@ import ./sending { Letter, Mailer }
 
 pub data Week { connections: Connections, findings: Findings, letterhead: Letterhead }
 
+// The address is blank if the connection isn't listed.
+fn Week.address_of(self, connection: Str) -> Str {
+  if @connections.get(connection) is some(listed) { listed.email } else { "" }
+}
+
 // Returns true if nothing is left for the officer to look into.
 pub fn run(edit past: History, week: Week) -> Bool {
   // The week's breaches are saved first, and every letter is for a notice that's then owed.
@@ -56,7 +61,7 @@ pub fn run(edit past: History, week: Week) -> Bool {
     result
       == (week.findings.unknown_connections.is_empty()
         and is_all_confirmed(past)
-        and every _, record in past.records { record.due().is_empty() })
+        and every _, record in past.records { record.owed_events().is_empty() })
   }
 
   past.save_breaches(week.findings.breaches)
@@ -70,7 +75,7 @@ pub fn run(edit past: History, week: Week) -> Bool {
 // Returns true if the letter is the email for one of its connection's owed notices, to its owner.
 spec fn is_owed(letter: Letter, past: History, week: Week) -> Bool {
   past.records.get(letter.connection) is some(record)
-    and record.due().has(letter.due)
+    and record.due(week.address_of(letter.connection)).has(letter.due)
     and is_to_owner(letter, week)
     and (letter.due.level is :disconnection)
       == record.calls_for_disconnection(letter.due.event, letter.to)
@@ -159,7 +164,9 @@ fn owed_letters(past: History, week: Week) -> List<Letter> {
   claim are_all_unrelated(result)
 
   // Only a notice that has no address is left out.
-  claim every id, record in past.records { has_letters(result, id, record.due(), week) }
+  claim every id, record in past.records {
+    has_letters(result, id, record.due(week.address_of(id)), week)
+  }
 
   var owed = List<Letter>()
   for id, record in past.records {
@@ -168,10 +175,10 @@ fn owed_letters(past: History, week: Week) -> List<Letter> {
     invariant every letter in owed { is_owed(letter, past, week) }
     invariant every letter in owed { past.is_untold(letter.connection, letter.due.event) }
     invariant every done, listed in past.records {
-      _rest.has(done) or has_letters(owed, done, listed.due(), week)
+      _rest.has(done) or has_letters(owed, done, listed.due(week.address_of(done)), week)
     }
 
-    owed.append(letters_to(id, record.due(), week))
+    owed.append(letters_to(id, record.due(week.address_of(id)), week))
   }
 
   owed
