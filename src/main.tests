@@ -469,6 +469,14 @@ test "an interval that hasn't ended yet stops the run before anything is recorde
   })
 }
 
+test "a mistyped year stops the run, and doesn't pass for an old event" with scenarios {
+  with_tool(() => {
+    write_intervals("w.csv", ["N1001,2025-03-10T10:00:00Z,2026-03-10T10:30:00Z,7"])
+    expect try_week([warned_on_3_march("N1001", "ann")], [listed_ann])
+      == refused(`"w.csv": line 2: the interval is longer than 25 hours`)
+  })
+}
+
 test "a history is never started by accident, or started again" with scenarios {
   with_tool(() => {
     expect run_command(
