@@ -53,6 +53,13 @@ pub fn find_breaches(paths: [Path], connections: Connections, now: Moment) -> Fi
     }
   }
 
+  // No single row reaches back further than the longest day.
+  claim if succeeds {
+    every _, found in result.breaches {
+      every event in found { event.end - event.start <= 25h }
+    }
+  }
+
   // No interval that was refused is passed over.
   claim if succeeds { Findings.add never failed }
 
@@ -65,7 +72,7 @@ pub fn find_breaches(paths: [Path], connections: Connections, now: Moment) -> Fi
 }
 
 fn Findings.add(edit self, interval: Interval, connections: Connections, now: Moment) {
-  claim succeeds == (interval.start < interval.end <= now)
+  claim succeeds == (0s < interval.end - interval.start <= 25h and interval.end <= now)
 
   // An interval is a breach exactly if it's over its own connection's cap.
   claim if succeeds {
