@@ -20,7 +20,6 @@
    - a listed connection has no intervals, or the file has only its header
    - the file was cut off, even in its last number, so that 12.5 is read as 1
    - an unused column has a lone `"` on two rows, so that CSV reads the rows between as one cell
-   - a mistyped year makes an interval reach back to an event that already has its notice
 9. **Should one bad reading hold up everyone's notices?** It does, until the row is mended, since
    skipping it could split an event in two. The alternative is to hold back just that connection.
 10. **Should a history that may have lost its end need a person's approval?** It doesn't, so the
@@ -52,7 +51,7 @@
 - An unconfirmed notice doesn't count toward a disconnection notice. If it's settled as sent, it
   counts from the time of the attempt.
 - An event that later data extends, or joins to another, gets no further notice.
-- A missing interval is a gap. Intervals may have any length, and may be unsorted, repeated or
+- A missing interval is a gap. Intervals may last up to 25 hours, and may be unsorted, repeated or
   overlapping. If two readings for the same time disagree, the higher one counts.
 - A run judges all of its intervals by the caps in its connections file.
 - A recorded event stays, and is still owed its notice, even if its readings or cap are corrected

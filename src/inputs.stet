@@ -12,6 +12,9 @@ Connection is csv.Csv { id as "connection", cap as "cap_kw" }
 
 pub type Connections = Map<Text, Connection>
 
+// A day has 25 hours when the clocks go back. An interval that's any longer has a mistyped time.
+const max_interval_hours = 25
+
 data Interval { connection: ConnectionId, start: Moment, end: Moment, export: Kilowatts }
 Interval is csv.Csv { export as "export_kw" }
 
@@ -95,6 +98,9 @@ fn Findings.add(edit self, interval: Interval, connections: Connections, now: Mo
 
   if interval.end <= interval.start { fail BadRow { problem: "the end isn't after the start" } }
   if interval.end > now { fail BadRow { problem: "the interval ends in the future" } }
+  if interval.end - interval.start > 1h * max_interval_hours {
+    fail BadRow { problem: "the interval is longer than {max_interval_hours} hours" }
+  }
 
   @interval_count += 1
   connection = connections.get(interval.connection) else {

@@ -67,12 +67,19 @@ test "a bad interval is refused with its line" {
     ("A,2027-01-04T10:00:00,2027-01-04T10:30:00Z,6", "start must be a date and time"),
     ("A,2027-01-04T10:00:00Z,2027-01-04T10:00:00Z,6", "the end isn't after the start"),
     ("A,2027-01-04T10:00:00Z,9999-01-04T10:30:00Z,6", "the interval ends in the future"),
+    ("A,2027-01-03T09:00:00Z,2027-01-04T10:00:00.001Z,1", "the interval is longer than 25 hours"),
+    ("C,2026-01-04T10:00:00Z,2027-01-04T10:30:00Z,6", "the interval is longer than 25 hours"),
     ("A,{half_hour}", "a row has a different number of cells than the header"),
     ("\"A,{half_hour},6", "a quote isn't closed"),
   )
 
   expect refusal("{intervals_header}A,{half_hour},1\n{row}\n")
     .starts_with("\"intervals\": line 3: {problem}")
+}
+
+test "an interval can last the whole day on which the clocks go back" {
+  row = "A,2026-04-05T00:00:00+11:00,2026-04-06T00:00:00+10:00,6"
+  expect findings_in(intervals_header + row).breaches.has("A")
 }
 
 test "a file without the right columns doesn't pass for a clean week" {
