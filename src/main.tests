@@ -477,6 +477,23 @@ test "a mistyped year stops the run, and doesn't pass for an old event" with sce
   })
 }
 
+test "two lone quotes stop the run, and don't hide the rows between them" with scenarios {
+  with_tool(() => {
+    write_file(
+      "w.csv",
+      """
+        connection,start,end,export_kw,note
+        N1001,2026-03-10T10:00:00Z,2026-03-10T10:30:00Z,4,"
+        N1001,2026-03-10T10:30:00Z,2026-03-10T11:00:00Z,9,
+        N1001,2026-03-10T11:00:00Z,2026-03-10T11:30:00Z,4,"
+
+        """,
+    )
+    expect try_week([], [listed_ann])
+      == refused(`"w.csv": line 2: a quote isn't closed before the end of the line`)
+  })
+}
+
 test "a history is never started by accident, or started again" with scenarios {
   with_tool(() => {
     expect run_command(
