@@ -53,6 +53,35 @@ fn column_name(column: OtherColumn) -> Text {
   if column is :unnamed { "" } else { column.name }
 }
 
+table Note   | cell: Str    | is_one_line: Bool {
+  plain      | "ok"         | true
+  quoted     | `"a, ""b"""` | true
+  lone_quote | `"`          | false
+  with_lf    | "\"a\nb\""   | false
+  with_cr_lf | "\"a\r\nb\"" | false
+  with_cr    | "\"a\rb\""   | false
+}
+
+type Notes = List<Note> where 1 <= it.size <= 5
+
+// The first note is the name of its column.
+test "every line of an intervals file is judged, or the first that can't be is named" (
+  notes: Notes,
+) {
+  var intervals = "connection,start,end,export_kw,{notes[0].cell}\n"
+  for note in notes[1..] { intervals.add("A,{half_hour},6,{note.cell}\n") }
+  if notes.find_where(note => not note.is_one_line) is some(index) {
+    expect refusal(intervals).starts_with("\"intervals\": line {index + 1}: a quote isn't closed")
+  } else {
+    expect (findings_in(intervals).breaches.get("A")?.size else 0) == notes.size - 1
+  }
+}
+
+test "a cell of the connections file can have a line break" {
+  io.save("connections", "connection,cap_kw,street,owner,email\nA,5,\"1 High St\nHay\",,\nB,5,,,")
+  expect read_connections("connections").keys() == ["A", "B"]
+}
+
 test "a column that's used can't appear twice" {
   header = "connection,start,end,export_kw,{each("export_kw", " export_kw")}\n"
   expect refusal(header + "A,{half_hour},1,9") != "accepted"
