@@ -19,7 +19,6 @@
    these can hide a breach while the run exits with 0:
    - a listed connection has no intervals, or the file has only its header
    - the file was cut off, even in its last number, so that 12.5 is read as 1
-   - an unused column has a lone `"` on two rows, so that CSV reads the rows between as one cell
 9. **Should one bad reading hold up everyone's notices?** It does, until the row is mended, since
    skipping it could split an event in two. The alternative is to hold back just that connection.
 10. **Should a history that may have lost its end need a person's approval?** It doesn't, so the
@@ -59,6 +58,8 @@
 - A bad row stops the run before anything is saved or sent. That includes a blank or negative
   export, one with over six decimal places, an interval that ends in the future, and a connection
   that's listed twice. A row can be up to 1 MiB.
+- No cell of an intervals file can have a line break, even in the header, and a lone CR is one. A
+  cell of the connections file can.
 - Connection names are compared exactly, apart from the spaces around them.
 - A run stops sending when the relay is down, leaves a notice unconfirmed, or gives no reply about
   two different addresses in a row. The rest stay owed. Each wait for a reply can take five minutes,

@@ -34,7 +34,7 @@ pub fn read_connections(path: Path) -> Connections {
   }
 
   var connections = Connections()
-  for_each_row<Connection>(path, connection => {
+  for_each_row<Connection>(path, :allowed, connection => {
     if connections.has(connection.id) {
       fail BadRow { problem: "connection {connection.id} is listed twice" }
     }
@@ -68,7 +68,7 @@ pub fn find_breaches(paths: [Path], connections: Connections, now: Moment) -> Fi
 
   var findings = Findings {}
   for path in paths {
-    for_each_row<Interval>(path, interval => findings.add(interval, connections, now))
+    for_each_row<Interval>(path, :refused, interval => findings.add(interval, connections, now))
   }
 
   findings
@@ -121,7 +121,14 @@ spec fn Interval.as_breaches(self, connections: Connections) -> [Event] {
 
 data BadRow { problem: LogLine }
 
-fn for_each_row<T: csv.Csv + Owned>(path: Path, handle: fn(T) fails BadRow) {
+// Where a cell may have line breaks, two stray quotes make one cell of all the rows between them.
+type LineBreaks = allowed | refused
+
+fn for_each_row<T: csv.Csv + Owned>(
+  path: Path,
+  line_breaks: LineBreaks,
+  handle: fn(T) fails BadRow,
+) {
   file = io.reader(path)
   name = file.name
 
@@ -129,6 +136,9 @@ fn for_each_row<T: csv.Csv + Owned>(path: Path, handle: fn(T) fails BadRow) {
   header_rules = csv.HeaderRules { duplicate_names: :first }
   var rows = csv.named_line_reader_with(csv.Options { header_rules })
   file.each_line(line => match rows.add_line(line) {
+    :row | :need_input if line_breaks is :refused and (rows.is_mid_row() or line.has('\r')) => {
+      fail error.other("{name}: line {rows.line}: a quote isn't closed before the end of the line")
+    }
     :row => {
       row = rows.decode<T>(csv.RecordOptions { trim_cells: true }) catch e {
         fail error.other("{name}: line {e.line}: {e.column} {e.message}")
