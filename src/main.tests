@@ -334,6 +334,36 @@ test "intervals for an unlisted connection are reported, and hold up no notice" 
   })
 }
 
+fn has_no_rows(connection: Str) -> Text {
+  "connection {connection} has no intervals in these files, so it wasn't checked\n"
+}
+
+test "a listed connection with no rows is reported, and holds up no notice" with scenarios {
+  with_tool(() => {
+    write_intervals("w.csv", ["N1001,2026-03-10T00:00:00Z,2026-03-11T01:00:00Z,5.5"])
+    expect try_week([], [listed_ann, listed_bo]) == CommandResult {
+      exit_code: 1,
+      stdout: """
+        would send warning to ann@home.example for N1001: 2026-03-10T00:00:00Z to 2026-03-11T01:00:00Z, peak 5.5 kW
+        1 interval read, 1 notice to send
+
+        """,
+      stderr: has_no_rows("N1002"),
+    }
+  })
+}
+
+test "a file with only its header doesn't pass for a clean week" with scenarios {
+  with_tool(() => {
+    write_intervals("w.csv", [])
+    expect try_week([], [listed_ann, listed_bo]) == CommandResult {
+      exit_code: 1,
+      stdout: "0 intervals read, 0 notices to send\n",
+      stderr: has_no_rows("N1001") + has_no_rows("N1002"),
+    }
+  })
+}
+
 test "a run needs a real relay" with scenarios {
   scenarios.run(main, autostart: false, settings: [each("SMTP=", "SMTP=log")], () => {
     result = run_command("{weekly_run} week1.csv")
