@@ -49,9 +49,9 @@ fn subjects(since: Checkpoint, to: Str = "") -> List<Text> {
   since.outgoing_calls("MAIL {to}".trim()).map(mail => mail.header("subject"))
 }
 
-// Writes a file in which A is over its cap from `start` to `end`.
+// Writes a file in which A is over its cap from `start` to `end`, and B isn't.
 fn write_breach(name: Str, start: Str, end: Str) {
-  write_file(name, "connection,start,end,export_kw\nA,{start}:00Z,{end}:00Z,7\n")
+  write_intervals(name, ["A,{start}:00Z,{end}:00Z,7", "B,{start}:00Z,{end}:00Z,0"])
 }
 
 const warning_a = "Export cap warning for connection A"
@@ -330,7 +330,8 @@ test "intervals for an unlisted connection are reported, and hold up no notice" 
     write_file("week1.csv", week_one.replace("\nB,", "\nC,"))
     result = run_command("{weekly_run} week1.csv")
     expect result.exit_code == 1 and subjects(since) == [warning_a]
-    expect result.stderr == "connection C isn't listed, so its intervals weren't checked\n"
+    expect result.stderr
+      == "connection C isn't listed, so its intervals weren't checked\n" + has_no_rows("B")
   })
 }
 
@@ -752,7 +753,8 @@ test "nine weekly runs send what a simple model does" (
       rows = readings
         .filter(reading => reading.day / 7 == week or (repeats_old_data and reading.day / 7 < week))
         .map(reading => "A,{midnight(reading.day)},{midnight(reading.day + 1)},{reading.export}\n")
-      write_file("week.csv", "connection,start,end,export_kw\n" + rows.join(""))
+      quiet = ["A", "B"].map(id => "{id},{midnight(week * 7)},{midnight(week * 7 + 1)},0\n")
+      write_file("week.csv", "connection,start,end,export_kw\n" + (rows + quiet).join(""))
       expect run_command("{weekly_run} week.csv").exit_code == 0
     }
 
@@ -784,6 +786,7 @@ type RelayMood = accepts | refuses | is_down | hangs_up
 
 data WeekPlan {
   arrivals: Arrivals,
+  lacks_quiet_row: Site?,  // Each other site has a row that exports nothing.
   repeats_old_data: Bool,
   change: Change?,
   settlement: Settlement?,  // of the oldest unconfirmed notice, before the run
@@ -855,7 +858,9 @@ fn expect_run(edit expected: Model, relay: RelayMood, now: Int) {
   unaddressed_count = expected.owed(now).size - sendable.size
   expect_dry_run(
     sendable,
-    unaddressed_count == 0 and expected.emails.all(email => email.is_confirmed),
+    unaddressed_count == 0
+      and expected.emails.all(email => email.is_confirmed)
+      and expected.missing.is_empty(),
   )
 
   (response, taken): (scenarios.PeerResponse, List<Email>) = match relay {
@@ -883,7 +888,13 @@ fn expect_run(edit expected: Model, relay: RelayMood, now: Int) {
     == if relay is :refuses { sendable.size } else { 0 }
   expect result.stderr.count("bad address") == unaddressed_count
   expect result.stderr.count("unconfirmed: the") == unconfirmed_count
-  expect result.exit_code == if owed_count + unconfirmed_count == 0 { 0 } else { 1 }
+  for site in Site.all {
+    expect result.stderr.count(has_no_rows(site.name))
+      == if expected.missing.has(site) { 1 } else { 0 }
+  }
+
+  expect result.exit_code
+    == if owed_count + unconfirmed_count + expected.missing.size == 0 { 0 } else { 1 }
 }
 
 fn expect_listing(expected: Model, now: Int) {
@@ -922,7 +933,10 @@ fn follow(plans: [WeekPlan]) {
       })
 
       all_readings.extend(readings)
-      given = if plan.repeats_old_data { all_readings } else { readings }
+      quiet = Site.all
+        .filter(site => site != plan.lacks_quiet_row)
+        .map(site => Reading { site, start: week_end - 1, end: week_end, export: 0 })
+      given = quiet + if plan.repeats_old_data { all_readings } else { readings }
       if plan.change is some(change) { expected.change(change, week) }
       if plan.settlement is some(settlement) { settle_oldest(edit expected, settlement) }
       write_inputs(expected, given)

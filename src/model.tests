@@ -18,9 +18,11 @@ pub data Model {
   owners: [Text; 2] = ["ann@home.test", "bo@home.test"],  // blank if there's no address
   breaches: List<(Reading, Int)> = [],                    // each with the cap that it was judged by
   emails: List<Email> = [],                               // those that were or may have been sent
+  missing: List<Site> = [],  // those with no reading in the latest run
 }
 
 pub fn Model.judge(edit self, readings: [Reading]) {
+  @missing = Site.all.filter(site => readings.all(reading => reading.site != site))
   for reading in readings {
     cap = @caps[Int(reading.site)]
     if reading.export > cap { @breaches.push((reading, cap)) }
