@@ -17,7 +17,6 @@
    that never pauses gets one warning, and never escalates. Waiting would delay such notices.
 8. **Should the tool check that a week's data is complete and plausible?** It doesn't, and each of
    these can hide a breach while the run exits with 0:
-   - a listed connection has no intervals, or the file has only its header
    - the file was cut off, even in its last number, so that 12.5 is read as 1
 9. **Should one bad reading hold up everyone's notices?** It does, until the row is mended, since
    skipping it could split an event in two. The alternative is to hold back just that connection.

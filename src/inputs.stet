@@ -23,6 +23,14 @@ pub data Findings {
   interval_count: Int = 0,
   breaches: Map<Text, List<Event>> = Map(),  // by connection, and not yet merged
   unknown_connections: Set<Text> = Set(),
+  missing_connections: Set<Text> = Set(),  // listed, but with no row
+}
+
+// Returns true if every connection and every row could be checked.
+pub fn Findings.is_complete(self) -> Bool {
+  claim result == (@unknown_connections.size == 0 and @missing_connections.size == 0)
+
+  @unknown_connections.is_empty() and @missing_connections.is_empty()
 }
 
 spec fn Findings.breaches_of(self, connection: Str) -> [Event] { @breaches.get(connection) else [] }
@@ -63,15 +71,26 @@ pub fn find_breaches(paths: [Path], connections: Connections, now: Moment) -> Fi
     }
   }
 
+  // A connection is missing exactly if it's listed, and no file had a row for it.
+  claim if succeeds {
+    every id: Text {
+      result.missing_connections.has(id) == (connections.has(id) and not has_row(id))
+    }
+  }
+
   // No interval that was refused is passed over.
   claim if succeeds { Findings.add never failed }
 
-  var findings = Findings {}
+  var findings = Findings { missing_connections: Set.of(connections.keys()) }
   for path in paths {
     for_each_row<Interval>(path, :refused, interval => findings.add(interval, connections, now))
   }
 
   findings
+}
+
+spec fn has_row(connection: Str) -> Bool {
+  any Findings.add(_, interval, _, _) returned _ { interval.connection == connection }
 }
 
 fn Findings.add(edit self, interval: Interval, connections: Connections, now: Moment) {
@@ -103,6 +122,7 @@ fn Findings.add(edit self, interval: Interval, connections: Connections, now: Mo
   }
 
   @interval_count += 1
+  @missing_connections.swap_remove(interval.connection)
   connection = connections.get(interval.connection) else {
     @unknown_connections.add(interval.connection)
     return

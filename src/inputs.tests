@@ -27,6 +27,19 @@ test "each interval is judged by its own connection's cap" {
   expect findings.unknown_connections.keys() == ["C"]
 }
 
+test "a connection is missing only if none of the files has a row for it" {
+  io.save("connections", connections_header + "A,5,,\nB,5,,\nC,5,,")
+  io.save("first", "{intervals_header}C,{half_hour},0")
+  io.save("second", "{intervals_header}A,{half_hour},0")
+  io.save("third", intervals_header)
+  findings = find_breaches(
+    ["first", "second", "third"],
+    read_connections("connections"),
+    moment("2027-01-05T00:00:00Z"),
+  )
+  expect findings.missing_connections.keys() == ["B"]
+}
+
 test "a spreadsheet's file is read, whatever its offsets and the order of its columns" {
   header = "\u{feff}export_kw, note, end, start, connection\r\n"
   row = "6.5,\"a, b\", 2027-01-04T20:30:00+10:00, 2027-01-04T10:00:00Z, A\r\n"

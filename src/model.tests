@@ -18,7 +18,7 @@ pub data Model {
   owners: [Text; 2] = ["ann@home.test", "bo@home.test"],  // blank if there's no address
   breaches: List<(Reading, Int)> = [],                    // each with the cap that it was judged by
   emails: List<Email> = [],                               // those that were or may have been sent
-  missing: List<Site> = [],  // those with no reading in the latest run
+  missing: List<Site> = [],                               // those with no reading in the latest run
 }
 
 pub fn Model.judge(edit self, readings: [Reading]) {

@@ -56,10 +56,10 @@ pub fn run(edit past: History, week: Week) -> Bool {
   // No breach is left out of the history, and none is made up.
   claim if succeeds { past.has_gained(old past, week.findings.breaches) }
 
-  // All is clear exactly if every interval had a cap, and every event's notice is known to be sent.
+  // All is clear exactly if all could be checked, and every event's notice is known to be sent.
   claim if succeeds {
     result
-      == (week.findings.unknown_connections.is_empty()
+      == (week.findings.is_complete()
         and is_all_confirmed(past)
         and every _, record in past.records { record.owed_events().is_empty() })
   }
@@ -249,10 +249,14 @@ fn send_all(edit past: History, owed: [Letter]) -> Int {
 
 // Returns true if there were any.
 fn report_loose_ends(past: History, week: Week) -> Bool {
-  claim result == not (week.findings.unknown_connections.is_empty() and is_all_confirmed(past))
+  claim result == not (week.findings.is_complete() and is_all_confirmed(past))
 
   for id in week.findings.unknown_connections {
     Log.line("connection {id} isn't listed, so its intervals weren't checked")
+  }
+
+  for id in week.findings.missing_connections.keys().sorted() {
+    Log.line("connection {id} has no intervals in these files, so it wasn't checked")
   }
 
   unconfirmed = past.unconfirmed()
@@ -261,7 +265,7 @@ fn report_loose_ends(past: History, week: Week) -> Bool {
     Log.line("look for each unconfirmed notice in the relay's log, and then use the settle command")
   }
 
-  unconfirmed.size > 0 or week.findings.unknown_connections.size > 0
+  unconfirmed.size > 0 or not week.findings.is_complete()
 }
 
 fn print_summary(week: Week, outcome: Str) {
