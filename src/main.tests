@@ -365,6 +365,41 @@ test "a file with only its header doesn't pass for a clean week" with scenarios 
   })
 }
 
+test "a bad export holds back only its connection, whose owed notice still goes" with scenarios {
+  with_tool(() => {
+    write_intervals("a.csv", [
+      "N1001,2026-03-10T10:00:00Z,2026-03-10T10:30:00Z,7",
+      "N1002,2026-03-10T10:00:00Z,2026-03-10T10:30:00Z,7",
+      "N1003,2026-03-10T10:00:00Z,2026-03-10T10:30:00Z,-1",
+    ])
+
+    write_intervals("b.csv", [
+      "N1001,2026-03-10T10:30:00Z,2026-03-10T11:00:00Z,",
+      "N1001,2026-03-10T11:00:00Z,2026-03-10T11:30:00Z,8",
+      "N1002,2026-03-10T10:30:00Z,2026-03-10T11:00:00Z,8.5",
+      "N1003,2026-03-11T10:00:00Z,2026-03-11T10:30:00Z,9",
+    ])
+
+    past = [breach_line("N1001", "03-02")]
+    expect try_week(past, [listed_ann, listed_bo, listed_cy], "a.csv b.csv") == CommandResult {
+      exit_code: 1,
+      stdout: """
+        would send warning to ann@home.example for N1001: 2026-03-02T10:00:00Z to 2026-03-02T10:30:00Z, peak 6 kW
+        would send warning to bo@home.example for N1002: 2026-03-10T10:00:00Z to 2026-03-10T11:00:00Z, peak 8.5 kW
+        7 intervals read, 2 notices to send
+
+        """,
+      stderr: """
+        connection N1003 is held back: "a.csv": line 4: export_kw must be at least 0. Mend it and rerun the week
+        connection N1001 is held back: "b.csv": line 2: export_kw is empty, but must be a number with at most 6 decimal places. Mend it and rerun the week
+
+        """,
+    }
+
+    expect listed_history().size == 3
+  })
+}
+
 test "a run needs a real relay" with scenarios {
   scenarios.run(main, autostart: false, settings: [each("SMTP=", "SMTP=log")], () => {
     result = run_command("{weekly_run} week1.csv")
