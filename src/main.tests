@@ -987,3 +987,103 @@ test "nine weeks of late data, changes and relay trouble go as the model says" (
 ) with scenarios {
   follow(plans)
 }
+
+table BadExport | cell: Str {
+  blank         | ""
+  negative      | "-0.000001"
+  word          | "NaN"
+  too_precise   | "6.0000001"
+}
+
+type Meter = a | b | c
+
+// An hour's reading, in one of two files. `typo` is written in place of its export.
+data HourRow {
+  meter: Meter,
+  file: Int where 0 <= it <= 1,
+  hour: Int where 0 <= it < 6,
+  export: Int where 5 <= it <= 7,
+  typo: BadExport?,
+}
+
+type HourRows = List<HourRow> where it.size <= 8
+
+fn run_hours(rows: [HourRow], is_mended: Bool = true) -> CommandResult {
+  for file in 0..2 {
+    lines = rows.filter(row => row.file == file).map(row => {
+      start = midnight(-1) + 1h * row.hour
+      export = if not is_mended and row.typo is some(typo) {
+        copy typo.cell
+      } else {
+        "{row.export}"
+      }
+
+      "{row.meter.name},{start},{start + 1h},{export}\n"
+    })
+
+    write_file("{file}.csv", "connection,start,end,export_kw\n" + lines.join(""))
+  }
+
+  run_command("{weekly_run} 0.csv 1.csv")
+}
+
+fn listed_events() -> List<Text> {
+  listed_history().map(row => row.words().list().first_items(7).join(" ")).sorted()
+}
+
+fn expect_first_typos_named(stderr: Str, rows: [HourRow]) {
+  var named = List<Meter>()
+  for file in 0..2 {
+    for index, row in rows.filter(each => each.file == file) {
+      if row.typo is none or named.has(row.meter) { continue }
+      named.push(row.meter)
+      expect stderr.count("connection {row.meter.name} ") == 1
+      expect stderr.contains("{row.meter.name} is held back: \"{file}.csv\": line {index + 2}: ")
+    }
+  }
+
+  expect stderr.count("held back") == named.size
+}
+
+test "bad exports change nothing for other connections, and a mended rerun catches up" (
+  earlier: HourRows,
+  are_earlier_notices_owed: Bool,
+  rows: HourRows,
+) with scenarios {
+  with_tool(() => {
+    write_file(
+      "connections.csv",
+      "connection,cap_kw,owner,email\na,5,,a@x.test\nb,5,,b@x.test\nc,5,,c@x.test",
+    )
+    set_peer("relay", if are_earlier_notices_owed { :down } else { :ok }, optional: true)
+    _ = run_hours(earlier)
+    set_peer("relay", :ok, optional: true)
+    before = saved_history()
+
+    // These two are what happens if nothing is bad, and if the bad connections have no rows at all.
+    never_bad = run_hours(rows)
+    all_events = listed_events()
+    write_file("history", before)
+    others =
+      rows.filter(row => not rows.any(bad => bad.meter == row.meter and bad.typo is not none))
+    sent_to_others = run_hours(others).stdout.cut_text("{others.size} interval").0
+    others_history = listed_history()
+    write_file("history", before)
+
+    since = checkpoint()
+    result = run_hours(rows, is_mended: false)
+    expect result.exit_code == if others.size < rows.size { 1 } else { never_bad.exit_code }
+    expect result.stdout.starts_with("{sent_to_others}{rows.size} interval")
+    expect listed_history() == others_history
+    expect_first_typos_named(result.stderr, rows)
+
+    // The history refuses two notices that touch, so none is repeated if it has every email.
+    rerun = run_hours(rows)
+    expect rerun.exit_code == never_bad.exit_code and rerun.stdout.ends_with(" 0 still owed\n")
+    expect listed_events() == all_events
+    expect subjects(since).size == saved_history().count(`"sent"`) - before.count(`"sent"`)
+    for line in rerun.stdout.lines() {
+      expect not (line.starts_with("sent") and result.stdout.contains(line))
+    }
+  })
+}
