@@ -18,8 +18,6 @@
 8. **Should the tool check that a week's data is complete and plausible?** It doesn't, and each of
    these can hide a breach while the run exits with 0:
    - the file was cut off, even in its last number, so that 12.5 is read as 1
-9. **Should one bad reading hold up everyone's notices?** It does, until the row is mended, since
-   skipping it could split an event in two. The alternative is to hold back just that connection.
 10. **Should a history that may have lost its end need a person's approval?** It doesn't, so the
     notices that it has forgotten are sent again if their week is rerun or their event is still
     there. That happens if an older copy is restored, or a failing disk zeroes up to its last KiB,
@@ -36,6 +34,8 @@
 4. Nobody is emailed twice about one event, however often the tool is rerun and wherever it stops.
 5. No notice is lost silently. One that isn't known to have been sent is reported by every run.
 6. An event and its notice are in the history before the email leaves.
+7. Once a bad reading is mended and the week rerun, the history has the same events as if it had
+   never been bad, and the rerun has repeated no notice.
 
 ## Other rules
 
@@ -54,9 +54,13 @@
 - A run judges all of its intervals by the caps in its connections file.
 - A recorded event stays, and is still owed its notice, even if its readings or cap are corrected
   later. Use `--dry-run` to catch such mistakes first.
-- A bad row stops the run before anything is saved or sent. That includes a blank or negative
-  export, one with over six decimal places, an interval that ends in the future, and a connection
-  that's listed twice. A row can be up to 1 MiB.
+- An export with an exponent, or one that's too large to hold (over 9 trillion kW), counts as not a
+  number. Zeros after the sixth decimal place do no harm.
+- A held-back connection's intervals count as read, and it isn't reported as having none. If it
+  isn't listed either, one line says both. Its owed notices are worded from the history alone.
+- A row with anything else wrong stops the run before anything is saved or sent, even if its export
+  is bad too or its connection is held back. That includes an interval that ends in the future, a
+  bad cap, and a connection that's listed twice. A row can be up to 1 MiB.
 - No cell of an intervals file can have a line break, even in the header, and a lone CR is one. A
   cell of the connections file can.
 - Connection names are compared exactly, apart from the spaces around them.

@@ -57,6 +57,10 @@ caps that you pass now, so if one has been lowered since, rerun it with that wee
 - **A notice is still owed,** because its address is bad or the relay didn't take it. Every run
   tries again, even without that week's meter data.
 - **A connection isn't in the connections file.** Add it, and rerun that week.
+- **A connection is held back,** because one of its exports is blank, negative, not a number or has
+  over six decimal places. None of its intervals in that run are recorded or notified, though the
+  notices that it was already owed still go. Mend the row, and rerun that week. Only its first bad
+  row is named, so look for more.
 - **A listed connection has no intervals** in any of the run's files. Get its data and rerun that
   week, or take it off the list if it's closed.
 - **A notice is unconfirmed,** because the run was cut off while sending it or the relay never
@@ -74,6 +78,8 @@ caps that you pass now, so if one has been lowered since, rerun it with that wee
 
 - An interval is a breach exactly if its export is over its own connection's cap. A connection that
   isn't listed is noted as unknown, and a listed one is noted as missing exactly if it has no row.
+- A connection is held back exactly if it has a bad export. Then none of its breaches is kept, and
+  no other connection loses any.
 - Merging leaves out no breach, never splits breaches that touch, and never bridges a gap. An
   event's peak is the highest of its breaches.
 
@@ -101,7 +107,7 @@ caps that you pass now, so if one has been lowered since, rerun it with that wee
 - An email goes to the relay only after its attempt was written and synced. A run then records it
   as sent only if the mail library said that the relay accepted it.
 - A run finds that all is clear exactly if nothing is owed or unconfirmed, and no connection was
-  unknown or missing.
+  unknown, missing or held back.
 - A dry run sends no email, and never opens the history to change it.
 
 **The history file,** a piece at a time:

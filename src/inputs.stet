@@ -15,8 +15,12 @@ pub type Connections = Map<Text, Connection>
 // A day has 25 hours when the clocks go back. An interval that's any longer has a mistyped time.
 const max_interval_hours = 25
 
-data Interval { connection: ConnectionId, start: Moment, end: Moment, export: Kilowatts }
-Interval is csv.Csv { export as "export_kw" }
+data IntervalRow<T> { connection: ConnectionId, start: Moment, end: Moment, export: T }
+IntervalRow<T: csv.Csv> is csv.Csv { export as "export_kw" }
+
+// A bad export says where it is, and what's wrong with it.
+type Export = measured(Kilowatts) | bad(LogLine)
+data Interval { connection: ConnectionId, start: Moment, end: Moment, export: Export }
 
 // What the meter data showed. Only the breaches are kept, so the files can be larger than memory.
 pub data Findings {
@@ -24,13 +28,15 @@ pub data Findings {
   breaches: Map<Text, List<Event>> = Map(),  // by connection, and not yet merged
   unknown_connections: Set<Text> = Set(),
   missing_connections: Set<Text> = Set(),  // listed, but with no row
+  held_back: Map<Text, LogLine> = Map(),   // each connection's first bad export
 }
 
 // Returns true if every connection and every row could be checked.
 pub fn Findings.is_complete(self) -> Bool {
-  claim result == (@unknown_connections.size == 0 and @missing_connections.size == 0)
+  claim result
+    == (@unknown_connections.size == 0 and @missing_connections.size == 0 and @held_back.size == 0)
 
-  @unknown_connections.is_empty() and @missing_connections.is_empty()
+  @unknown_connections.is_empty() and @missing_connections.is_empty() and @held_back.is_empty()
 }
 
 spec fn Findings.breaches_of(self, connection: Str) -> [Event] { @breaches.get(connection) else [] }
@@ -42,7 +48,8 @@ pub fn read_connections(path: Path) -> Connections {
   }
 
   var connections = Connections()
-  for_each_row<Connection>(path, :allowed, connection => {
+  for_each_row<Connection>(path, :allowed, (_, cells) => {
+    connection = cells.decode<Connection>(trimmed)
     if connections.has(connection.id) {
       fail BadRow { problem: "connection {connection.id} is listed twice" }
     }
@@ -53,8 +60,24 @@ pub fn read_connections(path: Path) -> Connections {
   connections
 }
 
-// Fails at the first bad row. Skipping it could split one event in two, each with its own notice.
+// Skipping a row could split one event in two, each with its own notice. So a bad export holds back
+// all of its connection's breaches, and this fails at a row that has anything else wrong.
 pub fn find_breaches(paths: [Path], connections: Connections, now: Moment) -> Findings {
+  // A connection that's held back has no breaches, and nothing else is left out.
+  claim if succeeds {
+    last judge_rows(_, connections, now) returned all
+      and identical(result, Findings { ..all, breaches: result.breaches })
+      and every id: Text {
+        result.breaches.get(id) == if all.held_back.has(id) { none } else { all.breaches.get(id) }
+      }
+  }
+
+  var findings = judge_rows(paths, connections, now)
+  findings.breaches.retain((id, _) => not findings.held_back.has(id))
+  findings
+}
+
+fn judge_rows(paths: [Path], connections: Connections, now: Moment) -> Findings {
   // Every breach is over its own connection's cap, and has ended.
   claim if succeeds {
     every id, found in result.breaches {
@@ -78,19 +101,46 @@ pub fn find_breaches(paths: [Path], connections: Connections, now: Moment) -> Fi
     }
   }
 
+  // It's held back exactly if one of its rows had a bad export.
+  claim if succeeds {
+    every id: Text { result.held_back.has(id) == has_bad_export(id) }
+  }
+
   // No interval that was refused is passed over.
   claim if succeeds { Findings.add never failed }
 
   var findings = Findings { missing_connections: Set.of(connections.keys()) }
   for path in paths {
-    for_each_row<Interval>(path, :refused, interval => findings.add(interval, connections, now))
+    for_each_row<IntervalRow<Text>>(path, :refused, (file, cells) => {
+      findings.add(read_interval(file, cells), connections, now)
+    })
   }
 
   findings
 }
 
+fn read_interval(file: Str, cells: csv.LineReader) -> Interval {
+  row = cells.decode<IntervalRow<Kilowatts>>(trimmed) catch e {
+    // If the row can be read with any text as its export, then only the export was wrong.
+    return cells.decode<IntervalRow<Text>>(trimmed).with_export(:bad(describe(file, e)))
+  }
+
+  export = row.export
+  row.with_export(:measured(export))
+}
+
+fn IntervalRow.with_export(take self, take export: Export) -> Interval {
+  Interval { connection: take @connection, start: @start, end: @end, export }
+}
+
 spec fn has_row(connection: Str) -> Bool {
   any Findings.add(_, interval, _, _) returned _ { interval.connection == connection }
+}
+
+spec fn has_bad_export(connection: Str) -> Bool {
+  any Findings.add(_, interval, _, _) returned _ {
+    interval.connection == connection and interval.export is :bad(_)
+  }
 }
 
 fn Findings.add(edit self, interval: Interval, connections: Connections, now: Moment) {
@@ -122,32 +172,44 @@ fn Findings.add(edit self, interval: Interval, connections: Connections, now: Mo
   }
 
   @interval_count += 1
-  @missing_connections.swap_remove(interval.connection)
+
+  // The set is usually empty after the first few rows, and searching it for the rest is slow.
+  if not @missing_connections.is_empty() { @missing_connections.swap_remove(interval.connection) }
+  if interval.export is :bad(problem) { _ = @held_back.get_or_insert(interval.connection, problem) }
   connection = connections.get(interval.connection) else {
     @unknown_connections.add(interval.connection)
     return
   }
 
-  if events.breach(interval.start, interval.end, interval.export, connection.cap) is some(breach) {
+  :measured(export) = interval.export else return
+  if events.breach(interval.start, interval.end, export, connection.cap) is some(breach) {
     @breaches.get_or_insert(interval.connection, []).push(breach)
   }
 }
 
 spec fn Interval.as_breaches(self, connections: Connections) -> [Event] {
   connection = connections.get(@connection) else return []
-  if @end <= @start or @export <= connection.cap { return [] }
-  [Event { start: @start, end: @end, peak: @export, cap: connection.cap }]
+  :measured(export) = @export else return []
+  if @end <= @start or export <= connection.cap { return [] }
+  [Event { start: @start, end: @end, peak: export, cap: connection.cap }]
 }
 
 data BadRow { problem: LogLine }
 
+const trimmed = csv.RecordOptions { trim_cells: true }
+
+fn describe(file: Str, e: csv.RecordError) -> LogLine {
+  "{file}: line {e.line}: {e.column} {e.message}"
+}
+
 // Where a cell may have line breaks, two stray quotes make one cell of all the rows between them.
 type LineBreaks = allowed | refused
 
-fn for_each_row<T: csv.Csv + Owned>(
+// `handle` gets the file's name and each row. The file has to have the columns of `T`.
+fn for_each_row<T: csv.Csv>(
   path: Path,
   line_breaks: LineBreaks,
-  handle: fn(T) fails BadRow,
+  handle: fn(Str, csv.LineReader) fails BadRow | csv.RecordError,
 ) {
   file = io.reader(path)
   name = file.name
@@ -159,12 +221,11 @@ fn for_each_row<T: csv.Csv + Owned>(
     :row | :need_input if line_breaks is :refused and (rows.is_mid_row() or line.has('\r')) => {
       fail error.other("{name}: line {rows.line}: a quote isn't closed before the end of the line")
     }
-    :row => {
-      row = rows.decode<T>(csv.RecordOptions { trim_cells: true }) catch e {
-        fail error.other("{name}: line {e.line}: {e.column} {e.message}")
+    :row => handle(name, rows) catch e {
+      fail match e {
+        BadRow(bad) => error.other("{name}: line {rows.line}: {bad.problem}")
+        csv.RecordError(misfit) => error.other("{describe(name, misfit)}")
       }
-
-      handle(row) catch e { fail error.other("{name}: line {rows.line}: {e.problem}") }
     }
     :need_input => {}
     :invalid(kind) => fail error.other("{name}: line {rows.error_line()}: {kind.message()}")

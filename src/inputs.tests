@@ -102,9 +102,6 @@ test "a column that's used can't appear twice" {
 
 test "a bad interval is refused with its line" {
   (row, problem) = each(
-    ("A,{half_hour},-6", "export_kw must be at least 0"),
-    ("A,{half_hour},", "export_kw is empty"),
-    ("A,{half_hour},5.0000001", "export_kw must be a number with at most 6 decimal places"),
     (",{half_hour},6", "connection can't be blank"),
     ("A,2027-01-04T10:00:00,2027-01-04T10:30:00Z,6", "start must be a date and time"),
     ("A,2027-01-04T10:00:00Z,2027-01-04T10:00:00Z,6", "the end isn't after the start"),
@@ -117,6 +114,49 @@ test "a bad interval is refused with its line" {
 
   expect refusal("{intervals_header}A,{half_hour},1\n{row}\n")
     .starts_with("\"intervals\": line 3: {problem}")
+}
+
+test "a bad export holds back its connection's breaches, before and after it" {
+  (export, problem) = each(
+    ("-6", "must be at least 0"),
+    ("", "is empty"),
+    (" ", "is empty"),
+    ("5.0000001", "must be a number with at most 6 decimal places"),
+    ("n/a", "must be a number"),
+    ("1e3", "must be a number"),
+    ("99999999999999999999", "must be a number"),
+  )
+
+  rows = [
+    "A,{half_hour},6",
+    "A,{half_hour},{export}",
+    "B,{half_hour},6",
+    "A,{half_hour},x",
+    "A,{half_hour},6",
+  ]
+  findings = findings_in(intervals_header + rows.join("\n"))
+  expect findings.interval_count == 5 and findings.breaches.keys() == ["B"]
+  expect findings.held_back.keys() == ["A"] and findings.missing_connections.is_empty()
+  expect "{findings.held_back["A"]}".starts_with("\"intervals\": line 3: export_kw {problem}")
+}
+
+test "a bad export doesn't excuse anything else, in its row or a later one" {
+  (cells, problem) = each(
+    (",{half_hour}", "connection can't be blank"),
+    ("A,soon,2027-01-04T10:30:00Z", "start must be a date and time"),
+    ("A,2027-01-04T10:00:00Z,", "end is empty"),
+    ("A,2027-01-04T10:00:00Z,2027-01-04T10:00:00Z", "the end isn't after the start"),
+    ("A,2027-01-05T10:00:00Z,2027-01-05T10:30:00Z", "the interval ends in the future"),
+    ("A,2026-01-04T10:00:00Z,2027-01-04T10:30:00Z", "the interval is longer than 25 hours"),
+  )
+
+  expect refusal("export_kw,connection,start,end\n,A,{half_hour}\n{each("", "x", "6")},{cells}")
+    .starts_with("\"intervals\": line 3: {problem}")
+}
+
+test "a bad cap still stops the run" {
+  expect refusal(intervals_header, "A,{each("", "-1", "x")},,")
+    .starts_with(`"connections": line 2: cap_kw`)
 }
 
 test "an interval can last the whole day on which the clocks go back" {

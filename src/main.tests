@@ -400,6 +400,17 @@ test "a bad export holds back only its connection, whose owed notice still goes"
   })
 }
 
+test "an unlisted connection with a bad export is named once, for both" with scenarios {
+  with_tool(() => {
+    write_file("week1.csv", week_one + "\nC,2027-02-25T11:00:00Z,2027-02-25T11:30:00Z,-1\n")
+    result = run_command("{weekly_run} week1.csv")
+    expect result.exit_code == 1 and result.stdout.ends_with("2 notices sent, 0 still owed\n")
+    expect result.stderr
+      == "connection C isn't listed, and is held back: "
+        + "\"week1.csv\": line 7: export_kw must be at least 0. Mend it and rerun the week\n"
+  })
+}
+
 test "a run needs a real relay" with scenarios {
   scenarios.run(main, autostart: false, settings: [each("SMTP=", "SMTP=log")], () => {
     result = run_command("{weekly_run} week1.csv")

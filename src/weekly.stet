@@ -252,7 +252,18 @@ fn report_loose_ends(past: History, week: Week) -> Bool {
   claim result == not (week.findings.is_complete() and is_all_confirmed(past))
 
   for id in week.findings.unknown_connections {
+    if week.findings.held_back.has(id) { continue }  // It's named once, below.
     Log.line("connection {id} isn't listed, so its intervals weren't checked")
+  }
+
+  for id, problem in week.findings.held_back {
+    state: LogLine = if week.connections.has(id) {
+      "is held back"
+    } else {
+      "isn't listed, and is held back"
+    }
+
+    Log.line("connection {id} {state}: {problem}. Mend it and rerun the week")
   }
 
   for id in week.findings.missing_connections.keys().sorted() {
