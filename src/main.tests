@@ -400,6 +400,26 @@ test "a bad export holds back only its connection, whose owed notice still goes"
   })
 }
 
+// Held-back rows are like data that hasn't arrived yet. NOTES.md asks the owner about this case.
+test "an owed notice goes even if the held-back rows join its event to one that had a notice"
+    with scenarios {
+  with_tool(() => {
+    past = [warned_on_3_march("N1001", "ann"), breach_line("N1001", "03-03")]
+    bridge = "N1001,2026-03-02T10:30:00Z,2026-03-03T10:00:00Z,6"
+    write_intervals("w.csv", [bridge, "N1001,2026-03-04T10:00:00Z,2026-03-04T10:30:00Z,"])
+    expect try_week(past, [listed_ann]).stdout == """
+      would send disconnection notice to ann@home.example for N1001: 2026-03-03T10:00:00Z to 2026-03-03T10:30:00Z, peak 6 kW
+      2 intervals read, 1 notice to send
+
+      """
+
+    write_intervals("w.csv", [bridge, "N1001,2026-03-04T10:00:00Z,2026-03-04T10:30:00Z,0"])
+    expect try_week([], [listed_ann])
+      == CommandResult { stdout: "2 intervals read, 0 notices to send\n" }
+    expect listed_history() is [_, row] and row.count(", sent ") == 2
+  })
+}
+
 test "an unlisted connection with a bad export is named once, for both" with scenarios {
   with_tool(() => {
     write_file("week1.csv", week_one + "\nC,2027-02-25T11:00:00Z,2027-02-25T11:30:00Z,-1\n")

@@ -34,3 +34,13 @@ test "$(run)" = "$((count * 336)) intervals read $events notices sent 0 still ow
 test "$(run)" = "$((count * 336)) intervals read 0 notices sent 0 still owed"
 test "$(grep -c '^Subject: Export cap warning' inbox)" = "$events"
 test "$("$PROGRAM" history --history history.jsonl | grep -c ', sent ')" = "$events"
+
+# However many connections have bad or missing data, each is named once. N0 has no rows.
+sed -e '/^N0,/d' -e 's/,5$/,/' week.csv > blank.csv
+code=0
+"$PROGRAM" run --history history.jsonl --connections connections.csv --from compliance@grid.test \
+  --dry-run blank.csv > out 2> errors || code=$?
+test "$code" = 1
+test "$(tr -d , < out)" = "$(((count - 1) * 336)) intervals read 0 notices to send"
+test "$(grep -c 'is held back' errors)" = "$((count - 1))"
+test "$(grep -v 'is held back' errors | cut -d , -f 1)" = 'connection N0 has no intervals in these files'
