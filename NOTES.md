@@ -2,27 +2,14 @@
 
 ## Open questions about the spec
 
-2. **Does a breach escalate if it began before the warning was sent?** Not here, since the owner
-   had no chance to act. Five breaches in a connection's first week get five warnings.
-3. **Is there a step between a warning and a disconnection notice?** The spec names none, so there
-   is none.
-5. **Should an old week be judged by the caps that applied then?** The connections file has no
-   dates, so a run uses today's. Rerun a 4 kW week after the cap was lowered from 5 to 3, and the
-   owner is accused of a breach. The alternative is a start date for each cap.
-6. **Should the officer be able to withdraw an event?** Not here. If a cap is mistyped as 0.5 while
-   the relay is down, the notice still goes out after it's corrected. And a notice that's owed to a
-   closed account makes every run exit with 1. The alternative is a `withdraw` command.
-7. **Should a notice wait until its event is known to have ended?** Not here. An event that runs on
-   into next week's file is notified with this week's end and peak, and never corrected. So a breach
-   that never pauses gets one warning, and never escalates. Waiting would delay such notices.
-8. **Should the tool check that a week's data is complete and plausible?** It doesn't, and each of
-   these can hide a breach while the run exits with 0:
-   - the file was cut off, even in its last number, so that 12.5 is read as 1
-10. **Should a history that may have lost its end need a person's approval?** It doesn't, so the
-    notices that it has forgotten are sent again if their week is rerun or their event is still
-    there. That happens if an older copy is restored, or a failing disk zeroes up to its last KiB,
-    which looks like a power cut. Refusing all zeros would mean repair by hand after some power
-    cuts, and only a second record, such as the relay's log, could reveal an older copy.
+1. **Should an owed notice wait while its connection is held back?** It goes, as the owner asked,
+   and the held-back rows are treated like data that hasn't arrived. But they may turn out to join
+   its event to an earlier one. Then one event has had two emails, and the second may have been a
+   disconnection notice. Any late data can do that, but here waiting could prevent it.
+2. **Should the connections file refuse line breaks in a cell too?** It allows them, since only the
+   intervals files were to change. So a lone `"` on two rows joins the start of one to the end of
+   the other, and a notice can go to the wrong owner. The connections that this hides are reported
+   as unlisted, which `--dry-run` shows before anything is sent.
 
 ## Rules that must always hold
 
@@ -42,18 +29,14 @@
 - Thirty days are 720 hours, inclusive. They're counted back from the breach's start, to when the
   notice was sent and to when the other breach ended. How late the tool is run doesn't matter.
 - A notice that's sent at the very moment that a breach begins counts as before it.
-- An owner is known by their address alone. One who changes it is warned afresh, and a buyer who's
-  listed with the seller's address isn't. A notice that's still owed goes to the address that's
-  listed when it's sent, and its level is decided for that address.
+- A notice that's still owed goes to the address that's listed when it's sent, and its level is
+  decided for that address.
 - A notice is sent once the relay accepts it. A later bounce isn't seen.
 - An unconfirmed notice doesn't count toward a disconnection notice. If it's settled as sent, it
   counts from the time of the attempt.
 - An event that later data extends, or joins to another, gets no further notice.
-- A missing interval is a gap. Intervals may last up to 25 hours, and may be unsorted, repeated or
-  overlapping. If two readings for the same time disagree, the higher one counts.
-- A run judges all of its intervals by the caps in its connections file.
-- A recorded event stays, and is still owed its notice, even if its readings or cap are corrected
-  later. Use `--dry-run` to catch such mistakes first.
+- A missing interval is a gap. Intervals may be unsorted, repeated or overlapping. If two readings
+  for the same time disagree, the higher one counts.
 - An export with an exponent, or one that's too large to hold (over 9 trillion kW), counts as not a
   number. Zeros after the sixth decimal place do no harm.
 - A held-back connection's intervals count as read, and it isn't reported as having none. If it

@@ -1,7 +1,8 @@
 # Export breach notices
 
 Finds where connections exported more than their cap, merges neighboring meter intervals into
-events, and emails each owner once for each event. [NOTES.md](NOTES.md) has the finer rules.
+events, and emails each owner once for each event. [NOTES.md](NOTES.md) has the open questions and
+the finer rules.
 
 An event gets a disconnection notice if all three of these hold, and otherwise a warning:
 
@@ -44,6 +45,9 @@ The inputs are CSV, with columns in any order. Other columns are ignored.
 | Connections | `connection`, `cap_kw`, `owner`, `email` |
 | Intervals | `connection`, `start` and `end` (RFC 3339, with an offset), `export_kw` (the interval's average power, not kWh) |
 
+An interval can last up to 25 hours, and no cell of an intervals file can have a line break. A row
+that breaks either rule stops the run, before anything is saved or sent.
+
 To list every event and its notice:
 
     tmp/main history --history tmp/history.jsonl
@@ -51,8 +55,7 @@ To list every event and its notice:
 ## When something goes wrong
 
 `run` exits with 0 if all is done, 1 if something below needs attention, and 2 if an error stopped
-it, such as a bad row or a full disk. It's safe to run it again. But an old week is judged by the
-caps that you pass now, so if one has been lowered since, rerun it with that week's caps.
+it, such as a bad row or a full disk. It's safe to run it again, with that week's caps.
 
 - **A notice is still owed,** because its address is bad or the relay didn't take it. Every run
   tries again, even without that week's meter data.
@@ -72,10 +75,32 @@ caps that you pass now, so if one has been lowered since, rerun it with that wee
 - **A line of the history is damaged.** Mend it by hand. If you delete it or restore an older copy,
   the notices that are lost can be sent again, so compare a `--dry-run` with the relay's log first.
 
+## Limits that you must know
+
+- **An old week is judged by the caps that you pass now.** If one has been lowered since, rerun the
+  week with its own caps, or an owner who kept within them is accused. Keep today's addresses.
+- **An event can't be withdrawn.** Once it's recorded, it's owed its notice even if the cap or the
+  reading is corrected, so use `--dry-run` first. A notice that's owed to a connection that's no
+  longer listed makes every run exit with 1.
+- **Some bad data still passes, with exit 0.** One row is enough for a connection not to be missing.
+  So the tool doesn't notice gaps, or a file that was cut off, even in its last number, so that 12.5
+  is read as 1. Nor does it notice a wrong time that leaves an interval of 25 hours or less.
+- **A held-back or missing connection is reported only by that run.** Next week's won't remind you.
+- **A notice doesn't wait for its event to end.** One that runs on into next week's file is notified
+  with this week's end and peak, and never corrected. So a breach that never pauses never escalates.
+- **Breaches that began before the first warning was sent don't escalate.** Five in a connection's
+  first week get five warnings. There's no step between a warning and a disconnection notice.
+- **An owner is known only by their address.** One who changes it is warned afresh, and a buyer
+  who's listed with the seller's address inherits the seller's warning.
+- **A history that has lost its end can repeat notices,** and the tool asks nobody first. That
+  happens if an older copy is restored, or a failing disk zeroes up to its last KiB.
+
 ## What's proved
 
 **Finding events,** from the rows as they were parsed:
 
+- An interval is accepted exactly if it has ended, and ends after its start by at most 25 hours.
+  Any other stops the reading.
 - An interval is a breach exactly if its export is over its own connection's cap. A connection that
   isn't listed is noted as unknown, and a listed one is noted as missing exactly if it has no row.
 - A connection is held back exactly if it has a bad export. Then none of its breaches is kept, and
@@ -127,14 +152,17 @@ caps that you pass now, so if one has been lowered since, rerun it with that wee
   byte that leaves a valid entry, as in a date, isn't noticed.
 - That the time recorded for a notice, from which its thirty days run, is when it was sent.
 - Which of the relay's failures stop the sending, and which only hold up one notice.
-- Reading the CSV files, and that every row of every file gets judged.
+- Reading the CSV files, and that every row of every file gets judged. That includes refusing line
+  breaks, and telling a bad export from a row with something else wrong.
+- That mending a bad export and rerunning the week gives the events that a good one would have.
 - That the command line's files and options reach the proved code, and the exit code reports it.
 - The words and figures in an email's body, what's printed, and what a dry run lists.
 - That the mail library reads the relay's replies correctly.
 - Signing in, against a simulated relay that checks the password and that STARTTLS came first.
-- The whole tool against two simple models, for nine generated weeks. One has two connections, late
-  and repeated data, changed caps and owners, and notices that are refused, unconfirmed or settled.
+- The whole tool against two simple models, for nine generated weeks. One has two connections,
+  late, missing and repeated data, changed caps and owners, and notices that are refused,
+  unconfirmed or settled.
 - Size: a week of half hours for 10,000 connections. By hand, checking 100,000 connections (2 GB)
-  took 11 s and 28 MB, before any sending.
+  took 13 s and 42 MB, before any sending.
 
 The tests' TLS is simulated, so a real handshake with a relay was only tried by hand.
