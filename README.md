@@ -78,7 +78,7 @@ it, such as a bad row or a full disk. It's safe to run it again, with that week'
 ## Limits that you must know
 
 - **An old week is judged by the caps that you pass now.** If one has been lowered since, rerun the
-  week with its own caps, or an owner who kept within them is accused. Keep today's addresses.
+  week with its own caps and today's addresses, or an owner who kept within them is accused.
 - **An event can't be withdrawn.** Once it's recorded, it's owed its notice even if the cap or the
   reading is corrected, so use `--dry-run` first. A notice that's owed to a connection that's no
   longer listed makes every run exit with 1.

@@ -240,12 +240,14 @@ pub fn History.save_breaches(edit self, breaches: Map<Text, List<Event>>) {
   spec was = self
   news = @news_in(breaches)
 
+  // Merging loses no moment of a breach.
   prove every _, found in breaches {
     every moment: Moment {
       if is_during(found, moment) { is_during(events.merge(found), moment) }
     }
   }
 
+  // So each of those moments is either in the news, or already recorded.
   prove every connection, found in breaches {
     every moment: Moment {
       if is_during(found, moment) {
