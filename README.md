@@ -86,6 +86,10 @@ it, such as a bad row or a full disk. It's safe to run it again, with that week'
   So the tool doesn't notice gaps, or a file that was cut off, even in its last number, so that 12.5
   is read as 1. Nor does it notice a wrong time that leaves an interval of 25 hours or less.
 - **A held-back or missing connection is reported only by that run.** Next week's won't remind you.
+- **A held-back connection's owed events still go.** Its held-back rows may later join one of them
+  to an earlier event. Then what's really one event has been in two emails, and the second may have
+  given it as grounds for disconnection. Any late data can do the same. If `--dry-run` shows an email
+  to a held-back connection, mend its rows first.
 - **A notice doesn't wait for its event to end.** One that runs on into next week's file is notified
   with this week's end and peak, and never corrected. So a breach that never pauses never escalates.
 - **Breaches that began before the first warning was sent don't escalate.** Five in a connection's
