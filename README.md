@@ -45,7 +45,7 @@ The inputs are CSV, with columns in any order. Other columns are ignored.
 | Connections | `connection`, `cap_kw`, `owner`, `email` |
 | Intervals | `connection`, `start` and `end` (RFC 3339, with an offset), `export_kw` (the interval's average power, not kWh) |
 
-An interval can last up to 25 hours, and no cell of an intervals file can have a line break. A row
+An interval can last up to 25 hours, and no cell of either file can have a line break. A row
 that breaks either rule stops the run, before anything is saved or sent.
 
 To list every event and its notice:

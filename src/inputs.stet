@@ -48,7 +48,7 @@ pub fn read_connections(path: Path) -> Connections {
   }
 
   var connections = Connections()
-  for_each_row<Connection>(path, :allowed, (_, cells) => {
+  for_each_row<Connection>(path, (_, cells) => {
     connection = cells.decode<Connection>(trimmed)
     if connections.has(connection.id) {
       fail BadRow { problem: "connection {connection.id} is listed twice" }
@@ -111,7 +111,7 @@ fn judge_rows(paths: [Path], connections: Connections, now: Moment) -> Findings 
 
   var findings = Findings { missing_connections: Set.of(connections.keys()) }
   for path in paths {
-    for_each_row<IntervalRow<Text>>(path, :refused, (file, cells) => {
+    for_each_row<IntervalRow<Text>>(path, (file, cells) => {
       findings.add(read_interval(file, cells), connections, now)
     })
   }
@@ -202,13 +202,9 @@ fn describe(file: Str, e: csv.RecordError) -> LogLine {
   "{file}: line {e.line}: {e.column} {e.message}"
 }
 
-// Where a cell may have line breaks, two stray quotes make one cell of all the rows between them.
-type LineBreaks = allowed | refused
-
 // `handle` gets the file's name and each row. The file has to have the columns of `T`.
 fn for_each_row<T: csv.Csv>(
   path: Path,
-  line_breaks: LineBreaks,
   handle: fn(Str, csv.LineReader) fails BadRow | csv.RecordError,
 ) {
   file = io.reader(path)
@@ -218,7 +214,9 @@ fn for_each_row<T: csv.Csv>(
   header_rules = csv.HeaderRules { duplicate_names: :first }
   var rows = csv.named_line_reader_with(csv.Options { header_rules })
   file.each_line(line => match rows.add_line(line) {
-    :row | :need_input if line_breaks is :refused and (rows.is_mid_row() or line.has('\r')) => {
+    // If a cell could have line breaks, two stray quotes would make one of all the rows between
+    // them.
+    :row | :need_input if rows.is_mid_row() or line.has('\r') => {
       fail error.other("{name}: line {rows.line}: a quote isn't closed before the end of the line")
     }
     :row => handle(name, rows) catch e {

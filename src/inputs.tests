@@ -90,9 +90,18 @@ test "every line of an intervals file is judged, or the first that can't be is n
   }
 }
 
-test "a cell of the connections file can have a line break" {
-  io.save("connections", "connection,cap_kw,street,owner,email\nA,5,\"1 High St\nHay\",,\nB,5,,,")
-  expect read_connections("connections").keys() == ["A", "B"]
+test "every line of a connections file is read, or the first that can't be is named" (
+  notes: Notes,
+) {
+  var listed = "connection,cap_kw,{notes[0].cell},owner,email\n"
+  for index, note in notes[1..] { listed.add("N{index},5,{note.cell},,\n") }
+  io.save("connections", listed)
+  if notes.find_where(note => not note.is_one_line) is some(index) {
+    expect read_connections("connections") fails error.Error(e)
+      and "{e}".starts_with("\"connections\": line {index + 1}: a quote isn't closed")
+  } else {
+    expect read_connections("connections").size == notes.size - 1
+  }
 }
 
 test "a column that's used can't appear twice" {

@@ -400,7 +400,7 @@ test "a bad export holds back only its connection, whose owed notice still goes"
   })
 }
 
-// Held-back rows are like data that hasn't arrived yet. NOTES.md asks the owner about this case.
+// Held-back rows are like data that hasn't arrived yet. README.md gives this case as a limit.
 test "an owed notice goes even if the held-back rows join its event to one that had a notice"
     with scenarios {
   with_tool(() => {
@@ -588,6 +588,31 @@ test "two lone quotes stop the run, and don't hide the rows between them" with s
     )
     expect try_week([], [listed_ann])
       == refused(`"w.csv": line 2: a quote isn't closed before the end of the line`)
+  })
+}
+
+test "two stray quotes in the connections file don't send a notice to the wrong owner"
+    with scenarios {
+  with_tool(() => {
+    write_file(
+      "connections.csv",
+      """
+        connection,cap_kw,note,owner,email
+        N1001,5,",Ann,ann@home.example
+        N1002,5,",Bo,bo@home.example
+
+        """,
+    )
+    write_intervals("w.csv", [
+      "N1001,2026-03-02T10:00:00Z,2026-03-02T10:30:00Z,6",
+      "N1002,2026-03-02T10:00:00Z,2026-03-02T10:30:00Z,1",
+    ])
+
+    before = saved_history()
+    since = checkpoint()
+    expect run_command("{weekly_run} {each("--dry-run w.csv", "w.csv")}")
+      == refused(`"connections.csv": line 2: a quote isn't closed before the end of the line`)
+    expect saved_history() == before and subjects(since).is_empty()
   })
 }
 
