@@ -3,7 +3,7 @@ import error
 import io
 import json { Json }
 import ./events { Event, is_during }
-import ./notices { Level, Notice, Record }
+import ./notices { Email, Level, Notice, Record, is_in_order }
 
 // Each `sending` is followed by a `sent` or a `not_sent`, unless the outcome was never learned.
 pub type Entry = breach(Breach) | sending(Attempt) | sent(Outcome) | not_sent(Outcome)
@@ -16,7 +16,7 @@ pub Entry is Json {
 pub data Breach { connection: Text, event: Event }
 pub data Attempt { connection: Text, event: Event, level: Level, to: Text, at: Moment }
 
-// `start` is that of the attempt's event.
+// `start` is that of any one of the email's events.
 pub data Outcome { connection: Text, start: Moment, at: Moment, note: Text? = none }
 
 pub table Conflict    | message: LogLine {
@@ -35,8 +35,8 @@ pub port Journal {
 
 pub type History { pub readonly records: Map<Text, Record> = Map() }
   // No two of a connection's notices are about the same moment, or about breaches that touch.
-  claim every _, record in @records { has_no_repeats(record.notices) }
-  // Nothing forgets a breach, or a notice that was sent.
+  claim every _, record in @records { has_no_repeats(record.emails) }
+  // Nothing forgets a breach, or an email that was sent.
   claim every method {
     every connection: Text {
       remembers(@record_of(connection), (old self).record_of(connection))
@@ -45,17 +45,15 @@ pub type History { pub readonly records: Map<Text, Record> = Map() }
 
 spec fn remembers(now: Record, was: Record) -> Bool {
   was.breaches.is_prefix_of(now.breaches)
-    and every notice in was.notices { notice.delivery is :unconfirmed or now.notices.has(notice) }
+    and every email in was.emails { email.delivery is :unconfirmed or now.emails.has(email) }
 }
 
-spec fn has_no_repeats(given: [Notice]) -> Bool {
-  every later in 0..given.size {
-    every earlier in 0..later { are_apart(given[earlier].event, given[later].event) }
+spec fn has_no_repeats(given: [Email]) -> Bool {
+  every later, email in given {
+    is_in_order(email.notices) and every earlier in 0..later {
+      every notice in email.notices { given[earlier].is_apart_from(notice.event) }
+    }
   }
-}
-
-pub spec fn are_apart(one: Event, other: Event) -> Bool {
-  one.end < other.start or other.end < one.start
 }
 
 pub fn History.new() -> History { History {} }
@@ -67,13 +65,13 @@ pub spec fn History.record_of(self, connection: Str) -> Record {
 
 // Returns true if none of the connection's notices overlaps or touches the event.
 pub spec fn History.is_untold(self, connection: Str, event: Event) -> Bool {
-  every notice in @record_of(connection).notices { are_apart(notice.event, event) }
+  @record_of(connection).is_apart_from_notices(event)
 }
 
-// Returns true if each notice in `was` is still here, unchanged.
+// Returns true if each email in `was` is still here, unchanged.
 pub spec fn History.keeps_notices_of(self, was: History) -> Bool {
   every connection: Text {
-    was.record_of(connection).notices.is_prefix_of(@record_of(connection).notices)
+    was.record_of(connection).emails.is_prefix_of(@record_of(connection).emails)
   }
 }
 
@@ -91,17 +89,18 @@ spec fn Entry.connection(self) -> Text {
   }
 }
 
-spec fn is_unconfirmed(notice: Notice, start: Moment) -> Bool {
-  notice.delivery is :unconfirmed and notice.event.start == start
+// Returns true if the email is unconfirmed, and gave `start` for one of its events.
+spec fn is_unconfirmed(email: Email, start: Moment) -> Bool {
+  email.delivery is :unconfirmed and any notice in email.notices { notice.event.start == start }
 }
 
 // Returns true if the entry may be added to its connection's record.
 spec fn Entry.fits(self, record: Record) -> Bool {
   match self {
     :breach(_) => true
-    :sending(attempt) => every notice in record.notices { are_apart(notice.event, attempt.event) }
+    :sending(attempt) => record.is_apart_from_notices(attempt.event)
     :sent(outcome) | :not_sent(outcome) => {
-      any notice in record.notices { is_unconfirmed(notice, outcome.start) }
+      any email in record.emails { is_unconfirmed(email, outcome.start) }
     }
   }
 }
@@ -109,18 +108,18 @@ spec fn Entry.fits(self, record: Record) -> Bool {
 // Returns true if the entry is all that lies between these two states of its connection's record.
 spec fn Entry.leads(self, was: Record, now: Record) -> Bool {
   match self {
-    :breach(breach) => now.breaches == was.breaches + [breach.event] and now.notices == was.notices
+    :breach(breach) => now.breaches == was.breaches + [breach.event] and now.emails == was.emails
     :sending(Attempt { event, level, to, at, .. }) => {
-      now.breaches == was.breaches
-        and now.notices == was.notices + [Notice { event, level, to, at, delivery: :unconfirmed }]
+      email = Email { notices: [Notice { event, level }], to, at, delivery: :unconfirmed }
+      now.breaches == was.breaches and now.emails == was.emails + [email]
     }
-    :sent(outcome) => now.breaches == was.breaches and any index, notice in was.notices {
-      is_unconfirmed(notice, outcome.start)
-        and now.notices
-          == was.notices.with_item_at(index, Notice { ..notice, delivery: :sent, at: outcome.at })
+    :sent(outcome) => now.breaches == was.breaches and any index, email in was.emails {
+      is_unconfirmed(email, outcome.start)
+        and now.emails
+          == was.emails.with_item_at(index, Email { ..email, delivery: :sent, at: outcome.at })
     }
-    :not_sent(outcome) => now.breaches == was.breaches and any index, notice in was.notices {
-      is_unconfirmed(notice, outcome.start) and now.notices == was.notices.without(index)
+    :not_sent(outcome) => now.breaches == was.breaches and any index, email in was.emails {
+      is_unconfirmed(email, outcome.start) and now.emails == was.emails.without(index)
     }
   }
 }
@@ -141,20 +140,20 @@ pub fn History.owed_count(self) -> Int {
   count
 }
 
-// Returns each unconfirmed notice with its connection.
-pub fn History.unconfirmed(self) -> List<(Text, Notice)> {
+// Returns each unconfirmed email with its connection.
+pub fn History.unconfirmed(self) -> List<(Text, Email)> {
   claim every connection, record in @records {
-    every notice in record.notices { notice.delivery is :sent or result.has((connection, notice)) }
+    every email in record.emails { email.delivery is :sent or result.has((connection, email)) }
   }
 
-  claim every (connection, notice) in result {
-    notice.delivery is :unconfirmed and @record_of(connection).notices.has(notice)
+  claim every (connection, email) in result {
+    email.delivery is :unconfirmed and @record_of(connection).emails.has(email)
   }
 
-  var found = List<(Text, Notice)>()
+  var found = List<(Text, Email)>()
   for connection, record in @records {
-    for notice in record.notices {
-      if notice.delivery is :unconfirmed { found.push((connection, notice)) }
+    for email in record.emails {
+      if email.delivery is :unconfirmed { found.push((connection, email)) }
     }
   }
 
@@ -227,7 +226,7 @@ pub fn History.save_breaches(edit self, breaches: Map<Text, List<Event>>) {
   }
 
   claim every connection: Text {
-    @record_of(connection).notices == (old self).record_of(connection).notices
+    @record_of(connection).emails == (old self).record_of(connection).emails
   }
 
   // Only news is saved.
@@ -258,7 +257,7 @@ pub fn History.save_breaches(edit self, breaches: Map<Text, List<Event>>) {
 
   for at, entry in news {
     invariant every connection: Text {
-      @record_of(connection).notices == was.record_of(connection).notices
+      @record_of(connection).emails == was.record_of(connection).emails
     }
 
     invariant every connection: Text {
@@ -306,18 +305,18 @@ pub fn History.save(edit self, entry: Entry) {
   }
 }
 
-// Records what a person found out about an unconfirmed notice.
+// Records what a person found out about an unconfirmed email.
 pub fn History.settle(edit self, connection: Str, start: Moment, was_sent: Bool, now: Moment) {
-  // It changes only that notice. One that's settled as sent keeps the time of its attempt.
+  // It changes only that email. One that's settled as sent keeps the time of its attempt.
   spec was = (old self).record_of(connection)
   claim if succeeds {
-    any index, notice in was.notices {
-      is_unconfirmed(notice, start)
-        and @record_of(connection).notices
+    any index, email in was.emails {
+      is_unconfirmed(email, start)
+        and @record_of(connection).emails
           == if was_sent {
-            was.notices.with_item_at(index, Notice { ..notice, delivery: :sent })
+            was.emails.with_item_at(index, Email { ..email, delivery: :sent })
           } else {
-            was.notices.without(index)
+            was.emails.without(index)
           }
     }
   }
@@ -326,14 +325,14 @@ pub fn History.settle(edit self, connection: Str, start: Moment, was_sent: Bool,
     last Journal.append(entry) returned :saved and @follows(old self, entry)
   }
 
-  // Any unconfirmed notice can be settled, and nothing else can.
-  claim (Journal.append called) == any notice in was.notices { is_unconfirmed(notice, start) }
+  // Any unconfirmed email can be settled, and nothing else can.
+  claim (Journal.append called) == any email in was.emails { is_unconfirmed(email, start) }
 
   record = @records.get(connection) else fail Conflict.nothing_unconfirmed
-  attempted_at = record.notices[unconfirmed_index(record, start)].at
+  attempted_at = record.emails[unconfirmed_index(record, start)].at
   outcome = Outcome { connection, start, at: now, note: "settled by hand at {now}" }
 
-  // The thirty days run from when the owner got the notice, and not from when it was settled.
+  // The thirty days run from when the owner got the email, and not from when it was settled.
   @save(if was_sent { :sent(Outcome { ..outcome, at: attempted_at }) } else { :not_sent(outcome) })
 }
 
@@ -350,22 +349,27 @@ pub fn History.apply(edit self, entry: Entry) {
       Attempt { connection, event, level, to, at } = attempt
       edit record = @records.get_or_insert(connection, Record {})
       if record.has_notice_for(event) { fail Conflict.already_notified }
-      record.notices.push(Notice { event, level, to, at, delivery: :unconfirmed })
+      record.emails.push(Email {
+        notices: [Notice { event, level }],
+        to,
+        at,
+        delivery: :unconfirmed,
+      })
     }
     :sent(outcome) => {
       edit record = @records.get(outcome.connection) else fail Conflict.nothing_unconfirmed
-      edit notice = record.notices[unconfirmed_index(record, outcome.start)]
-      (notice.delivery, notice.at) = (:sent, outcome.at)
+      edit email = record.emails[unconfirmed_index(record, outcome.start)]
+      (email.delivery, email.at) = (:sent, outcome.at)
     }
     :not_sent(outcome) => {
       edit record = @records.get(outcome.connection) else fail Conflict.nothing_unconfirmed
-      _ = record.notices.remove(unconfirmed_index(record, outcome.start))
+      _ = record.emails.remove(unconfirmed_index(record, outcome.start))
     }
   }
 }
 
 fn unconfirmed_index(record: Record, start: Moment) -> Int {
-  record.notices.find_last_where(notice => {
-    notice.delivery is :unconfirmed and notice.event.start == start
+  record.emails.find_last_where(email => {
+    email.delivery is :unconfirmed and email.notices.any(notice => notice.event.start == start)
   }) else fail Conflict.nothing_unconfirmed
 }

@@ -32,13 +32,13 @@ test "only what adds to the history is news" {
 
 test "a notice counts from when the relay took it" {
   record = replay([breach(over(1, 2)), sending(over(1, 2)), :sent(outcome(1))]).record()
-  expect record.notices.map(notice => (notice.delivery, notice.at)) == [(:sent, hour(51))]
+  expect record.emails.map(email => (email.delivery, email.at)) == [(:sent, hour(51))]
   expect record.due("ann@home.test").is_empty()
 }
 
 test "a notice that wasn't sent is owed again" {
   record = replay([breach(over(1, 2)), sending(over(1, 2)), :not_sent(outcome(1))]).record()
-  expect record.due("ann@home.test") == [notices.Due { event: over(1, 2), level: :warning }]
+  expect record.due("ann@home.test") == [Notice { event: over(1, 2), level: :warning }]
 }
 
 test "an event can't get a second notice, and a sent one can't be taken back" {

@@ -3,13 +3,13 @@ import smtp
 import zone
 import ./events { kilowatts_text }
 import ./inputs { Connection }
-import ./notices { Due, Level, escalation_days }
+import ./notices { Notice, Level, escalation_days }
 
 // `zone` is the time zone in which owners are shown times.
 pub data Letterhead { sender: smtp.Address, zone: zone.Zone }
 
 // Returns none if the owner's address isn't valid.
-pub fn Letterhead.write(self, connection: Connection, due: Due) -> smtp.Mail? {
+pub fn Letterhead.write(self, connection: Connection, due: Notice) -> smtp.Mail? {
   claim (result is none) == (smtp.Address.parse_international(connection.email) is none)
 
   // It goes to the owner alone, and its subject says which kind of notice it is.

@@ -7,7 +7,7 @@ fn letter(connection: Connection, level: Level) -> smtp.Mail? {
   sydney = zone.parse_posix("AEST-10AEDT,M10.1.0,M4.1.0/3") else panic("it's a zone")
   start = time.parse("2027-01-04T00:30:00Z") else panic("it's a timestamp")
   event = events.Event { start, end: start + 1h, peak: 10.25, cap: 10 }
-  Letterhead { sender, zone: sydney }.write(connection, Due { event, level })
+  Letterhead { sender, zone: sydney }.write(connection, Notice { event, level })
 }
 
 test "a warning names the start, end and peak, and the cap that applied then" {

@@ -8,17 +8,28 @@ pub table Level | title: Str {
   disconnection | "disconnection notice"
 }
 
-// A notice is unconfirmed from just before it's sent until the mail relay is known to have taken
+// What an email says about one event. `event` is as it was described, since later data may extend
+// it.
+pub data Notice { event: Event, level: Level }
+
+// The notices of one email, oldest first.
+pub type Notices = List<Notice> where it.size > 0
+
+// An email is unconfirmed from just before it's sent until the mail relay is known to have taken
 // it. The owner may or may not have it, so it's neither sent again nor counted toward escalation.
 pub type Delivery = unconfirmed | sent
 
-// `event` is as the email described it, since later data may extend it.
-pub data Notice { event: Event, level: Level, to: Text, at: Moment, delivery: Delivery }
+// Its notices have no delivery of their own, so they always share its fate.
+pub data Email { notices: Notices, to: Text, at: Moment, delivery: Delivery }
 
 // All that's known about one connection. `breaches` aren't merged.
-pub data Record { breaches: List<Event> = [], notices: List<Notice> = [] }
+pub data Record { breaches: List<Event> = [], emails: List<Email> = [] }
 
-pub data Due { event: Event, level: Level }
+pub fn email_level(given: [Notice]) -> Level {
+  claim (result is :warning) == every notice in given { notice.level is :warning }
+
+  if given.any(notice => notice.level is :disconnection) { :disconnection } else { :warning }
+}
 
 // Returns the events that are owed a notice, oldest first.
 pub fn Record.owed_events(self) -> List<Event> {
@@ -29,13 +40,11 @@ pub fn Record.owed_events(self) -> List<Event> {
 }
 
 // Returns the notices that are owed, oldest first. `address` is the one that's now listed.
-pub fn Record.due(self, address: Str) -> List<Due> {
+pub fn Record.due(self, address: Str) -> List<Notice> {
   claim result.map(owed => owed.event) == @owed_events()
 
   // Nobody is owed two notices about the same moment.
-  claim every later in 0..result.size {
-    every earlier in 0..later { result[earlier].event.end < result[later].event.start }
-  }
+  claim is_in_order(result)
 
   claim every owed in result {
     (owed.level is :disconnection) == @calls_for_disconnection(owed.event, address)
@@ -44,51 +53,64 @@ pub fn Record.due(self, address: Str) -> List<Due> {
   // Nobody is threatened with disconnection over a breach that began before they'd been warned.
   claim every owed in result {
     if owed.level is :disconnection {
-      any notice in @notices { notice.delivery is :sent and notice.at <= owed.event.start }
+      any email in @emails { email.delivery is :sent and email.at <= owed.event.start }
     }
   }
 
-  @owed_events().map(event => Due { event, level: @level_for(event, address) })
+  @owed_events().map(event => Notice { event, level: @level_for(event, address) })
 }
 
-spec fn Record.is_apart_from_notices(self, event: Event) -> Bool {
+// Returns true if the events are oldest first, with gaps between them.
+pub spec fn is_in_order(given: [Notice]) -> Bool {
+  every later in 0..given.size {
+    every earlier in 0..later { given[earlier].event.end < given[later].event.start }
+  }
+}
+
+pub spec fn Email.is_apart_from(self, event: Event) -> Bool {
   every notice in @notices {
     notice.event.end < event.start or event.end < notice.event.start
   }
 }
 
+pub spec fn Record.is_apart_from_notices(self, event: Event) -> Bool {
+  every email in @emails { email.is_apart_from(event) }
+}
+
 // The rule for a disconnection notice to `address`, with its own copy of the thirty days.
 pub spec fn Record.calls_for_disconnection(self, event: Event, address: Str) -> Bool {
-  was_warned = any notice in @notices {
-    notice.level is :warning and notice.had_reached(address, event.start)
+  was_warned = any email in @emails {
+    email.had_reached(address, event.start)
+      and any notice in email.notices { notice.level is :warning }
   }
 
-  had_notice = any notice in @notices {
-    notice.had_reached(address, event.start) and event.start - notice.at <= 720h
+  had_notice = any email in @emails {
+    email.had_reached(address, event.start) and event.start - email.at <= 720h
   }
 
   had_breach = any earlier in @breaches { 0s < event.start - earlier.end <= 720h }
   was_warned and had_notice and had_breach
 }
 
-spec fn Notice.had_reached(self, address: Str, moment: Moment) -> Bool {
+spec fn Email.had_reached(self, address: Str, moment: Moment) -> Bool {
   @delivery is :sent and @at <= moment and @to.bytes.equals_no_case_ascii(address)
 }
 
 pub fn Record.has_notice_for(self, event: Event) -> Bool {
-  @notices.any(notice => notice.event.touches(event))
+  @emails.any(email => email.notices.any(notice => notice.event.touches(event)))
 }
 
 fn Record.level_for(self, event: Event, address: Str) -> Level {
-  was_warned =
-    @notices.any(notice => notice.level is :warning and notice.counts_for(event, address))
+  was_warned = @emails.any(email => email.counts_for(event, address) and email.has_warning())
   had_notice =
-    @notices.any(notice => is_recent(notice.at, event.start) and notice.counts_for(event, address))
+    @emails.any(email => is_recent(email.at, event.start) and email.counts_for(event, address))
   had_breach = @breaches.any(other => other.end < event.start and is_recent(other.end, event.start))
   if was_warned and had_notice and had_breach { :disconnection } else { :warning }
 }
 
-fn Notice.counts_for(self, event: Event, address: Str) -> Bool {
+fn Email.has_warning(self) -> Bool { @notices.any(notice => notice.level is :warning) }
+
+fn Email.counts_for(self, event: Event, address: Str) -> Bool {
   @delivery is :sent and @at <= event.start and @to.bytes.equals_no_case_ascii(address)
 }
 

@@ -15,7 +15,7 @@ fn Record.notified(
 ) -> Record {
   event = hour_from(ended - 1h)
   @breaches.push(event)
-  @notices.push(Notice { event, level, to, at, delivery })
+  @emails.push(Email { notices: [Notice { event, level }], to, at, delivery })
   self
 }
 
@@ -77,4 +77,24 @@ test "an event that grows at either end, or joins another, isn't notified again"
   warned = Record {}.notified(day(1), day(7)).notified(day(1) + 2h, day(7))
   expect warned.levels_after([day(1) - 2h, day(1), day(1) + 2h]).is_empty()
   expect warned.levels_after([day(1) + 2h + 1s]) == [:warning]
+}
+
+test "each notice in an email counts, at its own level, from when the email was sent" {
+  (first, second) = (hour_from(day(1)), hour_from(day(3)))
+  given: Notices = [
+    Notice { event: first, level: :disconnection },
+    Notice { event: second, level: :warning },
+  ]
+
+  email = Email { notices: given, to: ann, at: day(7), delivery: :sent }
+  record = Record { breaches: [first, second], emails: [email] }
+  expect record.levels_after([day(5), day(7)]) == [:warning, :disconnection]
+
+  unsure = Record { ..record, emails: [Email { ..email, delivery: :unconfirmed }] }
+  expect unsure.levels_after([day(7)]) == [:warning]
+}
+
+test "an email is a disconnection notice if any of its events calls for one" (levels: List<Level>) {
+  given = levels.map(level => Notice { event: hour_from(day(1)), level })
+  expect (email_level(given) is :disconnection) == levels.has(:disconnection)
 }

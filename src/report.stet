@@ -5,7 +5,7 @@ import unicode
 import zone
 import ./events { kilowatts_text }
 import ./history { History }
-import ./notices { Due, Notice }
+import ./notices { Email, Notice, email_level }
 import ./sending { Letter }
 
 fn timestamp(moment: Moment) -> Text { "{time.Timestamp.of(moment)}" }
@@ -18,13 +18,13 @@ pub fn letter_line(letter: Letter) -> Text {
     + "{timestamp(event.start)} to {timestamp(event.end)}, peak {kilowatts_text(event.peak)}"
 }
 
-pub fn due_line(connection: Str, due: Due) -> LogLine {
+pub fn due_line(connection: Str, due: Notice) -> LogLine {
   system.unquoted_line("{due.level.title} for {connection} {timestamp(due.event.start)}")
 }
 
-pub fn unconfirmed_line(connection: Str, notice: Notice) -> LogLine {
-  name = due_line(connection, Due { event: notice.event, level: notice.level })
-  "unconfirmed: the {name} may have gone to {notice.to} at {to_the_minute(notice.at)}"
+pub fn unconfirmed_line(connection: Str, email: Email) -> LogLine {
+  name = due_line(connection, Notice { ..email.notices[0], level: email_level(email.notices) })
+  "unconfirmed: the {name} may have gone to {email.to} at {to_the_minute(email.at)}"
 }
 
 // Returns a row for each event. One has several notices if late data joined it to another.
@@ -32,7 +32,12 @@ pub fn history_table(past: History) -> Text {
   var rows: List<List<Text>> = [["CONNECTION", "START", "END", "PEAK", "CAP", "NOTICE"]]
   for connection, record in past.records {
     for event in events.merge(record.breaches) {
-      statuses = record.notices.filter(notice => notice.event.touches(event)).map(status)
+      statuses = record.emails.flat_map(email => {
+        email.notices
+          .filter(notice => notice.event.touches(event))
+          .map(notice => status(notice, email))
+      })
+
       rows.push([
         connection,
         timestamp(event.start),
@@ -47,6 +52,6 @@ pub fn history_table(past: History) -> Text {
   unicode.format_table(rows, [])
 }
 
-fn status(notice: Notice) -> Text {
-  "{notice.level.title} to {notice.to}, {notice.delivery.name} {to_the_minute(notice.at)}"
+fn status(notice: Notice, email: Email) -> Text {
+  "{notice.level.title} to {email.to}, {email.delivery.name} {to_the_minute(email.at)}"
 }

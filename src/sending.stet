@@ -1,7 +1,7 @@
 // Sends one notice, at most once, whatever fails.
 import smtp
 import ./history { Attempt, History, Journal, Outcome }
-import ./notices { Due }
+import ./notices { Notice }
 
 // `refused` is about this email alone, and `unavailable` is about the relay. Neither sent it.
 pub type Reply = accepted | refused(Text) | unavailable(Text) | unknown(Text)
@@ -10,7 +10,7 @@ pub port Mailer {
   send(mail: smtp.Mail) within forever -> Reply
 }
 
-pub data Letter { connection: Text, due: Due, to: Text, mail: smtp.Mail }
+pub data Letter { connection: Text, due: Notice, to: Text, mail: smtp.Mail }
 
 // The attempt is saved first. If the run dies after that, the notice stays unconfirmed for a person
 // to look into, and isn't sent again.
@@ -52,15 +52,14 @@ pub fn send(edit past: History, letter: Letter) -> Reply {
   // An email that the relay took is recorded as sent, and so counts toward escalation.
   claim if succeeds and last Mailer.send returned :ok(:accepted) {
     result is :accepted
-      and past.record_of(letter.connection).notices.last() is some(notice)
-      and notice.event == letter.due.event
-      and notice.level == letter.due.level
-      and notice.delivery is :sent
+      and past.record_of(letter.connection).emails.last() is some(email)
+      and email.notices == [letter.due]
+      and email.delivery is :sent
   }
 
   claim past.keeps_notices_of(old past) and past.has_breaches_of(old past)
 
-  Letter { connection, due: Due { event, level }, to, mail } = letter
+  Letter { connection, due: Notice { event, level }, to, mail } = letter
   past.save(:sending(Attempt { connection, event, level, to, at: Clock.now() }))
 
   reply: Reply = match Mailer.send(mail) {

@@ -23,7 +23,7 @@ fn event() -> Event {
 fn letter() -> Letter {
   address = smtp.Address.parse("ann@home.test") else panic("it's an address")
   mail = smtp.Mail { sender: smtp.Mailbox { name: "", address }, subject: "A", text: "" }
-  Letter { connection: "A", due: Due { event: event(), level: :warning }, to: "ann", mail }
+  Letter { connection: "A", due: Notice { event: event(), level: :warning }, to: "ann", mail }
 }
 
 fn history_with_breach() -> History {
@@ -33,7 +33,7 @@ fn history_with_breach() -> History {
 }
 
 fn deliveries(past: History) -> List<notices.Delivery> {
-  past.records.values().flat_map(record => record.notices.map(notice => notice.delivery))
+  past.records.values().flat_map(record => record.emails.map(email => email.delivery))
 }
 
 test "an accepted notice is recorded, and can't be sent again" {

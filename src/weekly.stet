@@ -2,10 +2,10 @@
 import io
 import printf
 import smtp
-import ./history { History, Journal, are_apart }
+import ./history { History, Journal }
 import ./inputs { Connections, Findings }
 import ./letters { Letterhead }
-import ./notices { Due }
+import ./notices { Notice, is_in_order }
 import ./report
 import ./sending { Letter, Mailer }
 
@@ -83,11 +83,11 @@ spec fn is_owed(letter: Letter, past: History, week: Week) -> Bool {
 
 // Returns true if the letter's own address had been sent a warning by the time its event began.
 spec fn was_warned(letter: Letter, past: History) -> Bool {
-  any notice in past.record_of(letter.connection).notices {
-    notice.level is :warning
-      and notice.delivery is :sent
-      and notice.to.bytes.equals_no_case_ascii(letter.to)
-      and notice.at <= letter.due.event.start
+  any email in past.record_of(letter.connection).emails {
+    email.delivery is :sent
+      and email.to.bytes.equals_no_case_ascii(letter.to)
+      and email.at <= letter.due.event.start
+      and any notice in email.notices { notice.level is :warning }
   }
 }
 
@@ -98,18 +98,12 @@ spec fn is_to_owner(letter: Letter, week: Week) -> Bool {
 }
 
 // Returns true if there's a letter for each of a connection's notices, unless it has no address.
-spec fn has_letters(owed: [Letter], id: Str, dues: [Due], week: Week) -> Bool {
+spec fn has_letters(owed: [Letter], id: Str, dues: [Notice], week: Week) -> Bool {
   if week.connections.get(id) is some(connection)
       and smtp.Address.parse_international(connection.email) is not none {
     every due in dues {
       any letter in owed { letter.connection == id and letter.due == due }
     }
-  }
-}
-
-spec fn is_in_order(dues: [Due]) -> Bool {
-  every later in 0..dues.size {
-    every earlier in 0..later { dues[earlier].event.end < dues[later].event.start }
   }
 }
 
@@ -120,7 +114,7 @@ spec fn are_all_unrelated(owed: [Letter]) -> Bool {
 }
 
 spec fn are_unrelated(one: Letter, other: Letter) -> Bool {
-  one.connection != other.connection or are_apart(one.due.event, other.due.event)
+  one.connection != other.connection or one.due.event.end < other.due.event.start
 }
 
 // Returns true if the history has a notice for each letter so far that may have gone out.
@@ -133,7 +127,7 @@ spec fn has_every_attempt(past: History) -> Bool {
 
 spec fn is_all_confirmed(past: History) -> Bool {
   every _, record in past.records {
-    every notice in record.notices { notice.delivery is :sent }
+    every email in record.emails { email.delivery is :sent }
   }
 }
 
@@ -185,7 +179,7 @@ fn owed_letters(past: History, week: Week) -> List<Letter> {
 }
 
 // Reports the notices that can't be addressed. They stay owed until the connections file is mended.
-fn letters_to(id: Str, dues: [Due], week: Week) -> List<Letter> {
+fn letters_to(id: Str, dues: [Notice], week: Week) -> List<Letter> {
   claim every letter in result {
     letter.connection == id and dues.has(letter.due) and is_to_owner(letter, week)
   }
@@ -271,7 +265,7 @@ fn report_loose_ends(past: History, week: Week) -> Bool {
   }
 
   unconfirmed = past.unconfirmed()
-  for (id, notice) in unconfirmed { Log.line(report.unconfirmed_line(id, notice)) }
+  for (id, email) in unconfirmed { Log.line(report.unconfirmed_line(id, email)) }
   if not unconfirmed.is_empty() {
     Log.line("look for each unconfirmed notice in the relay's log, and then use the settle command")
   }
