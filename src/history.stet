@@ -5,8 +5,16 @@ import json { Json }
 import ./events { Event, is_during }
 import ./notices { Email, Level, Notice, Record, is_in_order }
 
-// Each `sending` is followed by a `sent` or a `not_sent`, unless the outcome was never learned.
-pub type Entry = breach(Breach) | sending(Attempt) | sent(Outcome) | not_sent(Outcome)
+// An email is saved as a `draft` for each notice, and then one `sending_draft`. So no entry grows
+// with the email, and until that last one is saved, all of its events are still owed. A `sent` or a
+// `not_sent` follows, unless the outcome was never learned.
+pub type Entry =
+  | breach(Breach)
+  | draft(DraftItem)
+  | sending_draft(Attempt)
+  | sending(SingleAttempt)  // a whole email of one notice, as earlier versions saved it
+  | sent(Outcome)
+  | not_sent(Outcome)
 
 pub Entry is Json {
   tag = :member("type")
@@ -14,7 +22,13 @@ pub Entry is Json {
 }
 
 pub data Breach { connection: Text, event: Event }
-pub data Attempt { connection: Text, event: Event, level: Level, to: Text, at: Moment }
+
+// Position 0 starts a new draft, in place of any that a run left when it was cut off.
+pub data DraftItem { connection: Text, position: Size, event: Event, level: Level }
+
+// `count` is the size of the draft, so that a line that's gone missing is noticed.
+pub data Attempt { connection: Text, count: Size, to: Text, at: Moment }
+pub data SingleAttempt { connection: Text, event: Event, level: Level, to: Text, at: Moment }
 
 // `start` is that of any one of the email's events.
 pub data Outcome { connection: Text, start: Moment, at: Moment, note: Text? = none }
@@ -22,6 +36,7 @@ pub data Outcome { connection: Text, start: Moment, at: Moment, note: Text? = no
 pub table Conflict    | message: LogLine {
   already_notified    | "the event already has a notice"
   nothing_unconfirmed | "there's no such unconfirmed notice"
+  broken_draft        | "the email's events are missing or out of order"
 }
 
 pub Conflict is Shown {
@@ -35,7 +50,7 @@ pub port Journal {
 
 pub type History { pub readonly records: Map<Text, Record> = Map() }
   // No two of a connection's notices are about the same moment, or about breaches that touch.
-  claim every _, record in @records { has_no_repeats(record.emails) }
+  claim every _, record in @records { has_no_repeats(record.emails) and is_in_order(record.draft) }
   // Nothing forgets a breach, or an email that was sent.
   claim every method {
     every connection: Text {
@@ -84,6 +99,8 @@ pub spec fn History.has_breaches_of(self, was: History) -> Bool {
 spec fn Entry.connection(self) -> Text {
   match self {
     :breach(breach) => breach.connection
+    :draft(item) => item.connection
+    :sending_draft(attempt) => attempt.connection
     :sending(attempt) => attempt.connection
     :sent(outcome) | :not_sent(outcome) => outcome.connection
   }
@@ -98,6 +115,11 @@ spec fn is_unconfirmed(email: Email, start: Moment) -> Bool {
 spec fn Entry.fits(self, record: Record) -> Bool {
   match self {
     :breach(_) => true
+    :draft(item) => item.position == 0
+      or (item.position == record.draft.size
+        and record.draft[item.position - 1].event.end < item.event.start)
+    :sending_draft(attempt) => 0 < attempt.count == record.draft.size
+      and every notice in record.draft { record.is_apart_from_notices(notice.event) }
     :sending(attempt) => record.is_apart_from_notices(attempt.event)
     :sent(outcome) | :not_sent(outcome) => {
       any email in record.emails { is_unconfirmed(email, outcome.start) }
@@ -108,20 +130,45 @@ spec fn Entry.fits(self, record: Record) -> Bool {
 // Returns true if the entry is all that lies between these two states of its connection's record.
 spec fn Entry.leads(self, was: Record, now: Record) -> Bool {
   match self {
-    :breach(breach) => now.breaches == was.breaches + [breach.event] and now.emails == was.emails
-    :sending(Attempt { event, level, to, at, .. }) => {
-      email = Email { notices: [Notice { event, level }], to, at, delivery: :unconfirmed }
-      now.breaches == was.breaches and now.emails == was.emails + [email]
+    :breach(breach) => {
+      now.breaches == was.breaches + [breach.event]
+        and now.emails == was.emails
+        and now.draft == was.draft
     }
-    :sent(outcome) => now.breaches == was.breaches and any index, email in was.emails {
-      is_unconfirmed(email, outcome.start)
-        and now.emails
-          == was.emails.with_item_at(index, Email { ..email, delivery: :sent, at: outcome.at })
+    :draft(DraftItem { position, event, level, .. }) => {
+      now.breaches == was.breaches
+        and now.emails == was.emails
+        and now.draft == was.draft.first_items(position) + [Notice { event, level }]
     }
-    :not_sent(outcome) => now.breaches == was.breaches and any index, email in was.emails {
-      is_unconfirmed(email, outcome.start) and now.emails == was.emails.without(index)
+    :sending_draft(Attempt { to, at, .. }) =>
+      adds_email(now, was, was.draft, to, at) and now.draft.is_empty()
+    :sending(SingleAttempt { event, level, to, at, .. }) => {
+      adds_email(now, was, [Notice { event, level }], to, at) and now.draft == was.draft
     }
+    :sent(outcome) => now.breaches == was.breaches
+      and now.draft == was.draft
+      and any index, email in was.emails {
+        is_unconfirmed(email, outcome.start)
+          and now.emails
+            == was.emails.with_item_at(index, Email { ..email, delivery: :sent, at: outcome.at })
+      }
+    :not_sent(outcome) => now.breaches == was.breaches
+      and now.draft == was.draft
+      and any index, email in was.emails {
+        is_unconfirmed(email, outcome.start) and now.emails == was.emails.without(index)
+      }
   }
+}
+
+// Returns true if `now` has the breaches and emails of `was`, and then this one as unconfirmed.
+spec fn adds_email(now: Record, was: Record, given: [Notice], to: Str, at: Moment) -> Bool {
+  now.breaches == was.breaches
+    and now.emails.last() is some(email)
+    and now.emails == was.emails + [email]
+    and email.notices == given
+    and email.to == to
+    and email.at == at
+    and email.delivery is :unconfirmed
 }
 
 // Returns true if this is `was` with the entry added, and no other change.
@@ -345,8 +392,31 @@ pub fn History.apply(edit self, entry: Entry) {
     :breach(breach) => {
       @records.get_or_insert(breach.connection, Record {}).breaches.push(breach.event)
     }
+    :draft(DraftItem { connection, position: 0, event, level }) => {
+      @records.get_or_insert(connection, Record {}).draft = [Notice { event, level }]
+    }
+    :draft(DraftItem { connection, position, event, level }) => {
+      edit record = @records.get(connection) else fail Conflict.broken_draft
+      is_next = position == record.draft.size and record.draft[position - 1].event.end < event.start
+      if not is_next { fail Conflict.broken_draft }
+      record.draft.push(Notice { event, level })
+    }
+    :sending_draft(Attempt { connection, count, to, at }) => {
+      edit record = @records.get(connection) else fail Conflict.broken_draft
+      if count == 0 or count != record.draft.size { fail Conflict.broken_draft }
+      if record.draft.any(notice => record.has_notice_for(notice.event)) {
+        fail Conflict.already_notified
+      }
+
+      record.emails.push(Email {
+        notices: replace(edit record.draft, []),
+        to,
+        at,
+        delivery: :unconfirmed,
+      })
+    }
     :sending(attempt) => {
-      Attempt { connection, event, level, to, at } = attempt
+      SingleAttempt { connection, event, level, to, at } = attempt
       edit record = @records.get_or_insert(connection, Record {})
       if record.has_notice_for(event) { fail Conflict.already_notified }
       record.emails.push(Email {

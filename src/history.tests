@@ -7,7 +7,21 @@ fn over(start: Int, end: Int, peak: events.Kilowatts = 6) -> Event {
 fn breach(event: Event) -> Entry { :breach(Breach { connection: "A", event }) }
 
 fn sending(event: Event) -> Entry {
-  :sending(Attempt { connection: "A", event, level: :warning, to: "ann@home.test", at: hour(50) })
+  :sending(SingleAttempt {
+    connection: "A",
+    event,
+    level: :warning,
+    to: "ann@home.test",
+    at: hour(50),
+  })
+}
+
+fn draft(position: Size, event: Event) -> Entry {
+  :draft(DraftItem { connection: "A", position, event, level: :warning })
+}
+
+fn sending_draft(count: Size) -> Entry {
+  :sending_draft(Attempt { connection: "A", count, to: "ann@home.test", at: hour(50) })
 }
 
 fn outcome(start: Int) -> Outcome {
@@ -51,8 +65,70 @@ test "an event can't get a second notice, and a sent one can't be taken back" {
   expect history.apply(:not_sent(outcome(1))) fails :nothing_unconfirmed
 }
 
+fn with_three_events(entries: [Entry]) -> History {
+  replay([breach(over(1, 2)), breach(over(3, 4)), breach(over(5, 6))] + entries)
+}
+
+fn email_of_two() -> List<Entry> {
+  [draft(0, over(1, 2)), draft(1, over(3, 4)), sending_draft(2)]
+}
+
+fn History.emailed_events(self) -> List<List<Event>> {
+  @record().emails.map(email => email.notices.map(notice => notice.event))
+}
+
+test "an email's events are all owed until its last entry, and then all unconfirmed" {
+  expect with_three_events(email_of_two()[..each(0..3)]).owed_count() == 3
+  history = with_three_events(email_of_two())
+  expect history.record().owed_events() == [over(5, 6)] and history.unconfirmed().size == 1
+}
+
+test "a draft that was cut off is no part of the next email" {
+  history =
+    with_three_events(email_of_two()[..each(1, 2)] + [draft(0, over(5, 6)), sending_draft(1)])
+  expect history.emailed_events() == [[over(5, 6)]]
+}
+
+test "the start of any of its events settles a whole email, and no other" {
+  var history = with_three_events(email_of_two() + [draft(0, over(5, 6)), sending_draft(1)])
+  if each(true, false) {
+    history.apply(:sent(outcome(each(1, 3))))
+    expect history.record().emails.map(email => email.delivery) == [:sent, :unconfirmed]
+  } else {
+    history.apply(:not_sent(outcome(each(1, 3))))
+    expect history.emailed_events() == [[over(5, 6)]] and history.owed_count() == 2
+  }
+}
+
+test "an email is refused if an entry is missing, or its events are out of order" {
+  first = draft(0, over(3, 4))
+  entries: List<Entry> = each(
+    [sending_draft(each(0, 1))],
+    [draft(1, over(3, 4))],
+    [first, draft(2, over(5, 6))],
+    [first, draft(1, each(over(1, 2), over(3, 4), over(4, 5)))],
+    [first, sending_draft(2)],
+    [first, draft(1, over(5, 6)), sending_draft(1)],
+    [first, sending_draft(1), sending_draft(1)],
+  )
+
+  expect with_three_events(entries) fails :broken_draft
+}
+
+test "an email is refused if any one of its events has a notice" {
+  earlier = sending(each(over(1, 2), over(3, 4)))
+  expect with_three_events([earlier] + email_of_two()) fails :already_notified
+}
+
 test "an entry reads back as it was written" {
   event = Event { ..over(1, 2, 5.000001), end: hour(2) + 1us }
-  entry = each(breach(event), sending(event), Entry.sent(outcome(1)), Entry.not_sent(outcome(1)))
+  entry = each(
+    breach(event),
+    draft(1, event),
+    sending_draft(2),
+    sending(event),
+    Entry.sent(outcome(1)),
+    Entry.not_sent(outcome(1)),
+  )
   expect json.decode_saved<Entry>(json.encode(entry)) == entry
 }

@@ -22,8 +22,9 @@ pub type Delivery = unconfirmed | sent
 // Its notices have no delivery of their own, so they always share its fate.
 pub data Email { notices: Notices, to: Text, at: Moment, delivery: Delivery }
 
-// All that's known about one connection. `breaches` aren't merged.
-pub data Record { breaches: List<Event> = [], emails: List<Email> = [] }
+// All that's known about one connection. `breaches` aren't merged. `draft` has the notices for an
+// email that hasn't been tried, so their events are still owed.
+pub data Record { breaches: List<Event> = [], emails: List<Email> = [], draft: List<Notice> = [] }
 
 pub fn email_level(given: [Notice]) -> Level {
   claim (result is :warning) == every notice in given { notice.level is :warning }

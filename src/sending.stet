@@ -1,6 +1,6 @@
 // Sends one notice, at most once, whatever fails.
 import smtp
-import ./history { Attempt, History, Journal, Outcome }
+import ./history { History, Journal, Outcome, SingleAttempt }
 import ./notices { Notice }
 
 // `refused` is about this email alone, and `unavailable` is about the relay. Neither sent it.
@@ -34,7 +34,7 @@ pub fn send(edit past: History, letter: Letter) -> Reply {
       :sending(_) => true
       :sent(_) => last Mailer.send returned :ok(:accepted)
       :not_sent(_) => last Mailer.send returned :ok(:refused(_) | :unavailable(_))
-      :breach(_) => false
+      :breach(_) | :draft(_) | :sending_draft(_) => false
     }
   }
 
@@ -60,7 +60,7 @@ pub fn send(edit past: History, letter: Letter) -> Reply {
   claim past.keeps_notices_of(old past) and past.has_breaches_of(old past)
 
   Letter { connection, due: Notice { event, level }, to, mail } = letter
-  past.save(:sending(Attempt { connection, event, level, to, at: Clock.now() }))
+  past.save(:sending(SingleAttempt { connection, event, level, to, at: Clock.now() }))
 
   reply: Reply = match Mailer.send(mail) {
     :ok(answer) => answer
