@@ -94,7 +94,7 @@ spec fn was_warned(letter: Letter, past: History) -> Bool {
 spec fn is_to_owner(letter: Letter, week: Week) -> Bool {
   week.connections.get(letter.connection) is some(connection)
     and letter.to == connection.email
-    and week.letterhead.write(connection, letter.due) == letter.mail
+    and week.letterhead.write(connection, [letter.due]) == letter.mail
 }
 
 // Returns true if there's a letter for each of a connection's notices, unless it has no address.
@@ -198,7 +198,7 @@ fn letters_to(id: Str, dues: [Notice], week: Week) -> List<Letter> {
       continue
     }
 
-    mail = week.letterhead.write(connection, due) else {
+    mail = week.letterhead.write(connection, [due]) else {
       Log.line("can't send the {report.due_line(id, due)}: bad address {connection.email}")
       continue
     }
