@@ -43,14 +43,14 @@ type Command =
   | init                                                // start a new history file
   | run(intervals: IntervalFiles, Run)                  // find breaches, and email the owners
   | history                                             // list every event and its notice
-  | settle(connection: Text, start: Timestamp, Settle)  // resolve an unconfirmed notice
+  | settle(connection: Text, start: Timestamp, Settle)  // resolve an unconfirmed email
 
 type IntervalFiles = List<cli.File> where it.size > 0
 
 data Run {
   connections: cli.File,  // the CSV file of caps and owners
   from: Text,             // the address that notices come from
-  dry_run: Bool,          // list the notices, but send and save nothing
+  dry_run: Bool,          // list the emails, but send and save nothing
   no_tls: Bool,           // the mail relay in $SMTP is on this machine, and has no TLS
 }
 

@@ -62,9 +62,11 @@ test "each owner is warned of their event, and a rerun adds nothing" with scenar
     since = checkpoint()
     expect run_command("{weekly_run} week1.csv") == CommandResult {
       stdout: """
-        sent warning to ann@home.test for A: 2027-02-25T11:30:00Z to 2027-02-25T12:30:00Z, peak 6.25 kW
-        sent warning to bo@home.test for B: 2027-02-25T11:30:00Z to 2027-02-25T12:00:00Z, peak 2 kW
-        5 intervals read, 2 notices sent, 0 still owed
+        sent warning to ann@home.test for A: 1 event
+          warning: 2027-02-25T11:30:00Z to 2027-02-25T12:30:00Z, peak 6.25 kW
+        sent warning to bo@home.test for B: 1 event
+          warning: 2027-02-25T11:30:00Z to 2027-02-25T12:00:00Z, peak 2 kW
+        5 intervals read, 2 emails sent for 2 events, 0 events still owed
 
         """,
     }
@@ -80,8 +82,10 @@ test "each owner is warned of their event, and a rerun adds nothing" with scenar
     ]
 
     before = saved_history()
-    expect run_command("{weekly_run} week1.csv week1.csv")
-      == CommandResult { stdout: "10 intervals read, 0 notices sent, 0 still owed\n" }
+    expect run_command("{weekly_run} week1.csv week1.csv") == CommandResult {
+      stdout: "10 intervals read, 0 emails sent for 0 events, 0 events still owed\n",
+    }
+
     expect saved_history() == before and subjects(since).size == 2
   })
 }
@@ -157,7 +161,13 @@ fn try_week(past: [Text], listed: [Str], files: Str = "w.csv") -> CommandResult 
   expect saved_history() == before and subjects(since).is_empty()
 
   real = run_command("{weekly_run} {files}")
-  stdout = dry.stdout.replace("would send", "sent").replace("to send", "sent, 0 still owed")
+  listed_as_sent = dry.stdout.replace("would send", "sent").replace("to send", "sent")
+  stdout = if dry.exit_code == 2 {
+    listed_as_sent
+  } else {
+    "{listed_as_sent.trim_end()}, 0 events still owed\n"
+  }
+
   expect real == CommandResult { ..dry, stdout }
   expect subjects(since).size == dry.stdout.count("would send")
   expect saved_history().starts_with(before)
@@ -171,8 +181,9 @@ test "a steady offender doesn't drop back to a warning" with scenarios {
     write_intervals("w.csv", ["N1001,2026-04-10T10:00:00Z,2026-04-10T10:30:00Z,7"])
     expect try_week(past, [listed_ann]) == CommandResult {
       stdout: """
-        would send disconnection notice to ann@home.example for N1001: 2026-04-10T10:00:00Z to 2026-04-10T10:30:00Z, peak 7 kW
-        1 interval read, 1 notice to send
+        would send disconnection notice to ann@home.example for N1001: 1 event
+          disconnection notice: 2026-04-10T10:00:00Z to 2026-04-10T10:30:00Z, peak 7 kW
+        1 interval read, 1 email to send for 1 event
 
         """,
     }
@@ -194,12 +205,15 @@ test "the last notice and the last breach both have to be within thirty days" wi
 
     expect try_week(past, [listed_ann, listed_bo, listed_cy]) == CommandResult {
       stdout: """
-        would send disconnection notice to ann@home.example for N1001: 2026-04-29T08:00:00Z to 2026-04-29T08:30:00Z, peak 6 kW
-        would send disconnection notice to ann@home.example for N1001: 2026-04-30T09:00:00Z to 2026-04-30T09:30:00Z, peak 7 kW
-        would send warning to bo@home.example for N1002: 2026-04-29T11:00:00Z to 2026-04-29T11:30:00Z, peak 6 kW
-        would send warning to bo@home.example for N1002: 2026-04-30T09:01:00Z to 2026-04-30T09:30:00Z, peak 7 kW
-        would send warning to cy@home.example for N1003: 2026-04-30T09:00:00Z to 2026-04-30T09:30:00Z, peak 7 kW
-        5 intervals read, 5 notices to send
+        would send disconnection notice to ann@home.example for N1001: 2 events
+          disconnection notice: 2026-04-29T08:00:00Z to 2026-04-29T08:30:00Z, peak 6 kW
+          disconnection notice: 2026-04-30T09:00:00Z to 2026-04-30T09:30:00Z, peak 7 kW
+        would send warning to bo@home.example for N1002: 2 events
+          warning: 2026-04-29T11:00:00Z to 2026-04-29T11:30:00Z, peak 6 kW
+          warning: 2026-04-30T09:01:00Z to 2026-04-30T09:30:00Z, peak 7 kW
+        would send warning to cy@home.example for N1003: 1 event
+          warning: 2026-04-30T09:00:00Z to 2026-04-30T09:30:00Z, peak 7 kW
+        5 intervals read, 3 emails to send for 5 events
 
         """,
     }
@@ -213,8 +227,9 @@ test "an unconfirmed disconnection notice doesn't keep an old warning alive" wit
     result = try_week(past, [listed_ann])
     expect result.exit_code == 1 and result.stderr.starts_with("unconfirmed")
     expect result.stdout == """
-      would send warning to ann@home.example for N1001: 2026-04-10T10:00:00Z to 2026-04-10T10:30:00Z, peak 7 kW
-      1 interval read, 1 notice to send
+      would send warning to ann@home.example for N1001: 1 event
+        warning: 2026-04-10T10:00:00Z to 2026-04-10T10:30:00Z, peak 7 kW
+      1 interval read, 1 email to send for 1 event
 
       """
   })
@@ -239,10 +254,13 @@ test "a new owner isn't threatened before being warned" with scenarios {
     ]
     expect try_week(past, listed) == CommandResult {
       stdout: """
-        would send warning to cy@home.example for N1001: 2026-03-10T10:00:00Z to 2026-03-10T10:30:00Z, peak 7 kW
-        would send disconnection notice to Bo@Home.example for N1002: 2026-03-10T10:00:00Z to 2026-03-10T10:30:00Z, peak 7 kW
-        would send warning to di@home.example for N1003: 2026-04-01T10:00:00Z to 2026-04-01T10:30:00Z, peak 7 kW
-        3 intervals read, 3 notices to send
+        would send warning to cy@home.example for N1001: 1 event
+          warning: 2026-03-10T10:00:00Z to 2026-03-10T10:30:00Z, peak 7 kW
+        would send disconnection notice to Bo@Home.example for N1002: 1 event
+          disconnection notice: 2026-03-10T10:00:00Z to 2026-03-10T10:30:00Z, peak 7 kW
+        would send warning to di@home.example for N1003: 1 event
+          warning: 2026-04-01T10:00:00Z to 2026-04-01T10:30:00Z, peak 7 kW
+        3 intervals read, 3 emails to send for 3 events
 
         """,
     }
@@ -277,7 +295,7 @@ test "what the relay doesn't take is sent by the next run" with scenarios {
     set_peer("relay", each(:down, :status(451), :status(550)))
     result = run_command("{weekly_run} week1.csv")
     expect result.exit_code == 1
-    expect result.stdout == "5 intervals read, 0 notices sent, 2 still owed\n"
+    expect result.stdout == "5 intervals read, 0 emails sent for 0 events, 2 events still owed\n"
     expect listed_history().count(row => row.ends_with("owed")) == 2
 
     set_peer("relay", :ok)
@@ -345,8 +363,9 @@ test "a listed connection with no rows is reported, and holds up no notice" with
     expect try_week([], [listed_ann, listed_bo]) == CommandResult {
       exit_code: 1,
       stdout: """
-        would send warning to ann@home.example for N1001: 2026-03-10T00:00:00Z to 2026-03-11T01:00:00Z, peak 5.5 kW
-        1 interval read, 1 notice to send
+        would send warning to ann@home.example for N1001: 1 event
+          warning: 2026-03-10T00:00:00Z to 2026-03-11T01:00:00Z, peak 5.5 kW
+        1 interval read, 1 email to send for 1 event
 
         """,
       stderr: has_no_rows("N1002"),
@@ -359,7 +378,7 @@ test "a file with only its header doesn't pass for a clean week" with scenarios 
     write_intervals("w.csv", [])
     expect try_week([], [listed_ann, listed_bo]) == CommandResult {
       exit_code: 1,
-      stdout: "0 intervals read, 0 notices to send\n",
+      stdout: "0 intervals read, 0 emails to send for 0 events\n",
       stderr: has_no_rows("N1001") + has_no_rows("N1002"),
     }
   })
@@ -384,9 +403,11 @@ test "a bad export holds back only its connection, whose owed notice still goes"
     expect try_week(past, [listed_ann, listed_bo, listed_cy], "a.csv b.csv") == CommandResult {
       exit_code: 1,
       stdout: """
-        would send warning to ann@home.example for N1001: 2026-03-02T10:00:00Z to 2026-03-02T10:30:00Z, peak 6 kW
-        would send warning to bo@home.example for N1002: 2026-03-10T10:00:00Z to 2026-03-10T11:00:00Z, peak 8.5 kW
-        7 intervals read, 2 notices to send
+        would send warning to ann@home.example for N1001: 1 event
+          warning: 2026-03-02T10:00:00Z to 2026-03-02T10:30:00Z, peak 6 kW
+        would send warning to bo@home.example for N1002: 1 event
+          warning: 2026-03-10T10:00:00Z to 2026-03-10T11:00:00Z, peak 8.5 kW
+        7 intervals read, 2 emails to send for 2 events
 
         """,
       stderr: """
@@ -408,14 +429,15 @@ test "an owed notice goes even if the held-back rows join its event to one that 
     bridge = "N1001,2026-03-02T10:30:00Z,2026-03-03T10:00:00Z,6"
     write_intervals("w.csv", [bridge, "N1001,2026-03-04T10:00:00Z,2026-03-04T10:30:00Z,"])
     expect try_week(past, [listed_ann]).stdout == """
-      would send disconnection notice to ann@home.example for N1001: 2026-03-03T10:00:00Z to 2026-03-03T10:30:00Z, peak 6 kW
-      2 intervals read, 1 notice to send
+      would send disconnection notice to ann@home.example for N1001: 1 event
+        disconnection notice: 2026-03-03T10:00:00Z to 2026-03-03T10:30:00Z, peak 6 kW
+      2 intervals read, 1 email to send for 1 event
 
       """
 
     write_intervals("w.csv", [bridge, "N1001,2026-03-04T10:00:00Z,2026-03-04T10:30:00Z,0"])
     expect try_week([], [listed_ann])
-      == CommandResult { stdout: "2 intervals read, 0 notices to send\n" }
+      == CommandResult { stdout: "2 intervals read, 0 emails to send for 0 events\n" }
     expect listed_history() is [_, row] and row.count(", sent ") == 2
   })
 }
@@ -424,7 +446,8 @@ test "an unlisted connection with a bad export is named once, for both" with sce
   with_tool(() => {
     write_file("week1.csv", week_one + "\nC,2027-02-25T11:00:00Z,2027-02-25T11:30:00Z,-1\n")
     result = run_command("{weekly_run} week1.csv")
-    expect result.exit_code == 1 and result.stdout.ends_with("2 notices sent, 0 still owed\n")
+    expect result.exit_code == 1
+      and result.stdout.ends_with("2 emails sent for 2 events, 0 events still owed\n")
     expect result.stderr
       == "connection C isn't listed, and is held back: "
         + "\"week1.csv\": line 7: export_kw must be at least 0. Mend it and rerun the week\n"
@@ -477,7 +500,7 @@ test "a wrong or missing login is tried once, and leaves every notice owed" with
   (login, step, code) = each(("officer:not-s3cret@127.0.0.1", "AUTH", 535), ("", "MAIL", 530))
   result = run_with_login(login)
   expect result.exit_code == 1
-  expect result.stdout == "5 intervals read, 0 notices sent, 2 still owed\n"
+  expect result.stdout == "5 intervals read, 0 emails sent for 0 events, 2 events still owed\n"
   expect result.stderr.starts_with("stopped sending") and result.stderr.contains("{code}")
   expect strict_relay.heard(["AUTH", "MAIL", "DATA"]) == [step]
 }
@@ -529,7 +552,7 @@ fn run_with_silence(owners: [Text], silence: Silence) -> CommandResult {
 test "a relay that greets and then stops answering isn't waited on for every owner" with scenarios {
   result = run_with_silence(List.filled_by(20, n => "owner{n}"), Silence { command: "MAIL" })
   expect result.exit_code == 1 and result.stderr.contains("stopped sending")
-  expect result.stdout == "20 intervals read, 0 notices sent, 20 still owed\n"
+  expect result.stdout == "20 intervals read, 0 emails sent for 0 events, 20 events still owed\n"
 }
 
 test "wherever the relay goes silent, the run gives up and leaves every notice owed"
@@ -538,14 +561,14 @@ test "wherever the relay goes silent, the run gives up and leaves every notice o
   silence = Silence { command, hangs_up: each(false, true) }
   result = run_with_silence(List.filled_by(20, n => "owner{n}"), silence)
   expect result.exit_code == 1 and result.stderr.contains("stopped sending")
-  expect result.stdout == "20 intervals read, 0 notices sent, 20 still owed\n"
+  expect result.stdout == "20 intervals read, 0 emails sent for 0 events, 20 events still owed\n"
 }
 
 test "silence about one address holds up no other owner" with scenarios {
   silence = Silence { command: "RCPT TO:<ann@", hangs_up: each(false, true) }
   owners: List<Text> = each(["ann", "ann", "bo", "cy"], ["ann", "bo", "ann", "cy"])
   expect run_with_silence(owners, silence).stdout
-    .ends_with("\n4 intervals read, 2 notices sent, 2 still owed\n")
+    .ends_with("\n4 intervals read, 2 emails sent for 2 events, 2 events still owed\n")
 }
 
 test "a missing input stops the run before anything is recorded" with scenarios {
@@ -681,7 +704,7 @@ test "damage at the end of the history stops the run, and nobody is emailed agai
     since = checkpoint()
     result = run_command("{weekly_run} week1.csv")
     expect subjects(since).is_empty() and saved_history() == damaged
-    expect result.exit_code == 2 and result.stderr.contains("line 4 is damaged")
+    expect result.exit_code == 2 and result.stderr.contains("line 5 is damaged")
   })
 }
 
@@ -697,7 +720,7 @@ test "a command that only reads the history says when it leaves a line out" with
 // unconfirmed, and nobody has two.
 fn expect_recovery(since: Checkpoint) {
   result = run_command("{weekly_run} week1.csv")
-  expect result.stdout.ends_with("0 still owed\n")
+  expect result.stdout.ends_with(" 0 events still owed\n")
   for owner in ["ann@home.test", "bo@home.test"] {
     received = subjects(since, owner).size
     expect received == 1 or (received == 0 and result.stderr.contains("gone to \"{owner}\""))
@@ -727,7 +750,7 @@ test "a power cut after a run doesn't make it forget" with scenarios {
 test "a disk that fails at any save stops the run" with scenarios {
   with_tool(() => {
     since = checkpoint()
-    set_disk_fault(:error_after(each(0..5)))
+    set_disk_fault(:error_after(each(0..9)))
     expect run_command("{weekly_run} week1.csv").exit_code == 2
     set_disk_fault(:ok)
     expect_recovery(since)
@@ -768,7 +791,7 @@ test "a notice can't be settled, or listed as unconfirmed, while it's being sent
     set_peer("relay", :slow(5s))
     running = start_command("{weekly_run} week1.csv")
     wait(1s)
-    expect saved_history().contains(`"sending"`) and not saved_history().contains(`"sent"`)
+    expect saved_history().contains(`"sending_draft"`) and not saved_history().contains(`"sent"`)
 
     listing = start_command("history --history history")
     expect run_command("{settle_a} unsent") == refused("there's no such unconfirmed notice")
@@ -803,15 +826,15 @@ test "whatever fails in two runs in a row, no notice is sent twice or lost silen
 // An interval of A's that lasts a whole day. Its cap is 5 kW.
 data DayReading { day: Int where 0 <= it < 63, export: Int where 4 <= it <= 7 }
 
-// Works out A's emails a day at a time from the rules in NOTES.md. Each is a kind, a first day, the
-// day after the last, and a peak. The tool runs on the morning of every seventh day.
-fn expected_emails(readings: [DayReading]) -> List<(Text, Int, Int, Int)> {
+// Works out A's notices a day at a time from the rules in NOTES.md. Each is a kind, a first day,
+// the day after the last, and a peak. The tool runs on the morning of every seventh day.
+fn expected_notices(readings: [DayReading]) -> List<(Text, Int, Int, Int)> {
   var highest = List.filled(63, 0)
   for reading in readings {
     highest[reading.day] = max(highest[reading.day], reading.export)
   }
 
-  var emails = List<(Text, Int, Int, Int)>(), notice_days = List<Int>()
+  var found = List<(Text, Int, Int, Int)>(), notice_days = List<Int>()
   for start in 0..63 {
     if highest[start] <= 5 or (start > 0 and highest[start - 1] > 5) { continue }
     run_day = start / 7 * 7 + 7
@@ -823,10 +846,10 @@ fn expected_emails(readings: [DayReading]) -> List<(Text, Int, Int, Int)> {
     had_breach = highest[max(start - 31, 0)..start].any(export => export > 5)
     kind = if had_notice and had_breach { "disconnection notice" } else { "warning" }
     notice_days.push(run_day)
-    emails.push((kind, start, end, highest[start..end].max() else panic("it has a day")))
+    found.push((kind, start, end, highest[start..end].max() else panic("it has a day")))
   }
 
-  emails
+  found
 }
 
 fn midnight(day: Int) -> Moment {
@@ -850,15 +873,34 @@ test "nine weekly runs send what a simple model does" (
     }
 
     mails = since.outgoing_calls("MAIL")
-    expected = expected_emails(readings)
-    expect mails.size == expected.size
-    for index, (kind, start, end, peak) in expected {
+    expected = expected_notices(readings)
+    weeks = List
+      .filled_by(9, week => expected.filter(notice => notice.1 / 7 == week))
+      .filter(week => not week.is_empty())
+    expect mails.size == weeks.size
+    for index, week in weeks {
+      kind = model.email_kind(week.map(notice => notice.0))
       expect mails[index].header("subject") == "Export cap {kind} for connection A"
-      expect mails[index].body.contains(zone.format("Start: %-d %B 2027, 00:00", midnight(start)))
-      expect mails[index].body.contains(zone.format("End:   %-d %B 2027, 00:00", midnight(end)))
-      expect mails[index].body.contains("Peak:  {peak} kW")
+      parts = event_parts(mails[index])
+      expect parts.size == week.size
+      for at, (event_kind, start, end, peak) in week {
+        expect_event(parts[at], kind, event_kind, midnight(start), midnight(end), peak)
+      }
     }
   })
+}
+
+// Returns what the email says about each of its events.
+fn event_parts(mail: OutgoingCall) -> List<Text> {
+  copy mail.body.split_text("\nEvent ").map(part => copy part)[1..]
+}
+
+fn expect_event(part: Str, email_kind: Str, kind: Str, start: Moment, end: Moment, peak: Int) {
+  expect part.contains("(grounds for disconnection)") == (kind != "warning")
+  expect part.contains("(warning only)") == (kind != email_kind)
+  expect part.contains(zone.format("Start: %-d %B 2027, %H:%M", start))
+  expect part.contains(zone.format("End:   %-d %B 2027, %H:%M", end))
+  expect part.contains("Peak:  {peak} kW")
 }
 
 // A reading that reaches the officer `weeks_late`, and ends `slots_early` before its week does.
@@ -880,7 +922,8 @@ data WeekPlan {
   lacks_quiet_row: Site?,  // Each other site has a row that exports nothing.
   repeats_old_data: Bool,
   change: Change?,
-  settlement: Settlement?,  // of the oldest unconfirmed notice, before the run
+  settlement: Settlement?,  // of the oldest unconfirmed email, before the run
+  settled_event: u8,        // which of its events is named
   relay: RelayMood,
 }
 
@@ -910,9 +953,10 @@ fn write_inputs(expected: Model, readings: [Reading]) {
   write_file("week.csv", "connection,start,end,export_kw\n" + rows.join(""))
 }
 
-fn settle_oldest(edit expected: Model, settlement: Settlement) {
+fn settle_oldest(edit expected: Model, settlement: Settlement, event: Int) {
   index = expected.emails.find_where(email => not email.is_confirmed) else return
-  Span { site, start, .. } = expected.emails[index].span
+  given = expected.emails[index].notices
+  Span { site, start, .. } = given[event % given.size].span
   expect run_command(
     "settle --history history {site.name} {slot_text(start)} --as {settlement.name}"
   ) == CommandResult {}
@@ -922,34 +966,67 @@ fn settle_oldest(edit expected: Model, settlement: Settlement) {
   }
 }
 
-fn expect_mail(mail: OutgoingCall, email: Email, caps: [Int]) {
-  Span { site, start, end, peak } = email.span
+fn expect_mail(mail: OutgoingCall, email: Email, expected: Model) {
   expect mail.text.starts_with("MAIL {email.to} from co@grid.test\r\n")
-  expect mail.header("subject") == "Export cap {email.kind} for connection {site.name}"
-  expect mail.body.contains("This is a {email.kind}.")
-  expect mail.body.contains(zone.format("Start: %-d %B 2027, %H:00", slot_start(start)))
-  expect mail.body.contains(zone.format("End:   %-d %B 2027, %H:00", slot_start(end)))
-  expect mail.body.contains("Peak:  {peak} kW")
-  expect caps.any(cap => mail.body.contains("Cap:   {cap} kW"))
+  expect mail.header("subject") == "Export cap {email.kind()} for connection {email.site.name}"
+  expect mail.body.contains("This is a {email.kind()}.")
+
+  spans = email.notices.map(notice => notice.span)
+  highest = spans.map(span => span.peak).max() else panic("it has an event")
+  expect mail.body.contains("about {spans.size.with_noun("event")} in")
+  expect mail.body.contains("Total length: {spans.sum(span => span.end - span.start) * 6} hours")
+  expect mail.body.contains("Highest peak: {highest} kW")
+
+  parts = event_parts(mail)
+  expect parts.size == spans.size
+  for index, notice in email.notices {
+    Span { start, end, peak, .. } = notice.span
+    expect_event(parts[index], email.kind(), notice.kind, slot_start(start), slot_start(end), peak)
+    expect expected.caps_at_peak(notice.span).any(cap => parts[index].contains("Cap:   {cap} kW"))
+  }
+}
+
+fn event_count(emails: [Email]) -> Int { emails.sum(email => email.notices.size) }
+
+fn expect_output(stdout: Str, verb: Str, emails: [Email], total_verb: Str, ending: Str = "") {
+  var listed = ""
+  for email in emails {
+    listed.add("{verb} {email.kind()} to {email.to} for {email.site.name}: ")
+    listed.add("{email.notices.size.with_noun("event")}\n")
+    for notice in email.notices {
+      Span { start, end, peak, .. } = notice.span
+      listed.add("  {notice.kind}: {slot_text(start)} to {slot_text(end)}, peak {peak} kW\n")
+    }
+  }
+
+  totals =
+    "{emails.size.with_noun("email")} {total_verb} for {event_count(emails).with_noun("event")}"
+  expect stdout.strip_prefix(listed) is some(summary)
+    and summary.count("\n") == 1
+    and summary.ends_with(" read, {totals}{ending}\n")
+}
+
+// Standard error has a line with these words for each of the emails, and for no other.
+fn expect_named(stderr: Str, words: Str, emails: [Email]) {
+  expect stderr.count(words) == emails.size
+  for email in emails {
+    (start, count) = (slot_text(email.notices[0].span.start), email.notices.size.with_noun("event"))
+    expect stderr.contains("{words} {email.kind()} for {email.site.name} {start} ({count})")
+  }
 }
 
 fn expect_dry_run(sendable: [Email], would_be_clear: Bool) {
   result = run_command("{weekly_run} --dry-run week.csv")
   expect result.exit_code == if would_be_clear { 0 } else { 1 }
-  lines = result.stdout.lines().map(line => copy line)
-  expect lines[..lines.size - 1] == sendable.map(email => {
-    Span { site, start, end, peak } = email.span
-    "would send {email.kind} to {email.to} for {site.name}: {slot_text(start)} to {slot_text(end)}, "
-      + "peak {peak} kW"
-  })
+  expect_output(result.stdout, "would send", sendable, "to send")
 }
 
 fn expect_run(edit expected: Model, relay: RelayMood, now: Int) {
   sendable = expected.owed(now).filter(email => not email.to.is_empty())
-  unaddressed_count = expected.owed(now).size - sendable.size
+  unaddressed = expected.owed(now).filter(email => email.to.is_empty())
   expect_dry_run(
     sendable,
-    unaddressed_count == 0
+    unaddressed.is_empty()
       and expected.emails.all(email => email.is_confirmed)
       and expected.missing.is_empty(),
   )
@@ -967,25 +1044,28 @@ fn expect_run(edit expected: Model, relay: RelayMood, now: Int) {
   result = run_command("{weekly_run} week.csv")
   mails = since.outgoing_calls("MAIL")
   expect mails.size == taken.size
-  for index, email in taken {
-    expect_mail(mails[index], email, expected.caps_at_peak(email.span))
-  }
+  for index, email in taken { expect_mail(mails[index], email, expected) }
 
   expected.emails.extend(taken)
-  owed_count = expected.owed(now).size
-  unconfirmed_count = expected.emails.count(email => not email.is_confirmed)
-  expect result.stdout.ends_with(" sent, {owed_count} still owed\n")
-  expect result.stderr.count("the relay refused")
-    == if relay is :refuses { sendable.size } else { 0 }
-  expect result.stderr.count("bad address") == unaddressed_count
-  expect result.stderr.count("unconfirmed: the") == unconfirmed_count
+  owed_count = event_count(expected.owed(now))
+  unconfirmed = expected.emails.filter(email => not email.is_confirmed)
+  sent = taken.filter(email => email.is_confirmed)
+  expect_output(result.stdout, "sent", sent, "sent", ", {owed_count.with_noun("event")} still owed")
+  expect_named(
+    result.stderr,
+    "the relay refused the",
+    if relay is :refuses { sendable } else { [] },
+  )
+  expect_named(result.stderr, "can't send the", unaddressed)
+  expect result.stderr.count("bad address") == unaddressed.size
+  expect_named(result.stderr, "unconfirmed: the", unconfirmed)
   for site in Site.all {
     expect result.stderr.count(has_no_rows(site.name))
       == if expected.missing.has(site) { 1 } else { 0 }
   }
 
   expect result.exit_code
-    == if owed_count + unconfirmed_count + expected.missing.size == 0 { 0 } else { 1 }
+    == if owed_count + unconfirmed.size + expected.missing.size == 0 { 0 } else { 1 }
 }
 
 fn expect_listing(expected: Model, now: Int) {
@@ -997,12 +1077,12 @@ fn expect_listing(expected: Model, now: Int) {
       "{span.site.name} {slot_text(span.start)} {slot_text(span.end)} {span.peak} kW"
     )
 
-    emails = expected.emails_about(span)
-    expect row.ends_with(" owed") == emails.is_empty() and row.count(" UTC") == emails.size
-    for email in emails {
+    told = expected.notices_about(span)
+    expect row.ends_with(" owed") == told.is_empty() and row.count(" UTC") == told.size
+    for (email, notice) in told {
       delivery = if email.is_confirmed { "sent" } else { "unconfirmed" }
       day = zone.format("%Y-%m-%d", slot_start(email.at))
-      expect row.contains("{email.kind} to {email.to}, {delivery} {day}")
+      expect row.contains("{notice.kind} to {email.to}, {delivery} {day}")
     }
   }
 }
@@ -1029,7 +1109,10 @@ fn follow(plans: [WeekPlan]) {
         .map(site => Reading { site, start: week_end - 1, end: week_end, export: 0 })
       given = quiet + if plan.repeats_old_data { all_readings } else { readings }
       if plan.change is some(change) { expected.change(change, week) }
-      if plan.settlement is some(settlement) { settle_oldest(edit expected, settlement) }
+      if plan.settlement is some(settlement) {
+        settle_oldest(edit expected, settlement, plan.settled_event)
+      }
+
       write_inputs(expected, given)
       expected.judge(given)
       expect_run(edit expected, plan.relay, now)
@@ -1087,6 +1170,17 @@ fn listed_events() -> List<Text> {
   listed_history().map(row => row.words().list().first_items(7).join(" ")).sorted()
 }
 
+// Returns each event's line in a run's output, with its connection.
+fn sent_events(stdout: Str) -> List<(Text, Text)> {
+  var connection = "", found = List<(Text, Text)>()
+  for line in stdout.lines() {
+    if line.cut_text(" for ").1 is some(rest) { connection = rest.cut(':').0 }
+    if line.starts_with("  ") { found.push((connection, line)) }
+  }
+
+  found
+}
+
 fn expect_first_typos_named(stderr: Str, rows: [HourRow]) {
   var named = List<Meter>()
   for file in 0..2 {
@@ -1135,11 +1229,10 @@ test "bad exports change nothing for other connections, and a mended rerun catch
 
     // The history refuses two notices that touch, so none is repeated if it has every email.
     rerun = run_hours(rows)
-    expect rerun.exit_code == never_bad.exit_code and rerun.stdout.ends_with(" 0 still owed\n")
+    expect rerun.exit_code == never_bad.exit_code
+      and rerun.stdout.ends_with(" 0 events still owed\n")
     expect listed_events() == all_events
     expect subjects(since).size == saved_history().count(`"sent"`) - before.count(`"sent"`)
-    for line in rerun.stdout.lines() {
-      expect not (line.starts_with("sent") and result.stdout.contains(line))
-    }
+    for event in sent_events(rerun.stdout) { expect not sent_events(result.stdout).has(event) }
   })
 }

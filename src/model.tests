@@ -10,8 +10,16 @@ pub data Reading { site: Site, start: Int, end: Int, export: Int }
 
 pub data Span { site: Site, start: Int, end: Int, peak: Int }
 
+pub data Notice { span: Span, kind: Text }
+
 // `at` is the slot in which it was tried.
-pub data Email { span: Span, to: Text, kind: Text, at: Int, is_confirmed: Bool = true }
+pub data Email { site: Site, notices: List<Notice>, to: Text, at: Int, is_confirmed: Bool = true }
+
+pub fn email_kind(kinds: [Text]) -> Text {
+  if kinds.all(kind => kind == "warning") { "warning" } else { "disconnection notice" }
+}
+
+pub fn Email.kind(self) -> Text { email_kind(@notices.map(notice => notice.kind)) }
 
 pub data Model {
   caps: [Int; 2] = [5, 4],
@@ -68,33 +76,39 @@ pub fn Model.caps_at_peak(self, span: Span) -> List<Int> {
     .map(((_, cap)) => cap)
 }
 
-pub fn Model.emails_about(self, span: Span) -> List<Email> {
-  @emails.filter(
-    email => email.span.site == span.site and span.start <= email.span.start < span.end
-  )
+pub fn Model.notices_about(self, span: Span) -> List<(Email, Notice)> {
+  @emails
+    .flat_map(email => email.notices.map(notice => (email, notice)))
+    .filter(
+      ((email, notice)) => email.site == span.site and span.start <= notice.span.start < span.end
+    )
 }
 
 pub fn Model.owed(self, now: Int) -> List<Email> {
   var owed = List<Email>()
   for span in @events(now) {
-    if not @emails_about(span).is_empty() { continue }
+    if not @notices_about(span).is_empty() { continue }
 
     to = @owners[Int(span.site)]
     counted = @emails.filter(email => {
-      email.span.site == span.site
+      email.site == span.site
         and email.is_confirmed
         and email.at < span.start
         and email.to.lower_ascii() == to.lower_ascii()
     })
 
-    was_warned = counted.any(email => email.kind == "warning")
+    was_warned = counted.any(email => email.notices.any(notice => notice.kind == "warning"))
     had_notice = counted.any(email => span.start - thirty_days <= email.at)
     had_breach = @breaches.any(((reading, _)) => {
       reading.site == span.site and span.start - thirty_days <= reading.end < span.start
     })
 
     kind = if was_warned and had_notice and had_breach { "disconnection notice" } else { "warning" }
-    owed.push(Email { span, to, kind, at: now })
+    if owed.all(email => email.site != span.site) {
+      owed.push(Email { site: span.site, notices: [], to, at: now })
+    }
+
+    owed[owed.size - 1].notices.push(Notice { span, kind })
   }
 
   owed

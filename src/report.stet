@@ -5,25 +5,34 @@ import unicode
 import zone
 import ./events { kilowatts_text }
 import ./history { History }
-import ./notices { Email, Notice, email_level }
+import ./notices { Email, Notice, Notices, email_level }
 import ./sending { Letter }
 
 fn timestamp(moment: Moment) -> Text { "{time.Timestamp.of(moment)}" }
 
 fn to_the_minute(moment: Moment) -> Text { zone.format("%Y-%m-%d %H:%M UTC", moment) }
 
+pub fn events_text(count: Int) -> Text { count.with_noun("event") }
+
 pub fn letter_line(letter: Letter) -> Text {
-  event = letter.due.event
-  "{letter.due.level.title} to {letter.to} for {letter.connection}: "
-    + "{timestamp(event.start)} to {timestamp(event.end)}, peak {kilowatts_text(event.peak)}"
+  "{email_level(letter.dues).title} to {letter.to} for {letter.connection}: "
+    + events_text(letter.dues.size)
 }
 
-pub fn due_line(connection: Str, due: Notice) -> LogLine {
-  system.unquoted_line("{due.level.title} for {connection} {timestamp(due.event.start)}")
+pub fn notice_line(notice: Notice) -> Text {
+  Notice { event, level } = notice
+  "{level.title}: {timestamp(event.start)} to {timestamp(event.end)}, peak {kilowatts_text(event.peak)}"
+}
+
+pub fn email_name(connection: Str, dues: Notices) -> LogLine {
+  start = timestamp(dues[0].event.start)
+  system.unquoted_line(
+    "{email_level(dues).title} for {connection} {start} ({events_text(dues.size)})"
+  )
 }
 
 pub fn unconfirmed_line(connection: Str, email: Email) -> LogLine {
-  name = due_line(connection, Notice { ..email.notices[0], level: email_level(email.notices) })
+  name = email_name(connection, email.notices)
   "unconfirmed: the {name} may have gone to {email.to} at {to_the_minute(email.at)}"
 }
 

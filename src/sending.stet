@@ -1,7 +1,7 @@
-// Sends one notice, at most once, whatever fails.
+// Sends one email, at most once, whatever fails.
 import smtp
-import ./history { History, Journal, Outcome, SingleAttempt }
-import ./notices { Notice }
+import ./history { Attempt, DraftItem, History, Journal, Outcome }
+import ./notices { Notice, Notices }
 
 // `refused` is about this email alone, and `unavailable` is about the relay. Neither sent it.
 pub type Reply = accepted | refused(Text) | unavailable(Text) | unknown(Text)
@@ -10,40 +10,45 @@ pub port Mailer {
   send(mail: smtp.Mail) within forever -> Reply
 }
 
-pub data Letter { connection: Text, due: Notice, to: Text, mail: smtp.Mail }
+pub data Letter { connection: Text, dues: Notices, to: Text, mail: smtp.Mail }
 
-// The attempt is saved first. If the run dies after that, the notice stays unconfirmed for a person
+// The attempt is saved first. If the run dies after that, the email stays unconfirmed for a person
 // to look into, and isn't sent again.
 pub fn send(edit past: History, letter: Letter) -> Reply {
   claim before Mailer.send(mail) {
     mail == letter.mail
       and last Journal.append(entry) returned :saved
-      and entry is :sending(attempt)
+      and entry is :sending_draft(attempt)
       and attempt.connection == letter.connection
-      and attempt.event == letter.due.event
-      and attempt.level == letter.due.level
+      and attempt.count == letter.dues.size
       and attempt.to == letter.to
+      and every position in 0..letter.dues.size { was_drafted(letter, position) }
   }
 
   claim Mailer.send.calls.size <= 1
   claim if succeeds { Mailer.send called }
 
-  // A notice is recorded as sent, or as owed again, only on the relay's word.
+  // An email is recorded as sent, or as owed again, only on the relay's word.
   claim before Journal.append(entry) {
     match entry {
-      :sending(_) => true
+      :draft(_) | :sending_draft(_) => true
       :sent(_) => last Mailer.send returned :ok(:accepted)
       :not_sent(_) => last Mailer.send returned :ok(:refused(_) | :unavailable(_))
-      :breach(_) | :draft(_) | :sending_draft(_) => false
+      :breach(_) | :sending(_) => false
     }
   }
 
-  // Nothing is sent about an event that has a notice, and afterward this one has, unless the relay
-  // said that it sent nothing.
-  claim before Mailer.send(_) { (old past).is_untold(letter.connection, letter.due.event) }
+  // Nothing is sent about an event that has a notice, and afterward each of these has, unless the
+  // relay said that it sent nothing.
+  claim before Mailer.send(_) { letter.is_news_to(old past) }
   claim if succeeds {
-    past.is_untold(letter.connection, letter.due.event) == (result is :refused(_) | :unavailable(_))
+    every due in letter.dues {
+      past.is_untold(letter.connection, due.event) == (result is :refused(_) | :unavailable(_))
+    }
   }
+
+  // Wherever this fails, the history has gained the whole email or none of it.
+  claim has_all_or_none(past, old past, letter)
 
   claim if succeeds and result is :refused(_) | :unavailable(_) {
     last Mailer.send returned :ok(:refused(_) | :unavailable(_))
@@ -53,21 +58,25 @@ pub fn send(edit past: History, letter: Letter) -> Reply {
   claim if succeeds and last Mailer.send returned :ok(:accepted) {
     result is :accepted
       and past.record_of(letter.connection).emails.last() is some(email)
-      and email.notices == [letter.due]
+      and email.notices == letter.dues
       and email.delivery is :sent
   }
 
   claim past.keeps_notices_of(old past) and past.has_breaches_of(old past)
 
-  Letter { connection, due: Notice { event, level }, to, mail } = letter
-  past.save(:sending(SingleAttempt { connection, event, level, to, at: Clock.now() }))
+  Letter { connection, dues, to, mail } = letter
+  for position, due in dues {
+    past.save(:draft(DraftItem { connection, position, event: due.event, level: due.level }))
+  }
+
+  past.save(:sending_draft(Attempt { connection, count: dues.size, to, at: Clock.now() }))
 
   reply: Reply = match Mailer.send(mail) {
     :ok(answer) => answer
     :timed_out | :canceled | :malformed => :unknown("the attempt was interrupted")
   }
 
-  outcome = Outcome { connection, start: event.start, at: Clock.now() }
+  outcome = Outcome { connection, start: dues[0].event.start, at: Clock.now() }
   match reply {
     :accepted => past.save(:sent(outcome))
     :refused(why) | :unavailable(why) => past.save(:not_sent(Outcome { ..outcome, note: why }))
@@ -75,4 +84,28 @@ pub fn send(edit past: History, letter: Letter) -> Reply {
   }
 
   reply
+}
+
+// Returns true if none of the letter's events has a notice.
+pub spec fn Letter.is_news_to(self, past: History) -> Bool {
+  every due in @dues { past.is_untold(@connection, due.event) }
+}
+
+spec fn was_drafted(letter: Letter, position: Int) -> Bool {
+  any Journal.append(entry) returned reply {
+    reply is :saved
+      and entry is :draft(item)
+      and item.connection == letter.connection
+      and item.position == position
+      and letter.dues.get(position) == Notice { event: item.event, level: item.level }
+  }
+}
+
+spec fn has_all_or_none(now: History, was: History, letter: Letter) -> Bool {
+  (emails, earlier) =
+    (now.record_of(letter.connection).emails, was.record_of(letter.connection).emails)
+  emails == earlier
+    or (emails.last() is some(email)
+      and email.notices == letter.dues
+      and emails == earlier + [email])
 }

@@ -16,19 +16,24 @@ WorkingMailer is Mailer {
 
 with Journal = WorkingJournal {}, Mailer = WorkingMailer {}
 
-fn event() -> Event {
-  Event { start: Moment.epoch(), end: Moment.epoch() + 1h, peak: 6, cap: 5 }
+fn event(day: Int) -> Event {
+  start = Moment.epoch() + 24h * day
+  Event { start, end: start + 1h, peak: 6, cap: 5 }
 }
 
 fn letter() -> Letter {
   address = smtp.Address.parse("ann@home.test") else panic("it's an address")
   mail = smtp.Mail { sender: smtp.Mailbox { name: "", address }, subject: "A", text: "" }
-  Letter { connection: "A", due: Notice { event: event(), level: :warning }, to: "ann", mail }
+  dues = [0, 1].map(day => Notice { event: event(day), level: :warning })
+  Letter { connection: "A", dues, to: "ann", mail }
 }
 
-fn history_with_breach() -> History {
+fn history_with_breaches() -> History {
   var past = History.new()
-  past.apply(:breach(Breach { connection: "A", event: event() }))
+  for day in 0..2 {
+    past.apply(:breach(Breach { connection: "A", event: event(day) }))
+  }
+
   past
 }
 
@@ -36,30 +41,31 @@ fn deliveries(past: History) -> List<notices.Delivery> {
   past.records.values().flat_map(record => record.emails.map(email => email.delivery))
 }
 
-test "an accepted notice is recorded, and can't be sent again" {
-  var past = history_with_breach()
+test "an accepted email is recorded, and can't be sent again" {
+  var past = history_with_breaches()
   expect send(edit past, letter()) == :accepted
   expect deliveries(past) == [:sent]
   expect send(edit past, letter()) fails history.Conflict.already_notified
   expect Mailer.send.calls.size == 1
 }
 
-test "a notice that the relay didn't take is owed again" {
-  var past = history_with_breach()
+test "an email that the relay didn't take is owed again" {
+  var past = history_with_breaches()
   Mailer.send.answer_next(:ok(each(:refused("550"), :unavailable("down"))))
   _ = send(edit past, letter())
   expect deliveries(past).is_empty()
 }
 
-test "a notice that may have been sent stays unconfirmed" {
-  var past = history_with_breach()
+test "an email that may have been sent stays unconfirmed" {
+  var past = history_with_breaches()
   Mailer.send.answer_next(each(:ok(:unknown("no reply")), :timed_out, :canceled, :malformed))
   expect send(edit past, letter()) is :unknown(_)
   expect deliveries(past) == [:unconfirmed]
 }
 
-test "nothing is sent if the attempt can't be saved" {
-  var past = history_with_breach()
+test "nothing is sent if any part of the attempt can't be saved" {
+  var past = history_with_breaches()
+  for _ in 0..each(0..3) { Journal.append.answer_next(:saved) }
   Journal.append.answer_next(each(:failed(io.error("history", :full)), :timed_out, :malformed))
   expect send(edit past, letter()) fails _
   expect Mailer.send never called

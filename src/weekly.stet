@@ -5,7 +5,7 @@ import smtp
 import ./history { History, Journal }
 import ./inputs { Connections, Findings }
 import ./letters { Letterhead }
-import ./notices { Notice, is_in_order }
+import ./notices { Notice, Notices }
 import ./report
 import ./sending { Letter, Mailer }
 
@@ -18,7 +18,7 @@ fn Week.address_of(self, connection: Str) -> Str {
 
 // Returns true if nothing is left for the officer to look into.
 pub fn run(edit past: History, week: Week) -> Bool {
-  // The week's breaches are saved first, and every letter is for a notice that's then owed.
+  // The week's breaches are saved first, and every letter has all that its connection is then owed.
   claim before sending.send(_, letter) {
     any History.save_breaches(saved, found) returned _ {
       identical(found, week.findings.breaches) and is_owed(letter, saved, week)
@@ -27,10 +27,12 @@ pub fn run(edit past: History, week: Week) -> Bool {
 
   // Nobody is threatened with disconnection unless they were warned themselves before this run.
   claim before sending.send(_, letter) {
-    if letter.due.level is :disconnection { was_warned(letter, old past) }
+    every due in letter.dues {
+      if due.level is :disconnection { was_warned(letter, due.event.start, old past) }
+    }
   }
 
-  // It tries every owed notice that has an address, unless the relay itself is in trouble.
+  // It tries every owed email that has an address, unless the relay itself is in trouble.
   claim if succeeds {
     is_relay_in_trouble() or any owed_letters(_, _) returned owed { has_tried(owed) }
   }
@@ -44,10 +46,11 @@ pub fn run(edit past: History, week: Week) -> Bool {
   }
 
   // Together, these say that an event is notified once however often this runs. A run sends nothing
-  // about an event that had a notice, or twice about any, and it keeps every notice, old or new.
-  claim before sending.send(_, letter) { (old past).is_untold(letter.connection, letter.due.event) }
+  // about an event that had a notice, or twice to any connection, and it keeps every notice, old or
+  // new.
+  claim before sending.send(_, letter) { letter.is_news_to(old past) }
   claim before sending.send(_, letter) {
-    every sending.send(_, earlier) returned _ { are_unrelated(earlier, letter) }
+    every sending.send(_, earlier) returned _ { earlier.connection != letter.connection }
   }
 
   claim past.keeps_notices_of(old past)
@@ -65,28 +68,30 @@ pub fn run(edit past: History, week: Week) -> Bool {
   }
 
   past.save_breaches(week.findings.breaches)
-  sent_count = send_all(edit past, owed_letters(past, week))
+  (email_count, event_count) = send_all(edit past, owed_letters(past, week))
   owed_count = past.owed_count()
-  print_summary(week, "{sent_count.with_noun("notice", "notices")} sent, {owed_count} still owed")
+  sent = "{email_count.with_noun("email")} sent for {report.events_text(event_count)}"
+  print_summary(week, "{sent}, {report.events_text(owed_count)} still owed")
   has_loose_ends = report_loose_ends(past, week)
   owed_count == 0 and not has_loose_ends
 }
 
-// Returns true if the letter is the email for one of its connection's owed notices, to its owner.
+// Returns true if the letter is the email for all of its connection's owed notices, to its owner.
 spec fn is_owed(letter: Letter, past: History, week: Week) -> Bool {
   past.records.get(letter.connection) is some(record)
-    and record.due(week.address_of(letter.connection)).has(letter.due)
+    and record.due(week.address_of(letter.connection)) == letter.dues
     and is_to_owner(letter, week)
-    and (letter.due.level is :disconnection)
-      == record.calls_for_disconnection(letter.due.event, letter.to)
+    and every due in letter.dues {
+      (due.level is :disconnection) == record.calls_for_disconnection(due.event, letter.to)
+    }
 }
 
-// Returns true if the letter's own address had been sent a warning by the time its event began.
-spec fn was_warned(letter: Letter, past: History) -> Bool {
+// Returns true if the letter's own address had been sent a warning by `start`.
+spec fn was_warned(letter: Letter, start: Moment, past: History) -> Bool {
   any email in past.record_of(letter.connection).emails {
     email.delivery is :sent
       and email.to.bytes.equals_no_case_ascii(letter.to)
-      and email.at <= letter.due.event.start
+      and email.at <= start
       and any notice in email.notices { notice.level is :warning }
   }
 }
@@ -94,34 +99,32 @@ spec fn was_warned(letter: Letter, past: History) -> Bool {
 spec fn is_to_owner(letter: Letter, week: Week) -> Bool {
   week.connections.get(letter.connection) is some(connection)
     and letter.to == connection.email
-    and week.letterhead.write(connection, [letter.due]) == letter.mail
+    and week.letterhead.write(connection, letter.dues) == letter.mail
 }
 
-// Returns true if there's a letter for each of a connection's notices, unless it has no address.
-spec fn has_letters(owed: [Letter], id: Str, dues: [Notice], week: Week) -> Bool {
-  if week.connections.get(id) is some(connection)
-      and smtp.Address.parse_international(connection.email) is not none {
-    every due in dues {
-      any letter in owed { letter.connection == id and letter.due == due }
-    }
+spec fn has_address(id: Str, week: Week) -> Bool {
+  week.connections.get(id) is some(connection)
+    and smtp.Address.parse_international(connection.email) is not none
+}
+
+// Returns true if there's a letter with a connection's notices, unless it has none or no address.
+spec fn has_letter(owed: [Letter], id: Str, dues: [Notice], week: Week) -> Bool {
+  if not dues.is_empty() and has_address(id, week) {
+    any letter in owed { letter.connection == id and letter.dues == dues }
   }
 }
 
-spec fn are_all_unrelated(owed: [Letter]) -> Bool {
+spec fn has_one_per_connection(owed: [Letter]) -> Bool {
   every later in 0..owed.size {
-    every earlier in 0..later { are_unrelated(owed[earlier], owed[later]) }
+    every earlier in 0..later { owed[earlier].connection != owed[later].connection }
   }
 }
 
-spec fn are_unrelated(one: Letter, other: Letter) -> Bool {
-  one.connection != other.connection or one.due.event.end < other.due.event.start
-}
-
-// Returns true if the history has a notice for each letter so far that may have gone out.
+// Returns true if the history has a notice for each event of the letters that may have gone out.
 spec fn has_every_attempt(past: History) -> Bool {
   every sending.send(_, letter) returned reply {
     reply is :refused(_) | :unavailable(_)
-      or not past.is_untold(letter.connection, letter.due.event)
+      or every due in letter.dues { not past.is_untold(letter.connection, due.event) }
   }
 }
 
@@ -139,84 +142,79 @@ spec fn has_tried(owed: [Letter]) -> Bool {
   }
 }
 
-// Lists the notices that `run` would send, and returns what it would if they were all accepted.
+// Lists the emails that `run` would send, and returns what it would if they were all accepted.
 pub fn preview(take past: History, week: Week) -> Bool {
   claim never uses Mailer
   claim never uses Journal
 
   for entry in past.news_in(week.findings.breaches) { past.apply(entry) }
   owed = owed_letters(past, week)
-  for letter in owed { print("would send {report.letter_line(letter)}") }
-  print_summary(week, "{owed.size.with_noun("notice", "notices")} to send")
+  for letter in owed { print_letter("would send", letter) }
+  event_count = owed.sum(letter => letter.dues.size)
+  print_summary(
+    week,
+    "{owed.size.with_noun("email")} to send for {report.events_text(event_count)}",
+  )
   has_loose_ends = report_loose_ends(past, week)
-  past.owed_count() == owed.size and not has_loose_ends
+  past.owed_count() == event_count and not has_loose_ends
 }
 
 fn owed_letters(past: History, week: Week) -> List<Letter> {
   claim every letter in result { is_owed(letter, past, week) }
-  claim every letter in result { past.is_untold(letter.connection, letter.due.event) }
-  claim are_all_unrelated(result)
+  claim every letter in result { letter.is_news_to(past) }
+  claim has_one_per_connection(result)
 
-  // Only a notice that has no address is left out.
+  // Only an email that has no address is left out.
   claim every id, record in past.records {
-    has_letters(result, id, record.due(week.address_of(id)), week)
+    has_letter(result, id, record.due(week.address_of(id)), week)
   }
 
   var owed = List<Letter>()
   for id, record in past.records {
-    invariant are_all_unrelated(owed)
+    invariant has_one_per_connection(owed)
     invariant every letter in owed { not _rest.has(letter.connection) }
     invariant every letter in owed { is_owed(letter, past, week) }
-    invariant every letter in owed { past.is_untold(letter.connection, letter.due.event) }
+    invariant every letter in owed { letter.is_news_to(past) }
     invariant every done, listed in past.records {
-      _rest.has(done) or has_letters(owed, done, listed.due(week.address_of(done)), week)
+      _rest.has(done) or has_letter(owed, done, listed.due(week.address_of(done)), week)
     }
 
-    owed.append(letters_to(id, record.due(week.address_of(id)), week))
+    dues = record.due(week.address_of(id))
+    if not dues.is_empty() and letter_to(id, dues, week) is some(letter) { owed.push(letter) }
   }
 
   owed
 }
 
-// Reports the notices that can't be addressed. They stay owed until the connections file is mended.
-fn letters_to(id: Str, dues: [Notice], week: Week) -> List<Letter> {
-  claim every letter in result {
-    letter.connection == id and dues.has(letter.due) and is_to_owner(letter, week)
+// Reports an email that can't be addressed. Its events stay owed until the connections file is
+// mended.
+fn letter_to(id: Str, dues: Notices, week: Week) -> Letter? {
+  claim (result is not none) == has_address(id, week)
+  claim if result is some(letter) {
+    letter.connection == id and letter.dues == dues and is_to_owner(letter, week)
   }
 
-  claim has_letters(result, id, dues, week)
-  claim if is_in_order(dues) { are_all_unrelated(result) }
-
-  var written = List<Letter>()
-  for at, due in dues {
-    invariant every letter in written {
-      letter.connection == id and dues[..at].has(letter.due) and is_to_owner(letter, week)
-    }
-
-    connection = week.connections.get(id) else {
-      Log.line("can't send the {report.due_line(id, due)}: the connection isn't listed")
-      continue
-    }
-
-    mail = week.letterhead.write(connection, [due]) else {
-      Log.line("can't send the {report.due_line(id, due)}: bad address {connection.email}")
-      continue
-    }
-
-    written.push(Letter { connection: id, due, to: connection.email, mail })
+  connection = week.connections.get(id) else {
+    Log.line("can't send the {report.email_name(id, dues)}: the connection isn't listed")
+    return none
   }
 
-  written
+  mail = week.letterhead.write(connection, dues) else {
+    Log.line("can't send the {report.email_name(id, dues)}: bad address {connection.email}")
+    return none
+  }
+
+  Letter { connection: id, dues, to: connection.email, mail }
 }
 
-// Returns how many were sent. It stops if the relay itself is in trouble, so that one fault can't
-// leave every notice unconfirmed.
-fn send_all(edit past: History, owed: [Letter]) -> Int {
+// Returns how many emails were sent, and for how many events. It stops if the relay itself is in
+// trouble, so that one fault can't leave every email unconfirmed.
+fn send_all(edit past: History, owed: [Letter]) -> (Int, Int) {
   claim if succeeds { is_relay_in_trouble() or has_tried(owed) }
   claim past.keeps_notices_of(old past) and past.has_breaches_of(old past)
   claim has_every_attempt(past)
 
-  var sent_count = 0
+  var email_count = 0, event_count = 0
   for at, letter in owed {
     invariant has_tried(owed[..at])
     invariant past.keeps_notices_of(old past) and past.has_breaches_of(old past)
@@ -225,11 +223,12 @@ fn send_all(edit past: History, owed: [Letter]) -> Int {
 
     match sending.send(edit past, letter) {
       :accepted => {
-        sent_count += 1
-        print("sent {report.letter_line(letter)}")
+        email_count += 1
+        event_count += letter.dues.size
+        print_letter("sent", letter)
       }
       :refused(why) => {
-        Log.line("the relay refused the {report.due_line(letter.connection, letter.due)}: {why}")
+        Log.line("the relay refused the {report.email_name(letter.connection, letter.dues)}: {why}")
       }
       :unavailable(why) | :unknown(why) => {
         Log.line("stopped sending, because of trouble with the mail relay: {why}")
@@ -238,7 +237,7 @@ fn send_all(edit past: History, owed: [Letter]) -> Int {
     }
   }
 
-  sent_count
+  (email_count, event_count)
 }
 
 // Returns true if there were any.
@@ -267,15 +266,20 @@ fn report_loose_ends(past: History, week: Week) -> Bool {
   unconfirmed = past.unconfirmed()
   for (id, email) in unconfirmed { Log.line(report.unconfirmed_line(id, email)) }
   if not unconfirmed.is_empty() {
-    Log.line("look for each unconfirmed notice in the relay's log, and then use the settle command")
+    Log.line("look for each unconfirmed email in the relay's log, and then use the settle command")
   }
 
   unconfirmed.size > 0 or not week.findings.is_complete()
+}
+
+fn print_letter(verb: Str, letter: Letter) {
+  print("{verb} {report.letter_line(letter)}")
+  for due in letter.dues { print("  {report.notice_line(due)}") }
 }
 
 fn print_summary(week: Week, outcome: Str) {
   print("{week.findings.interval_count.with_noun("interval", "intervals")} read, {outcome}")
 }
 
-// This isn't buffered, so a closed pipe stops the run between two notices and not during one.
+// This isn't buffered, so a closed pipe stops the run between two emails and not during one.
 fn print(line: Str) { io.write_stdout("{printf.replace_control_chars(line)}\n") }

@@ -44,7 +44,10 @@ test "the history records an event and its notice before the notice is sent" {
   expect attempts() == ["A", "B", "C"]
   expect before Mailer.send(mail) {
     has_saved(entry => entry is :breach(breach) and breach.connection == mail.to[0].name)
-      and has_saved(entry => entry is :sending(attempt) and attempt.connection == mail.to[0].name)
+      and has_saved(entry => entry is :draft(item) and item.connection == mail.to[0].name)
+      and has_saved(
+        entry => entry is :sending_draft(attempt) and attempt.connection == mail.to[0].name
+      )
   }
 }
 

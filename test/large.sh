@@ -28,11 +28,13 @@ run() {
   tail -n 1 out | tr -d ,
 }
 
-events=$((count / 100 * 7))
+emails=$((count / 100))
+events=$((emails * 7))
 "$PROGRAM" init --history history.jsonl
-test "$(run)" = "$((count * 336)) intervals read $events notices sent 0 still owed"
-test "$(run)" = "$((count * 336)) intervals read 0 notices sent 0 still owed"
-test "$(grep -c '^Subject: Export cap warning' inbox)" = "$events"
+test "$(run)" = "$((count * 336)) intervals read $emails emails sent for $events events 0 events still owed"
+test "$(run)" = "$((count * 336)) intervals read 0 emails sent for 0 events 0 events still owed"
+test "$(grep -c '^Subject: Export cap warning' inbox)" = "$emails"
+test "$(grep -c '^  Start: ' inbox)" = "$events"
 test "$("$PROGRAM" history --history history.jsonl | grep -c ', sent ')" = "$events"
 
 # However many connections have bad or missing data, each is named once. N0 has no rows.
@@ -41,6 +43,6 @@ code=0
 "$PROGRAM" run --history history.jsonl --connections connections.csv --from compliance@grid.test \
   --dry-run blank.csv > out 2> errors || code=$?
 test "$code" = 1
-test "$(tr -d , < out)" = "$(((count - 1) * 336)) intervals read 0 notices to send"
+test "$(tr -d , < out)" = "$(((count - 1) * 336)) intervals read 0 emails to send for 0 events"
 test "$(grep -c 'is held back' errors)" = "$((count - 1))"
 test "$(grep -v 'is held back' errors | cut -d , -f 1)" = 'connection N0 has no intervals in these files'
