@@ -267,6 +267,152 @@ test "a new owner isn't threatened before being warned" with scenarios {
   })
 }
 
+test "each connection gets one email, even if two share an address" with scenarios {
+  with_tool(() => {
+    write_intervals("a.csv", [
+      "N1001,2026-03-04T12:00:00Z,2026-03-04T12:30:00Z,5.5",
+      "N1001,2026-03-02T10:00:00Z,2026-03-02T10:30:00Z,6",
+      "N1001,2026-03-02T11:00:00Z,2026-03-02T11:30:00Z,5",
+      "N1002,2026-03-02T10:00:00Z,2026-03-02T10:30:00Z,3.25",
+    ])
+
+    write_intervals("b.csv", [
+      "N1001,2026-03-02T10:30:00Z,2026-03-02T11:00:00Z,6.5",
+      "N1001,2026-03-02T11:30:00Z,2026-03-02T12:00:00Z,7",
+      "N1003,2026-03-02T10:00:00Z,2026-03-02T10:30:00Z,5",
+    ])
+
+    listed: [Str] = [listed_ann, "N1002,3,Ann,ann@home.example", "N1003,5,Bo,bo@home.example"]
+    expect try_week([], listed, "a.csv b.csv") == CommandResult {
+      stdout: """
+        would send warning to ann@home.example for N1001: 3 events
+          warning: 2026-03-02T10:00:00Z to 2026-03-02T11:00:00Z, peak 6.5 kW
+          warning: 2026-03-02T11:30:00Z to 2026-03-02T12:00:00Z, peak 7 kW
+          warning: 2026-03-04T12:00:00Z to 2026-03-04T12:30:00Z, peak 5.5 kW
+        would send warning to ann@home.example for N1002: 1 event
+          warning: 2026-03-02T10:00:00Z to 2026-03-02T10:30:00Z, peak 3.25 kW
+        7 intervals read, 2 emails to send for 4 events
+
+        """,
+    }
+  })
+}
+
+test "each event keeps its own level, in the email and in the history" with scenarios {
+  with_tool(() => {
+    write_intervals("w.csv", [
+      "N1001,2026-03-03T08:00:00Z,2026-03-03T08:30:00Z,6",
+      "N1001,2026-03-04T10:00:00Z,2026-03-04T11:00:00Z,7",
+      "N1001,2026-04-02T09:30:00Z,2026-04-02T10:00:00Z,8",
+    ])
+
+    expect try_week([warned_on_3_march("N1001", "ann")], [listed_ann]) == CommandResult {
+      stdout: """
+        would send disconnection notice to ann@home.example for N1001: 3 events
+          warning: 2026-03-03T08:00:00Z to 2026-03-03T08:30:00Z, peak 6 kW
+          disconnection notice: 2026-03-04T10:00:00Z to 2026-03-04T11:00:00Z, peak 7 kW
+          warning: 2026-04-02T09:30:00Z to 2026-04-02T10:00:00Z, peak 8 kW
+        3 intervals read, 1 email to send for 3 events
+
+        """,
+    }
+
+    expect listed_history()[2..].map(row => row.words().list()[7..].join(" "))
+      == ["warning", "disconnection notice", "warning"].map(
+        level => "{level} to ann@home.example, sent 2027-03-01 09:00 UTC"
+      )
+  })
+}
+
+test "an email has the events that are owed from earlier runs, and none that was notified"
+    with scenarios {
+  with_tool(() => {
+    owed =
+      breach_line("N1001", "03-01").replace("6.000000", "4.000000").replace("5.000000", "3.000000")
+    warned = notice_lines("N1001", "03-08", "warning", "ann", "03-09")
+      .replace("03-08T10:00", "03-08T23:30")
+      .replace("03-08T10:30", "03-09T00:00")
+    write_intervals("w.csv", [
+      "N1001,2026-03-09T00:00:00Z,2026-03-09T00:30:00Z,9",
+      "N1001,2026-03-10T10:00:00Z,2026-03-10T10:30:00Z,7",
+    ])
+
+    expect try_week([owed, warned], [listed_ann]) == CommandResult {
+      stdout: """
+        would send disconnection notice to ann@home.example for N1001: 2 events
+          warning: 2026-03-01T10:00:00Z to 2026-03-01T10:30:00Z, peak 4 kW
+          disconnection notice: 2026-03-10T10:00:00Z to 2026-03-10T10:30:00Z, peak 7 kW
+        2 intervals read, 1 email to send for 2 events
+
+        """,
+    }
+  })
+}
+
+test "two old notices with the same time and address are settled one at a time" with scenarios {
+  with_tool(() => {
+    first = notice_lines("N1001", "03-02", "warning", "ann", "03-03", is_confirmed: false)
+    second = first.replace("02T10:", "02T12:").replace("6.000000", "6.500000")
+    write_file("history", saved_history() + first + second)
+    expect run_command("settle --history history N1001 2026-03-02T12:00:00Z --as unsent")
+      == CommandResult {}
+
+    write_intervals("w.csv", ["N1001,2026-03-10T10:00:00Z,2026-03-10T10:30:00Z,7"])
+    expect try_week([], [listed_ann]) == CommandResult {
+      exit_code: 1,
+      stdout: """
+        would send warning to ann@home.example for N1001: 2 events
+          warning: 2026-03-02T12:00:00Z to 2026-03-02T12:30:00Z, peak 6.5 kW
+          warning: 2026-03-10T10:00:00Z to 2026-03-10T10:30:00Z, peak 7 kW
+        1 interval read, 1 email to send for 2 events
+
+        """,
+      stderr: """
+        unconfirmed: the warning for N1001 2026-03-02T10:00:00Z (1 event) may have gone to "ann@home.example" at "2026-03-03 09:00 UTC"
+        look for each unconfirmed email in the relay's log, and then use the settle command
+
+        """,
+    }
+  })
+}
+
+test "an email that can't be addressed is reported once" with scenarios {
+  with_tool(() => {
+    write_file(
+      "connections.csv",
+      "connection,cap_kw,owner,email\nN1001,5,Ann,ann at home\n{listed_bo}",
+    )
+    write_intervals("w.csv", [
+      "N1001,2026-03-02T10:00:00Z,2026-03-02T10:30:00Z,6",
+      "N1001,2026-03-03T10:00:00Z,2026-03-03T10:30:00Z,7",
+      "N1002,2026-03-02T10:00:00Z,2026-03-02T10:30:00Z,8",
+    ])
+
+    expect run_command("{weekly_run} --dry-run w.csv") == CommandResult {
+      exit_code: 1,
+      stdout: """
+        would send warning to bo@home.example for N1002: 1 event
+          warning: 2026-03-02T10:00:00Z to 2026-03-02T10:30:00Z, peak 8 kW
+        3 intervals read, 1 email to send for 1 event
+
+        """,
+      stderr: "can't send the warning for N1001 2026-03-02T10:00:00Z (2 events): "
+        + "bad address \"ann at home\"\n",
+    }
+
+    expect run_command("{weekly_run} w.csv").stdout
+      .ends_with("1 email sent for 1 event, 2 events still owed\n")
+  })
+}
+
+test "a clean week sends no email" with scenarios {
+  with_tool(() => {
+    write_intervals("w.csv", ["N1001,2026-03-02T10:00:00Z,2026-03-02T10:30:00Z,5"])
+    expect try_week([], [listed_ann])
+      == CommandResult { stdout: "1 interval read, 0 emails to send for 0 events\n" }
+  })
+}
+
 test "an event that runs on into the next file is still one event" with scenarios {
   with_tool(() => {
     since = checkpoint()
