@@ -969,6 +969,132 @@ test "whatever fails in two runs in a row, no notice is sent twice or lost silen
   })
 }
 
+fn noon(day: Int) -> Moment { midnight(day) - 24h * 60 + 12h }
+
+// Writes days.csv, in which A has an event at noon on each of `count` days, and B has none.
+fn write_days(count: Size) {
+  rows = List.filled_by(count, day => "A,{noon(day)},{noon(day) + 1h},7")
+  write_intervals("days.csv", rows.map(row => row[..]) + ["B,{noon(0)},{noon(1)},0"])
+}
+
+// Returns the last column of the history's table, without its heading.
+fn listed_notices() -> List<Text> {
+  listed_history()[1..].map(row => row.words().list()[7..].join(" "))
+}
+
+// Checks that the first `count` days' events have one fate, and reruns with one more day. Each
+// event is then in one email, or in none if it's reported as unconfirmed.
+fn expect_one_fate(since: Checkpoint, count: Size) {
+  fates = listed_notices()
+  expect fates.all(fate => fate == fates[0])
+  was_tried = fates.any(fate => fate != "owed")
+  is_unconfirmed = fates.any(fate => fate.contains("unconfirmed"))
+  if was_tried { expect fates.size == count }
+
+  write_days(count + 1)
+  result = run_command("{weekly_run} days.csv")
+  events = if was_tried { "1 event" } else { "{count + 1} events" }
+  expect result.stdout.ends_with("1 email sent for {events}, 0 events still owed\n")
+  expect result.exit_code == if is_unconfirmed { 1 } else { 0 }
+  expect result.stderr.contains("({count} events) may have gone") == is_unconfirmed
+
+  sizes = since.outgoing_calls("MAIL").map(mail => event_parts(mail).size)
+  expect if was_tried {
+    sizes == [count, 1] or (is_unconfirmed and sizes == [1])
+  } else {
+    sizes == [count + 1]
+  }
+}
+
+// Eight events take more of the history than the KiB that a torn line can have.
+test "whatever fails, the events of an email have one fate, and the next run carries on"
+    with scenarios {
+  with_tool(() => {
+    since = checkpoint()
+    write_days(8)
+    _ = simulate(() => run_command("{weekly_run} days.csv"))
+    power_loss()
+    expect_one_fate(since, 8)
+  })
+}
+
+// The relay gets the email for these days, and hangs up without a reply. Returns the history.
+fn leave_days_unconfirmed(count: Size) -> Text {
+  write_days(count)
+  set_peer("relay", :drop)
+  expect run_command("{weekly_run} days.csv").exit_code == 1
+  set_peer("relay", :ok)
+  saved_history()
+}
+
+test "a large email is all owed, whichever of its lines a crash tears" with scenarios {
+  with_tool(() => {
+    lines = leave_days_unconfirmed(40).lines().map(line => "{line}\n")
+    at = lines.size - each(1, 2, 20, 41)
+    torn =
+      each(lines[at][..30], "\u{0}".repeat(lines[at].size), "\u{0}".repeat(30) + lines[at][30..])
+    write_file("history", lines[..at].join("") + torn)
+    expect listed_notices() == List.filled(40, "owed")
+    expect_one_fate(checkpoint(), 40)
+    expect listed_notices().count(fate => fate.contains(", sent ")) == 41
+  })
+}
+
+test "other damage to a large email's lines stops the run" with scenarios {
+  with_tool(() => {
+    whole = leave_days_unconfirmed(40)
+    lines = whole.lines().map(line => "{line}\n")
+    line = lines[lines.size - each(2, 20, 41)]
+    damaged = each(
+      whole.replace(line, ""),
+      whole.replace(line, "\u{0}".repeat(line.size - 1) + "\n"),
+      whole.first_bytes(whole.size - 2000) + "\u{0}".repeat(2000),
+    )
+
+    write_file("history", damaged)
+    since = checkpoint()
+    result = run_command("{weekly_run} days.csv")
+    expect result.exit_code == 2 and result.stderr.contains("is damaged")
+    expect subjects(since).is_empty() and saved_history() == damaged
+  })
+}
+
+test "an email of several events is settled completely or not at all" with scenarios {
+  with_tool(() => {
+    _ = leave_days_unconfirmed(3)
+    check_all_or_nothing(
+      "settle --history history A {noon(1)} --as {each("sent", "unsent")}",
+      reads: ["history --history history"],
+    )
+  })
+}
+
+test "of two officers who settle an email by different events, one is refused" with scenarios {
+  with_tool(() => {
+    _ = leave_days_unconfirmed(3)
+    settle = "settle --history history A"
+    check_concurrent("{settle} {noon(0)} --as sent", "{settle} {noon(2)} --as unsent", reads: [
+      "history --history history",
+    ])
+  })
+}
+
+test "settle takes the start that the email gave, and leaves a later email alone" with scenarios {
+  with_tool(() => {
+    _ = leave_days_unconfirmed(2)
+    _ = leave_days_unconfirmed(4)
+
+    // Late data moves the start of the second event.
+    write_intervals("late.csv", ["A,{noon(1) - 1h},{noon(1)},7"])
+    expect run_command("{weekly_run} late.csv").stderr.count("(2 events) may have gone") == 2
+    expect run_command("settle --history history A {noon(1) - 1h} --as sent")
+      == refused("there's no such unconfirmed notice")
+
+    expect run_command("settle --history history A {noon(1)} --as sent") == CommandResult {}
+    expect listed_notices().map(fate => fate.contains("unconfirmed")) == [false, false, true, true]
+  })
+}
+
 // An interval of A's that lasts a whole day. Its cap is 5 kW.
 data DayReading { day: Int where 0 <= it < 63, export: Int where 4 <= it <= 7 }
 
