@@ -338,6 +338,8 @@ pub fn History.save(edit self, entry: Entry) {
     last Journal.append(entry) returned :saved and @follows(old self, entry)
   }
 
+  claim if fails { identical(self, old self) or @follows(old self, entry) }
+
   // The journal gets only this entry, once, and only if replaying it will work.
   claim Journal.append.calls.size <= 1
   claim before Journal.append(saved) {

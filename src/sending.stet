@@ -65,10 +65,7 @@ pub fn send(edit past: History, letter: Letter) -> Reply {
   claim past.keeps_notices_of(old past) and past.has_breaches_of(old past)
 
   Letter { connection, dues, to, mail } = letter
-  for position, due in dues {
-    past.save(:draft(DraftItem { connection, position, event: due.event, level: due.level }))
-  }
-
+  save_draft(edit past, letter)
   past.save(:sending_draft(Attempt { connection, count: dues.size, to, at: Clock.now() }))
 
   reply: Reply = match Mailer.send(mail) {
@@ -84,6 +81,29 @@ pub fn send(edit past: History, letter: Letter) -> Reply {
   }
 
   reply
+}
+
+fn save_draft(edit past: History, letter: Letter) {
+  claim is_same_but_for_drafts(past, old past)
+  claim if succeeds {
+    past.record_of(letter.connection).draft == letter.dues
+      and every position in 0..letter.dues.size { was_drafted(letter, position) }
+  }
+
+  connection = letter.connection
+  for position, due in letter.dues {
+    invariant is_same_but_for_drafts(past, old past)
+    invariant position == 0 or past.record_of(connection).draft == letter.dues[..position]
+    invariant every earlier in 0..position { was_drafted(letter, earlier) }
+
+    past.save(:draft(DraftItem { connection, position, event: due.event, level: due.level }))
+  }
+}
+
+spec fn is_same_but_for_drafts(now: History, was: History) -> Bool {
+  now.has_breaches_of(was) and every connection: Text {
+    now.record_of(connection).emails == was.record_of(connection).emails
+  }
 }
 
 // Returns true if none of the letter's events has a notice.
