@@ -58,6 +58,7 @@ None.
 - Only `init` starts a history, and it never replaces a file. Commands on one history take turns.
 - A history's last line is left out, with a message, only if a crash could have left it so: it's cut
   short, or it has zeros in it and is at most 1 KiB. A whole entry that lacks its newline is kept.
-  Any other line that can't be read stops the tool. No line grows with the size of an email.
+  Any other line that can't be read stops the tool. No line grows with the size of an email, and
+  only the first 400 bytes of a relay's refusal are saved.
 - If the disk fails to sync the history as it's opened, the tool replaces it with a copy, and stops.
   If the copy fails too, it asks the officer to make one before the next run.

@@ -1,4 +1,5 @@
 // Sends one email, at most once, whatever fails.
+import printf
 import smtp
 import ./history { Attempt, DraftItem, History, Journal, Outcome }
 import ./notices { Notice, Notices }
@@ -76,12 +77,16 @@ pub fn send(edit past: History, letter: Letter) -> Reply {
   outcome = Outcome { connection, start: dues[0].event.start, at: Clock.now() }
   match reply {
     :accepted => past.save(:sent(outcome))
-    :refused(why) | :unavailable(why) => past.save(:not_sent(Outcome { ..outcome, note: why }))
+    :refused(why) | :unavailable(why) =>
+      past.save(:not_sent(Outcome { ..outcome, note: short_note(why) }))
     :unknown(_) => {}
   }
 
   reply
 }
+
+// A power cut is only known to have torn a line of at most 1 KiB, and JSON can double this.
+fn short_note(why: Str) -> Text { printf.replace_control_chars(why).first_bytes(400) }
 
 fn save_draft(edit past: History, letter: Letter) {
   claim is_same_but_for_drafts(past, old past)

@@ -1,4 +1,5 @@
 import io
+import json
 import ./events { Event }
 import ./history { Breach, Entry }
 
@@ -54,6 +55,15 @@ test "an email that the relay didn't take is owed again" {
   Mailer.send.answer_next(:ok(each(:refused("550"), :unavailable("down"))))
   _ = send(edit past, letter())
   expect deliveries(past).is_empty()
+}
+
+// A power cut could leave zeros in a longer line, which would then have to be mended by hand.
+test "however much the relay says, its refusal fits in a KiB of the history" {
+  var past = history_with_breaches()
+  why = each("x", "\"", "\u{1}", "\n", "é", "\u{2028}").repeat(2000)
+  Mailer.send.answer_next(:ok(:refused(why)))
+  expect send(edit past, letter()) == :refused(why)
+  expect Journal.append.calls.all(call => json.encode(call.args.entry).size < 1024)
 }
 
 test "an email that may have been sent stays unconfirmed" {
