@@ -48,7 +48,7 @@ None.
 - A row with anything else wrong stops the run before anything is saved or sent, even if its export
   is bad too or its connection is held back. That includes an interval that ends in the future, a
   bad cap, and a connection that's listed twice. A row can be up to 1 MiB.
-- No cell of either kind of CSV file can have a line break, even in the header, and a lone CR is one.
+- No cell of either kind of CSV file can have a line break, even in the header. A lone CR is one.
 - Connection names are compared exactly, apart from the spaces around them.
 - A run stops sending when the relay is down, leaves an email unconfirmed, or gives no reply about
   two different addresses in a row. The rest stay owed. Each wait for a reply can take five minutes,

@@ -1,8 +1,8 @@
 # Export breach notices
 
 Finds where connections exported more than their cap, merges neighboring meter intervals into
-events, and emails each owner once for each event. [NOTES.md](NOTES.md) has the open questions and
-the finer rules.
+events, and tells each owner of each event once. A run sends a connection at most one email, with a
+notice for each of its events that's owed one. [NOTES.md](NOTES.md) has the finer rules.
 
 An event gets a disconnection notice if all three of these hold, and otherwise a warning:
 
@@ -11,7 +11,8 @@ An event gets a disconnection notice if all three of these hold, and otherwise a
 - Another breach of the connection ended in those thirty days.
 
 A notice counts only if it's known to have been sent, no later than the event's start, to the
-address that's now listed for the connection, ignoring the case of ASCII letters.
+address that's now listed for the connection, ignoring the case of ASCII letters. An email is a
+disconnection notice if any of its events gets one, and otherwise a warning.
 
 ## Running it
 
@@ -24,11 +25,14 @@ Build it, start a history, and see what the example would send:
 
 That prints:
 
-    would send warning to ann@home.example for N1001: 2026-12-28T01:30:00Z to 2026-12-28T02:30:00Z, peak 6.25 kW
-    6 intervals read, 1 notice to send
+    would send warning to ann@home.example for N1001: 1 event
+      warning: 2026-12-28T01:30:00Z to 2026-12-28T02:30:00Z, peak 6.25 kW
+    6 intervals read, 1 email to send for 1 event
 
 To install it, build with `stet release -o out/breach-notices` and copy all of out/. For real use,
-keep the history somewhere safe, since it's what stops an owner from being emailed twice.
+keep the history somewhere safe, since it's what stops an owner from being emailed twice. A
+history from an earlier version opens as it is, but once this one has tried an email, that version
+refuses it.
 
 Each week, run it without `--dry-run`, on one or more interval files, and with these set:
 
@@ -57,8 +61,8 @@ To list every event and its notice:
 `run` exits with 0 if all is done, 1 if something below needs attention, and 2 if an error stopped
 it, such as a bad row or a full disk. It's safe to run it again, with that week's caps.
 
-- **A notice is still owed,** because its address is bad or the relay didn't take it. Every run
-  tries again, even without that week's meter data.
+- **Events are still owed,** because their email's address is bad or the relay didn't take it. Every
+  run tries them again, along with any new ones, even without that week's meter data.
 - **A connection isn't in the connections file.** Add it, and rerun that week.
 - **A connection is held back,** because one of its exports is blank, negative, not a number or has
   over six decimal places. None of its intervals in that run are recorded or notified, though the
@@ -66,9 +70,10 @@ it, such as a bad row or a full disk. It's safe to run it again, with that week'
   row is named, so look for more.
 - **A listed connection has no intervals** in any of the run's files. Get its data and rerun that
   week, or take it off the list if it's closed.
-- **A notice is unconfirmed,** because the run was cut off while sending it or the relay never
-  replied. The tool won't risk a second copy. Look in the relay's log, and then give the connection
-  and the start that `run` reported, with `--as sent` or `--as unsent`:
+- **An email is unconfirmed,** because the run was cut off while sending it or the relay never
+  replied. The tool won't risk a second copy of any of its events. Look in the relay's log, and then
+  settle the whole email with `--as sent` or `--as unsent`. Give the connection, and the start that
+  `run` reported or that the email gave for any other of its events:
 
       tmp/main settle --history tmp/history.jsonl N1001 2026-12-28T01:30:00Z --as unsent
 
@@ -88,16 +93,21 @@ it, such as a bad row or a full disk. It's safe to run it again, with that week'
 - **A held-back or missing connection is reported only by that run.** Next week's won't remind you.
 - **A held-back connection's owed events still go.** Its held-back rows may later join one of them
   to an earlier event. Then what's really one event has been in two emails, and the second may have
-  given it as grounds for disconnection. Any late data can do the same. If `--dry-run` shows an email
-  to a held-back connection, mend its rows first.
+  given it as grounds for disconnection. Any late data can do the same. If `--dry-run` shows an
+  email to a held-back connection, mend its rows first.
+- **An email is never split.** It takes some 130 bytes for each event. If that's more than the relay
+  allows, its events stay owed until the relay's limit is raised.
 - **A notice doesn't wait for its event to end.** One that runs on into next week's file is notified
   with this week's end and peak, and never corrected. So a breach that never pauses never escalates.
 - **Breaches that began before the first warning was sent don't escalate.** Five in a connection's
-  first week get five warnings. There's no step between a warning and a disconnection notice.
+  first week are all only warned about. There's no step between a warning and a disconnection
+  notice.
 - **An owner is known only by their address.** One who changes it is warned afresh, and a buyer
   who's listed with the seller's address inherits the seller's warning.
 - **A history that has lost its end can repeat notices,** and the tool asks nobody first. That
   happens if an older copy is restored, or a failing disk zeroes up to its last KiB.
+- **A connection's name of hundreds of bytes** can make a line of the history longer than a KiB. If
+  a power cut leaves zeros in that line, it's reported as damaged.
 
 ## What's proved
 
@@ -119,22 +129,25 @@ it, such as a bad row or a full disk. It's safe to run it again, with that week'
   recorded isn't saved again.
 - No entry removes a breach or a sent notice, or changes another connection's record. No two of a
   connection's notices overlap or touch. An entry that would break that is refused at run time.
-- Only an unconfirmed notice can be settled, and that changes no other. One that's settled as sent
-  keeps the time of its attempt.
+- The events of an email are all sent, all unconfirmed or all owed, after each entry and wherever
+  saving one fails.
+- Only an unconfirmed email can be settled, by the start of any one of its events. That settles all
+  of it, and changes no other. One that's settled as sent keeps the time of its attempt.
 
 **Notices,** given the history that a run opened, and the week's breaches and connections:
 
 - An event is owed a notice exactly if no notice so far overlaps or touches it. That's a
-  disconnection notice exactly if the three conditions at the top of this page hold. So no address
-  is sent one unless the history shows a warning to it by the time that the event began.
-- A run saves the week's breaches first. It then sends only notices that are owed, each addressed
-  to its own connection's owner and nobody else. It tries all that have a valid address, unless the
-  relay's trouble or an error stops it.
+  disconnection notice exactly if the three conditions at the top of this page hold. So no event
+  gets one unless the history shows a warning to that address by the time that the event began.
+- A run saves the week's breaches first. It then sends each connection at most one email, to its
+  owner and nobody else, written from exactly the notices that it's owed. It tries all that have a
+  valid address, unless the relay's trouble or an error stops it.
+- An email's subject is that of a disconnection notice exactly if one of its events gets one.
 - A run sends nothing about an event that already has a notice, and tries none twice. It keeps every
   notice, and records each new one unless the mail library said that nothing was sent. So a rerun
   that reads that history back notifies no event again, unless its notice was settled as unsent.
-- An email goes to the relay only after its attempt was written and synced. A run then records it
-  as sent only if the mail library said that the relay accepted it.
+- An email goes to the relay only after its attempt and each of its notices were written and synced.
+  A run then records it as sent only if the mail library said that the relay accepted it.
 - A run finds that all is clear exactly if nothing is owed or unconfirmed, and no connection was
   unknown, missing or held back.
 - A dry run sends no email, and never opens the history to change it.
@@ -150,8 +163,8 @@ it, such as a bad row or a full disk. It's safe to run it again, with that week'
 
 - **That the next run reads back the history that the last one saved.** The proofs cover the pieces
   above, but not splitting the file into lines, the lock or the disk. So that no notice is sent
-  twice or lost silently is also tested with simulated kills, power cuts, disk and relay failures,
-  and with runs and settlements at the same time.
+  twice or lost silently, and that an email's events share its fate, are also tested with simulated
+  kills, power cuts, disk and relay failures, and with runs and settlements at the same time.
 - Telling a line that a crash tore from a damaged one, and recovering from a failed sync. A wrong
   byte that leaves a valid entry, as in a date, isn't noticed.
 - That the time recorded for a notice, from which its thirty days run, is when it was sent.
@@ -160,13 +173,16 @@ it, such as a bad row or a full disk. It's safe to run it again, with that week'
   breaks, and telling a bad export from a row with something else wrong.
 - That mending a bad export and rerunning the week gives the events that a good one would have.
 - That the command line's files and options reach the proved code, and the exit code reports it.
-- The words and figures in an email's body, what's printed, and what a dry run lists.
+- An email's body: that it lists every event, marks the right ones as grounds and has the right
+  totals.
+- What's printed, and what a dry run lists.
 - That the mail library reads the relay's replies correctly.
 - Signing in, against a simulated relay that checks the password and that STARTTLS came first.
 - The whole tool against two simple models, for nine generated weeks. One has two connections,
-  late, missing and repeated data, changed caps and owners, and notices that are refused,
+  late, missing and repeated data, changed caps and owners, and emails that are refused,
   unconfirmed or settled.
-- Size: a week of half hours for 10,000 connections. By hand, checking 100,000 connections (2 GB)
-  took 13 s and 42 MB, before any sending.
+- Size: a week of half hours for 10,000 connections, and one email of 5,000 events. By hand,
+  checking 100,000 connections (2 GB) took 13 s and 42 MB, before any sending. Sending an email of
+  100,000 events, rerunning, settling it and listing it twice took 92 s in all.
 
 The tests' TLS is simulated, so a real handshake with a relay was only tried by hand.
