@@ -12,6 +12,7 @@ None.
 3. No event is given as grounds for disconnection unless that address was warned before it began,
    and the connection had another breach in the thirty days before it.
 4. Nobody is emailed twice about one event, however often the tool is rerun and wherever it stops.
+   A breach that's found where an event was withdrawn is a new event.
 5. No event is left out silently. Every run reports those whose email isn't known to have been sent.
 6. An email's events and their notices are in the history before it leaves.
 7. Once a bad reading is mended and the week rerun, the history has the same events as if it had
@@ -19,6 +20,8 @@ None.
 8. The events of one email are all sent, all unconfirmed or all owed, wherever a run or a settlement
    is cut off.
 9. A run sends each connection at most one email, for all of its events that are owed a notice.
+10. A withdrawn event, or its notice, is never a reason for a later disconnection notice.
+11. A withdrawal removes no other event, and is saved whole or not at all, wherever it's cut off.
 
 ## Other rules
 
@@ -36,6 +39,12 @@ None.
 - An unconfirmed email's notices don't count toward a disconnection notice. If it's settled as sent,
   they count from the time of the attempt. The connection's other events don't wait for it.
 - `settle` takes an event's start as the email had it, even if later data has moved that start.
+- `withdraw` takes an event's start as `history` lists it now, to the last decimal place. It takes
+  off all that was merged into that event, and every notice about any part of it.
+- An event can't be withdrawn while any one of its emails is unconfirmed. An unconfirmed email about
+  the connection's other events doesn't stand in the way.
+- The other notices in a withdrawn event's email still count, each at the level that it was sent
+  with. So that email only counts as a warning if one of them is a warning.
 - In a history from before emails were combined, each notice is an email of its own, and is settled
   alone, even if two have the same time and address.
 - An event that later data extends, or joins to another, gets no further notice.
