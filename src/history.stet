@@ -15,6 +15,7 @@ pub type Entry =
   | sending(SingleAttempt)  // a whole email of one notice, as earlier versions saved it
   | sent(Outcome)
   | not_sent(Outcome)
+  | withdrawn(Withdrawal)
 
 pub Entry is Json {
   tag = :member("type")
@@ -33,10 +34,15 @@ pub data SingleAttempt { connection: Text, event: Event, level: Level, to: Text,
 // `start` is that of any one of the email's events.
 pub data Outcome { connection: Text, start: Moment, at: Moment, note: Text? = none }
 
+// `event` is the whole event, as its breaches merged at the time.
+pub data Withdrawal { connection: Text, event: Event, at: Moment }
+
 pub table Conflict    | message: LogLine {
   already_notified    | "the event already has a notice"
   nothing_unconfirmed | "there's no such unconfirmed notice"
   broken_draft        | "the email's events are missing or out of order"
+  no_such_event       | "there's no such event for that connection"
+  unsettled           | "an email about the event is unconfirmed, so settle that first"
 }
 
 pub Conflict is Shown {
@@ -51,12 +57,13 @@ pub port Journal {
 pub type History { pub readonly records: Map<Text, Record> = Map() }
   // No two of a connection's notices are about the same moment, or about breaches that touch.
   claim every _, record in @records { has_no_repeats(record.emails) and is_in_order(record.draft) }
-  // Nothing forgets a breach, or an email that was sent.
-  claim every method {
-    every connection: Text {
-      remembers(@record_of(connection), (old self).record_of(connection))
-    }
-  }
+  // Only a withdrawal forgets a breach, or an email that was sent. `apply` and `save` claim this of
+  // every other entry.
+  claim every method except [apply, save] { @remembers(old self) }
+
+spec fn History.remembers(self, was: History) -> Bool {
+  every connection: Text { remembers(@record_of(connection), was.record_of(connection)) }
+}
 
 spec fn remembers(now: Record, was: Record) -> Bool {
   was.breaches.is_prefix_of(now.breaches)
@@ -103,6 +110,7 @@ spec fn Entry.connection(self) -> Text {
     :sending_draft(attempt) => attempt.connection
     :sending(attempt) => attempt.connection
     :sent(outcome) | :not_sent(outcome) => outcome.connection
+    :withdrawn(withdrawal) => withdrawal.connection
   }
 }
 
@@ -124,6 +132,8 @@ spec fn Entry.fits(self, record: Record) -> Bool {
     :sent(outcome) | :not_sent(outcome) => {
       any email in record.emails { is_unconfirmed(email, outcome.start) }
     }
+    :withdrawn(Withdrawal { event, .. }) => events.merge(record.breaches).has(event)
+      and every email in record.emails { email.delivery is :sent or email.is_apart_from(event) }
   }
 }
 
@@ -157,6 +167,7 @@ spec fn Entry.leads(self, was: Record, now: Record) -> Bool {
       and any index, email in was.emails {
         is_unconfirmed(email, outcome.start) and now.emails == was.emails.without(index)
       }
+    :withdrawn(withdrawal) => now.is_rest_of(was, withdrawal.event)
   }
 }
 
@@ -339,6 +350,7 @@ pub fn History.save(edit self, entry: Entry) {
   }
 
   claim if fails { identical(self, old self) or @follows(old self, entry) }
+  claim entry is :withdrawn(_) or @remembers(old self)
 
   // The journal gets only this entry, once, and only if replaying it will work.
   claim Journal.append.calls.size <= 1
@@ -389,6 +401,7 @@ pub fn History.apply(edit self, entry: Entry) {
   claim succeeds == entry.fits((old self).record_of(entry.connection()))
   claim if succeeds { @follows(old self, entry) }
   claim if fails { identical(self, old self) }
+  claim entry is :withdrawn(_) or @remembers(old self)
 
   match entry {
     :breach(breach) => {
@@ -436,6 +449,12 @@ pub fn History.apply(edit self, entry: Entry) {
     :not_sent(outcome) => {
       edit record = @records.get(outcome.connection) else fail Conflict.nothing_unconfirmed
       _ = record.emails.remove(unconfirmed_index(record, outcome.start))
+    }
+    :withdrawn(Withdrawal { connection, event, .. }) => {
+      edit record = @records.get(connection) else fail Conflict.no_such_event
+      if not events.merge(record.breaches).has(event) { fail Conflict.no_such_event }
+      if record.has_unconfirmed_notice_for(event) { fail Conflict.unsettled }
+      record.remove(event)
     }
   }
 }

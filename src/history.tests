@@ -120,6 +120,72 @@ test "an email is refused if any one of its events has a notice" {
   expect with_three_events([earlier] + email_of_two()) fails :already_notified
 }
 
+fn withdrawn(event: Event) -> Entry {
+  :withdrawn(Withdrawal { connection: "A", event, at: hour(52) })
+}
+
+test "a withdrawal takes off every part of its event, and leaves the nearest others" {
+  before = Event { ..over(0, 1), end: hour(1) - 1us }
+  after = Event { ..over(4, 5), start: hour(4) + 1us }
+  parts = [over(3, 4), after, over(1, 2), before, over(1, 3, 9)].map(part => breach(part))
+  expect replay(parts + [withdrawn(over(1, 4, 9))]).record().breaches == [after, before]
+}
+
+test "a withdrawal takes its notice out of an email, and an email that's left empty goes" {
+  var history = with_three_events(email_of_two() + [:sent(outcome(1)), withdrawn(over(1, 2))])
+  expect history.emailed_events() == [[over(3, 4)]]
+  expect history.record().owed_events() == [over(5, 6)]
+
+  history.apply(withdrawn(over(3, 4)))
+  expect history.record() == Record { breaches: [over(5, 6)] }
+}
+
+test "an event that late data joined loses the notices for all of its parts" {
+  joined =
+    email_of_two() + [:sent(outcome(1)), sending(over(5, 6)), :sent(outcome(5)), breach(over(2, 5))]
+  expect with_three_events(joined + [withdrawn(over(1, 6))]).record() == Record {}
+}
+
+test "only a whole event can be withdrawn, with its own figures, and only once" {
+  entries: List<Entry> = each(
+    [withdrawn(each(over(1, 4), over(1, 2, 7), over(7, 8)))],
+    [breach(over(2, 3)), withdrawn(each(over(1, 2), over(3, 4)))],
+    [withdrawn(over(1, 2)), withdrawn(over(1, 2))],
+  )
+
+  expect with_three_events(entries) fails :no_such_event
+  expect replay([withdrawn(over(1, 2))]) fails :no_such_event
+}
+
+test "an unconfirmed email stops the withdrawal of its own events, and of no other" {
+  var history = with_three_events(email_of_two())
+  expect history.apply(withdrawn(each(over(1, 2), over(3, 4)))) fails :unsettled
+
+  history.apply(withdrawn(over(5, 6)))
+  expect history.emailed_events() == [[over(1, 2), over(3, 4)]] and history.owed_count() == 0
+}
+
+test "one unconfirmed email is enough to stop the withdrawal of an event that has two" {
+  joined = email_of_two() + [:sent(outcome(1)), sending(over(5, 6)), breach(over(2, 5))]
+  expect with_three_events(joined + [withdrawn(over(1, 6))]) fails :unsettled
+}
+
+test "a draft that was cut off can't become an email after a withdrawal" {
+  entries = email_of_two()[..2] + [withdrawn(over(1, 2))]
+  expect with_three_events(entries).owed_count() == 2
+  expect with_three_events(entries + [sending_draft(each(1, 2))]) fails :broken_draft
+}
+
+test "a breach where an event was withdrawn is news, and is owed a notice" {
+  var history = replay([breach(over(1, 3, 9)), sending(over(1, 3, 9)), :sent(outcome(1))])
+  history.apply(withdrawn(over(1, 3, 9)))
+  found = each(over(1, 2), over(1, 3, 9))
+  expect history.news_in(Map.of_pairs([("A", [found])])) == [breach(found)]
+
+  history.apply(breach(found))
+  expect history.record().owed_events() == [found]
+}
+
 test "an entry reads back as it was written" {
   event = Event { ..over(1, 2, 5.000001), end: hour(2) + 1us }
   entry = each(
@@ -129,6 +195,7 @@ test "an entry reads back as it was written" {
     sending(event),
     Entry.sent(outcome(1)),
     Entry.not_sent(outcome(1)),
+    withdrawn(event),
   )
   expect json.decode_saved<Entry>(json.encode(entry)) == entry
 }

@@ -78,6 +78,35 @@ pub spec fn Record.is_apart_from_notices(self, event: Event) -> Bool {
   every email in @emails { email.is_apart_from(event) }
 }
 
+// Returns true if this has all of `was` that's apart from the event, and nothing else. Each notice
+// is as it was, with the same address, time and delivery.
+pub spec fn Record.is_rest_of(self, was: Record, event: Event) -> Bool {
+  has_no_more = every email in @emails {
+    any original in was.emails { email.is_rest_of(original, event) }
+  }
+
+  has_no_less = every original in was.emails {
+    (every notice in original.notices { not is_apart(notice.event, event) })
+      or any email in @emails { email.is_rest_of(original, event) }
+  }
+
+  @breaches == was.breaches.filter(part => is_apart(part, event))
+    and has_no_more
+    and has_no_less
+    and @draft.is_empty()
+}
+
+spec fn Email.is_rest_of(self, was: Email, event: Event) -> Bool {
+  @notices == was.notices.filter(notice => is_apart(notice.event, event))
+    and @to == was.to
+    and @at == was.at
+    and @delivery == was.delivery
+}
+
+spec fn is_apart(one: Event, other: Event) -> Bool {
+  one.end < other.start or other.end < one.start
+}
+
 // The rule for a disconnection notice to `address`, with its own copy of the thirty days.
 pub spec fn Record.calls_for_disconnection(self, event: Event, address: Str) -> Bool {
   was_warned = any email in @emails {
@@ -98,7 +127,31 @@ spec fn Email.had_reached(self, address: Str, moment: Moment) -> Bool {
 }
 
 pub fn Record.has_notice_for(self, event: Event) -> Bool {
-  @emails.any(email => email.notices.any(notice => notice.event.touches(event)))
+  @emails.any(email => email.is_about(event))
+}
+
+pub fn Record.has_unconfirmed_notice_for(self, event: Event) -> Bool {
+  @emails.any(email => email.delivery is :unconfirmed and email.is_about(event))
+}
+
+fn Email.is_about(self, event: Event) -> Bool {
+  @notices.any(notice => notice.event.touches(event))
+}
+
+// Takes off the breaches that were merged into the event, and its notices. Any draft goes too,
+// since its levels may rest on them.
+pub fn Record.remove(edit self, event: Event) {
+  claim @is_rest_of(old self, event)
+
+  @breaches.retain(part => not part.touches(event))
+  @emails = @emails.filter_map(email => email.without(event))
+  @draft.clear()
+}
+
+// Returns none if the email was about nothing else.
+fn Email.without(self, event: Event) -> Email? {
+  others = @notices.filter(notice => not notice.event.touches(event))
+  if others.is_empty() { none } else { Email { ..self, notices: others } }
 }
 
 fn Record.level_for(self, event: Event, address: Str) -> Level {

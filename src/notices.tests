@@ -98,3 +98,32 @@ test "an email is a disconnection notice if any of its events calls for one" (le
   given = levels.map(level => Notice { event: hour_from(day(1)), level })
   expect (email_level(given) is :disconnection) == levels.has(:disconnection)
 }
+
+// Removes the event that ended at `ended`.
+fn Record.withdrawn(take self, ended: Moment) -> Record {
+  @remove(hour_from(ended - 1h))
+  self
+}
+
+test "a withdrawn event isn't the warning, the recent notice or the recent breach" {
+  // In each of these, only the event that ended on day 50 gives one or more of the three.
+  record = each(
+    Record {}.notified(day(50), day(51)).notified(day(52), day(53), :disconnection),
+    Record {}.notified(day(1), day(2)).notified(day(50), day(51), :disconnection),
+    Record {}.notified(day(1), day(49)).notified(day(50), day(51)),
+  )
+
+  expect record.levels_after([day(55)]) == [:disconnection]
+  expect record.withdrawn(day(50)).levels_after([day(55)]) == [:warning]
+}
+
+test "the other notices in a withdrawn event's email count, at the levels that they had" {
+  (first, second) = (hour_from(day(1)), hour_from(day(3)))
+  level = each(Level.all)
+  given: Notices = [Notice { event: first, level: :warning }, Notice { event: second, level }]
+  email = Email { notices: given, to: ann, at: day(7), delivery: :sent }
+  record = Record { breaches: [first, second], emails: [email] }.withdrawn(first.end)
+  expect record.emails == [Email { ..email, notices: [given[1]] }]
+  expect record.levels_after([day(8)])
+    == [if level is :warning { :disconnection } else { :warning }]
+}

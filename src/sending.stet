@@ -35,7 +35,7 @@ pub fn send(edit past: History, letter: Letter) -> Reply {
       :draft(_) | :sending_draft(_) => true
       :sent(_) => last Mailer.send returned :ok(:accepted)
       :not_sent(_) => last Mailer.send returned :ok(:refused(_) | :unavailable(_))
-      :breach(_) | :sending(_) => false
+      :breach(_) | :sending(_) | :withdrawn(_) => false
     }
   }
 
