@@ -39,7 +39,7 @@ None.
 - An unconfirmed email's notices don't count toward a disconnection notice. If it's settled as sent,
   they count from the time of the attempt. The connection's other events don't wait for it.
 - `settle` takes an event's start as the email had it, even if later data has moved that start.
-- `withdraw` takes an event's start as `history` lists it now, to the last decimal place. It takes
+- `withdraw` takes an event's start as `history` lists it now, to the nanosecond. It takes
   off all that was merged into that event, and every notice about any part of it.
 - An event can't be withdrawn while any one of its emails is unconfirmed. An unconfirmed email about
   the connection's other events doesn't stand in the way.

@@ -59,7 +59,7 @@ pub type History { pub readonly records: Map<Text, Record> = Map() }
   claim every _, record in @records { has_no_repeats(record.emails) and is_in_order(record.draft) }
   // Only a withdrawal forgets a breach, or an email that was sent. `apply` and `save` claim this of
   // every other entry.
-  claim every method except [apply, save] { @remembers(old self) }
+  claim every method except [apply, save, withdraw] { @remembers(old self) }
 
 spec fn History.remembers(self, was: History) -> Bool {
   every connection: Text { remembers(@record_of(connection), was.record_of(connection)) }
@@ -395,6 +395,15 @@ pub fn History.settle(edit self, connection: Str, start: Moment, was_sent: Bool,
 
   // The thirty days run from when the owner got the email, and not from when it was settled.
   @save(if was_sent { :sent(Outcome { ..outcome, at: attempted_at }) } else { :not_sent(outcome) })
+}
+
+// Takes the event that starts at `start` off the record, with its notices, and returns it.
+pub fn History.withdraw(edit self, connection: Str, start: Moment, now: Moment) -> Event {
+  record = @records.get(connection) else fail Conflict.no_such_event
+  known = events.merge(record.breaches)
+  event = known.first_where(each => each.start == start) else fail Conflict.no_such_event
+  @save(:withdrawn(Withdrawal { connection, event, at: now }))
+  event
 }
 
 pub fn History.apply(edit self, entry: Entry) {

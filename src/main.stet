@@ -6,7 +6,7 @@ import smtp
 import system
 import time { Timestamp }
 import zone
-import ./history { Journal }
+import ./history { Conflict, Journal }
 import ./history_file
 import ./inputs
 import ./letters { Letterhead }
@@ -44,6 +44,7 @@ type Command =
   | run(intervals: IntervalFiles, Run)                  // find breaches, and email the owners
   | history                                             // list every event and its notice
   | settle(connection: Text, start: Timestamp, Settle)  // resolve an unconfirmed email
+  | withdraw(connection: Text, start: Timestamp)        // take a wrong event off the record
 
 type IntervalFiles = List<cli.File> where it.size > 0
 
@@ -97,6 +98,15 @@ fn settle(history_path: Path, connection: Str, start: Moment, outcome: Settlemen
   }
 }
 
+fn withdraw(history_path: Path, connection: Str, start: Timestamp) {
+  // An event's start is a whole microsecond, and a finer time mustn't be rounded to one.
+  if Timestamp.of(start.moment()) != start { fail Conflict.no_such_event }
+
+  var (past, file) = history_file.open_to_change(history_path)
+  event = with Journal = edit file { past.withdraw(connection, start.moment(), Clock.now()) }
+  io.write_stdout("{report.withdrawal_line(connection, event)}\n")
+}
+
 // Returns the exit code.
 fn execute(options: Options) -> u8 {
   path = options.history.path()
@@ -105,6 +115,7 @@ fn execute(options: Options) -> u8 {
     :run(intervals, run_options) => if not run(path, intervals, run_options) { return 1 }
     :history => io.write_stdout(report.history_table(history_file.read(path)))
     :settle(connection, start, settled) => settle(path, connection, start.moment(), settled.outcome)
+    :withdraw(connection, start) => withdraw(path, connection, start)
   }
 
   0

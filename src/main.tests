@@ -1095,6 +1095,184 @@ test "settle takes the start that the email gave, and leaves a later email alone
   })
 }
 
+const withdraw_event = "withdraw --history history"
+const no_such_event = "there's no such event for that connection"
+const unsettled = "an email about the event is unconfirmed, so settle that first"
+
+// Checks that the command prints these figures, adds one line to the history and emails nobody.
+fn expect_withdrawal(connection: Str, start: Str, figures: Str) {
+  before = saved_history()
+  since = checkpoint()
+  expect run_command("{withdraw_event} {connection} {start}")
+    == CommandResult { stdout: "withdrew {connection}: {figures}\n" }
+  expect saved_history().strip_prefix(before) is some(added) and added.count("\n") == 1
+  expect subjects(since).is_empty()
+}
+
+fn expect_no_withdrawal(operands: Str, message: Str) {
+  before = saved_history()
+  expect run_command("{withdraw_event} {operands}") == refused(message)
+  expect saved_history() == before
+}
+
+test "a withdrawn event is off the record, and the corrected week finds a new one" with scenarios {
+  with_tool(() => {
+    past = [
+      notice_lines("N1001", "01-20", "warning", "ann", "02-05"),
+      breach_line("N1001", "01-31").replace("6.000000", "7.000000"),
+      breach_line("N1001", "01-31")
+        .replace("T10:30", "T11:00")
+        .replace("T10:00", "T10:30")
+        .replace("6.000000", "9.000000"),
+      breach_line("N1001", "03-02").replace("T10:00", "T10:45").replace("T10:30", "T11:15"),
+      breach_line("N1002", "01-31").replace("6.000000", "8.000000"),
+    ]
+
+    write_file("history", saved_history() + past.join(""))
+    expect_withdrawal(
+      "N1001",
+      "2026-01-31T20:00:00+10:00",
+      "2026-01-31T10:00:00Z to 2026-01-31T11:00:00Z, peak 9 kW",
+    )
+
+    expect run_command("history --history history") == CommandResult {
+      stdout: """
+        CONNECTION  START                 END                   PEAK  CAP   NOTICE
+        N1001       2026-01-20T10:00:00Z  2026-01-20T10:30:00Z  6 kW  5 kW  warning to ann@home.example, sent 2026-02-05 09:00 UTC
+        N1001       2026-03-02T10:45:00Z  2026-03-02T11:15:00Z  6 kW  5 kW  owed
+        N1002       2026-01-31T10:00:00Z  2026-01-31T10:30:00Z  8 kW  5 kW  owed
+
+        """,
+    }
+
+    write_intervals("w.csv", [
+      "N1001,2026-01-31T10:00:00Z,2026-01-31T10:30:00Z,5.5",
+      "N1001,2026-01-31T10:30:00Z,2026-01-31T11:00:00Z,4",
+      "N1002,2026-01-31T10:00:00Z,2026-01-31T10:30:00Z,8",
+    ])
+
+    expect try_week([], [listed_ann, listed_bo]) == CommandResult {
+      stdout: """
+        would send warning to ann@home.example for N1001: 2 events
+          warning: 2026-01-31T10:00:00Z to 2026-01-31T10:30:00Z, peak 5.5 kW
+          warning: 2026-03-02T10:45:00Z to 2026-03-02T11:15:00Z, peak 6 kW
+        would send warning to bo@home.example for N1002: 1 event
+          warning: 2026-01-31T10:00:00Z to 2026-01-31T10:30:00Z, peak 8 kW
+        3 intervals read, 2 emails to send for 3 events
+
+        """,
+    }
+  })
+}
+
+// Adds a warning about two of N1001's events, which was tried on 9 March.
+fn write_email_of_two(is_confirmed: Bool) {
+  first = event_members("N1001", "03-02")
+  second = event_members("N1001", "03-03")
+    .replace("T10:00", "T12:00")
+    .replace("T10:30", "T13:00")
+    .replace("6.000000", "7.250000")
+  at = `"at":"2026-03-09T09:00:00.000Z"}`
+  var lines = [first, second].map(members => `{"type":"breach",` + members + "\}")
+  for position, members in [first, second] {
+    lines.push(`{"type":"draft",` + members + ",\"position\":{position}," + `"level":"warning"}`)
+  }
+
+  lines.push(`{"type":"sending_draft","connection":"N1001","count":2,"to":"ann@home.example",` + at)
+  if is_confirmed {
+    lines.push(`{"type":"sent","connection":"N1001","start":"2026-03-02T10:00:00.000Z",` + at)
+  }
+
+  write_file("history", saved_history() + lines.join("\n") + "\n")
+}
+
+test "an email counts toward disconnection until all of its events are withdrawn" with scenarios {
+  with_tool(() => {
+    write_email_of_two(is_confirmed: true)
+    expect_withdrawal(
+      "N1001",
+      "2026-03-02T10:00:00Z",
+      "2026-03-02T10:00:00Z to 2026-03-02T10:30:00Z, peak 6 kW",
+    )
+
+    withdraws_both = each(false, true)
+    if withdraws_both {
+      expect_withdrawal(
+        "N1001",
+        "2026-03-03T12:00:00Z",
+        "2026-03-03T12:00:00Z to 2026-03-03T13:00:00Z, peak 7.25 kW",
+      )
+    }
+
+    write_intervals("w.csv", [
+      "N1001,2026-03-10T10:00:00Z,2026-03-10T10:30:00Z,6",
+      "N1001,2026-03-11T10:00:00Z,2026-03-11T10:30:00Z,6.5",
+    ])
+
+    level = if withdraws_both { "warning" } else { "disconnection notice" }
+    expect try_week([], [listed_ann]) == CommandResult {
+      stdout: """
+        would send {level} to ann@home.example for N1001: 2 events
+          {level}: 2026-03-10T10:00:00Z to 2026-03-10T10:30:00Z, peak 6 kW
+          {level}: 2026-03-11T10:00:00Z to 2026-03-11T10:30:00Z, peak 6.5 kW
+        2 intervals read, 1 email to send for 2 events
+
+        """,
+    }
+  })
+}
+
+test "an event whose email is unconfirmed has to be settled before it's withdrawn" with scenarios {
+  with_tool(() => {
+    write_email_of_two(is_confirmed: false)
+    expect_no_withdrawal("N1001 2026-03-03T12:00:00Z", unsettled)
+
+    outcome = each("sent", "unsent")
+    expect run_command("settle --history history N1001 2026-03-03T12:00:00Z --as {outcome}")
+      == CommandResult {}
+    expect run_command("{withdraw_event} N1001 2026-03-03T12:00:00Z").exit_code == 0
+    expect listed_history() is [_, row] and row.starts_with("N1001 2026-03-02T10:00:00Z")
+  })
+}
+
+test "withdraw takes only the exact start of one of that connection's events" with scenarios {
+  with_tool(() => {
+    write_file("history", saved_history() + breach_line("N1002", "03-04"))
+    write_file("history", saved_history() + warned_on_3_march("N1001", "ann"))
+
+    // Late data moves the start from the 10:00 that the email gave.
+    late = breach_line("N1001", "03-02").replace("T10:00:00.000Z", "T09:30:00.000001Z")
+    write_file("history", saved_history() + late)
+    for operands in [
+      "N1001 2026-03-02T10:00:00Z",
+      "N1001 2026-03-02T09:30:00Z",
+      "N1001 2026-03-02T09:30:00.0000011Z",
+      "N1001 2026-03-02T09:30:00.000001+01:00",
+      "N1001 2026-03-04T10:00:00Z",
+      "n1001 2026-03-02T09:30:00.000001Z",
+    ] {
+      expect_no_withdrawal(operands, no_such_event)
+    }
+
+    start = "2026-03-02T09:30:00.000001Z"
+    expect listed_history().any(row => row.starts_with("N1001 {start} "))
+    expect_withdrawal("N1001", start, "{start} to 2026-03-02T10:30:00Z, peak 6 kW")
+    expect_no_withdrawal("N1001 {start}", no_such_event)
+  })
+}
+
+test "withdrawing a closed account's event clears the runs, and the file shows it" with scenarios {
+  with_tool(() => {
+    write_file("history", saved_history() + breach_line("N1001", "03-02"))
+    expect run_command("{weekly_run} week1.csv").exit_code == 1
+    expect run_command("{withdraw_event} N1001 2026-03-02T10:00:00Z").exit_code == 0
+    expect run_command("{weekly_run} week1.csv").exit_code == 0
+
+    what = `{"type":"withdrawn",` + event_members("N1001", "03-02")
+    expect saved_history().contains(what + `,"at":"2027-03-01T09:00:`)
+  })
+}
+
 // An interval of A's that lasts a whole day. Its cap is 5 kW.
 data DayReading { day: Int where 0 <= it < 63, export: Int where 4 <= it <= 7 }
 

@@ -1,9 +1,10 @@
 // Words events and notices for the compliance officer. Times are in UTC, as in the history file.
+import printf
 import system
 import time
 import unicode
 import zone
-import ./events { kilowatts_text }
+import ./events { Event, kilowatts_text }
 import ./history { History }
 import ./notices { Email, Notice, Notices, email_level }
 import ./sending { Letter }
@@ -19,9 +20,14 @@ pub fn letter_line(letter: Letter) -> Text {
     + events_text(letter.dues.size)
 }
 
-pub fn notice_line(notice: Notice) -> Text {
-  Notice { event, level } = notice
-  "{level.title}: {timestamp(event.start)} to {timestamp(event.end)}, peak {kilowatts_text(event.peak)}"
+pub fn notice_line(notice: Notice) -> Text { "{notice.level.title}: {figures(notice.event)}" }
+
+pub fn withdrawal_line(connection: Str, event: Event) -> Text {
+  "withdrew {printf.replace_control_chars(connection)}: {figures(event)}"
+}
+
+fn figures(event: Event) -> Text {
+  "{timestamp(event.start)} to {timestamp(event.end)}, peak {kilowatts_text(event.peak)}"
 }
 
 pub fn email_name(connection: Str, dues: Notices) -> LogLine {
