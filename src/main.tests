@@ -1273,6 +1273,98 @@ test "withdrawing a closed account's event clears the runs, and the file shows i
   })
 }
 
+// Sends A one warning for these days. Late data then adds a part to the second day's event.
+fn warn_about_days(count: Size) {
+  write_days(count)
+  expect run_command("{weekly_run} days.csv").exit_code == 0
+  write_intervals("late.csv", ["A,{noon(1) + 1h},{noon(1) + 2h},9", "B,{noon(0)},{noon(1)},0"])
+  expect run_command("{weekly_run} late.csv").exit_code == 0
+}
+
+// The dry run shows the levels that a new event would get.
+const listing_and_dry_run: List<Text> = [
+  "history --history history",
+  "{weekly_run} --dry-run new.csv",
+]
+
+fn write_new_breach() {
+  move_clock(24h * 7)
+  write_breach("new.csv", "2027-03-03T12:00", "2027-03-03T12:30")
+}
+
+test "an event and its notice are withdrawn completely or not at all" with scenarios {
+  with_tool(() => {
+    warn_about_days(each(2, 3))
+    write_new_breach()
+    check_all_or_nothing("{withdraw_event} A {noon(1)}", reads: listing_and_dry_run)
+  })
+}
+
+test "a withdrawal that a crash tore leaves the event as it was" with scenarios {
+  with_tool(() => {
+    warn_about_days(3)
+    (before, listed) = (saved_history(), listed_history())
+    expect run_command("{withdraw_event} A {noon(1)}").exit_code == 0
+    line = saved_history().trim_prefix(before)
+    write_file("history", before + each(line[..line.size - 2], "\u{0}".repeat(30) + line[30..]))
+    expect listed_history() == listed
+
+    expect run_command("{withdraw_event} A {noon(1)}").exit_code == 0
+    expect listed_history() == [listed[0], listed[1], listed[3]]
+  })
+}
+
+test "two officers can withdraw from one email at once, but each event only once" with scenarios {
+  with_tool(() => {
+    warn_about_days(2)
+    write_new_breach()
+    check_concurrent(
+      "{withdraw_event} A {noon(1)}",
+      "{withdraw_event} A {noon(each(0, 1))}",
+      reads: listing_and_dry_run,
+    )
+  })
+}
+
+test "a withdrawal and a settlement at once take turns" with scenarios {
+  with_tool(() => {
+    _ = leave_days_unconfirmed(2)
+    check_concurrent(
+      "{withdraw_event} A {noon(1)}",
+      "settle --history history A {noon(0)} --as {each("sent", "unsent")}",
+      reads: ["history --history history"],
+    )
+  })
+}
+
+test "a withdrawal waits for the email that's being sent about its event" with scenarios {
+  with_tool(() => {
+    since = checkpoint()
+    set_peer("relay", :slow(5s))
+    running = start_command("{weekly_run} week1.csv")
+    wait(1s)
+    expect saved_history().contains(`"sending_draft"`) and not saved_history().contains(`"sent"`)
+
+    expect run_command("{withdraw_event} A 2027-02-25T11:30:00Z").exit_code == 0
+    expect running.wait_for_exit(1m) == 0 and subjects(since) == [warning_a, warning_b]
+    expect listed_history() is [_, row] and row.starts_with("B ") and row.contains(", sent ")
+  })
+}
+
+test "an email that was cut off as it was drafted goes without the withdrawn event" with scenarios {
+  with_tool(() => {
+    lines = leave_days_unconfirmed(3).lines().map(line => "{line}\n")
+    write_file("history", lines[..lines.size - each(1, 2, 3)].join(""))
+    expect run_command("{withdraw_event} A {noon(0)}").exit_code == 0
+
+    since = checkpoint()
+    write_intervals("quiet.csv", ["A,{noon(0)},{noon(1)},0", "B,{noon(0)},{noon(1)},0"])
+    expect run_command("{weekly_run} quiet.csv").exit_code == 0
+    expect since.outgoing_calls("MAIL") is [mail] and event_parts(mail).size == 2
+    expect listed_notices().count(fate => fate.contains(", sent ")) == 2
+  })
+}
+
 // An interval of A's that lasts a whole day. Its cap is 5 kW.
 data DayReading { day: Int where 0 <= it < 63, export: Int where 4 <= it <= 7 }
 
