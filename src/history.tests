@@ -186,6 +186,47 @@ test "a breach where an event was withdrawn is news, and is owed a notice" {
   expect history.record().owed_events() == [found]
 }
 
+// These are crowded, so that most events have several parts. `is_run` follows it with an email.
+data Part {
+  start: Int where 0 <= it < 16,
+  length: Int where 1 <= it <= 3,
+  is_high: Bool,
+  is_run: Bool,
+}
+
+type Parts = List<Part> where it.size <= 12
+
+fn History.send_owed(edit self) {
+  owed = @record().owed_events()
+  first = owed.first() else return
+  for position, event in owed { @apply(draft(position, event)) }
+  @apply(sending_draft(owed.size))
+  @apply(:sent(Outcome { ..outcome(0), start: first.start }))
+}
+
+test "a withdrawal leaves the other events with their figures, and owed only if they were" (
+  parts: Parts,
+) {
+  var history = History.new()
+  for part in parts {
+    history.apply(
+      breach(over(part.start, part.start + part.length, if part.is_high { 7 } else { 6 }))
+    )
+    if part.is_run { history.send_owed() }
+  }
+
+  if parts.is_empty() { return }
+  was = history.record()
+  for event in events.merge(was.breaches) {
+    var after = copy history
+    after.apply(withdrawn(event))
+    now = after.record()
+    expect events.merge(now.breaches) == events.merge(was.breaches).filter(other => other != event)
+    expect now.owed_events() == was.owed_events().filter(other => other != event)
+    expect not now.has_notice_for(event)
+  }
+}
+
 test "an entry reads back as it was written" {
   event = Event { ..over(1, 2, 5.000001), end: hour(2) + 1us }
   entry = each(

@@ -1466,6 +1466,7 @@ data WeekPlan {
   change: Change?,
   settlement: Settlement?,  // of the oldest unconfirmed email, before the run
   settled_event: u8,        // which of its events is named
+  withdrawn_event: u8?,     // which of the listed events, after that
   relay: RelayMood,
 }
 
@@ -1506,6 +1507,20 @@ fn settle_oldest(edit expected: Model, settlement: Settlement, event: Int) {
     :sent => expected.emails[index].is_confirmed = true
     :unsent => _ = expected.emails.remove(index)
   }
+}
+
+fn withdraw_listed(edit expected: Model, event: Int, now: Int) {
+  spans = expected.events(now)
+  if spans.is_empty() { return }
+  span = spans[event % spans.size]
+  (site, start) = (span.site.name, slot_text(span.start))
+  if expected.withdraw(span) {
+    expect_withdrawal(site, start, "{start} to {slot_text(span.end)}, peak {span.peak} kW")
+  } else {
+    expect_no_withdrawal("{site} {start}", unsettled)
+  }
+
+  expect_listing(expected, now)
 }
 
 fn expect_mail(mail: OutgoingCall, email: Email, expected: Model) {
@@ -1655,6 +1670,8 @@ fn follow(plans: [WeekPlan]) {
         settle_oldest(edit expected, settlement, plan.settled_event)
       }
 
+      if plan.withdrawn_event is some(event) { withdraw_listed(edit expected, event, now) }
+
       write_inputs(expected, given)
       expected.judge(given)
       expect_run(edit expected, plan.relay, now)
@@ -1663,7 +1680,7 @@ fn follow(plans: [WeekPlan]) {
   })
 }
 
-test "nine weeks of late data, changes and relay trouble go as the model says" (
+test "nine weeks of late data, changes, withdrawals and relay trouble go as the model says" (
   plans: [WeekPlan; 9],
 ) with scenarios {
   follow(plans)

@@ -24,6 +24,7 @@ pub fn Email.kind(self) -> Text { email_kind(@notices.map(notice => notice.kind)
 pub data Model {
   caps: [Int; 2] = [5, 4],
   owners: [Text; 2] = ["ann@home.test", "bo@home.test"],  // blank if there's no address
+  sites: List<Site> = [],                                 // in the order of their first breaches
   breaches: List<(Reading, Int)> = [],                    // each with the cap that it was judged by
   emails: List<Email> = [],                               // those that were or may have been sent
   missing: List<Site> = [],                               // those with no reading in the latest run
@@ -33,7 +34,10 @@ pub fn Model.judge(edit self, readings: [Reading]) {
   @missing = Site.all.filter(site => readings.all(reading => reading.site != site))
   for reading in readings {
     cap = @caps[Int(reading.site)]
-    if reading.export > cap { @breaches.push((reading, cap)) }
+    if reading.export > cap {
+      @sites.push_unique(reading.site)
+      @breaches.push((reading, cap))
+    }
   }
 }
 
@@ -51,9 +55,8 @@ fn Model.excess(self, site: Site, slot: Int) -> Int {
 
 // The sites come in the order of their first breaches, and each one's events from oldest to newest.
 pub fn Model.events(self, now: Int) -> List<Span> {
-  var sites = List<Site>(), spans = List<Span>()
-  for (reading, _) in @breaches { sites.push_unique(reading.site) }
-  for site in sites {
+  var spans = List<Span>()
+  for site in @sites {
     var start = 0, peak = 0
     for slot in 0..=now {
       excess = @excess(site, slot)
@@ -82,6 +85,23 @@ pub fn Model.notices_about(self, span: Span) -> List<(Email, Notice)> {
     .filter(
       ((email, notice)) => email.site == span.site and span.start <= notice.span.start < span.end
     )
+}
+
+// Returns false if it's refused.
+pub fn Model.withdraw(edit self, span: Span) -> Bool {
+  about = @notices_about(span)
+  if about.any(((email, _)) => not email.is_confirmed) { return false }
+
+  @breaches.retain(((reading, _)) => {
+    not (reading.site == span.site and span.start <= reading.start < span.end)
+  })
+
+  for edit email in @emails {
+    email.notices.retain(notice => about.all(((_, gone)) => gone != notice))
+  }
+
+  @emails.retain(email => not email.notices.is_empty())
+  true
 }
 
 pub fn Model.owed(self, now: Int) -> List<Email> {
