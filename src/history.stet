@@ -3,7 +3,7 @@ import error
 import io
 import json { Json }
 import ./events { Event, is_during }
-import ./notices { Email, Level, Notice, Record, is_in_order }
+import ./notices { Email, Level, Notice, Record, has_no_repeats, is_in_order }
 
 // An email is saved as a `draft` for each notice, and then one `sending_draft`. So no entry grows
 // with the email, and until that last one is saved, all of its events are still owed. A `sent` or a
@@ -70,14 +70,6 @@ spec fn remembers(now: Record, was: Record) -> Bool {
     and every email in was.emails { email.delivery is :unconfirmed or now.emails.has(email) }
 }
 
-spec fn has_no_repeats(given: [Email]) -> Bool {
-  every later, email in given {
-    is_in_order(email.notices) and every earlier in 0..later {
-      every notice in email.notices { given[earlier].is_apart_from(notice.event) }
-    }
-  }
-}
-
 pub fn History.new() -> History { History {} }
 
 // A connection that the history doesn't mention has an empty record.
@@ -132,8 +124,8 @@ spec fn Entry.fits(self, record: Record) -> Bool {
     :sent(outcome) | :not_sent(outcome) => {
       any email in record.emails { is_unconfirmed(email, outcome.start) }
     }
-    :withdrawn(Withdrawal { event, .. }) => events.merge(record.breaches).has(event)
-      and every email in record.emails { email.delivery is :sent or email.is_apart_from(event) }
+    :withdrawn(Withdrawal { event, .. }) =>
+      events.merge(record.breaches).has(event) and record.is_settled(event)
   }
 }
 
@@ -399,10 +391,67 @@ pub fn History.settle(edit self, connection: Str, start: Moment, was_sent: Bool,
 
 // Takes the event that starts at `start` off the record, with its notices, and returns it.
 pub fn History.withdraw(edit self, connection: Str, start: Moment, now: Moment) -> Event {
+  spec was = (old self).record_of(connection)
+  claim if succeeds {
+    events.merge(was.breaches).has(result) and result.start == start
+  }
+
+  // It's saved as one entry, with the event's figures and the time, and changes no other record.
+  claim Journal.append.calls.size <= 1
+  claim if succeeds {
+    last Journal.append(entry) returned :saved
+      and entry == :withdrawn(Withdrawal { connection, event: result, at: now })
+      and @follows(old self, entry)
+  }
+
+  // Any event can be withdrawn unless it has an unconfirmed email, and a refusal changes nothing.
+  claim (Journal.append called)
+    == any event in events.merge(was.breaches) { event.start == start and was.is_settled(event) }
+  claim if Journal.append never called { fails and identical(self, old self) }
+
+  // The event is never again a reason for a disconnection notice.
+  claim if succeeds {
+    every later: Event {
+      every address: Text {
+        @record_of(connection).calls_for_disconnection(later, address)
+          == was.calls_for_disconnection_without(result, later, address)
+      }
+    }
+  }
+
+  // No moment of the event is left, and no moment of another is lost.
+  claim if succeeds {
+    every moment: Moment {
+      is_during(@record_of(connection).breaches, moment)
+        == (is_during(was.breaches, moment) and not (result.start <= moment < result.end))
+    }
+  }
+
+  // Every other event keeps all of its parts, and so its peak.
+  claim if succeeds {
+    every other in events.merge(was.breaches) {
+      every part in was.breaches {
+        if other != result and other.includes(part) { @record_of(connection).breaches.has(part) }
+      }
+    }
+  }
+
+  // Nor is another event owed again. Only a history that was edited by hand can have one notice for
+  // both.
+  claim if succeeds {
+    every other: Event {
+      if was.has_no_notice_for_both(result, other) {
+        @is_untold(connection, other) == was.is_apart_from_notices(other)
+      }
+    }
+  }
+
   record = @records.get(connection) else fail Conflict.no_such_event
   known = events.merge(record.breaches)
   event = known.first_where(each => each.start == start) else fail Conflict.no_such_event
   @save(:withdrawn(Withdrawal { connection, event, at: now }))
+  proof notices.rest_ignores_event(@record_of(connection), was, event)
+  proof notices.rest_keeps_notices(@record_of(connection), was, event)
   event
 }
 

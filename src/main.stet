@@ -22,6 +22,9 @@ claim never uses network except [sending.send, relay.Relay.close]
 // Only the weekly run sends notices, so its claims are about all of them.
 claim never uses sending.send except [weekly.run]
 
+// Only the officer's command withdraws an event.
+claim never uses history.History.withdraw except [withdraw]
+
 // A command that saves changes the history in memory and in its file together.
 claim never uses Journal except [history.History.save]
 

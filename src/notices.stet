@@ -68,6 +68,14 @@ pub spec fn is_in_order(given: [Notice]) -> Bool {
   }
 }
 
+pub spec fn has_no_repeats(given: [Email]) -> Bool {
+  every later, email in given {
+    is_in_order(email.notices) and every earlier in 0..later {
+      every notice in email.notices { given[earlier].is_apart_from(notice.event) }
+    }
+  }
+}
+
 pub spec fn Email.is_apart_from(self, event: Event) -> Bool {
   every notice in @notices {
     notice.event.end < event.start or event.end < notice.event.start
@@ -78,22 +86,35 @@ pub spec fn Record.is_apart_from_notices(self, event: Event) -> Bool {
   every email in @emails { email.is_apart_from(event) }
 }
 
-// Returns true if this has all of `was` that's apart from the event, and nothing else. Each notice
-// is as it was, with the same address, time and delivery.
+pub spec fn Record.has_no_notice_for_both(self, one: Event, other: Event) -> Bool {
+  every email in @emails {
+    every notice in email.notices { is_apart(notice.event, one) or is_apart(notice.event, other) }
+  }
+}
+
+// Returns true if no unconfirmed email is about any part of the event.
+pub spec fn Record.is_settled(self, event: Event) -> Bool {
+  every email in @emails { email.delivery is :sent or email.is_apart_from(event) }
+}
+
+// Returns true if this has all of `was` that's apart from the event, and nothing else.
 pub spec fn Record.is_rest_of(self, was: Record, event: Event) -> Bool {
-  has_no_more = every email in @emails {
-    any original in was.emails { email.is_rest_of(original, event) }
-  }
-
-  has_no_less = every original in was.emails {
-    (every notice in original.notices { not is_apart(notice.event, event) })
-      or any email in @emails { email.is_rest_of(original, event) }
-  }
-
   @breaches == was.breaches.filter(part => is_apart(part, event))
-    and has_no_more
-    and has_no_less
+    and are_rest_of(@emails, was.emails, event)
     and @draft.is_empty()
+}
+
+spec fn are_rest_of(now: [Email], was: [Email], event: Event) -> Bool {
+  has_no_more = every email in now {
+    any original in was { email.is_rest_of(original, event) }
+  }
+
+  has_no_less = every original in was {
+    (every notice in original.notices { not is_apart(notice.event, event) })
+      or any email in now { email.is_rest_of(original, event) }
+  }
+
+  has_no_more and has_no_less
 }
 
 spec fn Email.is_rest_of(self, was: Email, event: Event) -> Bool {
@@ -122,6 +143,32 @@ pub spec fn Record.calls_for_disconnection(self, event: Event, address: Str) -> 
   was_warned and had_notice and had_breach
 }
 
+// The same rule, where no part of `ignored` counts, and no notice about it.
+pub spec fn Record.calls_for_disconnection_without(
+  self,
+  ignored: Event,
+  event: Event,
+  address: Str,
+) -> Bool {
+  was_warned = any email in @emails {
+    email.had_reached(address, event.start) and any notice in email.notices {
+      notice.level is :warning and is_apart(notice.event, ignored)
+    }
+  }
+
+  had_notice = any email in @emails {
+    email.had_reached(address, event.start)
+      and event.start - email.at <= 720h
+      and any notice in email.notices { is_apart(notice.event, ignored) }
+  }
+
+  had_breach = any earlier in @breaches {
+    0s < event.start - earlier.end <= 720h and is_apart(earlier, ignored)
+  }
+
+  was_warned and had_notice and had_breach
+}
+
 spec fn Email.had_reached(self, address: Str, moment: Moment) -> Bool {
   @delivery is :sent and @at <= moment and @to.bytes.equals_no_case_ascii(address)
 }
@@ -138,18 +185,57 @@ fn Email.is_about(self, event: Event) -> Bool {
   @notices.any(notice => notice.event.touches(event))
 }
 
+pub proof fn rest_ignores_event(now: Record, was: Record, event: Event) {
+  require now.is_rest_of(was, event)
+  claim every later: Event {
+    every address: Text {
+      now.calls_for_disconnection(later, address)
+        == was.calls_for_disconnection_without(event, later, address)
+    }
+  }
+}
+
+pub proof fn rest_keeps_notices(now: Record, was: Record, event: Event) {
+  require now.is_rest_of(was, event)
+  claim every other: Event {
+    if was.has_no_notice_for_both(event, other) {
+      now.is_apart_from_notices(other) == was.is_apart_from_notices(other)
+    }
+  }
+}
+
 // Takes off the breaches that were merged into the event, and its notices. Any draft goes too,
 // since its levels may rest on them.
 pub fn Record.remove(edit self, event: Event) {
   claim @is_rest_of(old self, event)
+  claim if has_no_repeats(old @emails) { has_no_repeats(@emails) }
 
   @breaches.retain(part => not part.touches(event))
-  @emails = @emails.filter_map(email => email.without(event))
+  @emails = emails_without(@emails, event)
   @draft.clear()
+}
+
+fn emails_without(given: [Email], event: Event) -> List<Email> {
+  claim are_rest_of(result, given, event)
+  claim if has_no_repeats(given) { has_no_repeats(result) }
+
+  var kept = List<Email>()
+  for at, email in given {
+    invariant are_rest_of(kept, given[..at], event)
+    invariant if has_no_repeats(given) { has_no_repeats(kept) }
+
+    if email.without(event) is some(rest) { kept.push(rest) }
+  }
+
+  kept
 }
 
 // Returns none if the email was about nothing else.
 fn Email.without(self, event: Event) -> Email? {
+  claim (result is none) == every notice in @notices { not is_apart(notice.event, event) }
+  claim if result is some(rest) { rest.is_rest_of(self, event) }
+  claim if is_in_order(@notices) and result is some(rest) { is_in_order(rest.notices) }
+
   others = @notices.filter(notice => not notice.event.touches(event))
   if others.is_empty() { none } else { Email { ..self, notices: others } }
 }
