@@ -12,7 +12,8 @@ An event gets a disconnection notice if all three of these hold, and otherwise a
 
 A notice counts only if it's known to have been sent, no later than the event's start, to the
 address that's now listed for the connection, ignoring the case of ASCII letters. An email is a
-disconnection notice if any of its events gets one, and otherwise a warning.
+disconnection notice if any of its events gets one, and otherwise a warning. A withdrawn event and
+its notice never count.
 
 ## Running it
 
@@ -31,8 +32,8 @@ That prints:
 
 To install it, build with `stet release -o out/breach-notices` and copy all of out/. For real use,
 keep the history somewhere safe, since it's what stops an owner from being emailed twice. A
-history from an earlier version opens as it is, but once this one has tried an email, that version
-refuses it.
+history from an earlier version opens as it is, but once this one has tried an email or withdrawn an
+event, that version may refuse it.
 
 Each week, run it without `--dry-run`, on one or more interval files, and with these set:
 
@@ -56,13 +57,38 @@ To list every event and its notice:
 
     tmp/main history --history tmp/history.jsonl
 
+## Correcting a wrong event
+
+If a faulty meter or a mistyped cap recorded a breach that never happened:
+
+1. Withdraw the event, by its connection and its start as `history` lists it, with any offset:
+
+       tmp/main withdraw --history tmp/history.jsonl N1001 2026-12-28T01:30:00Z
+
+   That prints:
+
+       withdrew N1001: 2026-12-28T01:30:00Z to 2026-12-28T02:30:00Z, peak 6.25 kW
+
+2. Correct the readings or the cap, and then rerun each week that the event was in, with `--dry-run`
+   first. A breach that's still found there is a new event, and gets a notice like any other.
+3. **Tell the owner yourself.** `withdraw` emails nobody. Notices that were already sent keep their
+   levels, so look in `history` for a disconnection notice that rested on the wrong event.
+
+The whole event goes, whether its notice was owed or sent. The notices for other events in the same
+email still count. The history file keeps its old lines, and gains a `withdrawn` line with the
+event's figures and the time.
+
+`withdraw` exits with 2 and withdraws nothing if none of the connection's events starts at exactly
+that time, or if an email about the event is unconfirmed. Settle that email first, as shown below.
+
 ## When something goes wrong
 
 `run` exits with 0 if all is done, 1 if something below needs attention, and 2 if an error stopped
 it, such as a bad row or a full disk. It's safe to run it again, with that week's caps.
 
 - **Events are still owed,** because their email's address is bad or the relay didn't take it. Every
-  run tries them again, along with any new ones, even without that week's meter data.
+  run tries them again, along with any new ones, even without that week's meter data. If the account
+  is closed, withdraw its events.
 - **A connection isn't in the connections file.** Add it, and rerun that week.
 - **A connection is held back,** because one of its exports is blank, negative, not a number or has
   over six decimal places. None of its intervals in that run are recorded or notified, though the
@@ -79,14 +105,16 @@ it, such as a bad row or a full disk. It's safe to run it again, with that week'
 
 - **A line of the history is damaged.** Mend it by hand. If you delete it or restore an older copy,
   the notices that are lost can be sent again, so compare a `--dry-run` with the relay's log first.
+  If a withdrawal is lost, its event comes back.
 
 ## Limits that you must know
 
 - **An old week is judged by the caps that you pass now.** If one has been lowered since, rerun the
   week with its own caps and today's addresses, or an owner who kept within them is accused.
-- **An event can't be withdrawn.** Once it's recorded, it's owed its notice even if the cap or the
-  reading is corrected, so use `--dry-run` first. A notice that's owed to a connection that's no
-  longer listed makes every run exit with 1.
+- **A rerun alone doesn't correct an event.** Once it's recorded, it's owed its notice until it's
+  withdrawn, even if the cap or the reading is corrected, so use `--dry-run` first.
+- **A withdrawal doesn't block that time.** Any run that's given the wrong readings or cap again
+  records the breach as a new event, and emails the owner about it.
 - **Some bad data still passes, with exit 0.** One row is enough for a connection not to be missing.
   So the tool doesn't notice gaps, or a file that was cut off, even in its last number, so that 12.5
   is read as 1. Nor does it notice a wrong time that leaves an interval of 25 hours or less.
@@ -127,12 +155,20 @@ it, such as a bad row or a full disk. It's safe to run it again, with that week'
 - After a run that ends without an error, a connection is recorded as in breach at just the moments
   that it was before, or that the run found. No event's peak is lost, and an event that's already
   recorded isn't saved again.
-- No entry removes a breach or a sent notice, or changes another connection's record. No two of a
-  connection's notices overlap or touch. An entry that would break that is refused at run time.
+- No entry but a withdrawal removes a breach or a sent notice, and none changes another connection's
+  record. No two of a connection's notices overlap or touch. An entry that would break that is
+  refused at run time.
 - The events of an email are all sent, all unconfirmed or all owed, after each entry and wherever
   saving one fails.
 - Only an unconfirmed email can be settled, by the start of any one of its events. That settles all
   of it, and changes no other. One that's settled as sent keeps the time of its attempt.
+- An event can be withdrawn exactly if it starts at the given time and none of its emails is
+  unconfirmed. That's saved as one entry, with its figures and the time. A refusal saves nothing.
+- A withdrawal takes off all of its event, and every notice that overlaps or touches it. Every other
+  event keeps all of its breaches, and every other notice its level, address, time and delivery. So
+  no other event is owed again, unless lines were deleted by hand and left one notice for both.
+- After a withdrawal, the three conditions at the top of this page give just what they would if that
+  event and its notices were ignored.
 
 **Notices,** given the history that a run opened, and the week's breaches and connections:
 
@@ -145,7 +181,8 @@ it, such as a bad row or a full disk. It's safe to run it again, with that week'
 - An email's subject is that of a disconnection notice exactly if one of its events gets one.
 - A run sends nothing about an event that already has a notice, and tries none twice. It keeps every
   notice, and records each new one unless the mail library said that nothing was sent. So a rerun
-  that reads that history back notifies no event again, unless its notice was settled as unsent.
+  that reads that history back notifies no event again, unless its notice was settled as unsent, or
+  it was withdrawn and is found afresh.
 - An email goes to the relay only after its attempt and each of its notices were written and synced.
   A run then records it as sent only if the mail library said that the relay accepted it.
 - A run finds that all is clear exactly if nothing is owed or unconfirmed, and no connection was
@@ -163,8 +200,9 @@ it, such as a bad row or a full disk. It's safe to run it again, with that week'
 
 - **That the next run reads back the history that the last one saved.** The proofs cover the pieces
   above, but not splitting the file into lines, the lock or the disk. So that no notice is sent
-  twice or lost silently, and that an email's events share its fate, are also tested with simulated
-  kills, power cuts, disk and relay failures, and with runs and settlements at the same time.
+  twice or lost silently, that an email's events share its fate, and that a withdrawal is saved
+  whole or not at all, are also tested with simulated kills, power cuts, disk and relay failures,
+  and with runs, settlements and withdrawals at the same time.
 - Telling a line that a crash tore from a damaged one, and recovering from a failed sync. A wrong
   byte that leaves a valid entry, as in a date, isn't noticed.
 - That the time recorded for a notice, from which its thirty days run, is when it was sent.
@@ -179,10 +217,11 @@ it, such as a bad row or a full disk. It's safe to run it again, with that week'
 - That the mail library reads the relay's replies correctly.
 - Signing in, against a simulated relay that checks the password and that STARTTLS came first.
 - The whole tool against two simple models, for nine generated weeks. One has two connections,
-  late, missing and repeated data, changed caps and owners, and emails that are refused,
-  unconfirmed or settled.
+  late, missing and repeated data, changed caps and owners, withdrawals, and emails that are
+  refused, unconfirmed or settled.
 - Size: a week of half hours for 10,000 connections, and one email of 5,000 events. By hand,
   checking 100,000 connections (2 GB) took 13 s and 42 MB, before any sending. Sending an email of
-  100,000 events, rerunning, settling it and listing it twice took 92 s in all.
+  100,000 events, rerunning, settling it and listing it twice took 92 s in all. Withdrawing
+  one of 100,000 events took under a second, even after 1,000 other withdrawals.
 
 The tests' TLS is simulated, so a real handshake with a relay was only tried by hand.
