@@ -143,46 +143,48 @@ it, such as a bad row or a full disk. It's safe to run it again, with that week'
 
 - An interval is accepted exactly if it has ended, and ends after its start by at most 25 hours.
   Any other stops the reading.
-- An interval is a breach exactly if its export is over its own connection's cap. A connection that
-  isn't listed is noted as unknown, and a listed one is noted as missing exactly if it has no row.
+- An interval is judged a breach exactly if its export is over its own connection's cap. If that
+  connection isn't listed, it's noted as unknown.
+- A listed connection is noted as missing exactly if it has no row.
 - A connection is held back exactly if it has a bad export. Then none of its breaches is kept, and
   no other connection loses any.
 - Merging leaves out no breach, never splits breaches that touch, and never bridges a gap. An
   event's peak is the highest of its breaches.
 
-**The history,** as a command holds it in memory:
+**The history,** as a command holds it in memory. An entry is one saved step, such as a breach, an
+attempt to send or a withdrawal.
 
 - After a run that ends without an error, a connection is recorded as in breach at just the moments
   that it was before, or that the run found. No event's peak is lost, and an event that's already
   recorded isn't saved again.
-- No entry but a withdrawal removes a breach or a sent notice, and none changes another connection's
-  record. No two of a connection's notices overlap or touch. An entry that would break that is
-  refused at run time.
+- Only a withdrawal removes a breach or a sent notice. No entry changes another connection's record.
+- No two of a connection's notices are about times that overlap or touch. That's checked as each
+  entry is added, and one that would break it is refused.
 - The events of an email are all sent, all unconfirmed or all owed, after each entry and wherever
   saving one fails.
 - Only an unconfirmed email can be settled, by the start of any one of its events. That settles all
   of it, and changes no other. One that's settled as sent keeps the time of its attempt.
 - An event can be withdrawn exactly if it starts at the given time and none of its emails is
   unconfirmed. That's saved as one entry, with its figures and the time. A refusal saves nothing.
-- A withdrawal takes off all of its event, and every notice that overlaps or touches it. Every other
-  event keeps all of its breaches, and every other notice its level, address, time and delivery. So
-  no other event is owed again, unless lines were deleted by hand and left one notice for both.
+- A withdrawal takes off all of its event, and every notice about a time that overlaps or touches
+  it. Every other breach and notice stays as it was. So another event is owed again only if one
+  notice covered them both.
 - After a withdrawal, the three conditions at the top of this page give just what they would if that
   event and its notices were ignored.
 
 **Notices,** given the history that a run opened, and the week's breaches and connections:
 
-- An event is owed a notice exactly if no notice so far overlaps or touches it. That's a
-  disconnection notice exactly if the three conditions at the top of this page hold. So no event
-  gets one unless the history shows a warning to that address by the time that the event began.
+- An event is owed a notice exactly if no notice so far is about a time that overlaps or touches it.
+- An event gets a disconnection notice exactly if the three conditions at the top of this page hold.
+  So it never gets one unless the history shows a warning to that address by the time that it began.
 - A run saves the week's breaches first. It then sends each connection at most one email, to its
   owner and nobody else, written from exactly the notices that it's owed. It tries all that have a
   valid address, unless the relay's trouble or an error stops it.
-- An email's subject is that of a disconnection notice exactly if one of its events gets one.
-- A run sends nothing about an event that already has a notice, and tries none twice. It keeps every
-  notice, and records each new one unless the mail library said that nothing was sent. So a rerun
-  that reads that history back notifies no event again, unless its notice was settled as unsent, or
-  it was withdrawn and is found afresh.
+- An email is a disconnection notice exactly if one of its events gets one.
+- A run sends nothing about an event that already has a notice, and tries no email twice.
+- A run keeps every earlier notice, and records each new one unless the mail library said that
+  nothing was sent. So a rerun on that history notifies no event again, unless the officer has
+  settled its email as unsent, or has withdrawn it and the rerun finds it afresh.
 - An email goes to the relay only after its attempt and each of its notices were written and synced.
   A run then records it as sent only if the mail library said that the relay accepted it.
 - A run finds that all is clear exactly if nothing is owed or unconfirmed, and no connection was
@@ -193,26 +195,33 @@ it, such as a bad row or a full disk. It's safe to run it again, with that week'
 
 - An entry is written as one line of JSON, which decodes to the same entry.
 - A command that opens the file to change it syncs what it keeps, before it goes on.
-- Reading leaves out at most one line at the end, and only if it has no newline or has zeros in it.
-  Any other line that fails to decode or to apply stops the command.
+- Only the last line can be taken for one that a crash tore, and only if it has no newline or has
+  zeros in it.
+- Any other line that's read stops the command if it isn't an entry, or doesn't fit those before it.
 
 ## What's only tested
 
 - **That the next run reads back the history that the last one saved.** The proofs cover the pieces
-  above, but not splitting the file into lines, the lock or the disk. So that no notice is sent
-  twice or lost silently, that an email's events share its fate, and that a withdrawal is saved
-  whole or not at all, are also tested with simulated kills, power cuts, disk and relay failures,
-  and with runs, settlements and withdrawals at the same time.
+  above. They don't show that every line is read, or that no more than a torn line is cut from the
+  file, and they leave out the lock and the disk. So these rules are also tested with simulated
+  kills, power cuts, disk and relay failures, and with several commands at the same time:
+  - No notice is sent twice or lost silently.
+  - An email's events share its fate.
+  - A withdrawal is saved whole or not at all.
+- That the tool never leaves one notice covering two events. Deleting lines by hand can, and then
+  withdrawing one of them leaves the other owed again.
 - Telling a line that a crash tore from a damaged one, and recovering from a failed sync. A wrong
   byte that leaves a valid entry, as in a date, isn't noticed.
 - That the time recorded for a notice, from which its thirty days run, is when it was sent.
 - Which of the relay's failures stop the sending, and which only hold up one notice.
-- Reading the CSV files, and that every row of every file gets judged. That includes refusing line
-  breaks, and telling a bad export from a row with something else wrong.
+- Reading the CSV files. That includes refusing line breaks, and telling a bad export from a row
+  with something else wrong.
+- That every row of every file gets judged, and that the breaches and unknown connections found in
+  one row or file are still there after the last.
 - That mending a bad export and rerunning the week gives the events that a good one would have.
 - That the command line's files and options reach the proved code, and the exit code reports it.
-- An email's body: that it lists every event, marks the right ones as grounds and has the right
-  totals.
+- An email's words: that its subject and body name the right level, and that it lists every event
+  with the right times and figures, marks the right ones as grounds and has the right totals.
 - What's printed, and what a dry run lists.
 - That the mail library reads the relay's replies correctly.
 - Signing in, against a simulated relay that checks the password and that STARTTLS came first.
