@@ -59,3 +59,61 @@ README.md or NOTES.md allows each of these. Each was seen, and could hurt someon
 - `withdraw` refuses ` A` for `A`, though NOTES.md says that spaces around a name are ignored.
 - An event that starts at `0000-01-01T00:00:00+10:00` is listed as starting at
   `0000-01-01T00:00:00Z`, and can't be withdrawn by that start.
+
+## 2027-01-07, second review, at 9c2fac0
+
+**No bug found.**
+
+### What was tried
+
+This review looked where the first didn't. It used a release, installed as README.md says. To try
+escalation, the times of sending were moved back in the history. Power cuts still weren't tried.
+
+- Real TLS, by STARTTLS and on port 465, with good, untrusted and misnamed certificates. PLAIN and
+  LOGIN sign-ins with odd and wrong passwords. Relays that pipeline, hang up between emails or give
+  odd replies, and ones that stay silent for the full five or ten minutes.
+- 1,070 runs with an error or a kill injected at a system call. After settling and rerunning, each
+  owner had exactly one email. 720 withdrawals and settlements under such faults were each saved
+  whole or not at all. Also Ctrl-C and other signals, and closed or full output streams.
+- 75 histories that three earlier versions wrote, with late data and unconfirmed emails. Each was
+  listed as before, and none of 2,368 withdrawals from them changed another event's row.
+- The emails as a mail parser reads them, with odd names and international addresses. Their start
+  times matched Python's in 598 time zones, on days when clocks change.
+- Columns with look-alike names, other encodings and line endings, 3,000 files in one run, 200,000
+  lines of complaints to a slow reader, and a history of 2.6 GB.
+
+### For the owner to decide
+
+These are in addition to the nine above. README.md or NOTES.md allows each, and each was seen.
+
+1. **A notice that went to a mistyped address can't be sent again.** The relay took a warning and
+   then a disconnection notice for `ann@hmoe.test`. With the address corrected, a rerun of both
+   weeks sent nothing and exited with 0, and `settle --as unsent` was refused. So Ann never hears of
+   the notice. README.md doesn't say what to do about a bounce.
+2. **A wrong `settle --as sent` can't be undone.** It prints nothing, and `--as unsent` is then
+   refused. The warning had never left, so the owner's first email was a disconnection notice which
+   said that they'd been warned. For this and for 1, the only command that helps is `withdraw`,
+   which is meant for a breach that never happened.
+3. **An owner gets no time to act on a warning.** One was sent at 09:59. Five minutes at 5.001 kW
+   on a cap of 5, from 10:00 that day, got a disconnection notice.
+4. **Correcting a false reading can repeat true notices.** Two real events had been warned about,
+   when a late 99 kW reading for the half hour between them joined them. `withdraw` took off all
+   three parts and both warnings, and the corrected week emailed the owner about both again.
+5. **A corrected reading loses to the faulty one.** Given a file with 40 kW and another with 4 kW
+   for the same half hour, a run accused the owner of 40 kW. It didn't say that the two disagreed.
+6. **A connections file that's cut off in its last cell passes.** With `email` last, a notice went
+   to what was left of the address, `ann@home.com`. With `cap_kw` last, a cap of 1, as `10` would be
+   cut, got the owner warned for 6 kW. Both runs exited with 0.
+7. **One wrong digit in the history can cause a disconnection notice.** With a `sent` line's date
+   changed from 7 to 3 December, a breach on the 5th got one in place of a warning, with exit 0.
+
+### Smaller things, not counted as bugs
+
+- Each `withdraw` takes one event, and reads the whole history. With two years of three events a
+  week for 20,000 connections, that took 27 s, and a run took 55 s and 3.3 GB. So undoing a week of
+  wrong caps for 1,000 of those connections would take most of a day.
+- A run syncs the history twice for each event and twice for each email: 30,002 times for 14,000
+  events. That was a second here, but would be five minutes on a disk that takes 10 ms to sync.
+- In 8 of the 720 trials, `withdraw` or `settle` exited with 2 though its change had been saved.
+- One Latin-1 letter in an owner's name, or in an ignored column, stops the run and names the line.
+  README.md doesn't say that the files have to be UTF-8.
