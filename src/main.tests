@@ -1365,6 +1365,82 @@ test "an email that was cut off as it was drafted goes without the withdrawn eve
   })
 }
 
+// The next four write history lines as this version saves them. Times are in 2026, as in
+// "03-02T10:00", and the cap is 5 kW.
+data Saved { connection: Text, start: Text, end: Text, peak: Int, level: Text = "warning" }
+
+fn Saved.line(self, kind: Str, more: Str = "") -> Text {
+  times = "\"start\":\"2026-{@start}:00.000Z\",\"end\":\"2026-{@end}:00.000Z\""
+  event = "\{{times},\"peak_kw\":{@peak}.000000,\"cap_kw\":5.000000\}"
+  "\{\"type\":\"{kind}\",\"connection\":\"{@connection}\",\"event\":{event}{more}\}\n"
+}
+
+fn Saved.recorded(self) -> Text { @line("breach") }
+
+fn Saved.withdrawn(self) -> Text { @line("withdrawn", `,"at":"2026-03-10T09:00:00.000Z"`) }
+
+// Records the events, and an email about them that was sent at 09:00 on the day `on`.
+fn emailed(given: [Saved], to: Str, on: Str) -> Text {
+  var lines = given.map(event => event.recorded()).join("")
+  for position, event in given {
+    lines.add(event.line("draft", ",\"position\":{position},\"level\":\"{event.level}\""))
+  }
+
+  (who, at) = ("\"connection\":\"{given[0].connection}\"", "\"at\":\"2026-{on}T09:00:00.000Z\"")
+  attempt = "\"count\":{given.size},\"to\":\"{to}@home.example\""
+  lines.add("\{\"type\":\"sending_draft\",{who},{attempt},{at}\}\n")
+  lines + "\{\"type\":\"sent\",{who},\"start\":\"2026-{given[0].start}:00.000Z\",{at}\}\n"
+}
+
+fn false_event(connection: Str) -> Saved {
+  Saved { connection, start: "03-02T10:00", end: "03-02T11:00", peak: 9 }
+}
+
+fn warned_in_february() -> Text {
+  event = Saved { connection: "N1001", start: "01-20T10:00", end: "01-20T10:30", peak: 6 }
+  emailed([event], "ann", "02-25")
+}
+
+fn found_unchanged(connection: Str, start: Str) -> Text {
+  "passed over the event for {connection} {start}: one with the same figures was withdrawn\n"
+}
+
+test "a withdrawn event that's found again unchanged stays withdrawn" with scenarios {
+  with_tool(() => {
+    past = [
+      warned_in_february(),
+      emailed([false_event("N1001")], "ann", "03-09") + false_event("N1001").withdrawn(),
+      false_event("N1002").recorded() + false_event("N1002").withdrawn(),
+      false_event("N1003").recorded() + false_event("N1003").withdrawn(),
+    ]
+
+    write_intervals("w.csv", [
+      "N1001,2026-03-02T10:00:00Z,2026-03-02T10:30:00Z,7",
+      "N1001,2026-03-02T10:30:00Z,2026-03-02T11:00:00Z,9",
+      "N1001,2026-03-18T10:00:00Z,2026-03-18T10:30:00Z,6",
+      "N1002,2026-03-02T10:00:00Z,2026-03-02T11:00:00Z,9",
+      "N1003,2026-03-02T10:00:00Z,2026-03-02T11:00:00Z,9",
+    ])
+
+    // Cy's cap has changed, so that event hasn't the same figures.
+    expect try_week(past, [listed_ann, listed_bo, "N1003,8,Cy,cy@home.example"]) == CommandResult {
+      stdout: """
+        would send warning to ann@home.example for N1001: 1 event
+          warning: 2026-03-18T10:00:00Z to 2026-03-18T10:30:00Z, peak 6 kW
+        would send warning to cy@home.example for N1003: 1 event
+          warning: 2026-03-02T10:00:00Z to 2026-03-02T11:00:00Z, peak 9 kW
+        5 intervals read, 2 emails to send for 2 events
+
+        """,
+      stderr: found_unchanged("N1001", "2026-03-02T10:00:00Z")
+        + found_unchanged("N1002", "2026-03-02T10:00:00Z"),
+    }
+
+    expect listed_history().filter(row => row.contains(" 2026-03-02T")) is [row]
+      and row.starts_with("N1003 ")
+  })
+}
+
 // An interval of A's that lasts a whole day. Its cap is 5 kW.
 data DayReading { day: Int where 0 <= it < 63, export: Int where 4 <= it <= 7 }
 
