@@ -1590,7 +1590,11 @@ fn withdraw_listed(edit expected: Model, event: Int, now: Int) {
   if spans.is_empty() { return }
   span = spans[event % spans.size]
   (site, start) = (span.site.name, slot_text(span.start))
-  if expected.withdraw(span) {
+
+  // The model doesn't say which cap an event has, if its peak was judged by several.
+  cap = listed_history()[1 + event % spans.size].words().list()[5].to_int() else panic("it's a cap")
+  expect expected.caps_at_peak(span).has(cap)
+  if expected.withdraw(span, cap) {
     expect_withdrawal(site, start, "{start} to {slot_text(span.end)}, peak {span.peak} kW")
   } else {
     expect_no_withdrawal("{site} {start}", unsettled)
@@ -1648,8 +1652,15 @@ fn expect_named(stderr: Str, words: Str, emails: [Email]) {
   }
 }
 
-fn expect_dry_run(sendable: [Email], would_be_clear: Bool) {
+// A run and a dry run both name each event in their files that they pass over, and no other.
+fn expect_passed_over(stderr: Str, expected: Model) {
+  lines = expected.unchanged.map(span => found_unchanged(span.site.name, slot_text(span.start)))
+  expect stderr.count("withdrawn") == lines.size and lines.all(line => stderr.contains(line))
+}
+
+fn expect_dry_run(expected: Model, sendable: [Email], would_be_clear: Bool) {
   result = run_command("{weekly_run} --dry-run week.csv")
+  expect_passed_over(result.stderr, expected)
   expect result.exit_code == if would_be_clear { 0 } else { 1 }
   expect_output(result.stdout, "would send", sendable, "to send")
 }
@@ -1658,6 +1669,7 @@ fn expect_run(edit expected: Model, relay: RelayMood, now: Int) {
   sendable = expected.owed(now).filter(email => not email.to.is_empty())
   unaddressed = expected.owed(now).filter(email => email.to.is_empty())
   expect_dry_run(
+    expected,
     sendable,
     unaddressed.is_empty()
       and expected.emails.all(email => email.is_confirmed)
@@ -1692,6 +1704,7 @@ fn expect_run(edit expected: Model, relay: RelayMood, now: Int) {
   expect_named(result.stderr, "can't send the", unaddressed)
   expect result.stderr.count("bad address") == unaddressed.size
   expect_named(result.stderr, "unconfirmed: the", unconfirmed)
+  expect_passed_over(result.stderr, expected)
   for site in Site.all {
     expect result.stderr.count(has_no_rows(site.name))
       == if expected.missing.has(site) { 1 } else { 0 }
@@ -1749,7 +1762,7 @@ fn follow(plans: [WeekPlan]) {
       if plan.withdrawn_event is some(event) { withdraw_listed(edit expected, event, now) }
 
       write_inputs(expected, given)
-      expected.judge(given)
+      expected.judge(given, now)
       expect_run(edit expected, plan.relay, now)
       expect_listing(expected, now)
     }

@@ -28,10 +28,24 @@ pub data Model {
   breaches: List<(Reading, Int)> = [],                    // each with the cap that it was judged by
   emails: List<Email> = [],                               // those that were or may have been sent
   missing: List<Site> = [],                               // those with no reading in the latest run
+  withdrawn: List<(Span, Int)> = [],                      // each with its cap
+  unchanged: List<Span> = [],                             // those that the latest run found again
 }
 
-pub fn Model.judge(edit self, readings: [Reading]) {
+fn Span.has(self, reading: Reading) -> Bool {
+  reading.site == @site and @start <= reading.start < @end
+}
+
+pub fn Model.judge(edit self, readings: [Reading], now: Int) {
   @missing = Site.all.filter(site => readings.all(reading => reading.site != site))
+
+  var alone = Model { caps: @caps }
+  alone.record(readings)
+  @unchanged = alone.events(now).filter(span => @withdrawn.has((span, @caps[Int(span.site)])))
+  @record(readings.filter(reading => not @unchanged.any(span => span.has(reading))))
+}
+
+fn Model.record(edit self, readings: [Reading]) {
   for reading in readings {
     cap = @caps[Int(reading.site)]
     if reading.export > cap {
@@ -88,13 +102,12 @@ pub fn Model.notices_about(self, span: Span) -> List<(Email, Notice)> {
 }
 
 // Returns false if it's refused.
-pub fn Model.withdraw(edit self, span: Span) -> Bool {
+pub fn Model.withdraw(edit self, span: Span, cap: Int) -> Bool {
   about = @notices_about(span)
   if about.any(((email, _)) => not email.is_confirmed) { return false }
 
-  @breaches.retain(((reading, _)) => {
-    not (reading.site == span.site and span.start <= reading.start < span.end)
-  })
+  @withdrawn.push((span, cap))
+  @breaches.retain(((reading, _)) => not span.has(reading))
 
   for edit email in @emails {
     email.notices.retain(notice => about.all(((_, gone)) => gone != notice))
