@@ -2,11 +2,15 @@
 
 ## Open questions about the spec
 
-None.
+- An earlier version could record a withdrawn event again, unchanged. The ticket says that such an
+  event is never a reason for a disconnection notice, but also that existing histories keep their
+  events and notices. For now it's kept like any other: it counts, and gets any notice that it's
+  still owed, until the officer withdraws it again. Should it stop counting by itself?
 
 ## Rules that must always hold
 
-1. Nobody is accused of a breach for exporting the cap or less, and no export over it is missed.
+1. Nobody is accused of a breach for exporting the cap or less, and no export over it is missed:
+   it's recorded, or the run says why not.
 2. Breaching intervals with no gap between them are one event, even if they come in different
    weeks' files. Intervals with a gap between them never are.
 3. No event is given as grounds for disconnection unless that address was warned before it began,
@@ -20,7 +24,8 @@ None.
 8. The events of one email are all sent, all unconfirmed or all owed, wherever a run or a settlement
    is cut off.
 9. A run sends each connection at most one email, for all of its events that are owed a notice.
-10. A withdrawn event, or its notice, is never a reason for a later disconnection notice.
+10. A withdrawn event, or its notice, is never a reason for a later disconnection notice, even if
+    a later run finds the event again unchanged.
 11. A withdrawal removes no other event, and is saved whole or not at all, wherever it's cut off.
 
 ## Other rules
@@ -41,6 +46,8 @@ None.
 - `settle` takes an event's start as the email had it, even if later data has moved that start.
 - `withdraw` takes an event's start as `history` lists it now, to the nanosecond. It takes
   off all that was merged into that event, and every notice about any part of it.
+- A run's event is compared with the withdrawn ones before it's joined to anything in the history.
+  So a withdrawn event whose parts come back in separate runs is recorded again.
 - An event can't be withdrawn while any one of its emails is unconfirmed. An unconfirmed email about
   the connection's other events doesn't stand in the way.
 - The other notices in a withdrawn event's email still count, each at the level that it was sent

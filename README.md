@@ -70,7 +70,9 @@ If a faulty meter or a mistyped cap recorded a breach that never happened:
        withdrew N1001: 2026-12-28T01:30:00Z to 2026-12-28T02:30:00Z, peak 6.25 kW
 
 2. Correct the readings or the cap, and then rerun each week that the event was in, with `--dry-run`
-   first. A breach that's still found there is a new event, and gets a notice like any other.
+   first. An event in a run's files that has the same start, end, peak and cap as a withdrawn one is
+   neither recorded nor notified. The run names it on standard error, which doesn't change the exit
+   code. Any other breach that's found there is a new event, and gets a notice like any other.
 3. **Tell the owner yourself.** `withdraw` emails nobody. Notices that were already sent keep their
    levels, so look in `history` for a disconnection notice that rested on the wrong event.
 
@@ -113,8 +115,13 @@ it, such as a bad row or a full disk. It's safe to run it again, with that week'
   week with its own caps and today's addresses, or an owner who kept within them is accused.
 - **A rerun alone doesn't correct an event.** Once it's recorded, it's owed its notice until it's
   withdrawn, even if the cap or the reading is corrected, so use `--dry-run` first.
-- **A withdrawal doesn't block that time.** Any run that's given the wrong readings or cap again
-  records the breach as a new event, and emails the owner about it.
+- **A rerun can't undo a mistaken withdrawal.** The same readings and cap give the same event, which
+  is passed over. No command undoes one either, so check before you withdraw.
+- **Wrong readings that give other figures pass for corrected ones.** Only an event with the very
+  same start, end, peak and cap stays withdrawn. If a run has just some of its wrong rows, or a new
+  cap, or a breach that touches them, the event is recorded and counts.
+- **An event that came back under an earlier version stays,** with its notices, and counts. Withdraw
+  it again.
 - **Some bad data still passes, with exit 0.** One row is enough for a connection not to be missing.
   So the tool doesn't notice gaps, or a file that was cut off, even in its last number, so that 12.5
   is read as 1. Nor does it notice a wrong time that leaves an interval of 25 hours or less.

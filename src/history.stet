@@ -210,7 +210,8 @@ pub fn History.unconfirmed(self) -> List<(Text, Email)> {
   found
 }
 
-// Returns the entries that would record these breaches, leaving out what's already recorded.
+// Returns the entries that would record these breaches, leaving out what's already recorded, and
+// any event that has the very figures of a withdrawn one.
 pub fn History.news_in(self, breaches: Map<Text, List<Event>>) -> List<Entry> {
   // Each event is either news, or inside one that's recorded with as high a peak.
   claim every connection, found in breaches {
@@ -232,14 +233,10 @@ pub fn History.news_in(self, breaches: Map<Text, List<Event>>) -> List<Entry> {
 
   var entries = List<Entry>()
   for connection, found in breaches {
-    known = if @records.get(connection) is some(record) {
-      events.merge(record.breaches)
-    } else {
-      []
-    }
-
+    record = @records.get(connection) else Record {}
+    known = events.merge(record.breaches)
     for event in events.merge(found) {
-      if not known.any(past => past.includes(event)) {
+      if not record.withdrawn.has(event) and not known.any(past => past.includes(event)) {
         entries.push(:breach(Breach { connection, event }))
       }
     }

@@ -137,13 +137,14 @@ test "a withdrawal takes its notice out of an email, and an email that's left em
   expect history.record().owed_events() == [over(5, 6)]
 
   history.apply(withdrawn(over(3, 4)))
-  expect history.record() == Record { breaches: [over(5, 6)] }
+  expect history.record() == Record { breaches: [over(5, 6)], withdrawn: [over(1, 2), over(3, 4)] }
 }
 
 test "an event that late data joined loses the notices for all of its parts" {
   joined =
     email_of_two() + [:sent(outcome(1)), sending(over(5, 6)), :sent(outcome(5)), breach(over(2, 5))]
-  expect with_three_events(joined + [withdrawn(over(1, 6))]).record() == Record {}
+  expect with_three_events(joined + [withdrawn(over(1, 6))]).record()
+    == Record { withdrawn: [over(1, 6)] }
 }
 
 test "only a whole event can be withdrawn, with its own figures, and only once" {
@@ -176,10 +177,13 @@ test "a draft that was cut off can't become an email after a withdrawal" {
   expect with_three_events(entries + [sending_draft(each(1, 2))]) fails :broken_draft
 }
 
-test "a breach where an event was withdrawn is news, and is owed a notice" {
+test "a breach where an event was withdrawn is news, and is owed a notice, if any figure differs" {
   var history = replay([breach(over(1, 3, 9)), sending(over(1, 3, 9)), :sent(outcome(1))])
   history.apply(withdrawn(over(1, 3, 9)))
-  found = each(over(1, 2), over(1, 3, 9))
+  expect history.news_in(Map.of_pairs([("A", [over(2, 3), over(1, 2, 9)])])).is_empty()
+
+  found =
+    each(over(1, 2), over(2, 3, 9), over(1, 4, 9), over(1, 3), Event { ..over(1, 3, 9), cap: 4 })
   expect history.news_in(Map.of_pairs([("A", [found])])) == [breach(found)]
 
   history.apply(breach(found))

@@ -24,7 +24,12 @@ pub data Email { notices: Notices, to: Text, at: Moment, delivery: Delivery }
 
 // All that's known about one connection. `breaches` aren't merged. `draft` has the notices for an
 // email that hasn't been tried, so their events are still owed.
-pub data Record { breaches: List<Event> = [], emails: List<Email> = [], draft: List<Notice> = [] }
+pub data Record {
+  breaches: List<Event> = [],
+  emails: List<Email> = [],
+  draft: List<Notice> = [],
+  withdrawn: List<Event> = [],  // each whole event, with the figures that it had then
+}
 
 pub fn email_level(given: [Notice]) -> Level {
   claim (result is :warning) == every notice in given { notice.level is :warning }
@@ -210,6 +215,7 @@ pub fn Record.remove(edit self, event: Event) {
   claim @is_rest_of(old self, event)
   claim if has_no_repeats(old @emails) { has_no_repeats(@emails) }
 
+  @withdrawn.push(event)
   @breaches.retain(part => not part.touches(event))
   @emails = emails_without(@emails, event)
   @draft.clear()

@@ -100,7 +100,7 @@ test "an email is a disconnection notice if any of its events calls for one" (le
 }
 
 // Removes the event that ended at `ended`.
-fn Record.withdrawn(take self, ended: Moment) -> Record {
+fn Record.without(take self, ended: Moment) -> Record {
   @remove(hour_from(ended - 1h))
   self
 }
@@ -114,7 +114,7 @@ test "a withdrawn event isn't the warning, the recent notice or the recent breac
   )
 
   expect record.levels_after([day(55)]) == [:disconnection]
-  expect record.withdrawn(day(50)).levels_after([day(55)]) == [:warning]
+  expect record.without(day(50)).levels_after([day(55)]) == [:warning]
 }
 
 test "the other notices in a withdrawn event's email count, at the levels that they had" {
@@ -122,7 +122,7 @@ test "the other notices in a withdrawn event's email count, at the levels that t
   level = each(Level.all)
   given: Notices = [Notice { event: first, level: :warning }, Notice { event: second, level }]
   email = Email { notices: given, to: ann, at: day(7), delivery: :sent }
-  record = Record { breaches: [first, second], emails: [email] }.withdrawn(first.end)
+  record = Record { breaches: [first, second], emails: [email] }.without(first.end)
   expect record.emails == [Email { ..email, notices: [given[1]] }]
   expect record.levels_after([day(8)])
     == [if level is :warning { :disconnection } else { :warning }]

@@ -30,6 +30,10 @@ fn figures(event: Event) -> Text {
   "{timestamp(event.start)} to {timestamp(event.end)}, peak {kilowatts_text(event.peak)}"
 }
 
+pub fn event_name(connection: Str, event: Event) -> LogLine {
+  system.unquoted_line("event for {connection} {timestamp(event.start)}")
+}
+
 pub fn email_name(connection: Str, dues: Notices) -> LogLine {
   start = timestamp(dues[0].event.start)
   system.unquoted_line(

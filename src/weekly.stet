@@ -2,6 +2,7 @@
 import io
 import printf
 import smtp
+import ./events
 import ./history { History, Journal }
 import ./inputs { Connections, Findings }
 import ./letters { Letterhead }
@@ -68,6 +69,7 @@ pub fn run(edit past: History, week: Week) -> Bool {
   }
 
   past.save_breaches(week.findings.breaches)
+  report_passed_over(past, week)
   (email_count, event_count) = send_all(edit past, owed_letters(past, week))
   owed_count = past.owed_count()
   sent = "{email_count.with_noun("email")} sent for {report.events_text(event_count)}"
@@ -148,6 +150,7 @@ pub fn preview(take past: History, week: Week) -> Bool {
   claim never uses Journal
 
   for entry in past.news_in(week.findings.breaches) { past.apply(entry) }
+  report_passed_over(past, week)
   owed = owed_letters(past, week)
   for letter in owed { print_letter("would send", letter) }
   event_count = owed.sum(letter => letter.dues.size)
@@ -238,6 +241,20 @@ fn send_all(edit past: History, owed: [Letter]) -> (Int, Int) {
   }
 
   (email_count, event_count)
+}
+
+// Names each of the week's events that gets no notice because of a withdrawal.
+fn report_passed_over(past: History, week: Week) {
+  for id, found in week.findings.breaches {
+    record = past.records.get(id) else continue
+    for event in events.merge(found) {
+      if record.withdrawn.has(event) {
+        Log.line(
+          "passed over the {report.event_name(id, event)}: one with the same figures was withdrawn"
+        )
+      }
+    }
+  }
 }
 
 // Returns true if there were any.

@@ -39,8 +39,9 @@ test "$("$PROGRAM" history --history history.jsonl | grep -c ', unconfirmed ')" 
 test "$("$PROGRAM" history --history history.jsonl | grep -c ', sent ')" = "$count"
 test "$(grep -c '^Subject: ' inbox)" = 1
 
-# Withdrawing one event leaves the rest of its email, and a rerun finds it again as a new one.
+# Withdrawing one event leaves the rest of its email, and a rerun doesn't bring it back.
 test "$("$PROGRAM" withdraw --history history.jsonl A 2020-01-01T10:15:00+10:00)" \
   = "withdrew A: 2020-01-01T00:15:00Z to 2020-01-01T00:20:00Z, peak 6 kW"
 test "$("$PROGRAM" history --history history.jsonl | grep -c ', sent ')" = "$((count - 1))"
-test "$(run)" = "exit 0: 1 email sent for 1 event 0 events still owed"
+test "$(run 2> errors)" = "exit 0: 0 emails sent for 0 events 0 events still owed"
+test "$(grep -c 'passed over the event for A 2020-01-01T00:15:00Z: .* withdrawn' errors)" = 1
