@@ -108,6 +108,7 @@ test "a repeat breach escalates, and one after a quiet month doesn't" with scena
 const listed_ann = "N1001,5,Ann,ann@home.example"
 const listed_bo = "N1002,5,Bo,bo@home.example"
 const listed_cy = "N1003,5,Cy,cy@home.example"
+const listed_di = "N1004,5,Di,di@home.example"
 
 // The next three write history lines by hand, as earlier versions saved them. Each event is half an
 // hour from 10:00 on a day in 2026, and its notice is tried at 09:00 on the day `on`.
@@ -1438,6 +1439,99 @@ test "a withdrawn event that's found again unchanged stays withdrawn" with scena
 
     expect listed_history().filter(row => row.contains(" 2026-03-02T")) is [row]
       and row.starts_with("N1003 ")
+  })
+}
+
+fn already_emailed(connection: Str, start: Str) -> Text {
+  "passed over the event for {connection} {start}: it was emailed before it was withdrawn\n"
+}
+
+// The owner is warned of the false event, and then it's withdrawn.
+fn emailed_and_withdrawn(connection: Str, to: Str) -> Text {
+  emailed([false_event(connection)], to, "03-09") + false_event(connection).withdrawn()
+}
+
+test "nobody is emailed again about a time whose notice was withdrawn" with scenarios {
+  with_tool(() => {
+    // A false reading joined Di's two true events.
+    first = Saved { connection: "N1004", start: "03-02T10:00", end: "03-02T10:30", peak: 6 }
+    second = Saved { ..first, start: "03-02T11:00", end: "03-02T11:30", peak: 7 }
+    past = [
+      emailed_and_withdrawn("N1001", "ann"),
+      emailed_and_withdrawn("N1002", "bo"),
+      emailed_and_withdrawn("N1003", "cy"),
+      emailed([first, second], "di", "03-09"),
+      Saved { ..first, start: first.end, end: second.start, peak: 99 }.recorded(),
+      Saved { ..first, end: second.end, peak: 99 }.withdrawn(),
+    ]
+
+    write_intervals("w.csv", [
+      "N1001,2026-03-02T10:00:00Z,2026-03-02T10:30:00Z,4",
+      "N1001,2026-03-02T10:30:00Z,2026-03-02T11:00:00Z,6",
+      "N1002,2026-03-02T11:00:00Z,2026-03-02T11:30:00Z,6",
+      "N1003,2026-03-02T11:30:00Z,2026-03-02T12:00:00Z,6",
+      "N1004,2026-03-02T10:00:00Z,2026-03-02T10:30:00Z,6",
+      "N1004,2026-03-02T10:30:00Z,2026-03-02T11:00:00Z,4",
+      "N1004,2026-03-02T11:00:00Z,2026-03-02T11:30:00Z,7",
+    ])
+
+    expect try_week(past, [listed_ann, listed_bo, listed_cy, listed_di]) == CommandResult {
+      stdout: """
+        would send warning to cy@home.example for N1003: 1 event
+          warning: 2026-03-02T11:30:00Z to 2026-03-02T12:00:00Z, peak 6 kW
+        7 intervals read, 1 email to send for 1 event
+
+        """,
+      stderr: already_emailed("N1001", "2026-03-02T10:30:00Z")
+        + already_emailed("N1002", "2026-03-02T11:00:00Z")
+        + already_emailed("N1004", "2026-03-02T10:00:00Z")
+        + already_emailed("N1004", "2026-03-02T11:00:00Z"),
+    }
+
+    expect listed_notices().count(fate => fate == "emailed before it was withdrawn") == 4
+  })
+}
+
+test "a corrected event counts as a breach, and a notice that was repeated is kept" with scenarios {
+  with_tool(() => {
+    corrected = Saved { connection: "N1001", start: "03-02T10:30", end: "03-02T11:00", peak: 6 }
+    past = [
+      warned_in_february() + emailed_and_withdrawn("N1001", "ann") + corrected.recorded(),
+      emailed_and_withdrawn("N1002", "bo") + Saved { ..corrected, connection: "N1002" }.recorded(),
+      emailed_and_withdrawn("N1003", "cy"),
+      emailed([Saved { ..corrected, connection: "N1003" }], "cy", "03-11"),
+    ]
+
+    write_file("history", saved_history() + past.join(""))
+    expect run_command("history --history history") == CommandResult {
+      stdout: """
+        CONNECTION  START                 END                   PEAK  CAP   NOTICE
+        N1001       2026-01-20T10:00:00Z  2026-01-20T10:30:00Z  6 kW  5 kW  warning to ann@home.example, sent 2026-02-25 09:00 UTC
+        N1001       2026-03-02T10:30:00Z  2026-03-02T11:00:00Z  6 kW  5 kW  emailed before it was withdrawn
+        N1002       2026-03-02T10:30:00Z  2026-03-02T11:00:00Z  6 kW  5 kW  emailed before it was withdrawn
+        N1003       2026-03-02T10:30:00Z  2026-03-02T11:00:00Z  6 kW  5 kW  warning to cy@home.example, sent 2026-03-11 09:00 UTC
+
+        """,
+    }
+
+    write_intervals("w.csv", [
+      "N1001,2026-03-18T10:00:00Z,2026-03-18T10:30:00Z,6",
+      "N1002,2026-03-18T10:00:00Z,2026-03-18T10:30:00Z,6",
+      "N1003,2026-03-18T10:00:00Z,2026-03-18T10:30:00Z,6",
+    ])
+
+    expect try_week([], [listed_ann, listed_bo, listed_cy]) == CommandResult {
+      stdout: """
+        would send disconnection notice to ann@home.example for N1001: 1 event
+          disconnection notice: 2026-03-18T10:00:00Z to 2026-03-18T10:30:00Z, peak 6 kW
+        would send warning to bo@home.example for N1002: 1 event
+          warning: 2026-03-18T10:00:00Z to 2026-03-18T10:30:00Z, peak 6 kW
+        would send disconnection notice to cy@home.example for N1003: 1 event
+          disconnection notice: 2026-03-18T10:00:00Z to 2026-03-18T10:30:00Z, peak 6 kW
+        3 intervals read, 3 emails to send for 3 events
+
+        """,
+    }
   })
 }
 
