@@ -231,6 +231,34 @@ test "a withdrawal leaves the other events with their figures, and owed only if 
   }
 }
 
+type Step = add(Part) | withdraw(u8)
+type Steps = List<Step> where it.size <= 16
+
+test "whatever is found and withdrawn, an event is owed exactly if no email ever touched it" (
+  steps: Steps,
+) {
+  var history = replay([breach(over(30, 31))]), ever_emailed = List<Event>()
+  for step in steps {
+    known = events.merge(history.record().breaches)
+    match step {
+      :withdraw(index) => if not known.is_empty() {
+        history.apply(withdrawn(known[Int(index) % known.size]))
+      }
+      :add(part) => history.apply(breach(over(part.start, part.start + part.length)))
+    }
+
+    owed = history.record().owed_events()
+    expect owed == events.merge(history.record().breaches).filter(event => {
+      ever_emailed.all(told => told.end < event.start or event.end < told.start)
+    })
+
+    if step is :add(part) and part.is_run {
+      ever_emailed.extend(owed)
+      history.send_owed()
+    }
+  }
+}
+
 test "an entry reads back as it was written" {
   event = Event { ..over(1, 2, 5.000001), end: hour(2) + 1us }
   entry = each(

@@ -1749,7 +1749,8 @@ fn expect_named(stderr: Str, words: Str, emails: [Email]) {
 // A run and a dry run both name each event in their files that they pass over, and no other.
 fn expect_passed_over(stderr: Str, expected: Model) {
   lines = expected.unchanged.map(span => found_unchanged(span.site.name, slot_text(span.start)))
-  expect stderr.count("withdrawn") == lines.size and lines.all(line => stderr.contains(line))
+    + expected.not_emailed_again.map(span => already_emailed(span.site.name, slot_text(span.start)))
+  expect stderr.count("passed over") == lines.size and lines.all(line => stderr.contains(line))
 }
 
 fn expect_dry_run(expected: Model, sendable: [Email], would_be_clear: Bool) {
@@ -1818,7 +1819,10 @@ fn expect_listing(expected: Model, now: Int) {
     )
 
     told = expected.notices_about(span)
-    expect row.ends_with(" owed") == told.is_empty() and row.count(" UTC") == told.size
+    was_emailed = expected.was_emailed_before_withdrawal(span)
+    expect row.ends_with(" kW emailed before it was withdrawn") == was_emailed
+    expect row.ends_with(" owed") == (told.is_empty() and not was_emailed)
+    expect row.count(" UTC") == told.size
     for (email, notice) in told {
       delivery = if email.is_confirmed { "sent" } else { "unconfirmed" }
       day = zone.format("%Y-%m-%d", slot_start(email.at))

@@ -30,6 +30,12 @@ pub data Model {
   missing: List<Site> = [],                               // those with no reading in the latest run
   withdrawn: List<(Span, Int)> = [],                      // each with its cap
   unchanged: List<Span> = [],                             // those that the latest run found again
+  taken_back: List<Span> = [],                            // as their withdrawn notices gave them
+  not_emailed_again: List<Span> = [],                     // those in the latest run's files
+}
+
+fn Span.meets(self, other: Span) -> Bool {
+  other.site == @site and max(@start, other.start) <= min(@end, other.end)
 }
 
 fn Span.has(self, reading: Reading) -> Bool {
@@ -43,6 +49,11 @@ pub fn Model.judge(edit self, readings: [Reading], now: Int) {
   alone.record(readings)
   @unchanged = alone.events(now).filter(span => @withdrawn.has((span, @caps[Int(span.site)])))
   @record(readings.filter(reading => not @unchanged.any(span => span.has(reading))))
+
+  silenced = @events(now).filter(span => @was_emailed_before_withdrawal(span))
+  @not_emailed_again = alone.events(now).filter(span => {
+    not @unchanged.has(span) and silenced.any(whole => whole.meets(span))
+  })
 }
 
 fn Model.record(edit self, readings: [Reading]) {
@@ -101,12 +112,17 @@ pub fn Model.notices_about(self, span: Span) -> List<(Email, Notice)> {
     )
 }
 
+pub fn Model.was_emailed_before_withdrawal(self, span: Span) -> Bool {
+  @notices_about(span).is_empty() and @taken_back.any(told => told.meets(span))
+}
+
 // Returns false if it's refused.
 pub fn Model.withdraw(edit self, span: Span, cap: Int) -> Bool {
   about = @notices_about(span)
   if about.any(((email, _)) => not email.is_confirmed) { return false }
 
   @withdrawn.push((span, cap))
+  @taken_back.extend(about.map(((_, notice)) => notice.span))
   @breaches.retain(((reading, _)) => not span.has(reading))
 
   for edit email in @emails {
@@ -120,7 +136,7 @@ pub fn Model.withdraw(edit self, span: Span, cap: Int) -> Bool {
 pub fn Model.owed(self, now: Int) -> List<Email> {
   var owed = List<Email>()
   for span in @events(now) {
-    if not @notices_about(span).is_empty() { continue }
+    if not @notices_about(span).is_empty() or @was_emailed_before_withdrawal(span) { continue }
 
     to = @owners[Int(span.site)]
     counted = @emails.filter(email => {
