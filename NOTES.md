@@ -15,8 +15,8 @@
    weeks' files. Intervals with a gap between them never are.
 3. No event is given as grounds for disconnection unless that address was warned before it began,
    and the connection had another breach in the thirty days before it.
-4. Nobody is emailed twice about one event, however often the tool is rerun and wherever it stops.
-   A breach that's found where an event was withdrawn is a new event.
+4. Nobody is emailed twice about one event, however often the tool is rerun and wherever it stops,
+   even after a withdrawal.
 5. No event is left out silently. Every run reports those whose email isn't known to have been sent.
 6. An email's events and their notices are in the history before it leaves.
 7. Once a bad reading is mended and the week rerun, the history has the same events as if it had
@@ -48,6 +48,10 @@
   off all that was merged into that event, and every notice about any part of it.
 - A run's event is compared with the withdrawn ones before it's joined to anything in the history.
   So a withdrawn event whose parts come back in separate runs is recorded again.
+- The time that was emailed about is the one that the email gave. If late data had extended the
+  event before it was withdrawn, a breach that's found only in the added time is owed a notice.
+- Every run that has a passed-over event in its files names it, by the start that those files give.
+  One that also has a notice that stands isn't named, and `history` shows just that notice.
 - An event can't be withdrawn while any one of its emails is unconfirmed. An unconfirmed email about
   the connection's other events doesn't stand in the way.
 - The other notices in a withdrawn event's email still count, each at the level that it was sent

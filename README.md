@@ -72,7 +72,9 @@ If a faulty meter or a mistyped cap recorded a breach that never happened:
 2. Correct the readings or the cap, and then rerun each week that the event was in, with `--dry-run`
    first. An event in a run's files that has the same start, end, peak and cap as a withdrawn one is
    neither recorded nor notified. The run names it on standard error, which doesn't change the exit
-   code. Any other breach that's found there is a new event, and gets a notice like any other.
+   code. Any other event is recorded, and counts as a breach. But if it overlaps or touches a time
+   that was emailed about, it's never owed a notice, even though that one was withdrawn. The run
+   names it too, and `history` lists it as `emailed before it was withdrawn`.
 3. **Tell the owner yourself.** `withdraw` emails nobody. Notices that were already sent keep their
    levels, so look in `history` for a disconnection notice that rested on the wrong event.
 

@@ -124,6 +124,10 @@ fn withdrawn(event: Event) -> Entry {
   :withdrawn(Withdrawal { connection: "A", event, at: hour(52) })
 }
 
+fn warnings(given: [Event]) -> List<Notice> {
+  given.map(event => Notice { event, level: :warning })
+}
+
 test "a withdrawal takes off every part of its event, and leaves the nearest others" {
   before = Event { ..over(0, 1), end: hour(1) - 1us }
   after = Event { ..over(4, 5), start: hour(4) + 1us }
@@ -137,14 +141,20 @@ test "a withdrawal takes its notice out of an email, and an email that's left em
   expect history.record().owed_events() == [over(5, 6)]
 
   history.apply(withdrawn(over(3, 4)))
-  expect history.record() == Record { breaches: [over(5, 6)], withdrawn: [over(1, 2), over(3, 4)] }
+  expect history.record() == Record {
+    breaches: [over(5, 6)],
+    withdrawn: [over(1, 2), over(3, 4)],
+    withdrawn_notices: warnings([over(1, 2), over(3, 4)]),
+  }
 }
 
 test "an event that late data joined loses the notices for all of its parts" {
   joined =
     email_of_two() + [:sent(outcome(1)), sending(over(5, 6)), :sent(outcome(5)), breach(over(2, 5))]
-  expect with_three_events(joined + [withdrawn(over(1, 6))]).record()
-    == Record { withdrawn: [over(1, 6)] }
+  expect with_three_events(joined + [withdrawn(over(1, 6))]).record() == Record {
+    withdrawn: [over(1, 6)],
+    withdrawn_notices: warnings([over(1, 2), over(3, 4), over(5, 6)]),
+  }
 }
 
 test "only a whole event can be withdrawn, with its own figures, and only once" {
@@ -177,8 +187,10 @@ test "a draft that was cut off can't become an email after a withdrawal" {
   expect with_three_events(entries + [sending_draft(each(1, 2))]) fails :broken_draft
 }
 
-test "a breach where an event was withdrawn is news, and is owed a notice, if any figure differs" {
-  var history = replay([breach(over(1, 3, 9)), sending(over(1, 3, 9)), :sent(outcome(1))])
+test "a withdrawn event is news if a figure differs, and is then owed unless it was emailed" {
+  was_sent = each(false, true)
+  var history = replay([breach(over(1, 3, 9)), sending(over(1, 3, 9))])
+  history.apply(if was_sent { :sent(outcome(1)) } else { :not_sent(outcome(1)) })
   history.apply(withdrawn(over(1, 3, 9)))
   expect history.news_in(Map.of_pairs([("A", [over(2, 3), over(1, 2, 9)])])).is_empty()
 
@@ -187,7 +199,7 @@ test "a breach where an event was withdrawn is news, and is owed a notice, if an
   expect history.news_in(Map.of_pairs([("A", [found])])) == [breach(found)]
 
   history.apply(breach(found))
-  expect history.record().owed_events() == [found]
+  expect history.record().owed_events() == if was_sent { [] } else { [found] }
 }
 
 // These are crowded, so that most events have several parts. `is_run` follows it with an email.

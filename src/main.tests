@@ -1535,6 +1535,18 @@ test "a corrected event counts as a breach, and a notice that was repeated is ke
   })
 }
 
+test "an event is named as passed over if it only joins one that was emailed about" with scenarios {
+  with_tool(() => {
+    corrected = Saved { connection: "N1001", start: "03-02T10:30", end: "03-02T12:00", peak: 6 }
+    write_intervals("w.csv", ["N1001,2026-03-02T12:00:00Z,2026-03-02T12:30:00Z,7"])
+    expect try_week([emailed_and_withdrawn("N1001", "ann"), corrected.recorded()], [listed_ann])
+      == CommandResult {
+        stdout: "1 interval read, 0 emails to send for 0 events\n",
+        stderr: already_emailed("N1001", "2026-03-02T12:00:00Z"),
+      }
+  })
+}
+
 // An interval of A's that lasts a whole day. Its cap is 5 kW.
 data DayReading { day: Int where 0 <= it < 63, export: Int where 4 <= it <= 7 }
 

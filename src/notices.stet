@@ -28,7 +28,8 @@ pub data Record {
   breaches: List<Event> = [],
   emails: List<Email> = [],
   draft: List<Notice> = [],
-  withdrawn: List<Event> = [],  // each whole event, with the figures that it had then
+  withdrawn: List<Event> = [],           // each whole event, with the figures that it had then
+  withdrawn_notices: List<Notice> = [],  // They count for nothing, but their owner has had them.
 }
 
 pub fn email_level(given: [Notice]) -> Level {
@@ -42,7 +43,9 @@ pub fn Record.owed_events(self) -> List<Event> {
   // An event is owed a notice exactly if nobody has been told about any part of it.
   claim result == events.merge(@breaches).filter(event => @is_apart_from_notices(event))
 
-  events.merge(@breaches).filter(event => not @has_notice_for(event))
+  events.merge(@breaches).filter(event => {
+    not @has_notice_for(event) and not @has_withdrawn_notice_for(event)
+  })
 }
 
 // Returns the notices that are owed, oldest first. `address` is the one that's now listed.
@@ -182,6 +185,10 @@ pub fn Record.has_notice_for(self, event: Event) -> Bool {
   @emails.any(email => email.is_about(event))
 }
 
+pub fn Record.has_withdrawn_notice_for(self, event: Event) -> Bool {
+  @withdrawn_notices.any(notice => notice.event.touches(event))
+}
+
 pub fn Record.has_unconfirmed_notice_for(self, event: Event) -> Bool {
   @emails.any(email => email.delivery is :unconfirmed and email.is_about(event))
 }
@@ -216,6 +223,10 @@ pub fn Record.remove(edit self, event: Event) {
   claim if has_no_repeats(old @emails) { has_no_repeats(@emails) }
 
   @withdrawn.push(event)
+  for email in @emails {
+    @withdrawn_notices.append(email.notices.filter(notice => notice.event.touches(event)))
+  }
+
   @breaches.retain(part => not part.touches(event))
   @emails = emails_without(@emails, event)
   @draft.clear()

@@ -57,13 +57,21 @@ pub fn history_table(past: History) -> Text {
           .map(notice => status(notice, email))
       })
 
+      notice = if not statuses.is_empty() {
+        statuses.join("; ")
+      } else if record.has_withdrawn_notice_for(event) {
+        "emailed before it was withdrawn"
+      } else {
+        "owed"
+      }
+
       rows.push([
         connection,
         timestamp(event.start),
         timestamp(event.end),
         kilowatts_text(event.peak),
         kilowatts_text(event.cap),
-        if statuses.is_empty() { "owed" } else { statuses.join("; ") },
+        notice,
       ])
     }
   }

@@ -247,11 +247,19 @@ fn send_all(edit past: History, owed: [Letter]) -> (Int, Int) {
 fn report_passed_over(past: History, week: Week) {
   for id, found in week.findings.breaches {
     record = past.records.get(id) else continue
+    if record.withdrawn.is_empty() { continue }
+
+    // The week may have just a part of one of these, away from the time that was emailed about.
+    emailed = events.merge(record.breaches).filter(whole => {
+      record.has_withdrawn_notice_for(whole) and not record.has_notice_for(whole)
+    })
+
     for event in events.merge(found) {
+      name = report.event_name(id, event)
       if record.withdrawn.has(event) {
-        Log.line(
-          "passed over the {report.event_name(id, event)}: one with the same figures was withdrawn"
-        )
+        Log.line("passed over the {name}: one with the same figures was withdrawn")
+      } else if emailed.any(whole => whole.touches(event)) {
+        Log.line("passed over the {name}: it was emailed before it was withdrawn")
       }
     }
   }
