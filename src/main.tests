@@ -1101,11 +1101,11 @@ const no_such_event = "there's no such event for that connection"
 const unsettled = "an email about the event is unconfirmed, so settle that first"
 
 // Checks that the command prints these figures, adds one line to the history and emails nobody.
-fn expect_withdrawal(connection: Str, start: Str, figures: Str) {
+fn expect_withdrawal(connection: Str, start: Str, figures: Str, stderr: Str = "") {
   before = saved_history()
   since = checkpoint()
   expect run_command("{withdraw_event} {connection} {start}")
-    == CommandResult { stdout: "withdrew {connection}: {figures}\n" }
+    == CommandResult { stdout: "withdrew {connection}: {figures}\n", stderr }
   expect saved_history().strip_prefix(before) is some(added) and added.count("\n") == 1
   expect subjects(since).is_empty()
 }
@@ -1544,6 +1544,56 @@ test "an event is named as passed over if it only joins one that was emailed abo
         stdout: "1 interval read, 0 emails to send for 0 events\n",
         stderr: already_emailed("N1001", "2026-03-02T12:00:00Z"),
       }
+  })
+}
+
+fn lost_grounds(connection: Str, start: Str, to: Str) -> Text {
+  "the disconnection notice to \"{to}\" about the event for {connection} {start} "
+    + "is now without grounds\n"
+}
+
+fn threatened(connection: Str, day: Str, peak: Int) -> Saved {
+  Saved { connection, start: "{day}T10:00", end: "{day}T10:30", peak, level: "disconnection" }
+}
+
+test "the disconnection notices that rested on a withdrawn event are pointed out" with scenarios {
+  with_tool(() => {
+    true_event = Saved { connection: "N1002", start: "03-03T10:00", end: "03-03T10:30", peak: 6 }
+    past = [
+      emailed([false_event("N1001")], "ann", "03-09"),
+      emailed([threatened("N1001", "03-10", 6)], "ann", "03-16"),
+      emailed([threatened("N1001", "03-18", 7)], "ann", "03-23"),
+      emailed([false_event("N1002"), true_event], "bo", "03-09"),
+      emailed([threatened("N1002", "03-10", 6)], "bo", "03-16"),
+      false_event("N1002").withdrawn(),
+    ]
+
+    write_file("history", saved_history() + past.join(""))
+    expect_withdrawal(
+      "N1001",
+      "2026-03-02T10:00:00Z",
+      "2026-03-02T10:00:00Z to 2026-03-02T11:00:00Z, peak 9 kW",
+      lost_grounds("N1001", "2026-03-10T10:00:00Z", "ann@home.example")
+        + lost_grounds("N1001", "2026-03-18T10:00:00Z", "ann@home.example"),
+    )
+
+    expect run_command("history --history history") == CommandResult {
+      stdout: """
+        CONNECTION  START                 END                   PEAK  CAP   NOTICE
+        N1001       2026-03-10T10:00:00Z  2026-03-10T10:30:00Z  6 kW  5 kW  disconnection notice to ann@home.example, sent 2026-03-16 09:00 UTC, now without grounds
+        N1001       2026-03-18T10:00:00Z  2026-03-18T10:30:00Z  7 kW  5 kW  disconnection notice to ann@home.example, sent 2026-03-23 09:00 UTC, now without grounds
+        N1002       2026-03-03T10:00:00Z  2026-03-03T10:30:00Z  6 kW  5 kW  warning to bo@home.example, sent 2026-03-09 09:00 UTC
+        N1002       2026-03-10T10:00:00Z  2026-03-10T10:30:00Z  6 kW  5 kW  disconnection notice to bo@home.example, sent 2026-03-16 09:00 UTC
+
+        """,
+    }
+
+    // The last notice had already lost its grounds, so it isn't named again.
+    expect_withdrawal(
+      "N1001",
+      "2026-03-10T10:00:00Z",
+      "2026-03-10T10:00:00Z to 2026-03-10T10:30:00Z, peak 6 kW",
+    )
   })
 }
 
