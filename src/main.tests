@@ -1750,8 +1750,13 @@ fn withdraw_listed(edit expected: Model, event: Int, now: Int) {
   // The model doesn't say which cap an event has, if its peak was judged by several.
   cap = listed_history()[1 + event % spans.size].words().list()[5].to_int() else panic("it's a cap")
   expect expected.caps_at_peak(span).has(cap)
+  were_groundless = expected.groundless(now)
   if expected.withdraw(span, cap) {
-    expect_withdrawal(site, start, "{start} to {slot_text(span.end)}, peak {span.peak} kW")
+    stderr = expected.groundless(now)
+      .filter(notice => not were_groundless.has(notice))
+      .map(((told, to)) => lost_grounds(site, slot_text(told.start), to))
+      .join("")
+    expect_withdrawal(site, start, "{start} to {slot_text(span.end)}, peak {span.peak} kW", stderr)
   } else {
     expect_no_withdrawal("{site} {start}", unsettled)
   }
@@ -1873,6 +1878,7 @@ fn expect_run(edit expected: Model, relay: RelayMood, now: Int) {
 
 fn expect_listing(expected: Model, now: Int) {
   (rows, spans) = (listed_history(), expected.events(now))
+  groundless = expected.groundless(now)
   expect rows.size == 1 + spans.size
   for index, span in spans {
     row = rows[1 + index]
@@ -1885,6 +1891,8 @@ fn expect_listing(expected: Model, now: Int) {
     expect row.ends_with(" kW emailed before it was withdrawn") == was_emailed
     expect row.ends_with(" owed") == (told.is_empty() and not was_emailed)
     expect row.count(" UTC") == told.size
+    expect row.count(" UTC, now without grounds")
+      == told.count(((email, notice)) => groundless.has((notice.span, email.to)))
     for (email, notice) in told {
       delivery = if email.is_confirmed { "sent" } else { "unconfirmed" }
       day = zone.format("%Y-%m-%d", slot_start(email.at))

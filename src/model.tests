@@ -139,20 +139,7 @@ pub fn Model.owed(self, now: Int) -> List<Email> {
     if not @notices_about(span).is_empty() or @was_emailed_before_withdrawal(span) { continue }
 
     to = @owners[Int(span.site)]
-    counted = @emails.filter(email => {
-      email.site == span.site
-        and email.is_confirmed
-        and email.at < span.start
-        and email.to.lower_ascii() == to.lower_ascii()
-    })
-
-    was_warned = counted.any(email => email.notices.any(notice => notice.kind == "warning"))
-    had_notice = counted.any(email => span.start - thirty_days <= email.at)
-    had_breach = @breaches.any(((reading, _)) => {
-      reading.site == span.site and span.start - thirty_days <= reading.end < span.start
-    })
-
-    kind = if was_warned and had_notice and had_breach { "disconnection notice" } else { "warning" }
+    kind = if @has_grounds(span, to, now) { "disconnection notice" } else { "warning" }
     if owed.all(email => email.site != span.site) {
       owed.push(Email { site: span.site, notices: [], to, at: now })
     }
@@ -161,4 +148,30 @@ pub fn Model.owed(self, now: Int) -> List<Email> {
   }
 
   owed
+}
+
+fn Model.has_grounds(self, span: Span, to: Str, now: Int) -> Bool {
+  counted = @emails.filter(email => {
+    email.site == span.site
+      and email.is_confirmed
+      and email.at < span.start
+      and email.to.lower_ascii() == to.lower_ascii()
+  })
+
+  was_warned = counted.any(email => email.notices.any(notice => notice.kind == "warning"))
+  had_notice = counted.any(email => span.start - thirty_days <= email.at)
+  had_breach = @events(now).any(other => {
+    other.site == span.site and span.start - thirty_days <= other.end < span.start
+  })
+
+  was_warned and had_notice and had_breach
+}
+
+// Returns the disconnection notices that have no grounds now, each with its email's address.
+pub fn Model.groundless(self, now: Int) -> List<(Span, Text)> {
+  @emails.flat_map(email => {
+    email.notices
+      .filter(notice => notice.kind != "warning" and not @has_grounds(notice.span, email.to, now))
+      .map(notice => (notice.span, email.to))
+  })
 }
