@@ -56,6 +56,10 @@
   the connection's other events doesn't stand in the way.
 - The other notices in a withdrawn event's email still count, each at the level that it was sent
   with. So that email only counts as a warning if one of them is a warning.
+- A disconnection notice's grounds are judged by the history as it is now, even if its email is
+  unconfirmed. So it loses them if late data joins its event to the only other breach, which only
+  `history` shows. It regains them if a corrected breach meets the condition again.
+- A disconnection notice that's without grounds still counts as a notice in the next thirty days.
 - In a history from before emails were combined, each notice is an email of its own, and is settled
   alone, even if two have the same time and address.
 - An event that later data extends, or joins to another, gets no further notice.

@@ -76,7 +76,9 @@ If a faulty meter or a mistyped cap recorded a breach that never happened:
    that was emailed about, it's never owed a notice, even though that one was withdrawn. The run
    names it too, and `history` lists it as `emailed before it was withdrawn`.
 3. **Tell the owner yourself.** `withdraw` emails nobody. Notices that were already sent keep their
-   levels, so look in `history` for a disconnection notice that rested on the wrong event.
+   levels, but it names on standard error each disconnection notice that it leaves without grounds.
+   `history` adds `, now without grounds` after each one whose three conditions no longer hold, for
+   the start and the address that its email had.
 
 The whole event goes, whether its notice was owed or sent. The notices for other events in the same
 email still count. The history file keeps its old lines, and gains a `withdrawn` line with the

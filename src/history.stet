@@ -3,7 +3,7 @@ import error
 import io
 import json { Json }
 import ./events { Event, is_during }
-import ./notices { Email, Level, Notice, Record, has_no_repeats, is_in_order }
+import ./notices { Email, Level, Notice, Record, Threat, has_no_repeats, is_in_order }
 
 // An email is saved as a `draft` for each notice, and then one `sending_draft`. So no entry grows
 // with the email, and until that last one is saved, all of its events are still owed. A `sent` or a
@@ -208,6 +208,10 @@ pub fn History.unconfirmed(self) -> List<(Text, Email)> {
   }
 
   found
+}
+
+pub fn History.groundless(self, connection: Str) -> List<Threat> {
+  if @records.get(connection) is some(record) { record.groundless() } else { [] }
 }
 
 // Returns the entries that would record these breaches, leaving out what's already recorded, and

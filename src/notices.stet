@@ -66,7 +66,26 @@ pub fn Record.due(self, address: Str) -> List<Notice> {
     }
   }
 
-  @owed_events().map(event => Notice { event, level: @level_for(event, address) })
+  @owed_events().map(event => Notice { event, level: @level_for(event, address, @breaches) })
+}
+
+// A disconnection notice, with the event and the address that its email had.
+pub data Threat { event: Event, to: Text }
+
+// Returns the disconnection notices that wouldn't be given now, in the order that they were tried.
+pub fn Record.groundless(self) -> List<Threat> {
+  // Late data may have moved an event's start, and an earlier part of it isn't another breach.
+  known = events.merge(@breaches)
+  var found = List<Threat>()
+  for email in @emails {
+    for notice in email.notices {
+      if notice.level is :disconnection and @level_for(notice.event, email.to, known) is :warning {
+        found.push(Threat { event: notice.event, to: email.to })
+      }
+    }
+  }
+
+  found
 }
 
 // Returns true if the events are oldest first, with gaps between them.
@@ -257,11 +276,11 @@ fn Email.without(self, event: Event) -> Email? {
   if others.is_empty() { none } else { Email { ..self, notices: others } }
 }
 
-fn Record.level_for(self, event: Event, address: Str) -> Level {
+fn Record.level_for(self, event: Event, address: Str, breaches: [Event]) -> Level {
   was_warned = @emails.any(email => email.counts_for(event, address) and email.has_warning())
   had_notice =
     @emails.any(email => is_recent(email.at, event.start) and email.counts_for(event, address))
-  had_breach = @breaches.any(other => other.end < event.start and is_recent(other.end, event.start))
+  had_breach = breaches.any(other => other.end < event.start and is_recent(other.end, event.start))
   if was_warned and had_notice and had_breach { :disconnection } else { :warning }
 }
 

@@ -6,7 +6,7 @@ import unicode
 import zone
 import ./events { Event, kilowatts_text }
 import ./history { History }
-import ./notices { Email, Notice, Notices, email_level }
+import ./notices { Email, Notice, Notices, Threat, email_level }
 import ./sending { Letter }
 
 fn timestamp(moment: Moment) -> Text { "{time.Timestamp.of(moment)}" }
@@ -46,15 +46,21 @@ pub fn unconfirmed_line(connection: Str, email: Email) -> LogLine {
   "unconfirmed: the {name} may have gone to {email.to} at {to_the_minute(email.at)}"
 }
 
+pub fn groundless_line(connection: Str, threat: Threat) -> LogLine {
+  name = event_name(connection, threat.event)
+  "the disconnection notice to {threat.to} about the {name} is now without grounds"
+}
+
 // Returns a row for each event. One has several notices if late data joined it to another.
 pub fn history_table(past: History) -> Text {
   var rows: List<List<Text>> = [["CONNECTION", "START", "END", "PEAK", "CAP", "NOTICE"]]
   for connection, record in past.records {
+    groundless = Set.of(record.groundless())
     for event in events.merge(record.breaches) {
       statuses = record.emails.flat_map(email => {
         email.notices
           .filter(notice => notice.event.touches(event))
-          .map(notice => status(notice, email))
+          .map(notice => status(notice, email, groundless))
       })
 
       notice = if not statuses.is_empty() {
@@ -79,6 +85,8 @@ pub fn history_table(past: History) -> Text {
   unicode.format_table(rows, [])
 }
 
-fn status(notice: Notice, email: Email) -> Text {
+fn status(notice: Notice, email: Email, groundless: Set<Threat>) -> Text {
+  is_groundless = groundless.has(Threat { event: notice.event, to: email.to })
   "{notice.level.title} to {email.to}, {email.delivery.name} {to_the_minute(email.at)}"
+    + if is_groundless { ", now without grounds" } else { "" }
 }
