@@ -568,6 +568,75 @@ test "a bad export holds back only its connection, whose owed notice still goes"
   })
 }
 
+fn disagreement(connection: Str, start: Str) -> Text {
+  "connection {connection} is held back: two exports disagree for the interval from {start}. "
+    + "Mend it and rerun the week\n"
+}
+
+test "two readings that disagree hold back their connection, whichever comes first" with scenarios {
+  with_tool(() => {
+    write_intervals("a.csv", [
+      "N1001,2026-03-02T10:00:00Z,2026-03-02T10:30:00Z,40",
+      "N1001,2026-03-03T10:00:00Z,2026-03-03T10:30:00Z,6",
+      "N1002,2026-03-02T10:00:00Z,2026-03-02T10:30:00Z,5",
+      "N1003,2026-03-02T10:00:00Z,2026-03-02T10:30:00Z,6",
+      "N1004,2026-03-02T10:00:00Z,2026-03-02T10:30:00Z,6",
+    ])
+
+    write_intervals("b.csv", [
+      "N1001,2026-03-02T20:00:00+10:00,2026-03-02T20:30:00+10:00,4",
+      "N1002,2026-03-02T10:00:00Z,2026-03-02T10:30:00Z,40",
+      "N1003,2026-03-02T10:00:00Z,2026-03-02T10:30:00Z,7",
+      "N1004,2026-03-02T10:00:00Z,2026-03-02T10:30:00Z,6",
+    ])
+
+    listed = [listed_ann, listed_bo, listed_cy, listed_di]
+    expect try_week([], listed, "a.csv b.csv") == CommandResult {
+      exit_code: 1,
+      stdout: """
+        would send warning to di@home.example for N1004: 1 event
+          warning: 2026-03-02T10:00:00Z to 2026-03-02T10:30:00Z, peak 6 kW
+        9 intervals read, 1 email to send for 1 event
+
+        """,
+      stderr: ["N1001", "N1003", "N1002"]
+        .map(id => disagreement(id, "2026-03-02T10:00:00Z"))
+        .join(""),
+    }
+
+    expect listed_history() is [_, row] and row.starts_with("N1004 ")
+  })
+}
+
+test "readings don't disagree if they're within the cap, only overlap or are in different runs"
+    with scenarios {
+  with_tool(() => {
+    write_intervals("w.csv", [
+      "N1001,2026-03-02T10:00:00Z,2026-03-02T10:30:00Z,4",
+      "N1002,2026-03-02T10:00:00Z,2026-03-02T10:30:00Z,6",
+      "N1002,2026-03-02T10:00:00Z,2026-03-02T10:30:00Z,6.00",
+      "N1002,2026-03-02T11:00:00Z,2026-03-02T11:30:00Z,3",
+      "N1002,2026-03-02T11:00:00Z,2026-03-02T11:30:00Z,5",
+      "N1003,2026-03-02T10:00:00Z,2026-03-02T11:00:00Z,4",
+      "N1003,2026-03-02T10:00:00Z,2026-03-02T10:30:00Z,7",
+    ])
+
+    past = [breach_line("N1001", "03-02").replace("6.000000", "40.000000")]
+    expect try_week(past, [listed_ann, listed_bo, listed_cy]) == CommandResult {
+      stdout: """
+        would send warning to ann@home.example for N1001: 1 event
+          warning: 2026-03-02T10:00:00Z to 2026-03-02T10:30:00Z, peak 40 kW
+        would send warning to bo@home.example for N1002: 1 event
+          warning: 2026-03-02T10:00:00Z to 2026-03-02T10:30:00Z, peak 6 kW
+        would send warning to cy@home.example for N1003: 1 event
+          warning: 2026-03-02T10:00:00Z to 2026-03-02T10:30:00Z, peak 7 kW
+        7 intervals read, 3 emails to send for 3 events
+
+        """,
+    }
+  })
+}
+
 // Held-back rows are like data that hasn't arrived yet. README.md gives this case as a limit.
 test "an owed notice goes even if the held-back rows join its event to one that had a notice"
     with scenarios {
