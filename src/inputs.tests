@@ -149,6 +149,55 @@ test "a bad export holds back its connection's breaches, before and after it" {
   expect "{findings.held_back["A"]}".starts_with("\"intervals\": line 3: export_kw {problem}")
 }
 
+// The starts are crowded, so that most rows overlap, in clusters that may be far apart.
+data Row {
+  is_a: Bool,
+  cluster: Int where 0 <= it < 4,
+  start: Int where 0 <= it < 3,
+  length: Int where 1 <= it <= 2,
+  export: Int where 4 <= it <= 7,
+}
+
+type Rows = List<Row> where it.size <= 30
+
+table Step  | length: Duration {
+  tiny      | 1us
+  odd       | 7s
+  half_hour | 30m
+  longest   | 750m
+}
+
+fn Row.times(self, step: Step) -> (Moment, Moment) {
+  start = Moment.epoch() + step.length * ([-65, -1, 31, 63][@cluster] + @start)
+  (start, start + step.length * @length)
+}
+
+test "a connection is held back exactly if two rows for one interval disagree about a breach" (
+  rows: Rows,
+  step: Step,
+) {
+  lines = rows.map(row => {
+    (start, end) = row.times(step)
+    "{if row.is_a { "A" } else { "B" }},{start},{end},{row.export}\n"
+  })
+
+  findings = findings_in(intervals_header + lines.join(""), "A,5,,\nB,6,,")
+  for (id, cap) in [("A", 5), ("B", 6)] {
+    own = rows.filter(row => row.is_a == (id == "A"))
+    over = own.filter(row => row.export > cap)
+    disputed = over.filter(row => {
+      own.any(other => other.times(step) == row.times(step) and other.export != row.export)
+    })
+
+    expect findings.held_back.has(id) == not disputed.is_empty()
+    expect (findings.breaches.get(id)?.size else 0)
+      == if disputed.is_empty() { over.size } else { 0 }
+    if findings.held_back.get(id) is some(problem) {
+      expect disputed.any(row => "{problem}".ends_with(" {time.Timestamp.of(row.times(step).0)}"))
+    }
+  }
+}
+
 test "a bad export doesn't excuse anything else, in its row or a later one" {
   (cells, problem) = each(
     (",{half_hour}", "connection can't be blank"),

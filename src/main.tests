@@ -1699,6 +1699,15 @@ fn midnight(day: Int) -> Moment {
   (time.parse("2027-03-01T00:00:00Z") else panic("it's a timestamp")) + 24h * day
 }
 
+fn run_days(readings: [DayReading], week: Int) -> CommandResult {
+  rows = readings.map(
+    reading => "A,{midnight(reading.day)},{midnight(reading.day + 1)},{reading.export}\n"
+  )
+  quiet = ["A", "B"].map(id => "{id},{midnight(week * 7)},{midnight(week * 7) + 1h},0\n")
+  write_file("week.csv", "connection,start,end,export_kw\n" + (rows + quiet).join(""))
+  run_command("{weekly_run} week.csv")
+}
+
 test "nine weekly runs send what a simple model does" (
   readings: List<DayReading>,
   repeats_old_data: Bool,
@@ -1707,12 +1716,17 @@ test "nine weekly runs send what a simple model does" (
     since = checkpoint()
     for week in 0..9 {
       move_clock(24h * 7)
-      rows = readings
-        .filter(reading => reading.day / 7 == week or (repeats_old_data and reading.day / 7 < week))
-        .map(reading => "A,{midnight(reading.day)},{midnight(reading.day + 1)},{reading.export}\n")
-      quiet = ["A", "B"].map(id => "{id},{midnight(week * 7)},{midnight(week * 7 + 1)},0\n")
-      write_file("week.csv", "connection,start,end,export_kw\n" + (rows + quiet).join(""))
-      expect run_command("{weekly_run} week.csv").exit_code == 0
+      given = readings.filter(
+        reading => reading.day / 7 == week or (repeats_old_data and reading.day / 7 < week)
+      )
+
+      // If A is held back, the officer keeps each day's highest reading, and reruns the week.
+      mended = given.filter(reading => {
+        given.all(other => other.day != reading.day or other.export <= max(reading.export, 5))
+      })
+
+      if mended != given { expect run_days(given, week).exit_code == 1 }
+      expect run_days(mended, week).exit_code == 0
     }
 
     mails = since.outgoing_calls("MAIL")
@@ -1889,9 +1903,20 @@ fn expect_passed_over(stderr: Str, expected: Model) {
   expect stderr.count("passed over") == lines.size and lines.all(line => stderr.contains(line))
 }
 
+// They also name each site that's held back once, by one of its disputed readings.
+fn expect_held_back(stderr: Str, expected: Model) {
+  for site in Site.all {
+    disputed = expected.disputed.filter(reading => reading.site == site)
+    expect stderr.count("connection {site.name} is held back") == min(disputed.size, 1)
+    expect disputed.is_empty()
+      or disputed.any(reading => stderr.contains(disagreement(site.name, slot_text(reading.start))))
+  }
+}
+
 fn expect_dry_run(expected: Model, sendable: [Email], would_be_clear: Bool) {
   result = run_command("{weekly_run} --dry-run week.csv")
   expect_passed_over(result.stderr, expected)
+  expect_held_back(result.stderr, expected)
   expect result.exit_code == if would_be_clear { 0 } else { 1 }
   expect_output(result.stdout, "would send", sendable, "to send")
 }
@@ -1904,7 +1929,8 @@ fn expect_run(edit expected: Model, relay: RelayMood, now: Int) {
     sendable,
     unaddressed.is_empty()
       and expected.emails.all(email => email.is_confirmed)
-      and expected.missing.is_empty(),
+      and expected.missing.is_empty()
+      and expected.disputed.is_empty(),
   )
 
   (response, taken): (scenarios.PeerResponse, List<Email>) = match relay {
@@ -1936,13 +1962,14 @@ fn expect_run(edit expected: Model, relay: RelayMood, now: Int) {
   expect result.stderr.count("bad address") == unaddressed.size
   expect_named(result.stderr, "unconfirmed: the", unconfirmed)
   expect_passed_over(result.stderr, expected)
+  expect_held_back(result.stderr, expected)
   for site in Site.all {
     expect result.stderr.count(has_no_rows(site.name))
       == if expected.missing.has(site) { 1 } else { 0 }
   }
 
-  expect result.exit_code
-    == if owed_count + unconfirmed.size + expected.missing.size == 0 { 0 } else { 1 }
+  loose_ends = owed_count + unconfirmed.size + expected.missing.size + expected.disputed.size
+  expect result.exit_code == if loose_ends == 0 { 0 } else { 1 }
 }
 
 fn expect_listing(expected: Model, now: Int) {
@@ -2032,11 +2059,26 @@ data HourRow {
 
 type HourRows = List<HourRow> where it.size <= 8
 
+fn HourRow.has_hour_of(self, other: HourRow) -> Bool {
+  @meter == other.meter and @hour == other.hour
+}
+
+// No export is under the cap, so one of any two that differ is over it.
+fn HourRow.is_disputed(self, rows: [HourRow]) -> Bool {
+  @typo is none
+    and rows.any(
+      other => other.typo is none and other.has_hour_of(self) and other.export != @export
+    )
+}
+
+// Mending gives all of a meter's rows for an hour the export of the first.
 fn run_hours(rows: [HourRow], is_mended: Bool = true) -> CommandResult {
   for file in 0..2 {
     lines = rows.filter(row => row.file == file).map(row => {
       start = midnight(-1) + 1h * row.hour
-      export = if not is_mended and row.typo is some(typo) {
+      export = if is_mended {
+        "{rows.first_where(other => other.has_hour_of(row))?.export else panic("it's one of them")}"
+      } else if row.typo is some(typo) {
         copy typo.cell
       } else {
         "{row.export}"
@@ -2066,7 +2108,7 @@ fn sent_events(stdout: Str) -> List<(Text, Text)> {
   found
 }
 
-fn expect_first_typos_named(stderr: Str, rows: [HourRow]) {
+fn expect_problems_named(stderr: Str, rows: [HourRow]) {
   var named = List<Meter>()
   for file in 0..2 {
     for index, row in rows.filter(each => each.file == file) {
@@ -2077,10 +2119,18 @@ fn expect_first_typos_named(stderr: Str, rows: [HourRow]) {
     }
   }
 
-  expect stderr.count("held back") == named.size
+  disputed =
+    Meter.all.filter(meter => rows.any(row => row.meter == meter and row.is_disputed(rows)))
+  for meter in disputed {
+    expect stderr.lines().filter(line => line.starts_with("connection {meter.name} ")) is [line]
+      and line.contains("disagree")
+    named.push_unique(meter)
+  }
+
+  expect stderr.count("held back") == named.size and stderr.count("disagree") == disputed.size
 }
 
-test "bad exports change nothing for other connections, and a mended rerun catches up" (
+test "bad or disputed exports change nothing for others, and a mended rerun catches up" (
   earlier: HourRows,
   are_earlier_notices_owed: Bool,
   rows: HourRows,
@@ -2099,8 +2149,8 @@ test "bad exports change nothing for other connections, and a mended rerun catch
     never_bad = run_hours(rows)
     all_events = listed_events()
     write_file("history", before)
-    others =
-      rows.filter(row => not rows.any(bad => bad.meter == row.meter and bad.typo is not none))
+    bad = rows.filter(row => row.typo is not none or row.is_disputed(rows))
+    others = rows.filter(row => bad.all(other => other.meter != row.meter))
     sent_to_others = run_hours(others).stdout.cut_text("{others.size} interval").0
     others_history = listed_history()
     write_file("history", before)
@@ -2110,7 +2160,7 @@ test "bad exports change nothing for other connections, and a mended rerun catch
     expect result.exit_code == if others.size < rows.size { 1 } else { never_bad.exit_code }
     expect result.stdout.starts_with("{sent_to_others}{rows.size} interval")
     expect listed_history() == others_history
-    expect_first_typos_named(result.stderr, rows)
+    expect_problems_named(result.stderr, rows)
 
     // The history refuses two notices that touch, so none is repeated if it has every email.
     rerun = run_hours(rows)

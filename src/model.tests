@@ -28,6 +28,7 @@ pub data Model {
   breaches: List<(Reading, Int)> = [],                    // each with the cap that it was judged by
   emails: List<Email> = [],                               // those that were or may have been sent
   missing: List<Site> = [],                               // those with no reading in the latest run
+  disputed: List<Reading> = [],                           // those that held a site back in it
   withdrawn: List<(Span, Int)> = [],                      // each with its cap
   unchanged: List<Span> = [],                             // those that the latest run found again
   taken_back: List<Span> = [],                            // as their withdrawn notices gave them
@@ -45,10 +46,18 @@ fn Span.has(self, reading: Reading) -> Bool {
 pub fn Model.judge(edit self, readings: [Reading], now: Int) {
   @missing = Site.all.filter(site => readings.all(reading => reading.site != site))
 
+  @disputed = readings.filter(reading => {
+    reading.export > @caps[Int(reading.site)]
+      and readings.any(
+        other => other != reading and Reading { ..other, export: reading.export } == reading
+      )
+  })
+
+  usable = readings.filter(reading => @disputed.all(bad => bad.site != reading.site))
   var alone = Model { caps: @caps }
-  alone.record(readings)
+  alone.record(usable)
   @unchanged = alone.events(now).filter(span => @withdrawn.has((span, @caps[Int(span.site)])))
-  @record(readings.filter(reading => not @unchanged.any(span => span.has(reading))))
+  @record(usable.filter(reading => not @unchanged.any(span => span.has(reading))))
 
   silenced = @events(now).filter(span => @was_emailed_before_withdrawal(span))
   @not_emailed_again = alone.events(now).filter(span => {
