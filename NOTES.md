@@ -64,7 +64,9 @@
   alone, even if two have the same time and address.
 - An event that later data extends, or joins to another, gets no further notice.
 - A missing interval is a gap. Intervals may be unsorted, repeated or overlapping. If two readings
-  for the same time disagree, the higher one counts.
+  only overlap, or come in different runs, the higher one counts.
+- Rows' times and exports are compared by value, so offsets and trailing zeros make no difference.
+  If a connection has both a bad export and two that disagree, one line says both.
 - An export with an exponent, or one that's too large to hold (over 9 trillion kW), counts as not a
   number. Zeros after the sixth decimal place do no harm.
 - A held-back connection's intervals count as read, and it isn't reported as having none. If it

@@ -97,9 +97,10 @@ it, such as a bad row or a full disk. It's safe to run it again, with that week'
   is closed, withdraw its events.
 - **A connection isn't in the connections file.** Add it, and rerun that week.
 - **A connection is held back,** because one of its exports is blank, negative, not a number or has
-  over six decimal places. None of its intervals in that run are recorded or notified, though the
-  notices that it was already owed still go. Mend the row, and rerun that week. Only its first bad
-  row is named, so look for more.
+  over six decimal places. Or two of the run's rows have the same start and end but different
+  exports, and either is over the cap. None of its intervals in that run are recorded or notified,
+  though the notices that it was already owed still go. Mend or remove the wrong row, and rerun that
+  week. Only its first bad row and one disagreement are named, so look for more.
 - **A listed connection has no intervals** in any of the run's files. Get its data and rerun that
   week, or take it off the list if it's closed.
 - **An email is unconfirmed,** because the run was cut off while sending it or the relay never

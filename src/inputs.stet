@@ -2,7 +2,10 @@
 import csv
 import error
 import io
+import system
+import time
 import ./events { Event, Kilowatts }
+import ./interval_set { IntervalSet }
 
 pub type ConnectionId = Text where not it.is_empty(), "can't be blank"
 
@@ -22,13 +25,15 @@ IntervalRow<T: csv.Csv> is csv.Csv { export as "export_kw" }
 type Export = measured(Kilowatts) | bad(LogLine)
 data Interval { connection: ConnectionId, start: Moment, end: Moment, export: Export }
 
-// What the meter data showed. Only the breaches are kept, so the files can be larger than memory.
+// What the meter data showed. Only the breaches are kept whole, so the files can be larger than
+// memory.
 pub data Findings {
   interval_count: Int = 0,
-  breaches: Map<Text, List<Event>> = Map(),  // by connection, and not yet merged
+  breaches: Map<Text, List<Event>> = Map(),    // by connection, and not yet merged
+  within_cap: Map<Text, IntervalSet> = Map(),  // the times of each connection's other readings
   unknown_connections: Set<Text> = Set(),
   missing_connections: Set<Text> = Set(),  // listed, but with no row
-  held_back: Map<Text, LogLine> = Map(),   // each connection's first bad export
+  held_back: Map<Text, LogLine> = Map(),   // each connection's first bad export, or disagreement
 }
 
 // Returns true if every connection and every row could be checked.
@@ -60,8 +65,9 @@ pub fn read_connections(path: Path) -> Connections {
   connections
 }
 
-// Skipping a row could split one event in two, each with its own notice. So a bad export holds back
-// all of its connection's breaches, and this fails at a row that has anything else wrong.
+// Skipping a row could split one event in two, each with its own notice. So a bad or disputed
+// export holds back all of its connection's breaches, and this fails at a row that has anything
+// else wrong.
 pub fn find_breaches(paths: [Path], connections: Connections, now: Moment) -> Findings {
   // A connection that's held back has no breaches, and nothing else is left out.
   claim if succeeds {
@@ -73,8 +79,32 @@ pub fn find_breaches(paths: [Path], connections: Connections, now: Moment) -> Fi
   }
 
   var findings = judge_rows(paths, connections, now)
+  for id, found in findings.breaches {
+    start = disputed_start(found, findings.within_cap.get(id) else IntervalSet()) else continue
+    problem =
+      system.unquoted_line("two exports disagree for the interval from {time.Timestamp.of(start)}")
+    findings.held_back[id] = if findings.held_back.get(id) is some(bad) {
+      "{bad}, and {problem}"
+    } else {
+      problem
+    }
+  }
+
   findings.breaches.retain((id, _) => not findings.held_back.has(id))
   findings
+}
+
+// Returns the start of one of a connection's breaches, if another row gave it a different export.
+fn disputed_start(breaches: [Event], within_cap: IntervalSet) -> Moment? {
+  var exports = Map<(Moment, Moment), Kilowatts>()
+  for breach in breaches {
+    first_export = exports.get_or_insert((breach.start, breach.end), breach.peak)
+    if first_export != breach.peak or within_cap.has(breach.start, breach.end) {
+      return breach.start
+    }
+  }
+
+  none
 }
 
 fn judge_rows(paths: [Path], connections: Connections, now: Moment) -> Findings {
@@ -184,6 +214,8 @@ fn Findings.add(edit self, interval: Interval, connections: Connections, now: Mo
   :measured(export) = interval.export else return
   if events.breach(interval.start, interval.end, export, connection.cap) is some(breach) {
     @breaches.get_or_insert(interval.connection, []).push(breach)
+  } else {
+    @within_cap.get_or_insert(interval.connection, IntervalSet()).add(interval.start, interval.end)
   }
 }
 

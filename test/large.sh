@@ -46,3 +46,12 @@ test "$code" = 1
 test "$(tr -d , < out)" = "$(((count - 1) * 336)) intervals read 0 emails to send for 0 events"
 test "$(grep -c 'is held back' errors)" = "$((count - 1))"
 test "$(grep -v 'is held back' errors | cut -d , -f 1)" = 'connection N0 has no intervals in these files'
+
+# A correction is noticed after all of the week's rows, which can come through a pipe.
+awk -F , -v OFS=, 'NR == 1 { print } NR > 1 && $2 ~ /-07T02:00/ { $4 = 40; print }' week.csv > late.csv
+code=0
+cat week.csv | "$PROGRAM" run --history history.jsonl --connections connections.csv \
+  --from compliance@grid.test --dry-run /dev/stdin late.csv > out 2> errors || code=$?
+test "$code" = 1
+test "$(tr -d , < out)" = "$((count * 337)) intervals read 0 emails to send for 0 events"
+test "$(grep -c 'is held back: .* disagree .* 2026-01-06T16:00:00Z' errors)" = "$count"
