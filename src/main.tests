@@ -737,8 +737,12 @@ test "a relay that has no TLS is reported as lacking something" with scenarios {
     .contains("doesn't offer something that's needed")
 }
 
-// Runs a week with one event for each of these owners, against a relay that goes silent.
 fn run_with_silence(owners: [Text], silence: Silence) -> CommandResult {
+  rerun_with_silence(owners, silence, 1)[0]
+}
+
+// Runs a week `count` times, against a relay that goes silent. Each of these owners has one event.
+fn rerun_with_silence(owners: [Text], silence: Silence, count: Int) -> List<CommandResult> {
   var listed = "connection,cap_kw,owner,email\n", week = "connection,start,end,export_kw\n"
   for index, owner in owners {
     listed.add("N{index},5,,{owner}@home.test\n")
@@ -747,7 +751,7 @@ fn run_with_silence(owners: [Text], silence: Silence) -> CommandResult {
 
   files: [(Str, [u8])] = [("connections.csv", listed), ("week.csv", week)]
   settings: [Str] = ["SMTP={strict_relay.address}", "SMTP_LOGIN=officer:s3cret@127.0.0.1"]
-  var result = CommandResult {}
+  var results = List<CommandResult>()
   scenarios.run(
     main,
     autostart: false,
@@ -756,13 +760,19 @@ fn run_with_silence(owners: [Text], silence: Silence) -> CommandResult {
     beside: () => strict_relay.serve(offers_tls: true, silence: silence),
     () => {
       expect run_command("init --history history") == CommandResult {}
-      running = start_command("{weekly_run} week.csv")
-      exit_code = running.wait_for_exit(20m) else panic("the run is still waiting")
-      result = CommandResult { exit_code, stdout: running.stdout(), stderr: running.stderr() }
+      for _ in 0..count {
+        running = start_command("{weekly_run} week.csv")
+        exit_code = running.wait_for_exit(20m) else panic("the run is still waiting")
+        results.push(CommandResult {
+          exit_code,
+          stdout: running.stdout(),
+          stderr: running.stderr(),
+        })
+      }
     },
   )
 
-  result
+  results
 }
 
 test "a relay that greets and then stops answering isn't waited on for every owner" with scenarios {
@@ -785,6 +795,18 @@ test "silence about one address holds up no other owner" with scenarios {
   owners: List<Text> = each(["ann", "ann", "bo", "cy"], ["ann", "bo", "ann", "cy"])
   expect run_with_silence(owners, silence).stdout
     .ends_with("\n4 intervals read, 2 emails sent for 2 events, 2 events still owed\n")
+}
+
+test "a rerun gets past two addresses that get no reply, and both are named" with scenarios {
+  silence = Silence { command: "RCPT TO:<bad", hangs_up: each(false, true) }
+  runs = rerun_with_silence(["bad_a", "bad_c", "di"], silence, 2)
+  expect runs[1].stdout.starts_with("sent warning to di@home.test")
+  for result in runs {
+    expect result.exit_code == 1
+    for id in ["N0", "N1"] {
+      expect result.stderr.count("warning for {id} 2027-02-25T11:00:00Z (1 event)") == 1
+    }
+  }
 }
 
 test "a missing input stops the run before anything is recorded" with scenarios {
