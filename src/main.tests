@@ -809,6 +809,25 @@ test "a rerun gets past two addresses that get no reply, and both are named" wit
   }
 }
 
+type BadAddresses = List<Bool> where 1 <= it.size <= 8
+
+test "reruns reach every owner whom the relay answers about, however many it doesn't" (
+  is_bad: BadAddresses,
+  hangs_up: Bool,
+) with scenarios {
+  owners = List.filled_by(is_bad.size, n => if is_bad[n] { "bad{n}" } else { "good{n}" })
+  silence = Silence { command: "RCPT TO:<bad", hangs_up }
+  runs = rerun_with_silence(owners, silence, is_bad.count(bad => bad) / 2 + 1)
+  for n, owner in owners {
+    expect runs.count(run => run.stdout.contains(" to {owner}@")) == if is_bad[n] { 0 } else { 1 }
+  }
+
+  // Each email that the relay was offered is either sent or named.
+  sent_count = is_bad.count(bad => not bad)
+  named_count = runs.sum(run => run.stderr.count("warning for N"))
+  expect strict_relay.heard(["RCPT"]).size == sent_count + named_count
+}
+
 test "a missing input stops the run before anything is recorded" with scenarios {
   with_tool(() => {
     before = saved_history()

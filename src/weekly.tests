@@ -20,10 +20,13 @@ WorkingMailer is Mailer {
 with Journal = WorkingJournal {}, Mailer = WorkingMailer {}, Stdout = FakeStdout.new()
 
 // A week in which connections A, B and C each had one event. An owner's name is its connection's.
-fn week() -> Week {
-  event = Event { start: Moment.epoch(), end: Moment.epoch() + 1h, peak: 6, cap: 5 }
+fn week() -> Week { week_of(["A", "B", "C"], 0) }
+
+fn week_of(ids: [Text], number: Int) -> Week {
+  start = Moment.epoch() + 168h * number
+  event = Event { start, end: start + 1h, peak: 6, cap: 5 }
   var connections = Connections(), findings = Findings {}
-  for id in ["A", "B", "C"] {
+  for id in ids {
     connections[id] = Connection { id, cap: 5, owner: id, email: "{id}@home.test" }
     findings.breaches[id] = [event]
   }
@@ -96,4 +99,50 @@ test "a notice with nowhere to go waits for the connections file to be mended" {
   expect not run(edit past, broken)
   expect run(edit past, week())
   expect attempts() == ["A", "C", "B"]
+}
+
+// What the relay does with every email to one owner.
+type Treatment = accepts | refuses | stops_the_run | never_confirms
+type Treatments = List<Treatment> where 1 <= it.size <= 6
+type WeeksDown = Int where 0 <= it <= 3
+
+// An owner's name is their index here.
+type PickyMailer { treatments: Treatments, is_down: Bool }
+
+PickyMailer is Mailer {
+  fn send(self, mail: smtp.Mail) -> Mailer.send {
+    if @is_down { return :ok(:unavailable("down")) }
+    :ok(match @treatments[mail.to[0].name.to_int() else panic("it's an index")] {
+      :accepts => :accepted
+      :refuses => :refused("550")
+      :stops_the_run => :unavailable("530")
+      :never_confirms => :unknown("no reply")
+    })
+  }
+}
+
+// Everyone has a new event every week, and the officer never reruns one.
+test "whatever trouble other addresses give, an owner waits at most a run for each of them" (
+  treatments: Treatments,
+  weeks_down: WeeksDown,
+  is_settled_as_sent: Bool?,
+) {
+  ids = List.filled_by(treatments.size, index => "{index}")
+  max_wait = treatments.count(treatment => treatment is :stops_the_run | :never_confirms)
+  var past = History.new(), waits = List.filled(ids.size, 0)
+  for number in 0..weeks_down + 3 * ids.size {
+    is_down = number < weeks_down
+    _ = with Mailer = PickyMailer { treatments, is_down } { run(edit past, week_of(ids, number)) }
+    if is_settled_as_sent is some(was_sent) {
+      for (id, email) in past.unconfirmed() {
+        past.settle(id, email.notices[0].event.start, was_sent, email.at)
+      }
+    }
+
+    for index, id in ids {
+      if is_down or treatments[index] is not :accepts { continue }
+      waits[index] = if past.records[id].owed_events().is_empty() { 0 } else { waits[index] + 1 }
+      expect waits[index] <= max_wait
+    }
+  }
 }
