@@ -27,6 +27,7 @@
 10. A withdrawn event, or its notice, is never a reason for a later disconnection notice, even if
     a later run finds the event again unchanged.
 11. A withdrawal removes no other event, and is saved whole or not at all, wherever it's cut off.
+12. Trouble with some addresses never keeps another owner's email back for good.
 
 ## Other rules
 
@@ -39,8 +40,8 @@
 - An email opens with its number of events, their exact total length and their highest peak. It says
   what its level means, and then lists every event, oldest first, with its start, end, peak and cap.
   A disconnection notice marks each one as its grounds, or as only warned about.
-- Standard error has one line for an email that can't be addressed, is refused or is unconfirmed,
-  with its connection, its first event's start and its number of events.
+- Standard error has one line for an email that can't be addressed, is refused, gets no reply or is
+  unconfirmed, with its connection, its first event's start and its number of events.
 - An unconfirmed email's notices don't count toward a disconnection notice. If it's settled as sent,
   they count from the time of the attempt. The connection's other events don't wait for it.
 - `settle` takes an event's start as the email had it, even if later data has moved that start.
@@ -79,6 +80,9 @@
 - A run stops sending when the relay is down, leaves an email unconfirmed, or gives no reply about
   two different addresses in a row. The rest stay owed. Each wait for a reply can take five minutes,
   or ten once the email has been handed over.
+- If the relay didn't say that it took a connection's latest email, that connection is tried after
+  all the others, and such connections are tried in the order of those attempts. Settling doesn't
+  change that. A dry run lists emails in the history's order, which may not be the order of sending.
 - A login is never sent without TLS, or to a host other than the one that it names. `SMTP_LOGIN`
   with `--no-tls` stops the run.
 - Only `init` starts a history, and it never replaces a file. Commands on one history take turns.

@@ -95,6 +95,9 @@ it, such as a bad row or a full disk. It's safe to run it again, with that week'
 - **Events are still owed,** because their email's address is bad or the relay didn't take it. Every
   run tries them again, along with any new ones, even without that week's meter data. If the account
   is closed, withdraw its events.
+- **The run stopped sending,** because the relay was down or gave no reply. Each email that it tried
+  is named. The next run tries the others first, so if the trouble is with some addresses, rerun
+  until the rest have gone. That takes at most one more run for each such address.
 - **A connection isn't in the connections file.** Add it, and rerun that week.
 - **A connection is held back,** because one of its exports is blank, negative, not a number or has
   over six decimal places. Or two of the run's rows have the same start and end but different

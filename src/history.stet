@@ -31,7 +31,8 @@ pub data DraftItem { connection: Text, position: Size, event: Event, level: Leve
 pub data Attempt { connection: Text, count: Size, to: Text, at: Moment }
 pub data SingleAttempt { connection: Text, event: Event, level: Level, to: Text, at: Moment }
 
-// `start` is that of any one of the email's events.
+// `start` is that of any one of the email's events. A `sent` has a note only if a person settled
+// it.
 pub data Outcome { connection: Text, start: Moment, at: Moment, note: Text? = none }
 
 // `event` is the whole event, as its breaches merged at the time.
@@ -54,7 +55,13 @@ pub port Journal {
   append(entry: Entry) keeps within forever -> saved | failed(io.Error)
 }
 
-pub type History { pub readonly records: Map<Text, Record> = Map() }
+// `setbacks` has the number of each connection's latest attempt, unless the relay said that it took
+// that email.
+pub type History {
+  pub readonly records: Map<Text, Record> = Map(),
+  attempt_count: Size = 0,
+  setbacks: Map<Text, Size> = Map(),
+}
   // No two of a connection's notices are about the same moment, or about breaches that touch.
   claim every _, record in @records { has_no_repeats(record.emails) and is_in_order(record.draft) }
   // Only a withdrawal forgets a breach, or an email that was sent. `apply` and `save` claim this of
@@ -209,6 +216,10 @@ pub fn History.unconfirmed(self) -> List<(Text, Email)> {
 
   found
 }
+
+// Emails are tried in this order, lowest first. One that the relay didn't take puts its connection
+// behind all the others, so no address can stop every run before the rest are reached.
+pub fn History.turn_of(self, connection: Str) -> Size { @setbacks.get(connection) else 0 }
 
 pub fn History.groundless(self, connection: Str) -> List<Threat> {
   if @records.get(connection) is some(record) { record.groundless() } else { [] }
@@ -488,6 +499,8 @@ pub fn History.apply(edit self, entry: Entry) {
         at,
         delivery: :unconfirmed,
       })
+
+      @move_to_back(connection)
     }
     :sending(attempt) => {
       SingleAttempt { connection, event, level, to, at } = attempt
@@ -499,11 +512,14 @@ pub fn History.apply(edit self, entry: Entry) {
         at,
         delivery: :unconfirmed,
       })
+
+      @move_to_back(connection)
     }
     :sent(outcome) => {
       edit record = @records.get(outcome.connection) else fail Conflict.nothing_unconfirmed
       edit email = record.emails[unconfirmed_index(record, outcome.start)]
       (email.delivery, email.at) = (:sent, outcome.at)
+      if outcome.note is none { _ = @setbacks.swap_remove(outcome.connection) }
     }
     :not_sent(outcome) => {
       edit record = @records.get(outcome.connection) else fail Conflict.nothing_unconfirmed
@@ -516,6 +532,11 @@ pub fn History.apply(edit self, entry: Entry) {
       record.remove(event)
     }
   }
+}
+
+fn History.move_to_back(edit self, connection: Str) {
+  @attempt_count += 1
+  @setbacks[connection] = @attempt_count
 }
 
 fn unconfirmed_index(record: Record, start: Moment) -> Int {

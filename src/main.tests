@@ -439,16 +439,19 @@ test "a dry run sends and saves nothing" with scenarios {
 
 test "what the relay doesn't take is sent by the next run" with scenarios {
   with_tool(() => {
-    set_peer("relay", each(:down, :status(451), :status(550)))
+    response: scenarios.PeerResponse = each(:down, :status(451), :status(550))
+    set_peer("relay", response)
     result = run_command("{weekly_run} week1.csv")
     expect result.exit_code == 1
     expect result.stdout == "5 intervals read, 0 emails sent for 0 events, 2 events still owed\n"
     expect listed_history().count(row => row.ends_with("owed")) == 2
 
+    // A relay that was down was only offered A's email, which then goes last.
     set_peer("relay", :ok)
     since = checkpoint()
     expect run_command("{weekly_run} week1.csv").exit_code == 0
-    expect subjects(since) == [warning_a, warning_b]
+    expect subjects(since)
+      == if response is :down { [warning_b, warning_a] } else { [warning_a, warning_b] }
   })
 }
 
@@ -1974,12 +1977,14 @@ fn expect_run(edit expected: Model, relay: RelayMood, now: Int) {
       and expected.disputed.is_empty(),
   )
 
+  in_turn = expected.in_turn(sendable)
+  tried = in_turn.first_items(if relay is :is_down | :hangs_up { 1 } else { in_turn.size })
+  for email in tried { expected.attempt(email.site, relay is :accepts) }
   (response, taken): (scenarios.PeerResponse, List<Email>) = match relay {
-    :accepts => (:ok, sendable)
+    :accepts => (:ok, in_turn)
     :refuses => (:status(550), [])
     :is_down => (:down, [])
-    :hangs_up =>
-      (:drop, sendable.first_items(1).map(email => Email { ..email, is_confirmed: false }))
+    :hangs_up => (:drop, tried.map(email => Email { ..email, is_confirmed: false }))
   }
 
   set_peer("relay", response, optional: true)

@@ -29,6 +29,7 @@ pub data Model {
   emails: List<Email> = [],                               // those that were or may have been sent
   missing: List<Site> = [],                               // those with no reading in the latest run
   disputed: List<Reading> = [],                           // those that held a site back in it
+  set_back: List<Site> = [],                              // in the order of their failed attempts
   withdrawn: List<(Span, Int)> = [],                      // each with its cap
   unchanged: List<Span> = [],                             // those that the latest run found again
   taken_back: List<Span> = [],                            // as their withdrawn notices gave them
@@ -183,4 +184,15 @@ pub fn Model.groundless(self, now: Int) -> List<(Span, Text)> {
       .filter(notice => notice.kind != "warning" and not @has_grounds(notice.span, email.to, now))
       .map(notice => (notice.span, email.to))
   })
+}
+
+// Returns the emails in the order in which a run tries them.
+pub fn Model.in_turn(self, owed: [Email]) -> List<Email> {
+  owed.filter(email => not @set_back.has(email.site))
+    + @set_back.flat_map(site => owed.filter(email => email.site == site))
+}
+
+pub fn Model.attempt(edit self, site: Site, was_accepted: Bool) {
+  @set_back.retain(other => other != site)
+  if not was_accepted { @set_back.push(site) }
 }

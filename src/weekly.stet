@@ -70,7 +70,8 @@ pub fn run(edit past: History, week: Week) -> Bool {
 
   past.save_breaches(week.findings.breaches)
   report_passed_over(past, week)
-  (email_count, event_count) = send_all(edit past, owed_letters(past, week))
+  in_turn = owed_letters(past, week).sorted_by(letter => past.turn_of(letter.connection))
+  (email_count, event_count) = send_all(edit past, in_turn)
   owed_count = past.owed_count()
   sent = "{email_count.with_noun("email")} sent for {report.events_text(event_count)}"
   print_summary(week, "{sent}, {report.events_text(owed_count)} still owed")
@@ -233,14 +234,23 @@ fn send_all(edit past: History, owed: [Letter]) -> (Int, Int) {
       :refused(why) => {
         Log.line("the relay refused the {report.email_name(letter.connection, letter.dues)}: {why}")
       }
-      :unavailable(why) | :unknown(why) => {
-        Log.line("stopped sending, because of trouble with the mail relay: {why}")
+      :unavailable(why) => {
+        name = report.email_name(letter.connection, letter.dues)
+        Log.line("{stopped_line(why)}. The {name} is still owed")
+        break
+      }
+      :unknown(why) => {
+        Log.line(stopped_line(why))  // The email is named later, as unconfirmed.
         break
       }
     }
   }
 
   (email_count, event_count)
+}
+
+fn stopped_line(why: Str) -> LogLine {
+  "stopped sending, because of trouble with the mail relay: {why}"
 }
 
 // Names each of the week's events that gets no notice because of a withdrawal.

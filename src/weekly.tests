@@ -69,12 +69,12 @@ test "a refused notice holds up no other, and is sent by a later run without its
   expect attempts() == ["A", "B", "C", "A"]
 }
 
-test "a relay that's down stops the sending until the next run" {
+test "a relay that's down stops the sending until the next run, which tries the others first" {
   var past = History.new()
   Mailer.send.answer_next(:ok(:unavailable("down")))
   expect not run(edit past, week())
   expect run(edit past, week())
-  expect attempts() == ["A", "A", "B", "C"]
+  expect attempts() == ["A", "B", "C", "A"]
 }
 
 test "an unconfirmed notice isn't sent again, and every run reports it" {
