@@ -64,8 +64,8 @@ pub type History {
 }
   // No two of a connection's notices are about the same moment, or about breaches that touch.
   claim every _, record in @records { has_no_repeats(record.emails) and is_in_order(record.draft) }
-  // Only a withdrawal forgets a breach, or an email that was sent. `apply` and `save` claim this of
-  // every other entry.
+  // Only a withdrawal forgets a breach, or an email that was sent, and nothing else changes what
+  // was withdrawn. `apply` and `save` claim this of every other entry.
   claim every method except [apply, save, withdraw] { @remembers(old self) }
 
 spec fn History.remembers(self, was: History) -> Bool {
@@ -74,6 +74,7 @@ spec fn History.remembers(self, was: History) -> Bool {
 
 spec fn remembers(now: Record, was: Record) -> Bool {
   was.breaches.is_prefix_of(now.breaches)
+    and now.has_withdrawals_of(was)
     and every email in was.emails { email.delivery is :unconfirmed or now.emails.has(email) }
 }
 
@@ -89,10 +90,11 @@ pub spec fn History.is_untold(self, connection: Str, event: Event) -> Bool {
   @record_of(connection).is_apart_from_notices(event)
 }
 
-// Returns true if each email in `was` is still here, unchanged.
+// Returns true if each email in `was` is still here, unchanged, and so is each withdrawal.
 pub spec fn History.keeps_notices_of(self, was: History) -> Bool {
   every connection: Text {
     was.record_of(connection).emails.is_prefix_of(@record_of(connection).emails)
+      and @record_of(connection).has_withdrawals_of(was.record_of(connection))
   }
 }
 
@@ -228,19 +230,22 @@ pub fn History.groundless(self, connection: Str) -> List<Threat> {
 // Returns the entries that would record these breaches, leaving out what's already recorded, and
 // any event that has the very figures of a withdrawn one.
 pub fn History.news_in(self, breaches: Map<Text, List<Event>>) -> List<Entry> {
-  // Each event is either news, or inside one that's recorded with as high a peak.
+  // Each event is either news, or was withdrawn, or is inside one that's recorded with as high a
+  // peak.
   claim every connection, found in breaches {
     every event in events.merge(found) {
       result.has(:breach(Breach { connection, event }))
+        or @record_of(connection).withdrawn.has(event)
         or any past in events.merge(@record_of(connection).breaches) { past.includes(event) }
     }
   }
 
-  // Nothing else is news, so a rerun adds nothing.
+  // Nothing else is news, so a rerun adds nothing, and no withdrawn event comes back.
   claim every entry in result {
     entry is :breach(breach)
       and breaches.get(breach.connection) is some(found)
       and events.merge(found).has(breach.event)
+      and not @record_of(breach.connection).withdrawn.has(breach.event)
       and every past in events.merge(@record_of(breach.connection).breaches) {
         not past.includes(breach.event)
       }
@@ -260,14 +265,21 @@ pub fn History.news_in(self, breaches: Map<Text, List<Event>>) -> List<Entry> {
   entries
 }
 
-// Returns true if each connection is in breach at just the moments that it is in `was` or `found`.
+// Returns true if each connection is in breach at just the moments that it is in `was`, or in
+// an event of `found` that wasn't withdrawn.
 pub spec fn History.has_gained(self, was: History, found: Map<Text, List<Event>>) -> Bool {
   every connection: Text {
     every moment: Moment {
       is_during(@record_of(connection).breaches, moment)
         == (is_during(was.record_of(connection).breaches, moment)
-          or is_during(found.get(connection) else [], moment))
+          or is_found(was.record_of(connection), found.get(connection) else [], moment))
     }
+  }
+}
+
+spec fn is_found(record: Record, found: [Event], moment: Moment) -> Bool {
+  any event in events.merge(found) {
+    event.start <= moment < event.end and not record.withdrawn.has(event)
   }
 }
 
@@ -280,6 +292,7 @@ pub fn History.save_breaches(edit self, breaches: Map<Text, List<Event>>) {
     every connection, found in breaches {
       every event in events.merge(found) {
         @record_of(connection).breaches.has(event)
+          or (old self).record_of(connection).withdrawn.has(event)
           or any past in events.merge((old self).record_of(connection).breaches) {
             past.includes(event)
           }
@@ -301,17 +314,10 @@ pub fn History.save_breaches(edit self, breaches: Map<Text, List<Event>>) {
   spec was = self
   news = @news_in(breaches)
 
-  // Merging loses no moment of a breach.
-  prove every _, found in breaches {
-    every moment: Moment {
-      if is_during(found, moment) { is_during(events.merge(found), moment) }
-    }
-  }
-
-  // So each of those moments is either in the news, or already recorded.
+  // Each moment that was found is either in the news, or already recorded.
   prove every connection, found in breaches {
     every moment: Moment {
-      if is_during(found, moment) {
+      if is_found(was.record_of(connection), found, moment) {
         reports(news, connection, moment) or is_during(was.record_of(connection).breaches, moment)
       }
     }
@@ -448,13 +454,10 @@ pub fn History.withdraw(edit self, connection: Str, start: Moment, now: Moment) 
     }
   }
 
-  // Nor is another event owed again. Only a history that was edited by hand can have one notice for
-  // both.
+  // No time that was emailed about is ever owed again, and no other time stops being owed.
   claim if succeeds {
     every other: Event {
-      if was.has_no_notice_for_both(result, other) {
-        @is_untold(connection, other) == was.is_apart_from_notices(other)
-      }
+      @record_of(connection).was_never_emailed(other) == was.was_never_emailed(other)
     }
   }
 

@@ -72,32 +72,78 @@ pub fn find_breaches(paths: [Path], connections: Connections, now: Moment) -> Fi
   // A connection that's held back has no breaches, and nothing else is left out.
   claim if succeeds {
     last judge_rows(_, connections, now) returned all
-      and identical(result, Findings { ..all, breaches: result.breaches })
+      and identical(result, Findings {
+        ..all,
+        breaches: result.breaches,
+        held_back: result.held_back,
+      })
       and every id: Text {
-        result.breaches.get(id) == if all.held_back.has(id) { none } else { all.breaches.get(id) }
+        result.breaches.get(id)
+          == if result.held_back.has(id) { none } else { all.breaches.get(id) }
       }
   }
 
-  var findings = judge_rows(paths, connections, now)
-  for id, found in findings.breaches {
-    start = disputed_start(found, findings.within_cap.get(id) else IntervalSet()) else continue
-    problem =
-      system.unquoted_line("two exports disagree for the interval from {time.Timestamp.of(start)}")
-    findings.held_back[id] = if findings.held_back.get(id) is some(bad) {
-      "{bad}, and {problem}"
-    } else {
-      problem
+  // It's held back exactly if it had a bad export, or two rows that disagree about a breach.
+  claim if succeeds {
+    every id: Text {
+      result.held_back.has(id) == (has_bad_export(id) or has_dispute(id, connections))
     }
   }
 
+  var findings = judge_rows(paths, connections, now)
+  findings.held_back = findings.with_disputes()
   findings.breaches.retain((id, _) => not findings.held_back.has(id))
   findings
 }
 
+// Returns `held_back`, with the connections whose rows disagree added.
+fn Findings.with_disputes(self) -> Map<Text, LogLine> {
+  claim every id: Text {
+    result.has(id)
+      == (@held_back.has(id) or any breach in @breaches_of(id) { @disputes(id, breach) })
+  }
+
+  var problems = @held_back
+  for id in @breaches.keys() {
+    start = @disputed_start(id) else continue
+    problem =
+      system.unquoted_line("two exports disagree for the interval from {time.Timestamp.of(start)}")
+    problems[id] = if @held_back.get(id) is some(bad) { "{bad}, and {problem}" } else { problem }
+  }
+
+  problems
+}
+
+spec fn Findings.disputes(self, id: Str, breach: Event) -> Bool {
+  @was_within_cap(id, breach.start, breach.end)
+    or any other in @breaches_of(id) { disagree(breach, other) }
+}
+
+spec fn Findings.was_within_cap(self, id: Str, start: Moment, end: Moment) -> Bool {
+  start < end and @within_cap.get(id) is some(times) and times.has(start, end)
+}
+
 // Returns the start of one of a connection's breaches, if another row gave it a different export.
-fn disputed_start(breaches: [Event], within_cap: IntervalSet) -> Moment? {
+fn Findings.disputed_start(self, id: Str) -> Moment? {
+  claim match result {
+    some(start) => any breach in @breaches_of(id) {
+      breach.start == start and @disputes(id, breach)
+    }
+    none => every breach in @breaches_of(id) { not @disputes(id, breach) }
+  }
+
+  breaches = try @breaches.get(id)
+  within_cap = @within_cap.get(id) else IntervalSet()
   var exports = Map<(Moment, Moment), Kilowatts>()
-  for breach in breaches {
+  for at, breach in breaches {
+    invariant every done in breaches[..at] {
+      exports.get((done.start, done.end)) == done.peak and not within_cap.has(done.start, done.end)
+    }
+
+    invariant every times, export in exports {
+      any done in breaches[..at] { (done.start, done.end) == times and done.peak == export }
+    }
+
     first_export = exports.get_or_insert((breach.start, breach.end), breach.peak)
     if first_export != breach.peak or within_cap.has(breach.start, breach.end) {
       return breach.start
@@ -134,6 +180,25 @@ fn judge_rows(paths: [Path], connections: Connections, now: Moment) -> Findings 
   // It's held back exactly if one of its rows had a bad export.
   claim if succeeds {
     every id: Text { result.held_back.has(id) == has_bad_export(id) }
+  }
+
+  // Each row's breach is kept, or else its time if it was within the cap, and nothing else is.
+  claim if succeeds {
+    every id: Text {
+      every breach: Event {
+        result.breaches_of(id).has(breach) == has_breach_row(id, breach, connections)
+      }
+    }
+  }
+
+  claim if succeeds {
+    every id: Text {
+      every start: Moment {
+        every end: Moment {
+          result.was_within_cap(id, start, end) == has_row_within_cap(id, start, end, connections)
+        }
+      }
+    }
   }
 
   // No interval that was refused is passed over.
@@ -173,6 +238,35 @@ spec fn has_bad_export(connection: Str) -> Bool {
   }
 }
 
+spec fn has_breach_row(id: Str, breach: Event, connections: Connections) -> Bool {
+  any Findings.add(_, row, _, _) returned _ {
+    row.connection == id and row.as_breaches(connections).has(breach)
+  }
+}
+
+spec fn has_row_within_cap(id: Str, start: Moment, end: Moment, connections: Connections) -> Bool {
+  any Findings.add(_, row, _, _) returned _ {
+    row.connection == id
+      and row.start == start
+      and row.end == end
+      and row.is_within_cap(connections)
+  }
+}
+
+// Returns true if a row was a breach, and another for the same time had a different export.
+spec fn has_dispute(id: Str, connections: Connections) -> Bool {
+  any breach: Event {
+    has_breach_row(id, breach, connections)
+      and (has_row_within_cap(id, breach.start, breach.end, connections) or any other: Event {
+        has_breach_row(id, other, connections) and disagree(breach, other)
+      })
+  }
+}
+
+spec fn disagree(one: Event, other: Event) -> Bool {
+  one.start == other.start and one.end == other.end and one.peak != other.peak
+}
+
 fn Findings.add(edit self, interval: Interval, connections: Connections, now: Moment) {
   claim succeeds == (0s < interval.end - interval.start <= 25h and interval.end <= now)
 
@@ -184,6 +278,20 @@ fn Findings.add(edit self, interval: Interval, connections: Connections, now: Mo
 
   claim every other: Text {
     other == interval.connection or @breaches.get(other) == (old @breaches).get(other)
+  }
+
+  // The time of any other reading is noted.
+  claim if succeeds {
+    every id: Text {
+      every start: Moment {
+        every end: Moment {
+          @was_within_cap(id, start, end)
+            == ((old self).was_within_cap(id, start, end)
+              or ((id, start, end) == (interval.connection, interval.start, interval.end)
+                and interval.is_within_cap(connections)))
+        }
+      }
+    }
   }
 
   // One that has no cap to be judged by is reported.
@@ -224,6 +332,12 @@ spec fn Interval.as_breaches(self, connections: Connections) -> [Event] {
   :measured(export) = @export else return []
   if @end <= @start or export <= connection.cap { return [] }
   [Event { start: @start, end: @end, peak: export, cap: connection.cap }]
+}
+
+spec fn Interval.is_within_cap(self, connections: Connections) -> Bool {
+  connections.get(@connection) is some(connection)
+    and @export is :measured(export)
+    and export <= connection.cap
 }
 
 data BadRow { problem: LogLine }

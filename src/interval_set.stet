@@ -20,6 +20,13 @@ pub fn IntervalSet.has(self, start: Moment, end: Moment) -> Bool {
 
 pub fn IntervalSet.add(edit self, start: Moment, end: Moment) {
   require start < end
+  claim every from: Moment {
+    every to: Moment {
+      if from < to {
+        @has(from, to) == ((old self).has(from, to) or (from == start and to == end))
+      }
+    }
+  }
 
   (block, position) = locate(start, end)
   @blocks.get_or_insert(block, 0) |= u64(1) << position

@@ -41,7 +41,7 @@ pub fn email_level(given: [Notice]) -> Level {
 // Returns the events that are owed a notice, oldest first.
 pub fn Record.owed_events(self) -> List<Event> {
   // An event is owed a notice exactly if nobody has been told about any part of it.
-  claim result == events.merge(@breaches).filter(event => @is_apart_from_notices(event))
+  claim result == events.merge(@breaches).filter(event => @was_never_emailed(event))
 
   events.merge(@breaches).filter(event => {
     not @has_notice_for(event) and not @has_withdrawn_notice_for(event)
@@ -74,6 +74,9 @@ pub data Threat { event: Event, to: Text }
 
 // Returns the disconnection notices that wouldn't be given now, in the order that they were tried.
 pub fn Record.groundless(self) -> List<Threat> {
+  // Nobody is left threatened, unnoticed, by a notice whose three conditions don't hold.
+  claim every threat: Threat { result.has(threat) == @lacks_grounds(threat, @emails) }
+
   // Late data may have moved an event's start, and an earlier part of it isn't another breach.
   known = events.merge(@breaches)
   var found = List<Threat>()
@@ -86,6 +89,16 @@ pub fn Record.groundless(self) -> List<Threat> {
   }
 
   found
+}
+
+spec fn Record.lacks_grounds(self, threat: Threat, given: [Email]) -> Bool {
+  was_given = any email in given {
+    email.to == threat.to
+      and email.notices.has(Notice { event: threat.event, level: :disconnection })
+  }
+
+  merged = Record { ..self, breaches: events.merge(@breaches) }
+  was_given and not merged.calls_for_disconnection(threat.event, threat.to)
 }
 
 // Returns true if the events are oldest first, with gaps between them.
@@ -113,10 +126,14 @@ pub spec fn Record.is_apart_from_notices(self, event: Event) -> Bool {
   every email in @emails { email.is_apart_from(event) }
 }
 
-pub spec fn Record.has_no_notice_for_both(self, one: Event, other: Event) -> Bool {
-  every email in @emails {
-    every notice in email.notices { is_apart(notice.event, one) or is_apart(notice.event, other) }
-  }
+// Returns true if no notice overlaps or touches the event, not even a withdrawn one.
+pub spec fn Record.was_never_emailed(self, event: Event) -> Bool {
+  @is_apart_from_notices(event)
+    and every notice in @withdrawn_notices { is_apart(notice.event, event) }
+}
+
+pub spec fn Record.has_withdrawals_of(self, was: Record) -> Bool {
+  @withdrawn == was.withdrawn and @withdrawn_notices == was.withdrawn_notices
 }
 
 // Returns true if no unconfirmed email is about any part of the event.
@@ -124,11 +141,21 @@ pub spec fn Record.is_settled(self, event: Event) -> Bool {
   every email in @emails { email.delivery is :sent or email.is_apart_from(event) }
 }
 
-// Returns true if this has all of `was` that's apart from the event, and nothing else.
+// Returns true if this has all of `was` that's apart from the event, and the rest as withdrawn.
 pub spec fn Record.is_rest_of(self, was: Record, event: Event) -> Bool {
   @breaches == was.breaches.filter(part => is_apart(part, event))
     and are_rest_of(@emails, was.emails, event)
     and @draft.is_empty()
+    and @withdrawn == was.withdrawn + [event]
+    and every notice: Notice {
+      @withdrawn_notices.has(notice)
+        == (was.withdrawn_notices.has(notice) or is_about(notice, was.emails, event))
+    }
+}
+
+// Returns true if the notice is in one of the emails, and overlaps or touches the event.
+spec fn is_about(notice: Notice, given: [Email], event: Event) -> Bool {
+  not is_apart(notice.event, event) and any email in given { email.notices.has(notice) }
 }
 
 spec fn are_rest_of(now: [Email], was: [Email], event: Event) -> Bool {
@@ -228,27 +255,26 @@ pub proof fn rest_ignores_event(now: Record, was: Record, event: Event) {
 
 pub proof fn rest_keeps_notices(now: Record, was: Record, event: Event) {
   require now.is_rest_of(was, event)
-  claim every other: Event {
-    if was.has_no_notice_for_both(event, other) {
-      now.is_apart_from_notices(other) == was.is_apart_from_notices(other)
-    }
-  }
+  claim every other: Event { now.was_never_emailed(other) == was.was_never_emailed(other) }
 }
 
-// Takes off the breaches that were merged into the event, and its notices. Any draft goes too,
-// since its levels may rest on them.
+// Takes off the breaches that were merged into the event, and its notices, and notes that they were
+// withdrawn. Any draft goes too, since its levels may rest on them.
 pub fn Record.remove(edit self, event: Event) {
   claim @is_rest_of(old self, event)
   claim if has_no_repeats(old @emails) { has_no_repeats(@emails) }
 
   @withdrawn.push(event)
-  for email in @emails {
-    @withdrawn_notices.append(email.notices.filter(notice => notice.event.touches(event)))
-  }
-
+  @withdrawn_notices.append(notices_about(@emails, event))
   @breaches.retain(part => not part.touches(event))
   @emails = emails_without(@emails, event)
   @draft.clear()
+}
+
+fn notices_about(given: [Email], event: Event) -> List<Notice> {
+  claim every notice: Notice { result.has(notice) == is_about(notice, given, event) }
+
+  given.flat_map(email => email.notices.filter(notice => notice.event.touches(event)))
 }
 
 fn emails_without(given: [Email], event: Event) -> List<Email> {

@@ -47,9 +47,9 @@ pub fn run(edit past: History, week: Week) -> Bool {
   }
 
   // Together, these say that an event is notified once however often this runs. A run sends nothing
-  // about an event that had a notice, or twice to any connection, and it keeps every notice, old or
-  // new.
-  claim before sending.send(_, letter) { letter.is_news_to(old past) }
+  // about an event that had a notice, even a withdrawn one, or twice to any connection, and it
+  // keeps every notice, old or new.
+  claim before sending.send(_, letter) { is_first_email(letter, old past) }
   claim before sending.send(_, letter) {
     every sending.send(_, earlier) returned _ { earlier.connection != letter.connection }
   }
@@ -87,6 +87,12 @@ spec fn is_owed(letter: Letter, past: History, week: Week) -> Bool {
     and every due in letter.dues {
       (due.level is :disconnection) == record.calls_for_disconnection(due.event, letter.to)
     }
+}
+
+spec fn is_first_email(letter: Letter, past: History) -> Bool {
+  every due in letter.dues {
+    past.record_of(letter.connection).was_never_emailed(due.event)
+  }
 }
 
 // Returns true if the letter's own address had been sent a warning by `start`.
@@ -165,7 +171,7 @@ pub fn preview(take past: History, week: Week) -> Bool {
 
 fn owed_letters(past: History, week: Week) -> List<Letter> {
   claim every letter in result { is_owed(letter, past, week) }
-  claim every letter in result { letter.is_news_to(past) }
+  claim every letter in result { is_first_email(letter, past) }
   claim has_one_per_connection(result)
 
   // Only an email that has no address is left out.
@@ -178,7 +184,7 @@ fn owed_letters(past: History, week: Week) -> List<Letter> {
     invariant has_one_per_connection(owed)
     invariant every letter in owed { not _rest.has(letter.connection) }
     invariant every letter in owed { is_owed(letter, past, week) }
-    invariant every letter in owed { letter.is_news_to(past) }
+    invariant every letter in owed { is_first_email(letter, past) }
     invariant every done, listed in past.records {
       _rest.has(done) or has_letter(owed, done, listed.due(week.address_of(done)), week)
     }
