@@ -75,7 +75,7 @@ pub data Threat { event: Event, to: Text }
 // Returns the disconnection notices that wouldn't be given now, in the order that they were tried.
 pub fn Record.groundless(self) -> List<Threat> {
   // Nobody is left threatened, unnoticed, by a notice whose three conditions don't hold.
-  claim every threat: Threat { result.has(threat) == @lacks_grounds(threat, @emails) }
+  claim every threat: Threat { result.has(threat) == @lacks_grounds(threat) }
 
   // Late data may have moved an event's start, and an earlier part of it isn't another breach.
   known = events.merge(@breaches)
@@ -91,8 +91,8 @@ pub fn Record.groundless(self) -> List<Threat> {
   found
 }
 
-spec fn Record.lacks_grounds(self, threat: Threat, given: [Email]) -> Bool {
-  was_given = any email in given {
+spec fn Record.lacks_grounds(self, threat: Threat) -> Bool {
+  was_given = any email in @emails {
     email.to == threat.to
       and email.notices.has(Notice { event: threat.event, level: :disconnection })
   }

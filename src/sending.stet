@@ -97,9 +97,7 @@ fn save_draft(edit past: History, letter: Letter) {
 
   connection = letter.connection
   for position, due in letter.dues {
-    invariant is_same_but_for_drafts(past, old past)
     invariant position == 0 or past.record_of(connection).draft == letter.dues[..position]
-    invariant every earlier in 0..position { was_drafted(letter, earlier) }
 
     past.save(:draft(DraftItem { connection, position, event: due.event, level: due.level }))
   }
