@@ -82,13 +82,32 @@ pub fn Record.groundless(self) -> List<Threat> {
   var found = List<Threat>()
   for email in @emails {
     for notice in email.notices {
-      if notice.level is :disconnection and @level_for(notice.event, email.to, known) is :warning {
+      if notice.level is :warning { continue }
+      previous = last_before(known, notice.event.start)
+      if @level_for(notice.event, email.to, previous) is :warning {
         found.push(Threat { event: notice.event, to: email.to })
       }
     }
   }
 
   found
+}
+
+// Returns the last of these merged events to end before `moment`, if one does. If that isn't
+// recent, none is.
+fn last_before(known: [Event], moment: Moment) -> [Event] {
+  proved require every later in 0..known.size {
+    every earlier in 0..later { known[earlier].end < known[later].start }
+  }
+
+  claim every event in result { known.has(event) }
+  claim every event in known {
+    if event.end < moment {
+      any latest in result { event.end <= latest.end < moment }
+    }
+  }
+
+  known[..known.partition_point(event => event.end < moment)].last_items(1)
 }
 
 spec fn Record.lacks_grounds(self, threat: Threat) -> Bool {
