@@ -75,18 +75,44 @@ pub data Threat { event: Event, to: Text }
 // Returns the disconnection notices that wouldn't be given now, in the order that they were tried.
 pub fn Record.groundless(self) -> List<Threat> {
   // Nobody is left threatened, unnoticed, by a notice whose three conditions don't hold.
-  claim every threat: Threat { result.has(threat) == @lacks_grounds(threat) }
+  claim every threat: Threat {
+    result.has(threat)
+      == (was_given(threat, @emails) and not @has_grounds(threat, events.merge(@breaches)))
+  }
 
   // Late data may have moved an event's start, and an earlier part of it isn't another breach.
   known = events.merge(@breaches)
   var found = List<Threat>()
-  for email in @emails {
-    for notice in email.notices {
-      if notice.level is :warning { continue }
-      previous = last_before(known, notice.event.start)
-      if @level_for(notice.event, email.to, previous) is :warning {
-        found.push(Threat { event: notice.event, to: email.to })
-      }
+  for at, email in @emails {
+    invariant every threat: Threat {
+      found.has(threat) == (was_given(threat, @emails[..at]) and not @has_grounds(threat, known))
+    }
+
+    found.append(@groundless_in(email, known))
+  }
+
+  found
+}
+
+// `known` is the record's events.
+fn Record.groundless_in(self, email: Email, known: [Event]) -> List<Threat> {
+  proved require have_gaps(known)
+  claim every threat: Threat {
+    result.has(threat) == (email.gave(threat) and not @has_grounds(threat, known))
+  }
+
+  var found = List<Threat>()
+  for at, notice in email.notices {
+    invariant every threat: Threat {
+      found.has(threat)
+        == (threat.to == email.to
+          and email.notices[..at].has(threat.notice())
+          and not @has_grounds(threat, known))
+    }
+
+    if notice.level is :warning { continue }
+    if @level_for(notice.event, email.to, last_before(known, notice.event.start)) is :warning {
+      found.push(Threat { event: notice.event, to: email.to })
     }
   }
 
@@ -96,10 +122,7 @@ pub fn Record.groundless(self) -> List<Threat> {
 // Returns the last of these merged events to end before `moment`, if one does. If that isn't
 // recent, none is.
 fn last_before(known: [Event], moment: Moment) -> [Event] {
-  proved require every later in 0..known.size {
-    every earlier in 0..later { known[earlier].end < known[later].start }
-  }
-
+  proved require have_gaps(known)
   claim every event in result { known.has(event) }
   claim every event in known {
     if event.end < moment {
@@ -110,14 +133,24 @@ fn last_before(known: [Event], moment: Moment) -> [Event] {
   known[..known.partition_point(event => event.end < moment)].last_items(1)
 }
 
-spec fn Record.lacks_grounds(self, threat: Threat) -> Bool {
-  was_given = any email in @emails {
-    email.to == threat.to
-      and email.notices.has(Notice { event: threat.event, level: :disconnection })
+spec fn have_gaps(known: [Event]) -> Bool {
+  every later in 0..known.size {
+    every earlier in 0..later { known[earlier].end < known[later].start }
   }
+}
 
-  merged = Record { ..self, breaches: events.merge(@breaches) }
-  was_given and not merged.calls_for_disconnection(threat.event, threat.to)
+spec fn Threat.notice(self) -> Notice { Notice { event: @event, level: :disconnection } }
+
+spec fn Email.gave(self, threat: Threat) -> Bool {
+  @to == threat.to and @notices.has(threat.notice())
+}
+
+spec fn was_given(threat: Threat, given: [Email]) -> Bool {
+  any email in given { email.gave(threat) }
+}
+
+spec fn Record.has_grounds(self, threat: Threat, known: [Event]) -> Bool {
+  Record { ..self, breaches: known }.calls_for_disconnection(threat.event, threat.to)
 }
 
 // Returns true if the events are oldest first, with gaps between them.
