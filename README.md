@@ -128,6 +128,8 @@ it, such as a bad row or a full disk. It's safe to run it again, with that week'
 - **Wrong readings that give other figures pass for corrected ones.** Only an event with the very
   same start, end, peak and cap stays withdrawn. If a run has just some of its wrong rows, or a new
   cap, or a breach that touches them, the event is recorded and counts.
+- **A bounced notice must be forwarded by hand.** Once the relay takes an email, the tool never
+  sends it again, even if you correct the address, or withdraw the event and rerun its week.
 - **An event that came back under an earlier version stays,** with its notices, and counts. Withdraw
   it again.
 - **Some bad data still passes, with exit 0.** One row is enough for a connection not to be missing.
@@ -136,8 +138,12 @@ it, such as a bad row or a full disk. It's safe to run it again, with that week'
 - **A held-back or missing connection is reported only by that run.** Next week's won't remind you.
 - **A held-back connection's owed events still go.** Its held-back rows may later join one of them
   to an earlier event. Then what's really one event has been in two emails, and the second may have
-  given it as grounds for disconnection. Any late data can do the same. If `--dry-run` shows an
-  email to a held-back connection, mend its rows first.
+  given it as grounds for disconnection. Any late data can do the same, and only `history` shows
+  that the notice is now without grounds. If `--dry-run` shows an email to a held-back connection,
+  mend its rows first.
+- **Readings are only compared within a run,** and only if they have the same start and end. That
+  takes about a bit of memory for each row that follows a regular clock, and some 80 bytes for any
+  other.
 - **An email is never split.** It takes some 130 bytes for each event. If that's more than the relay
   allows, its events stay owed until the relay's limit is raised.
 - **A notice doesn't wait for its event to end.** One that runs on into next week's file is notified
@@ -161,8 +167,10 @@ it, such as a bad row or a full disk. It's safe to run it again, with that week'
 - An interval is judged a breach exactly if its export is over its own connection's cap. If that
   connection isn't listed, it's noted as unknown.
 - A listed connection is noted as missing exactly if it has no row.
-- A connection is held back exactly if it has a bad export. Then none of its breaches is kept, and
-  no other connection loses any.
+- Every breach that's found in a row is still there after the last file.
+- A connection is held back exactly if it has a bad export, or two rows with the same start and end
+  whose exports differ, of which one is over the cap. Then none of its breaches is kept, and no
+  other connection loses any.
 - Merging leaves out no breach, never splits breaches that touch, and never bridges a gap. An
   event's peak is the highest of its breaches.
 
@@ -170,11 +178,13 @@ it, such as a bad row or a full disk. It's safe to run it again, with that week'
 attempt to send or a withdrawal.
 
 - After a run that ends without an error, a connection is recorded as in breach at just the moments
-  that it was before, or that the run found. No event's peak is lost, and an event that's already
-  recorded isn't saved again.
-- Only a withdrawal removes a breach or a sent notice. No entry changes another connection's record.
-- No two of a connection's notices are about times that overlap or touch. That's checked as each
-  entry is added, and one that would break it is refused.
+  that it was before, or that the run found in an event whose figures weren't withdrawn. No such
+  event's peak is lost. An event that's already recorded, or that has a withdrawn one's figures,
+  isn't saved.
+- Only a withdrawal removes a breach or a sent notice, and nothing removes a withdrawal. No entry
+  changes another connection's breaches or notices.
+- No two of a connection's notices are about times that overlap or touch, unless one was withdrawn.
+  That's checked as each entry is added, and one that would break it is refused.
 - The events of an email are all sent, all unconfirmed or all owed, after each entry and wherever
   saving one fails.
 - Only an unconfirmed email can be settled, by the start of any one of its events. That settles all
@@ -182,24 +192,28 @@ attempt to send or a withdrawal.
 - An event can be withdrawn exactly if it starts at the given time and none of its emails is
   unconfirmed. That's saved as one entry, with its figures and the time. A refusal saves nothing.
 - A withdrawal takes off all of its event, and every notice about a time that overlaps or touches
-  it. Every other breach and notice stays as it was. So another event is owed again only if one
-  notice covered them both.
+  it. Every other breach and notice stays as it was, and every time that was emailed about is still
+  known to have been.
 - After a withdrawal, the three conditions at the top of this page give just what they would if that
   event and its notices were ignored.
+- A disconnection notice is found to be without grounds exactly if those conditions don't all hold
+  now, for the start and the address that its email had.
 
 **Notices,** given the history that a run opened, and the week's breaches and connections:
 
-- An event is owed a notice exactly if no notice so far is about a time that overlaps or touches it.
+- An event is owed a notice exactly if no notice so far, even a withdrawn one, is about a time that
+  overlaps or touches it.
 - An event gets a disconnection notice exactly if the three conditions at the top of this page hold.
   So it never gets one unless the history shows a warning to that address by the time that it began.
 - A run saves the week's breaches first. It then sends each connection at most one email, to its
   owner and nobody else, written from exactly the notices that it's owed. It tries all that have a
   valid address, unless the relay's trouble or an error stops it.
 - An email is a disconnection notice exactly if one of its events gets one.
-- A run sends nothing about an event that already has a notice, and tries no email twice.
+- A run sends nothing about an event that has had a notice, even a withdrawn one, and tries no
+  email twice.
 - A run keeps every earlier notice, and records each new one unless the mail library said that
   nothing was sent. So a rerun on that history notifies no event again, unless the officer has
-  settled its email as unsent, or has withdrawn it and the rerun finds it afresh.
+  settled its email as unsent.
 - An email goes to the relay only after its attempt and each of its notices were written and synced.
   A run then records it as sent only if the mail library said that the relay accepted it.
 - A run finds that all is clear exactly if nothing is owed or unconfirmed, and no connection was
@@ -223,29 +237,29 @@ attempt to send or a withdrawal.
   - No notice is sent twice or lost silently.
   - An email's events share its fate.
   - A withdrawal is saved whole or not at all.
-- That the tool never leaves one notice covering two events. Deleting lines by hand can, and then
-  withdrawing one of them leaves the other owed again.
 - Telling a line that a crash tore from a damaged one, and recovering from a failed sync. A wrong
   byte that leaves a valid entry, as in a date, isn't noticed.
 - That the time recorded for a notice, from which its thirty days run, is when it was sent.
 - Which of the relay's failures stop the sending, and which only hold up one notice.
+- That reruns reach every other owner, whatever trouble the relay has with some addresses.
 - Reading the CSV files. That includes refusing line breaks, and telling a bad export from a row
   with something else wrong.
-- That every row of every file gets judged, and that the breaches and unknown connections found in
-  one row or file are still there after the last.
+- That every row of every file gets judged, and that the unknown connections found in one row or
+  file are still there after the last.
 - That mending a bad export and rerunning the week gives the events that a good one would have.
 - That the command line's files and options reach the proved code, and the exit code reports it.
 - An email's words: that its subject and body name the right level, and that it lists every event
   with the right times and figures, marks the right ones as grounds and has the right totals.
-- What's printed, and what a dry run lists.
+- What's printed, and what a dry run lists. That includes which events are named as passed over,
+  and which notices `history` marks and `withdraw` names as without grounds.
 - That the mail library reads the relay's replies correctly.
 - Signing in, against a simulated relay that checks the password and that STARTTLS came first.
 - The whole tool against two simple models, for nine generated weeks. One has two connections,
-  late, missing and repeated data, changed caps and owners, withdrawals, and emails that are
-  refused, unconfirmed or settled.
+  late, missing, repeated and disagreeing data, changed caps and owners, withdrawals, and emails
+  that are refused, unconfirmed or settled.
 - Size: a week of half hours for 10,000 connections, and one email of 5,000 events. By hand,
-  checking 100,000 connections (2 GB) took 13 s and 42 MB, before any sending. Sending an email of
+  checking 100,000 connections (2 GB) took 7 s and 79 MB, before any sending. Sending an email of
   100,000 events, rerunning, settling it and listing it twice took 92 s in all. Withdrawing
-  one of 100,000 events took under a second, even after 1,000 other withdrawals.
+  one of 100,000 events took under a second, or 2.5 s if nearly all had disconnection notices.
 
 The tests' TLS is simulated, so a real handshake with a relay was only tried by hand.
