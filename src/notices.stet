@@ -84,6 +84,7 @@ pub fn Record.groundless(self) -> List<Threat> {
   known = events.merge(@breaches)
   var found = List<Threat>()
   for at, email in @emails {
+    // So far, it has found just those of the emails before this one.
     invariant every threat: Threat {
       found.has(threat) == (was_given(threat, @emails[..at]) and not @has_grounds(threat, known))
     }
