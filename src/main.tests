@@ -745,7 +745,12 @@ fn run_with_silence(owners: [Text], silence: Silence) -> CommandResult {
 }
 
 // Runs a week `count` times, against a relay that goes silent. Each of these owners has one event.
-fn rerun_with_silence(owners: [Text], silence: Silence, count: Int) -> List<CommandResult> {
+fn rerun_with_silence(
+  owners: [Text],
+  silence: Silence,
+  count: Int,
+  max_wait: Duration = 20m,
+) -> List<CommandResult> {
   var listed = "connection,cap_kw,owner,email\n", week = "connection,start,end,export_kw\n"
   for index, owner in owners {
     listed.add("N{index},5,,{owner}@home.test\n")
@@ -765,7 +770,7 @@ fn rerun_with_silence(owners: [Text], silence: Silence, count: Int) -> List<Comm
       expect run_command("init --history history") == CommandResult {}
       for _ in 0..count {
         running = start_command("{weekly_run} week.csv")
-        exit_code = running.wait_for_exit(20m) else panic("the run is still waiting")
+        exit_code = running.wait_for_exit(max_wait) else panic("the run is still waiting")
         results.push(CommandResult {
           exit_code,
           stdout: running.stdout(),
@@ -820,7 +825,8 @@ test "reruns reach every owner whom the relay answers about, however many it doe
 ) with scenarios {
   owners = List.filled_by(is_bad.size, n => if is_bad[n] { "bad{n}" } else { "good{n}" })
   silence = Silence { command: "RCPT TO:<bad", hangs_up }
-  runs = rerun_with_silence(owners, silence, is_bad.count(bad => bad) / 2 + 1)
+  bad_count = is_bad.count(bad => bad)
+  runs = rerun_with_silence(owners, silence, bad_count / 2 + 1, max_wait: 5m * bad_count + 1m)
   for n, owner in owners {
     expect runs.count(run => run.stdout.contains(" to {owner}@")) == if is_bad[n] { 0 } else { 1 }
   }
