@@ -6,6 +6,9 @@ import server/scenarios {
   wait, checkpoint, mail_relay_address, move_clock, read_file, run_command, power_loss,
   set_disk_fault, set_peer, write_file,
 }
+import ./end_to_end/history_lines {
+  SavedEvent, emailed, emailed_in_old_form, half_hour, recorded, withdrawn,
+}
 import ./model { Email, Model, Reading, Site, Span, slots_per_week }
 import ./strict_relay { Silence }
 
@@ -40,6 +43,8 @@ fn refused(message: Str) -> CommandResult {
 }
 
 fn saved_history() -> Text { read_file("history") else panic("init made it") }
+
+fn add_to_history(lines: [Text]) { write_file("history", saved_history() + lines.join("")) }
 
 fn listed_history() -> List<Text> {
   run_command("history --history history").stdout.lines().map(line => line.words().list().join(" "))
@@ -110,42 +115,13 @@ const listed_bo = "N1002,5,Bo,bo@home.example"
 const listed_cy = "N1003,5,Cy,cy@home.example"
 const listed_di = "N1004,5,Di,di@home.example"
 
-// The next three write history lines by hand, as earlier versions saved them. Each event is half an
-// hour from 10:00 on a day in 2026, and its notice is tried at 09:00 on the day `on`.
-fn event_members(connection: Str, day: Str) -> Text {
-  `"connection":"ID","event":{"start":"2026-DAYT10:00:00.000Z","end":"2026-DAYT10:30:00.000Z",`
-      .replace("ID", connection)
-      .replace("DAY", day)
-    + `"peak_kw":6.000000,"cap_kw":5.000000}`
-}
-
-fn breach_line(connection: Str, day: Str) -> Text {
-  `{"type":"breach",` + event_members(connection, day) + "\}\n"
-}
-
-fn notice_lines(
-  connection: Str,
-  day: Str,
-  level: Str,
-  to: Str,
-  on: Str,
-  is_confirmed: Bool = true,
-) -> Text {
-  at = "\"at\":\"2026-{on}T09:00:00.000Z\"\}\n"
-  sending = `{"type":"sending",`
-    + event_members(connection, day)
-    + ",\"level\":\"{level}\",\"to\":\"{to}@home.example\",{at}"
-  sent = `{"type":"sent",`
-    + "\"connection\":\"{connection}\",\"start\":\"2026-{day}T10:00:00.000Z\",{at}"
-  breach_line(connection, day) + sending + if is_confirmed { sent } else { "" }
-}
-
 fn warned_on_3_march(connection: Str, to: Str) -> Text {
-  notice_lines(connection, "03-02", "warning", to, "03-03")
+  emailed_in_old_form(half_hour(connection, "03-02"), to, "03-03T09:00")
 }
 
-fn threatened_on_31_march(connection: Str, to: Str, is_confirmed: Bool = true) -> Text {
-  notice_lines(connection, "03-30", "disconnection", to, "03-31", is_confirmed)
+fn escalated_on_31_march(connection: Str, to: Str, is_confirmed: Bool = true) -> Text {
+  event = half_hour(connection, "03-30", level: "disconnection")
+  emailed_in_old_form(event, to, "03-31T09:00", is_confirmed)
 }
 
 fn write_intervals(name: Str, rows: [Str]) {
@@ -154,7 +130,7 @@ fn write_intervals(name: Str, rows: [Str]) {
 
 // Returns what a dry run does, once a real run has been seen to do the same.
 fn try_week(past: [Text], listed: [Str], files: Str = "w.csv") -> CommandResult {
-  write_file("history", saved_history() + past.join(""))
+  add_to_history(past)
   write_file("connections.csv", "connection,cap_kw,owner,email\n" + listed.join("\n"))
   before = saved_history()
   since = checkpoint()
@@ -178,7 +154,7 @@ fn try_week(past: [Text], listed: [Str], files: Str = "w.csv") -> CommandResult 
 
 test "a steady offender doesn't drop back to a warning" with scenarios {
   with_tool(() => {
-    past = [warned_on_3_march("N1001", "ann"), threatened_on_31_march("N1001", "ann")]
+    past = [warned_on_3_march("N1001", "ann"), escalated_on_31_march("N1001", "ann")]
     write_intervals("w.csv", ["N1001,2026-04-10T10:00:00Z,2026-04-10T10:30:00Z,7"])
     expect try_week(past, [listed_ann]) == CommandResult {
       stdout: """
@@ -194,7 +170,7 @@ test "a steady offender doesn't drop back to a warning" with scenarios {
 test "the last notice and the last breach both have to be within thirty days" with scenarios {
   with_tool(() => {
     past = [("N1001", "ann"), ("N1002", "bo"), ("N1003", "cy")].map(
-      ((id, to)) => warned_on_3_march(id, to) + threatened_on_31_march(id, to)
+      ((id, to)) => warned_on_3_march(id, to) + escalated_on_31_march(id, to)
     )
     write_intervals("w.csv", [
       "N1001,2026-04-29T08:00:00Z,2026-04-29T08:30:00Z,6",
@@ -223,7 +199,7 @@ test "the last notice and the last breach both have to be within thirty days" wi
 
 test "an unconfirmed disconnection notice doesn't keep an old warning alive" with scenarios {
   with_tool(() => {
-    past = [warned_on_3_march("N1001", "ann"), threatened_on_31_march("N1001", "ann", false)]
+    past = [warned_on_3_march("N1001", "ann"), escalated_on_31_march("N1001", "ann", false)]
     write_intervals("w.csv", ["N1001,2026-04-10T10:00:00Z,2026-04-10T10:30:00Z,7"])
     result = try_week(past, [listed_ann])
     expect result.exit_code == 1 and result.stderr.starts_with("unconfirmed")
@@ -241,7 +217,7 @@ test "a new owner isn't threatened before being warned" with scenarios {
     past = [
       warned_on_3_march("N1001", "ann"),
       warned_on_3_march("N1002", "bo"),
-      warned_on_3_march("N1003", "ed") + threatened_on_31_march("N1003", "di"),
+      warned_on_3_march("N1003", "ed") + escalated_on_31_march("N1003", "di"),
     ]
 
     write_intervals("w.csv", [
@@ -328,11 +304,9 @@ test "each event keeps its own level, in the email and in the history" with scen
 test "an email has the events that are owed from earlier runs, and none that was notified"
     with scenarios {
   with_tool(() => {
-    owed =
-      breach_line("N1001", "03-01").replace("6.000000", "4.000000").replace("5.000000", "3.000000")
-    warned = notice_lines("N1001", "03-08", "warning", "ann", "03-09")
-      .replace("03-08T10:00", "03-08T23:30")
-      .replace("03-08T10:30", "03-09T00:00")
+    owed = recorded(SavedEvent { ..half_hour("N1001", "03-01"), peak: 4, cap: 3 })
+    to_midnight = SavedEvent { connection: "N1001", start: "03-08T23:30", end: "03-09T00:00" }
+    warned = emailed_in_old_form(to_midnight, "ann", "03-09T09:00")
     write_intervals("w.csv", [
       "N1001,2026-03-09T00:00:00Z,2026-03-09T00:30:00Z,9",
       "N1001,2026-03-10T10:00:00Z,2026-03-10T10:30:00Z,7",
@@ -352,9 +326,12 @@ test "an email has the events that are owed from earlier runs, and none that was
 
 test "two old notices with the same time and address are settled one at a time" with scenarios {
   with_tool(() => {
-    first = notice_lines("N1001", "03-02", "warning", "ann", "03-03", is_confirmed: false)
-    second = first.replace("02T10:", "02T12:").replace("6.000000", "6.500000")
-    write_file("history", saved_history() + first + second)
+    first = half_hour("N1001", "03-02")
+    second = SavedEvent { ..first, start: "03-02T12:00", end: "03-02T12:30", peak: 6.5 }
+    add_to_history([first, second].map(event => {
+      emailed_in_old_form(event, "ann", "03-03T09:00", is_confirmed: false)
+    }))
+
     expect run_command("settle --history history N1001 2026-03-02T12:00:00Z --as unsent")
       == CommandResult {}
 
@@ -549,7 +526,7 @@ test "a bad export holds back only its connection, whose owed notice still goes"
       "N1003,2026-03-11T10:00:00Z,2026-03-11T10:30:00Z,9",
     ])
 
-    past = [breach_line("N1001", "03-02")]
+    past = [recorded(half_hour("N1001", "03-02"))]
     expect try_week(past, [listed_ann, listed_bo, listed_cy], "a.csv b.csv") == CommandResult {
       exit_code: 1,
       stdout: """
@@ -624,7 +601,7 @@ test "readings don't disagree if they're within the cap, only overlap or are in 
       "N1003,2026-03-02T10:00:00Z,2026-03-02T10:30:00Z,7",
     ])
 
-    past = [breach_line("N1001", "03-02").replace("6.000000", "40.000000")]
+    past = [recorded(half_hour("N1001", "03-02", peak: 40))]
     expect try_week(past, [listed_ann, listed_bo, listed_cy]) == CommandResult {
       stdout: """
         would send warning to ann@home.example for N1001: 1 event
@@ -644,7 +621,7 @@ test "readings don't disagree if they're within the cap, only overlap or are in 
 test "an owed notice goes even if the held-back rows join its event to one that had a notice"
     with scenarios {
   with_tool(() => {
-    past = [warned_on_3_march("N1001", "ann"), breach_line("N1001", "03-03")]
+    past = [warned_on_3_march("N1001", "ann"), recorded(half_hour("N1001", "03-03"))]
     bridge = "N1001,2026-03-02T10:30:00Z,2026-03-03T10:00:00Z,6"
     write_intervals("w.csv", [bridge, "N1001,2026-03-04T10:00:00Z,2026-03-04T10:30:00Z,"])
     expect try_week(past, [listed_ann]).stdout == """
@@ -1238,17 +1215,19 @@ fn expect_no_withdrawal(operands: Str, message: Str) {
 test "a withdrawn event is off the record, and the corrected week finds a new one" with scenarios {
   with_tool(() => {
     past = [
-      notice_lines("N1001", "01-20", "warning", "ann", "02-05"),
-      breach_line("N1001", "01-31").replace("6.000000", "7.000000"),
-      breach_line("N1001", "01-31")
-        .replace("T10:30", "T11:00")
-        .replace("T10:00", "T10:30")
-        .replace("6.000000", "9.000000"),
-      breach_line("N1001", "03-02").replace("T10:00", "T10:45").replace("T10:30", "T11:15"),
-      breach_line("N1002", "01-31").replace("6.000000", "8.000000"),
+      emailed_in_old_form(half_hour("N1001", "01-20"), "ann", "02-05T09:00"),
+      recorded(half_hour("N1001", "01-31", peak: 7)),
+      recorded(SavedEvent {
+        connection: "N1001",
+        start: "01-31T10:30",
+        end: "01-31T11:00",
+        peak: 9,
+      }),
+      recorded(SavedEvent { connection: "N1001", start: "03-02T10:45", end: "03-02T11:15" }),
+      recorded(half_hour("N1002", "01-31", peak: 8)),
     ]
 
-    write_file("history", saved_history() + past.join(""))
+    add_to_history(past)
     expect_withdrawal(
       "N1001",
       "2026-01-31T20:00:00+10:00",
@@ -1285,30 +1264,18 @@ test "a withdrawn event is off the record, and the corrected week finds a new on
   })
 }
 
-// Adds a warning about two of N1001's events, which was tried on 9 March.
-fn write_email_of_two(is_confirmed: Bool) {
-  first = event_members("N1001", "03-02")
-  second = event_members("N1001", "03-03")
-    .replace("T10:00", "T12:00")
-    .replace("T10:30", "T13:00")
-    .replace("6.000000", "7.250000")
-  at = `"at":"2026-03-09T09:00:00.000Z"}`
-  var lines = [first, second].map(members => `{"type":"breach",` + members + "\}")
-  for position, members in [first, second] {
-    lines.push(`{"type":"draft",` + members + ",\"position\":{position}," + `"level":"warning"}`)
-  }
+const first_of_two = half_hour("N1001", "03-02")
 
-  lines.push(`{"type":"sending_draft","connection":"N1001","count":2,"to":"ann@home.example",` + at)
-  if is_confirmed {
-    lines.push(`{"type":"sent","connection":"N1001","start":"2026-03-02T10:00:00.000Z",` + at)
-  }
-
-  write_file("history", saved_history() + lines.join("\n") + "\n")
+const second_of_two = SavedEvent {
+  connection: "N1001",
+  start: "03-03T12:00",
+  end: "03-03T13:00",
+  peak: 7.25,
 }
 
 test "an email counts toward disconnection until all of its events are withdrawn" with scenarios {
   with_tool(() => {
-    write_email_of_two(is_confirmed: true)
+    add_to_history([emailed([first_of_two, second_of_two], "ann", "03-09T09:00")])
     expect_withdrawal(
       "N1001",
       "2026-03-02T10:00:00Z",
@@ -1344,7 +1311,9 @@ test "an email counts toward disconnection until all of its events are withdrawn
 
 test "an event whose email is unconfirmed has to be settled before it's withdrawn" with scenarios {
   with_tool(() => {
-    write_email_of_two(is_confirmed: false)
+    add_to_history([
+      emailed([first_of_two, second_of_two], "ann", "03-09T09:00", is_confirmed: false),
+    ])
     expect_no_withdrawal("N1001 2026-03-03T12:00:00Z", unsettled)
 
     outcome = each("sent", "unsent")
@@ -1357,12 +1326,11 @@ test "an event whose email is unconfirmed has to be settled before it's withdraw
 
 test "withdraw takes only the exact start of one of that connection's events" with scenarios {
   with_tool(() => {
-    write_file("history", saved_history() + breach_line("N1002", "03-04"))
-    write_file("history", saved_history() + warned_on_3_march("N1001", "ann"))
+    add_to_history([recorded(half_hour("N1002", "03-04")), warned_on_3_march("N1001", "ann")])
 
     // Late data moves the start from the 10:00 that the email gave.
-    late = breach_line("N1001", "03-02").replace("T10:00:00.000Z", "T09:30:00.000001Z")
-    write_file("history", saved_history() + late)
+    late = SavedEvent { ..half_hour("N1001", "03-02"), start: "03-02T09:30:00.000001" }
+    add_to_history([recorded(late)])
     for operands in [
       "N1001 2026-03-02T10:00:00Z",
       "N1001 2026-03-02T09:30:00Z",
@@ -1383,13 +1351,15 @@ test "withdraw takes only the exact start of one of that connection's events" wi
 
 test "withdrawing a closed account's event clears the runs, and the file shows it" with scenarios {
   with_tool(() => {
-    write_file("history", saved_history() + breach_line("N1001", "03-02"))
+    add_to_history([recorded(half_hour("N1001", "03-02"))])
     expect run_command("{weekly_run} week1.csv").exit_code == 1
     expect run_command("{withdraw_event} N1001 2026-03-02T10:00:00Z").exit_code == 0
     expect run_command("{weekly_run} week1.csv").exit_code == 0
 
-    what = `{"type":"withdrawn",` + event_members("N1001", "03-02")
-    expect saved_history().contains(what + `,"at":"2027-03-01T09:00:`)
+    // The line ends with the time of the withdrawal.
+    line = withdrawn(half_hour("N1001", "03-02"))
+    (untimed, _) = line.cut_text(`,"at":`)
+    expect saved_history().contains(untimed + `,"at":"2027-03-01T09:00:`)
   })
 }
 
@@ -1485,41 +1455,11 @@ test "an email that was cut off as it was drafted goes without the withdrawn eve
   })
 }
 
-// The next four write history lines as this version saves them. Times are in 2026, as in
-// "03-02T10:00", and the cap is 5 kW.
-data Saved { connection: Text, start: Text, end: Text, peak: Int, level: Text = "warning" }
-
-fn Saved.line(self, kind: Str, more: Str = "") -> Text {
-  times = "\"start\":\"2026-{@start}:00.000Z\",\"end\":\"2026-{@end}:00.000Z\""
-  event = "\{{times},\"peak_kw\":{@peak}.000000,\"cap_kw\":5.000000\}"
-  "\{\"type\":\"{kind}\",\"connection\":\"{@connection}\",\"event\":{event}{more}\}\n"
+fn false_event(connection: Str) -> SavedEvent {
+  SavedEvent { connection, start: "03-02T10:00", end: "03-02T11:00", peak: 9 }
 }
 
-fn Saved.recorded(self) -> Text { @line("breach") }
-
-fn Saved.withdrawn(self) -> Text { @line("withdrawn", `,"at":"2026-03-10T09:00:00.000Z"`) }
-
-// Records the events, and an email about them that was sent at 09:00 on the day `on`.
-fn emailed(given: [Saved], to: Str, on: Str) -> Text {
-  var lines = given.map(event => event.recorded()).join("")
-  for position, event in given {
-    lines.add(event.line("draft", ",\"position\":{position},\"level\":\"{event.level}\""))
-  }
-
-  (who, at) = ("\"connection\":\"{given[0].connection}\"", "\"at\":\"2026-{on}T09:00:00.000Z\"")
-  attempt = "\"count\":{given.size},\"to\":\"{to}@home.example\""
-  lines.add("\{\"type\":\"sending_draft\",{who},{attempt},{at}\}\n")
-  lines + "\{\"type\":\"sent\",{who},\"start\":\"2026-{given[0].start}:00.000Z\",{at}\}\n"
-}
-
-fn false_event(connection: Str) -> Saved {
-  Saved { connection, start: "03-02T10:00", end: "03-02T11:00", peak: 9 }
-}
-
-fn warned_in_february() -> Text {
-  event = Saved { connection: "N1001", start: "01-20T10:00", end: "01-20T10:30", peak: 6 }
-  emailed([event], "ann", "02-25")
-}
+fn warned_in_february() -> Text { emailed([half_hour("N1001", "01-20")], "ann", "02-25T09:00") }
 
 fn found_unchanged(connection: Str, start: Str) -> Text {
   "passed over the event for {connection} {start}: one with the same figures was withdrawn\n"
@@ -1529,9 +1469,9 @@ test "a withdrawn event that's found again unchanged stays withdrawn" with scena
   with_tool(() => {
     past = [
       warned_in_february(),
-      emailed([false_event("N1001")], "ann", "03-09") + false_event("N1001").withdrawn(),
-      false_event("N1002").recorded() + false_event("N1002").withdrawn(),
-      false_event("N1003").recorded() + false_event("N1003").withdrawn(),
+      emailed([false_event("N1001")], "ann", "03-09T09:00") + withdrawn(false_event("N1001")),
+      recorded(false_event("N1002")) + withdrawn(false_event("N1002")),
+      recorded(false_event("N1003")) + withdrawn(false_event("N1003")),
     ]
 
     write_intervals("w.csv", [
@@ -1567,21 +1507,21 @@ fn already_emailed(connection: Str, start: Str) -> Text {
 
 // The owner is warned of the false event, and then it's withdrawn.
 fn emailed_and_withdrawn(connection: Str, to: Str) -> Text {
-  emailed([false_event(connection)], to, "03-09") + false_event(connection).withdrawn()
+  emailed([false_event(connection)], to, "03-09T09:00") + withdrawn(false_event(connection))
 }
 
 test "nobody is emailed again about a time whose notice was withdrawn" with scenarios {
   with_tool(() => {
     // A false reading joined Di's two true events.
-    first = Saved { connection: "N1004", start: "03-02T10:00", end: "03-02T10:30", peak: 6 }
-    second = Saved { ..first, start: "03-02T11:00", end: "03-02T11:30", peak: 7 }
+    first = half_hour("N1004", "03-02")
+    second = SavedEvent { ..first, start: "03-02T11:00", end: "03-02T11:30", peak: 7 }
     past = [
       emailed_and_withdrawn("N1001", "ann"),
       emailed_and_withdrawn("N1002", "bo"),
       emailed_and_withdrawn("N1003", "cy"),
-      emailed([first, second], "di", "03-09"),
-      Saved { ..first, start: first.end, end: second.start, peak: 99 }.recorded(),
-      Saved { ..first, end: second.end, peak: 99 }.withdrawn(),
+      emailed([first, second], "di", "03-09T09:00"),
+      recorded(SavedEvent { ..first, start: first.end, end: second.start, peak: 99 }),
+      withdrawn(SavedEvent { ..first, end: second.end, peak: 99 }),
     ]
 
     write_intervals("w.csv", [
@@ -1613,15 +1553,16 @@ test "nobody is emailed again about a time whose notice was withdrawn" with scen
 
 test "a corrected event counts as a breach, and a notice that was repeated is kept" with scenarios {
   with_tool(() => {
-    corrected = Saved { connection: "N1001", start: "03-02T10:30", end: "03-02T11:00", peak: 6 }
+    corrected = SavedEvent { connection: "N1001", start: "03-02T10:30", end: "03-02T11:00" }
     past = [
-      warned_in_february() + emailed_and_withdrawn("N1001", "ann") + corrected.recorded(),
-      emailed_and_withdrawn("N1002", "bo") + Saved { ..corrected, connection: "N1002" }.recorded(),
+      warned_in_february() + emailed_and_withdrawn("N1001", "ann") + recorded(corrected),
+      emailed_and_withdrawn("N1002", "bo")
+        + recorded(SavedEvent { ..corrected, connection: "N1002" }),
       emailed_and_withdrawn("N1003", "cy"),
-      emailed([Saved { ..corrected, connection: "N1003" }], "cy", "03-11"),
+      emailed([SavedEvent { ..corrected, connection: "N1003" }], "cy", "03-11T09:00"),
     ]
 
-    write_file("history", saved_history() + past.join(""))
+    add_to_history(past)
     expect run_command("history --history history") == CommandResult {
       stdout: """
         CONNECTION  START                 END                   PEAK  CAP   NOTICE
@@ -1656,9 +1597,9 @@ test "a corrected event counts as a breach, and a notice that was repeated is ke
 
 test "an event is named as passed over if it only joins one that was emailed about" with scenarios {
   with_tool(() => {
-    corrected = Saved { connection: "N1001", start: "03-02T10:30", end: "03-02T12:00", peak: 6 }
+    corrected = SavedEvent { connection: "N1001", start: "03-02T10:30", end: "03-02T12:00" }
     write_intervals("w.csv", ["N1001,2026-03-02T12:00:00Z,2026-03-02T12:30:00Z,7"])
-    expect try_week([emailed_and_withdrawn("N1001", "ann"), corrected.recorded()], [listed_ann])
+    expect try_week([emailed_and_withdrawn("N1001", "ann"), recorded(corrected)], [listed_ann])
       == CommandResult {
         stdout: "1 interval read, 0 emails to send for 0 events\n",
         stderr: already_emailed("N1001", "2026-03-02T12:00:00Z"),
@@ -1671,23 +1612,19 @@ fn lost_grounds(connection: Str, start: Str, to: Str) -> Text {
     + "is now without grounds\n"
 }
 
-fn threatened(connection: Str, day: Str, peak: Int) -> Saved {
-  Saved { connection, start: "{day}T10:00", end: "{day}T10:30", peak, level: "disconnection" }
-}
-
 test "the disconnection notices that rested on a withdrawn event are pointed out" with scenarios {
   with_tool(() => {
-    true_event = Saved { connection: "N1002", start: "03-03T10:00", end: "03-03T10:30", peak: 6 }
+    true_event = half_hour("N1002", "03-03")
     past = [
-      emailed([false_event("N1001")], "ann", "03-09"),
-      emailed([threatened("N1001", "03-10", 6)], "ann", "03-16"),
-      emailed([threatened("N1001", "03-18", 7)], "ann", "03-23"),
-      emailed([false_event("N1002"), true_event], "bo", "03-09"),
-      emailed([threatened("N1002", "03-10", 6)], "bo", "03-16"),
-      false_event("N1002").withdrawn(),
+      emailed([false_event("N1001")], "ann", "03-09T09:00"),
+      emailed([half_hour("N1001", "03-10", 6, "disconnection")], "ann", "03-16T09:00"),
+      emailed([half_hour("N1001", "03-18", 7, "disconnection")], "ann", "03-23T09:00"),
+      emailed([false_event("N1002"), true_event], "bo", "03-09T09:00"),
+      emailed([half_hour("N1002", "03-10", 6, "disconnection")], "bo", "03-16T09:00"),
+      withdrawn(false_event("N1002")),
     ]
 
-    write_file("history", saved_history() + past.join(""))
+    add_to_history(past)
     expect_withdrawal(
       "N1001",
       "2026-03-02T10:00:00Z",
