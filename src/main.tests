@@ -29,13 +29,25 @@ const week_one = """
 
 const weekly_run = "run --connections connections.csv --history history --from co@grid.test"
 
+// Runs the scene on a machine that has the files above and a new history.
 fn with_tool(scene: fn()) {
+  with_tool_beside(() => {}, ["SMTP={mail_relay_address("relay")}"], scene)
+}
+
+// Does the same with a relay of the test's own, which `settings` has to name.
+fn with_tool_beside(serve_relay: concurrent fn(), settings: [Str], scene: fn()) {
   files: [(Str, [u8])] = [("connections.csv", connections), ("week1.csv", week_one)]
-  settings: [Str] = ["SMTP={mail_relay_address("relay")}"]
-  scenarios.run(main, autostart: false, settings: settings, files: files, () => {
-    expect run_command("init --history history") == CommandResult {}
-    scene()
-  })
+  scenarios.run(
+    main,
+    autostart: false,
+    settings: settings,
+    files: files,
+    beside: serve_relay,
+    () => {
+      expect run_command("init --history history") == CommandResult {}
+      scene()
+    },
+  )
 }
 
 fn refused(message: Str) -> CommandResult {
@@ -124,14 +136,18 @@ fn escalated_on_31_march(connection: Str, to: Str, is_confirmed: Bool = true) ->
   emailed_in_old_form(event, to, "03-31T09:00", is_confirmed)
 }
 
-fn write_intervals(name: Str, rows: [Str]) {
+fn write_connections(rows: [Text]) {
+  write_file("connections.csv", "connection,cap_kw,owner,email\n" + rows.join("\n"))
+}
+
+fn write_intervals(name: Str, rows: [Text]) {
   write_file(name, "connection,start,end,export_kw\n" + rows.map(row => "{row}\n").join(""))
 }
 
 // Returns what a dry run does, once a real run has been seen to do the same.
-fn try_week(past: [Text], listed: [Str], files: Str = "w.csv") -> CommandResult {
+fn try_week(past: [Text], listed: [Text], files: Str = "w.csv") -> CommandResult {
   add_to_history(past)
-  write_file("connections.csv", "connection,cap_kw,owner,email\n" + listed.join("\n"))
+  write_connections(listed)
   before = saved_history()
   since = checkpoint()
   dry = run_command("{weekly_run} --dry-run {files}")
@@ -226,7 +242,7 @@ test "a new owner isn't threatened before being warned" with scenarios {
       "N1003,2026-04-01T10:00:00Z,2026-04-01T10:30:00Z,7",
     ])
 
-    listed: [Str] = [
+    listed: [Text] = [
       "N1001,5,Cy,cy@home.example", "N1002,5,Bo,Bo@Home.example", "N1003,5,Di,di@home.example",
     ]
     expect try_week(past, listed) == CommandResult {
@@ -259,7 +275,7 @@ test "each connection gets one email, even if two share an address" with scenari
       "N1003,2026-03-02T10:00:00Z,2026-03-02T10:30:00Z,5",
     ])
 
-    listed: [Str] = [listed_ann, "N1002,3,Ann,ann@home.example", "N1003,5,Bo,bo@home.example"]
+    listed: [Text] = [listed_ann, "N1002,3,Ann,ann@home.example", "N1003,5,Bo,bo@home.example"]
     expect try_week([], listed, "a.csv b.csv") == CommandResult {
       stdout: """
         would send warning to ann@home.example for N1001: 3 events
@@ -356,10 +372,7 @@ test "two old notices with the same time and address are settled one at a time" 
 
 test "an email that can't be addressed is reported once" with scenarios {
   with_tool(() => {
-    write_file(
-      "connections.csv",
-      "connection,cap_kw,owner,email\nN1001,5,Ann,ann at home\n{listed_bo}",
-    )
+    write_connections(["N1001,5,Ann,ann at home", listed_bo])
     write_intervals("w.csv", [
       "N1001,2026-03-02T10:00:00Z,2026-03-02T10:30:00Z,6",
       "N1001,2026-03-03T10:00:00Z,2026-03-03T10:30:00Z,7",
@@ -434,12 +447,18 @@ test "what the relay doesn't take is sent by the next run" with scenarios {
 
 const settle_a = "settle --history history A 2027-02-25T11:30:00Z --as"
 
-// The relay gets A's warning, and hangs up without a reply.
-fn leave_a_warning_unconfirmed() {
+// Runs the file against a relay that gets the first email and hangs up without a reply. Returns the
+// history, whose last line is that attempt.
+fn leave_unconfirmed(file: Str) -> Text {
   set_peer("relay", :drop)
-  expect run_command("{weekly_run} week1.csv").exit_code == 1
+  expect run_command("{weekly_run} {file}").exit_code == 1
   set_peer("relay", :ok)
+  saved_history()
+}
 
+// Leaves A's warning unconfirmed, and B's sent.
+fn leave_a_warning_unconfirmed() {
+  _ = leave_unconfirmed("week1.csv")
   since = checkpoint()
   rerun = run_command("{weekly_run} week1.csv")
   expect rerun.exit_code == 1 and subjects(since) == [warning_b]
@@ -570,7 +589,7 @@ test "two readings that disagree hold back their connection, whichever comes fir
       "N1004,2026-03-02T10:00:00Z,2026-03-02T10:30:00Z,6",
     ])
 
-    listed = [listed_ann, listed_bo, listed_cy, listed_di]
+    listed: [Text] = [listed_ann, listed_bo, listed_cy, listed_di]
     expect try_week([], listed, "a.csv b.csv") == CommandResult {
       exit_code: 1,
       stdout: """
@@ -664,23 +683,19 @@ test "email never leaves this machine without TLS" with scenarios {
   })
 }
 
-// Runs the first week against the strict relay, with `login` as SMTP_LOGIN unless it's empty.
-fn run_with_login(login: Str, options: Str = "", offers_tls: Bool = true) -> CommandResult {
-  files: [(Str, [u8])] = [("connections.csv", connections), ("week1.csv", week_one)]
+// `login` is SMTP_LOGIN, which is unset if it's empty.
+fn with_strict_relay(login: Str, offers_tls: Bool = true, silence: Silence? = none, scene: fn()) {
   settings: [Str] = ["SMTP={strict_relay.address}", "SMTP_LOGIN={login}"]
+  with_tool_beside(() => strict_relay.serve(offers_tls, silence), settings, scene)
+}
+
+// Runs the first week, and checks that the password is neither printed nor saved.
+fn run_with_login(login: Str, options: Str = "", offers_tls: Bool = true) -> CommandResult {
   var result = CommandResult {}
-  scenarios.run(
-    main,
-    autostart: false,
-    settings: settings,
-    files: files,
-    beside: () => strict_relay.serve(offers_tls),
-    () => {
-      expect run_command("init --history history") == CommandResult {}
-      result = run_command("{weekly_run} {options} week1.csv")
-      expect not "{result.stdout}{result.stderr}{saved_history()}".contains("s3cret")
-    },
-  )
+  with_strict_relay(login, offers_tls, () => {
+    result = run_command("{weekly_run} {options} week1.csv")
+    expect not "{result.stdout}{result.stderr}{saved_history()}".contains("s3cret")
+  })
 
   result
 }
@@ -728,34 +743,19 @@ fn rerun_with_silence(
   count: Int,
   max_wait: Duration = 20m,
 ) -> List<CommandResult> {
-  var listed = "connection,cap_kw,owner,email\n", week = "connection,start,end,export_kw\n"
-  for index, owner in owners {
-    listed.add("N{index},5,,{owner}@home.test\n")
-    week.add("N{index},2027-02-25T11:00:00Z,2027-02-25T11:30:00Z,6\n")
-  }
-
-  files: [(Str, [u8])] = [("connections.csv", listed), ("week.csv", week)]
-  settings: [Str] = ["SMTP={strict_relay.address}", "SMTP_LOGIN=officer:s3cret@127.0.0.1"]
   var results = List<CommandResult>()
-  scenarios.run(
-    main,
-    autostart: false,
-    settings: settings,
-    files: files,
-    beside: () => strict_relay.serve(offers_tls: true, silence: silence),
-    () => {
-      expect run_command("init --history history") == CommandResult {}
-      for _ in 0..count {
-        running = start_command("{weekly_run} week.csv")
-        exit_code = running.wait_for_exit(max_wait) else panic("the run is still waiting")
-        results.push(CommandResult {
-          exit_code,
-          stdout: running.stdout(),
-          stderr: running.stderr(),
-        })
-      }
-    },
-  )
+  with_strict_relay("officer:s3cret@127.0.0.1", silence: silence, () => {
+    write_connections(List.filled_by(owners.size, n => "N{n},5,,{owners[n]}@home.test"))
+    write_intervals(
+      "week.csv",
+      List.filled_by(owners.size, n => "N{n},2027-02-25T11:00:00Z,2027-02-25T11:30:00Z,6"),
+    )
+    for _ in 0..count {
+      running = start_command("{weekly_run} week.csv")
+      exit_code = running.wait_for_exit(max_wait) else panic("the run is still waiting")
+      results.push(CommandResult { exit_code, stdout: running.stdout(), stderr: running.stderr() })
+    }
+  })
 
   results
 }
@@ -916,18 +916,10 @@ test "a half-written last entry is dropped, but a damaged one is refused" with s
   })
 }
 
-// The relay gets A's warning and hangs up, so the attempt is the history's last line.
-fn end_history_with_an_attempt() -> Text {
-  set_peer("relay", :drop)
-  expect run_command("{weekly_run} week1.csv").exit_code == 1
-  set_peer("relay", :ok)
-  saved_history()
-}
-
 test "a history that has lost its final newline still remembers its last notice" with scenarios {
   with_tool(() => {
     since = checkpoint()
-    write_file("history", end_history_with_an_attempt().trim_end())
+    write_file("history", leave_unconfirmed("week1.csv").trim_end())
     expect run_command("{weekly_run} week1.csv").stderr
       .starts_with("unconfirmed: the warning for A")
     expect subjects(since) == [warning_a, warning_b]
@@ -937,7 +929,7 @@ test "a history that has lost its final newline still remembers its last notice"
 
 test "damage at the end of the history stops the run, and nobody is emailed again" with scenarios {
   with_tool(() => {
-    whole = end_history_with_an_attempt()
+    whole = leave_unconfirmed("week1.csv")
     damaged = each(
       whole.trim_suffix("\}\n") + "\n",
       whole.first_bytes(whole.size - 20) + "\u{0}".repeat(4096),
@@ -1066,12 +1058,18 @@ test "whatever fails in two runs in a row, no notice is sent twice or lost silen
   })
 }
 
+// Day 0 is the one on which the machine starts.
+fn midnight(day: Int) -> Moment {
+  (time.parse("2027-03-01T00:00:00Z") else panic("it's a timestamp")) + 24h * day
+}
+
+// These days are counted from sixty days earlier, so that they have passed.
 fn noon(day: Int) -> Moment { midnight(day) - 24h * 60 + 12h }
 
 // Writes days.csv, in which A has an event at noon on each of `count` days, and B has none.
 fn write_days(count: Size) {
   rows = List.filled_by(count, day => "A,{noon(day)},{noon(day) + 1h},7")
-  write_intervals("days.csv", rows.map(row => row[..]) + ["B,{noon(0)},{noon(1)},0"])
+  write_intervals("days.csv", rows + ["B,{noon(0)},{noon(1)},0"])
 }
 
 // Returns the last column of the history's table, without its heading.
@@ -1115,13 +1113,9 @@ test "whatever fails, the events of an email have one fate, and the next run car
   })
 }
 
-// The relay gets the email for these days, and hangs up without a reply. Returns the history.
 fn leave_days_unconfirmed(count: Size) -> Text {
   write_days(count)
-  set_peer("relay", :drop)
-  expect run_command("{weekly_run} days.csv").exit_code == 1
-  set_peer("relay", :ok)
-  saved_history()
+  leave_unconfirmed("days.csv")
 }
 
 test "a large email is all owed, whichever of its lines a crash tears" with scenarios {
@@ -1682,16 +1676,12 @@ fn expected_notices(readings: [DayReading]) -> List<(Text, Int, Int, Int)> {
   found
 }
 
-fn midnight(day: Int) -> Moment {
-  (time.parse("2027-03-01T00:00:00Z") else panic("it's a timestamp")) + 24h * day
-}
-
 fn run_days(readings: [DayReading], week: Int) -> CommandResult {
   rows = readings.map(
-    reading => "A,{midnight(reading.day)},{midnight(reading.day + 1)},{reading.export}\n"
+    reading => "A,{midnight(reading.day)},{midnight(reading.day + 1)},{reading.export}"
   )
-  quiet = ["A", "B"].map(id => "{id},{midnight(week * 7)},{midnight(week * 7) + 1h},0\n")
-  write_file("week.csv", "connection,start,end,export_kw\n" + (rows + quiet).join(""))
+  quiet = ["A", "B"].map(id => "{id},{midnight(week * 7)},{midnight(week * 7) + 1h},0")
+  write_intervals("week.csv", rows + quiet)
   run_command("{weekly_run} week.csv")
 }
 
@@ -1787,15 +1777,15 @@ fn Model.change(edit self, change: Change, week: Int) {
 
 fn write_inputs(expected: Model, readings: [Reading]) {
   sites = Site.all.map(site => {
-    "{site.name},{expected.caps[Int(site)]},,{expected.owners[Int(site)]}\n"
+    "{site.name},{expected.caps[Int(site)]},,{expected.owners[Int(site)]}"
   })
 
   rows = readings.map(reading => {
-    "{reading.site.name},{slot_text(reading.start)},{slot_text(reading.end)},{reading.export}\n"
+    "{reading.site.name},{slot_text(reading.start)},{slot_text(reading.end)},{reading.export}"
   })
 
-  write_file("connections.csv", "connection,cap_kw,owner,email\n" + sites.join(""))
-  write_file("week.csv", "connection,start,end,export_kw\n" + rows.join(""))
+  write_connections(sites)
+  write_intervals("week.csv", rows)
 }
 
 fn settle_oldest(edit expected: Model, settlement: Settlement, event: Int) {
@@ -2073,10 +2063,10 @@ fn run_hours(rows: [HourRow], is_mended: Bool = true) -> CommandResult {
         "{row.export}"
       }
 
-      "{row.meter.name},{start},{start + 1h},{export}\n"
+      "{row.meter.name},{start},{start + 1h},{export}"
     })
 
-    write_file("{file}.csv", "connection,start,end,export_kw\n" + lines.join(""))
+    write_intervals("{file}.csv", lines)
   }
 
   run_command("{weekly_run} 0.csv 1.csv")
@@ -2125,10 +2115,7 @@ test "bad or disputed exports change nothing for others, and a mended rerun catc
   rows: HourRows,
 ) with scenarios {
   with_tool(() => {
-    write_file(
-      "connections.csv",
-      "connection,cap_kw,owner,email\na,5,,a@x.test\nb,5,,b@x.test\nc,5,,c@x.test",
-    )
+    write_connections(["a,5,,a@x.test", "b,5,,b@x.test", "c,5,,c@x.test"])
     set_peer("relay", if are_earlier_notices_owed { :down } else { :ok }, optional: true)
     _ = run_hours(earlier)
     set_peer("relay", :ok, optional: true)

@@ -1,19 +1,8 @@
 import io
 import json
 import ./events { Event }
+import ./fakes { WorkingJournal, WorkingMailer }
 import ./history { Breach, Entry }
-
-type WorkingJournal {}
-
-WorkingJournal is Journal {
-  fn append(self, _entry: Entry) -> Journal.append { :saved }
-}
-
-type WorkingMailer {}
-
-WorkingMailer is Mailer {
-  fn send(self, _mail: smtp.Mail) -> Mailer.send { :ok(:accepted) }
-}
 
 with Journal = WorkingJournal {}, Mailer = WorkingMailer {}
 

@@ -2,20 +2,9 @@ import smtp
 import system { FakeStdout }
 import zone
 import ./events { Event }
+import ./fakes { WorkingJournal, WorkingMailer }
 import ./history { Entry }
 import ./inputs { Connection }
-
-type WorkingJournal {}
-
-WorkingJournal is Journal {
-  fn append(self, _entry: Entry) -> Journal.append { :saved }
-}
-
-type WorkingMailer {}
-
-WorkingMailer is Mailer {
-  fn send(self, _mail: smtp.Mail) -> Mailer.send { :ok(:accepted) }
-}
 
 with Journal = WorkingJournal {}, Mailer = WorkingMailer {}, Stdout = FakeStdout.new()
 
