@@ -2,41 +2,37 @@
 import tasks
 import zone
 import server/scenarios {
-  Checkpoint, CommandResult, OutgoingCall, check_all_or_nothing, check_concurrent, start_command,
-  wait, checkpoint, mail_relay_address, move_clock, read_file, run_command, power_loss,
-  set_disk_fault, set_peer, write_file,
+  Checkpoint, CommandResult, OutgoingCall, check_all_or_nothing, check_concurrent, checkpoint,
+  mail_relay_address, move_clock, power_loss, read_file, run_command, set_disk_fault, set_peer,
+  start_command, wait, write_file,
+}
+import ./end_to_end/commands {
+  add_to_history, expect_no_withdrawal, expect_withdrawal, leave_days_unconfirmed,
+  leave_unconfirmed, try_week, weekly_run, withdraw_event,
+}
+import ./end_to_end/fixtures {
+  listed_ann, listed_bo, listed_cy, listed_di, midnight, noon, two_connections, week_one,
+  write_breach, write_connections, write_days, write_intervals,
 }
 import ./end_to_end/history_lines {
-  SavedEvent, emailed, emailed_in_old_form, half_hour, recorded, withdrawn,
+  SavedEvent, emailed, emailed_in_old_form, half_hour, recorded, warned_on_3_march, withdrawn,
+}
+import ./end_to_end/outputs {
+  already_emailed, disagreement, event_parts, expect_event, found_unchanged, has_no_rows,
+  listed_history, listed_notices, lost_grounds, no_such_event, refused, saved_history, subjects,
+  unsettled, warning_a, warning_b,
 }
 import ./model { Email, Model, Reading, Site, Span, slots_per_week }
 import ./strict_relay { Silence }
 
-const connections = """
-  connection,cap_kw,owner,email
-  A,5,Ann Lee,ann@home.test
-  B,1.5,Bo Chan,bo@home.test
-  """
-
-const week_one = """
-  connection,start,end,export_kw
-  A,2027-02-25T11:00:00Z,2027-02-25T11:30:00Z,5
-  A,2027-02-25T11:30:00Z,2027-02-25T12:00:00Z,5.2
-  B,2027-02-25T11:30:00Z,2027-02-25T12:00:00Z,2
-  A,2027-02-25T12:00:00Z,2027-02-25T12:30:00Z,6.25
-  A,2027-02-25T12:30:00Z,2027-02-25T13:00:00Z,4
-  """
-
-const weekly_run = "run --connections connections.csv --history history --from co@grid.test"
-
-// Runs the scene on a machine that has the files above and a new history.
+// Runs the scene on a machine that has connections.csv, week1.csv and a new history.
 fn with_tool(scene: fn()) {
   with_tool_beside(() => {}, ["SMTP={mail_relay_address("relay")}"], scene)
 }
 
 // Does the same with a relay of the test's own, which `settings` has to name.
 fn with_tool_beside(serve_relay: concurrent fn(), settings: [Str], scene: fn()) {
-  files: [(Str, [u8])] = [("connections.csv", connections), ("week1.csv", week_one)]
+  files: [(Str, [u8])] = [("connections.csv", two_connections), ("week1.csv", week_one)]
   scenarios.run(
     main,
     autostart: false,
@@ -49,30 +45,6 @@ fn with_tool_beside(serve_relay: concurrent fn(), settings: [Str], scene: fn()) 
     },
   )
 }
-
-fn refused(message: Str) -> CommandResult {
-  CommandResult { exit_code: 2, stderr: "breach-notices: {message}\n" }
-}
-
-fn saved_history() -> Text { read_file("history") else panic("init made it") }
-
-fn add_to_history(lines: [Text]) { write_file("history", saved_history() + lines.join("")) }
-
-fn listed_history() -> List<Text> {
-  run_command("history --history history").stdout.lines().map(line => line.words().list().join(" "))
-}
-
-fn subjects(since: Checkpoint, to: Str = "") -> List<Text> {
-  since.outgoing_calls("MAIL {to}".trim()).map(mail => mail.header("subject"))
-}
-
-// Writes a file in which A is over its cap from `start` to `end`, and B isn't.
-fn write_breach(name: Str, start: Str, end: Str) {
-  write_intervals(name, ["A,{start}:00Z,{end}:00Z,7", "B,{start}:00Z,{end}:00Z,0"])
-}
-
-const warning_a = "Export cap warning for connection A"
-const warning_b = "Export cap warning for connection B"
 
 test "each owner is warned of their event, and a rerun adds nothing" with scenarios {
   with_tool(() => {
@@ -122,50 +94,9 @@ test "a repeat breach escalates, and one after a quiet month doesn't" with scena
   })
 }
 
-const listed_ann = "N1001,5,Ann,ann@home.example"
-const listed_bo = "N1002,5,Bo,bo@home.example"
-const listed_cy = "N1003,5,Cy,cy@home.example"
-const listed_di = "N1004,5,Di,di@home.example"
-
-fn warned_on_3_march(connection: Str, to: Str) -> Text {
-  emailed_in_old_form(half_hour(connection, "03-02"), to, "03-03T09:00")
-}
-
 fn escalated_on_31_march(connection: Str, to: Str, is_confirmed: Bool = true) -> Text {
   event = half_hour(connection, "03-30", level: "disconnection")
   emailed_in_old_form(event, to, "03-31T09:00", is_confirmed)
-}
-
-fn write_connections(rows: [Text]) {
-  write_file("connections.csv", "connection,cap_kw,owner,email\n" + rows.join("\n"))
-}
-
-fn write_intervals(name: Str, rows: [Text]) {
-  write_file(name, "connection,start,end,export_kw\n" + rows.map(row => "{row}\n").join(""))
-}
-
-// Returns what a dry run does, once a real run has been seen to do the same.
-fn try_week(past: [Text], listed: [Text], files: Str = "w.csv") -> CommandResult {
-  add_to_history(past)
-  write_connections(listed)
-  before = saved_history()
-  since = checkpoint()
-  dry = run_command("{weekly_run} --dry-run {files}")
-  expect saved_history() == before and subjects(since).is_empty()
-
-  real = run_command("{weekly_run} {files}")
-  listed_as_sent = dry.stdout.replace("would send", "sent").replace("to send", "sent")
-  stdout = if dry.exit_code == 2 {
-    listed_as_sent
-  } else {
-    "{listed_as_sent.trim_end()}, 0 events still owed\n"
-  }
-
-  expect real == CommandResult { ..dry, stdout }
-  expect subjects(since).size == dry.stdout.count("would send")
-  expect saved_history().starts_with(before)
-  if real.exit_code == 2 { expect saved_history() == before }
-  dry
 }
 
 test "a steady offender doesn't drop back to a warning" with scenarios {
@@ -447,15 +378,6 @@ test "what the relay doesn't take is sent by the next run" with scenarios {
 
 const settle_a = "settle --history history A 2027-02-25T11:30:00Z --as"
 
-// Runs the file against a relay that gets the first email and hangs up without a reply. Returns the
-// history, whose last line is that attempt.
-fn leave_unconfirmed(file: Str) -> Text {
-  set_peer("relay", :drop)
-  expect run_command("{weekly_run} {file}").exit_code == 1
-  set_peer("relay", :ok)
-  saved_history()
-}
-
 // Leaves A's warning unconfirmed, and B's sent.
 fn leave_a_warning_unconfirmed() {
   _ = leave_unconfirmed("week1.csv")
@@ -497,10 +419,6 @@ test "intervals for an unlisted connection are reported, and hold up no notice" 
     expect result.stderr
       == "connection C isn't listed, so its intervals weren't checked\n" + has_no_rows("B")
   })
-}
-
-fn has_no_rows(connection: Str) -> Text {
-  "connection {connection} has no intervals in these files, so it wasn't checked\n"
 }
 
 test "a listed connection with no rows is reported, and holds up no notice" with scenarios {
@@ -565,11 +483,6 @@ test "a bad export holds back only its connection, whose owed notice still goes"
 
     expect listed_history().size == 3
   })
-}
-
-fn disagreement(connection: Str, start: Str) -> Text {
-  "connection {connection} is held back: two exports disagree for the interval from {start}. "
-    + "Mend it and rerun the week\n"
 }
 
 test "two readings that disagree hold back their connection, whichever comes first" with scenarios {
@@ -1058,25 +971,6 @@ test "whatever fails in two runs in a row, no notice is sent twice or lost silen
   })
 }
 
-// Day 0 is the one on which the machine starts.
-fn midnight(day: Int) -> Moment {
-  (time.parse("2027-03-01T00:00:00Z") else panic("it's a timestamp")) + 24h * day
-}
-
-// These days are counted from sixty days earlier, so that they have passed.
-fn noon(day: Int) -> Moment { midnight(day) - 24h * 60 + 12h }
-
-// Writes days.csv, in which A has an event at noon on each of `count` days, and B has none.
-fn write_days(count: Size) {
-  rows = List.filled_by(count, day => "A,{noon(day)},{noon(day) + 1h},7")
-  write_intervals("days.csv", rows + ["B,{noon(0)},{noon(1)},0"])
-}
-
-// Returns the last column of the history's table, without its heading.
-fn listed_notices() -> List<Text> {
-  listed_history()[1..].map(row => row.words().list()[7..].join(" "))
-}
-
 // Checks that the first `count` days' events have one fate, and reruns with one more day. Each
 // event is then in one email, or in none if it's reported as unconfirmed.
 fn expect_one_fate(since: Checkpoint, count: Size) {
@@ -1111,11 +1005,6 @@ test "whatever fails, the events of an email have one fate, and the next run car
     power_loss()
     expect_one_fate(since, 8)
   })
-}
-
-fn leave_days_unconfirmed(count: Size) -> Text {
-  write_days(count)
-  leave_unconfirmed("days.csv")
 }
 
 test "a large email is all owed, whichever of its lines a crash tears" with scenarios {
@@ -1184,26 +1073,6 @@ test "settle takes the start that the email gave, and leaves a later email alone
     expect run_command("settle --history history A {noon(1)} --as sent") == CommandResult {}
     expect listed_notices().map(fate => fate.contains("unconfirmed")) == [false, false, true, true]
   })
-}
-
-const withdraw_event = "withdraw --history history"
-const no_such_event = "there's no such event for that connection"
-const unsettled = "an email about the event is unconfirmed, so settle that first"
-
-// Checks that the command prints these figures, adds one line to the history and emails nobody.
-fn expect_withdrawal(connection: Str, start: Str, figures: Str, stderr: Str = "") {
-  before = saved_history()
-  since = checkpoint()
-  expect run_command("{withdraw_event} {connection} {start}")
-    == CommandResult { stdout: "withdrew {connection}: {figures}\n", stderr }
-  expect saved_history().strip_prefix(before) is some(added) and added.count("\n") == 1
-  expect subjects(since).is_empty()
-}
-
-fn expect_no_withdrawal(operands: Str, message: Str) {
-  before = saved_history()
-  expect run_command("{withdraw_event} {operands}") == refused(message)
-  expect saved_history() == before
 }
 
 test "a withdrawn event is off the record, and the corrected week finds a new one" with scenarios {
@@ -1455,10 +1324,6 @@ fn false_event(connection: Str) -> SavedEvent {
 
 fn warned_in_february() -> Text { emailed([half_hour("N1001", "01-20")], "ann", "02-25T09:00") }
 
-fn found_unchanged(connection: Str, start: Str) -> Text {
-  "passed over the event for {connection} {start}: one with the same figures was withdrawn\n"
-}
-
 test "a withdrawn event that's found again unchanged stays withdrawn" with scenarios {
   with_tool(() => {
     past = [
@@ -1493,10 +1358,6 @@ test "a withdrawn event that's found again unchanged stays withdrawn" with scena
     expect listed_history().filter(row => row.contains(" 2026-03-02T")) is [row]
       and row.starts_with("N1003 ")
   })
-}
-
-fn already_emailed(connection: Str, start: Str) -> Text {
-  "passed over the event for {connection} {start}: it was emailed before it was withdrawn\n"
 }
 
 // The owner is warned of the false event, and then it's withdrawn.
@@ -1599,11 +1460,6 @@ test "an event is named as passed over if it only joins one that was emailed abo
         stderr: already_emailed("N1001", "2026-03-02T12:00:00Z"),
       }
   })
-}
-
-fn lost_grounds(connection: Str, start: Str, to: Str) -> Text {
-  "the disconnection notice to \"{to}\" about the event for {connection} {start} "
-    + "is now without grounds\n"
 }
 
 test "the disconnection notices that rested on a withdrawn event are pointed out" with scenarios {
@@ -1722,19 +1578,6 @@ test "nine weekly runs send what a simple model does" (
       }
     }
   })
-}
-
-// Returns what the email says about each of its events.
-fn event_parts(mail: OutgoingCall) -> List<Text> {
-  copy mail.body.split_text("\nEvent ").map(part => copy part)[1..]
-}
-
-fn expect_event(part: Str, email_kind: Str, kind: Str, start: Moment, end: Moment, peak: Int) {
-  expect part.contains("(grounds for disconnection)") == (kind != "warning")
-  expect part.contains("(warning only)") == (kind != email_kind)
-  expect part.contains(zone.format("Start: %-d %B 2027, %H:%M", start))
-  expect part.contains(zone.format("End:   %-d %B 2027, %H:%M", end))
-  expect part.contains("Peak:  {peak} kW")
 }
 
 // A reading that reaches the officer `weeks_late`, and ends `slots_early` before its week does.

@@ -44,6 +44,10 @@ pub fn emailed_in_old_form(event: SavedEvent, to: Str, at: Str, is_confirmed: Bo
     + if is_confirmed { sent(event, at) } else { "" }
 }
 
+pub fn warned_on_3_march(connection: Str, to: Str) -> Text {
+  emailed_in_old_form(half_hour(connection, "03-02"), to, "03-03T09:00")
+}
+
 fn drafted(given: [SavedEvent]) -> Text {
   List
     .filled_by(given.size, position => {
