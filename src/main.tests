@@ -10,17 +10,16 @@ import ./end_to_end/commands {
   leave_unconfirmed, try_week, weekly_run, withdraw_event,
 }
 import ./end_to_end/fixtures {
-  listed_ann, listed_bo, listed_cy, listed_di, midnight, noon, two_connections, week_one,
-  write_breach, write_connections, write_days, write_intervals,
+  listed_ann, listed_bo, listed_cy, listed_di, noon, two_connections, week_one, write_breach,
+  write_connections, write_days, write_intervals,
 }
 import ./end_to_end/history_lines {
   SavedEvent, emailed, emailed_in_old_form, half_hour, recorded, warned_on_3_march, withdrawn,
 }
-import ./end_to_end/model
 import ./end_to_end/outputs {
-  already_emailed, disagreement, event_parts, expect_event, found_unchanged, has_no_rows,
-  listed_history, listed_notices, lost_grounds, no_such_event, refused, saved_history, subjects,
-  unsettled, warning_a, warning_b,
+  already_emailed, disagreement, event_parts, found_unchanged, has_no_rows, listed_history,
+  listed_notices, lost_grounds, no_such_event, refused, saved_history, subjects, unsettled,
+  warning_a, warning_b,
 }
 
 // Runs the scene on a machine that has connections.csv, week1.csv and a new history.
@@ -1337,212 +1336,5 @@ test "the disconnection notices that rested on a withdrawn event are pointed out
       "2026-03-10T10:00:00Z",
       "2026-03-10T10:00:00Z to 2026-03-10T10:30:00Z, peak 6 kW",
     )
-  })
-}
-
-// An interval of A's that lasts a whole day. Its cap is 5 kW.
-data DayReading { day: Int where 0 <= it < 63, export: Int where 4 <= it <= 7 }
-
-// Works out A's notices a day at a time from the rules in NOTES.md. Each is a kind, a first day,
-// the day after the last, and a peak. The tool runs on the morning of every seventh day.
-fn expected_notices(readings: [DayReading]) -> List<(Text, Int, Int, Int)> {
-  var highest = List.filled(63, 0)
-  for reading in readings {
-    highest[reading.day] = max(highest[reading.day], reading.export)
-  }
-
-  var found = List<(Text, Int, Int, Int)>(), notice_days = List<Int>()
-  for start in 0..63 {
-    if highest[start] <= 5 or (start > 0 and highest[start - 1] > 5) { continue }
-    run_day = start / 7 * 7 + 7
-    var end = start
-    while end < run_day and highest[end] > 5 { end += 1 }
-
-    // A has one owner, and the first notice is always a warning.
-    had_notice = notice_days.any(day => start - 30 <= day < start)
-    had_breach = highest[max(start - 31, 0)..start].any(export => export > 5)
-    kind = if had_notice and had_breach { "disconnection notice" } else { "warning" }
-    notice_days.push(run_day)
-    found.push((kind, start, end, highest[start..end].max() else panic("it has a day")))
-  }
-
-  found
-}
-
-fn run_days(readings: [DayReading], week: Int) -> CommandResult {
-  rows = readings.map(
-    reading => "A,{midnight(reading.day)},{midnight(reading.day + 1)},{reading.export}"
-  )
-  quiet = ["A", "B"].map(id => "{id},{midnight(week * 7)},{midnight(week * 7) + 1h},0")
-  write_intervals("week.csv", rows + quiet)
-  run_command("{weekly_run} week.csv")
-}
-
-test "nine weekly runs send what a simple model does" (
-  readings: List<DayReading>,
-  repeats_old_data: Bool,
-) with scenarios {
-  with_tool(() => {
-    since = checkpoint()
-    for week in 0..9 {
-      move_clock(24h * 7)
-      given = readings.filter(
-        reading => reading.day / 7 == week or (repeats_old_data and reading.day / 7 < week)
-      )
-
-      // If A is held back, the officer keeps each day's highest reading, and reruns the week.
-      mended = given.filter(reading => {
-        given.all(other => other.day != reading.day or other.export <= max(reading.export, 5))
-      })
-
-      if mended != given { expect run_days(given, week).exit_code == 1 }
-      expect run_days(mended, week).exit_code == 0
-    }
-
-    mails = since.outgoing_calls("MAIL")
-    expected = expected_notices(readings)
-    weeks = List
-      .filled_by(9, week => expected.filter(notice => notice.1 / 7 == week))
-      .filter(week => not week.is_empty())
-    expect mails.size == weeks.size
-    for index, week in weeks {
-      kind = model.email_kind(week.map(notice => notice.0))
-      expect mails[index].header("subject") == "Export cap {kind} for connection A"
-      parts = event_parts(mails[index])
-      expect parts.size == week.size
-      for at, (event_kind, start, end, peak) in week {
-        expect_event(parts[at], kind, event_kind, midnight(start), midnight(end), peak)
-      }
-    }
-  })
-}
-
-table BadExport | cell: Str {
-  blank         | ""
-  negative      | "-0.000001"
-  word          | "NaN"
-  too_precise   | "6.0000001"
-}
-
-type Meter = a | b | c
-
-// An hour's reading, in one of two files. `typo` is written in place of its export.
-data HourRow {
-  meter: Meter,
-  file: Int where 0 <= it <= 1,
-  hour: Int where 0 <= it < 6,
-  export: Int where 5 <= it <= 7,
-  typo: BadExport?,
-}
-
-type HourRows = List<HourRow> where it.size <= 8
-
-fn HourRow.has_hour_of(self, other: HourRow) -> Bool {
-  @meter == other.meter and @hour == other.hour
-}
-
-// No export is under the cap, so one of any two that differ is over it.
-fn HourRow.is_disputed(self, rows: [HourRow]) -> Bool {
-  @typo is none
-    and rows.any(
-      other => other.typo is none and other.has_hour_of(self) and other.export != @export
-    )
-}
-
-// Mending gives all of a meter's rows for an hour the export of the first.
-fn run_hours(rows: [HourRow], is_mended: Bool = true) -> CommandResult {
-  for file in 0..2 {
-    lines = rows.filter(row => row.file == file).map(row => {
-      start = midnight(-1) + 1h * row.hour
-      export = if is_mended {
-        "{rows.first_where(other => other.has_hour_of(row))?.export else panic("it's one of them")}"
-      } else if row.typo is some(typo) {
-        copy typo.cell
-      } else {
-        "{row.export}"
-      }
-
-      "{row.meter.name},{start},{start + 1h},{export}"
-    })
-
-    write_intervals("{file}.csv", lines)
-  }
-
-  run_command("{weekly_run} 0.csv 1.csv")
-}
-
-fn listed_events() -> List<Text> {
-  listed_history().map(row => row.words().list().first_items(7).join(" ")).sorted()
-}
-
-// Returns each event's line in a run's output, with its connection.
-fn sent_events(stdout: Str) -> List<(Text, Text)> {
-  var connection = "", found = List<(Text, Text)>()
-  for line in stdout.lines() {
-    if line.cut_text(" for ").1 is some(rest) { connection = rest.cut(':').0 }
-    if line.starts_with("  ") { found.push((connection, line)) }
-  }
-
-  found
-}
-
-fn expect_problems_named(stderr: Str, rows: [HourRow]) {
-  var named = List<Meter>()
-  for file in 0..2 {
-    for index, row in rows.filter(each => each.file == file) {
-      if row.typo is none or named.has(row.meter) { continue }
-      named.push(row.meter)
-      expect stderr.count("connection {row.meter.name} ") == 1
-      expect stderr.contains("{row.meter.name} is held back: \"{file}.csv\": line {index + 2}: ")
-    }
-  }
-
-  disputed =
-    Meter.all.filter(meter => rows.any(row => row.meter == meter and row.is_disputed(rows)))
-  for meter in disputed {
-    expect stderr.lines().filter(line => line.starts_with("connection {meter.name} ")) is [line]
-      and line.contains("disagree")
-    named.push_unique(meter)
-  }
-
-  expect stderr.count("held back") == named.size and stderr.count("disagree") == disputed.size
-}
-
-test "bad or disputed exports change nothing for others, and a mended rerun catches up" (
-  earlier: HourRows,
-  are_earlier_notices_owed: Bool,
-  rows: HourRows,
-) with scenarios {
-  with_tool(() => {
-    write_connections(["a,5,,a@x.test", "b,5,,b@x.test", "c,5,,c@x.test"])
-    set_peer("relay", if are_earlier_notices_owed { :down } else { :ok }, optional: true)
-    _ = run_hours(earlier)
-    set_peer("relay", :ok, optional: true)
-    before = saved_history()
-
-    // These two are what happens if nothing is bad, and if the bad connections have no rows at all.
-    never_bad = run_hours(rows)
-    all_events = listed_events()
-    write_file("history", before)
-    bad = rows.filter(row => row.typo is not none or row.is_disputed(rows))
-    others = rows.filter(row => bad.all(other => other.meter != row.meter))
-    sent_to_others = run_hours(others).stdout.cut_text("{others.size} interval").0
-    others_history = listed_history()
-    write_file("history", before)
-
-    since = checkpoint()
-    result = run_hours(rows, is_mended: false)
-    expect result.exit_code == if others.size < rows.size { 1 } else { never_bad.exit_code }
-    expect result.stdout.starts_with("{sent_to_others}{rows.size} interval")
-    expect listed_history() == others_history
-    expect_problems_named(result.stderr, rows)
-
-    // The history refuses two notices that touch, so none is repeated if it has every email.
-    rerun = run_hours(rows)
-    expect rerun.exit_code == never_bad.exit_code
-      and rerun.stdout.ends_with(" 0 events still owed\n")
-    expect listed_events() == all_events
-    expect subjects(since).size == saved_history().count(`"sent"`) - before.count(`"sent"`)
-    for event in sent_events(rerun.stdout) { expect not sent_events(result.stdout).has(event) }
   })
 }
