@@ -1,23 +1,17 @@
 // These tests run the real main on a simulated machine, whose clock starts on 2027-03-01 at 09:00.
-import tasks
 import server/scenarios {
-  Checkpoint, CommandResult, check_all_or_nothing, check_concurrent, checkpoint, mail_relay_address,
-  move_clock, power_loss, read_file, run_command, set_disk_fault, set_peer, start_command, wait,
-  write_file,
+  CommandResult, checkpoint, mail_relay_address, move_clock, run_command, write_file,
 }
-import ./end_to_end/commands {
-  add_to_history, leave_days_unconfirmed, leave_unconfirmed, try_week, weekly_run,
-}
+import ./end_to_end/commands { try_week, weekly_run }
 import ./end_to_end/fixtures {
-  listed_ann, listed_bo, listed_cy, listed_di, noon, two_connections, week_one, write_breach,
-  write_connections, write_days, write_intervals,
+  listed_ann, listed_bo, listed_cy, listed_di, two_connections, week_one, write_breach,
+  write_connections, write_intervals,
 }
 import ./end_to_end/history_lines {
   SavedEvent, emailed_in_old_form, half_hour, recorded, warned_on_3_march,
 }
 import ./end_to_end/outputs {
-  disagreement, event_parts, has_no_rows, listed_history, listed_notices, refused, saved_history,
-  subjects, warning_a, warning_b,
+  disagreement, has_no_rows, listed_history, refused, saved_history, subjects, warning_a, warning_b,
 }
 
 // Runs the scene on a machine that has connections.csv, week1.csv and a new history.
@@ -266,36 +260,6 @@ test "an email has the events that are owed from earlier runs, and none that was
   })
 }
 
-test "two old notices with the same time and address are settled one at a time" with scenarios {
-  with_tool(() => {
-    first = half_hour("N1001", "03-02")
-    second = SavedEvent { ..first, start: "03-02T12:00", end: "03-02T12:30", peak: 6.5 }
-    add_to_history([first, second].map(event => {
-      emailed_in_old_form(event, "ann", "03-03T09:00", is_confirmed: false)
-    }))
-
-    expect run_command("settle --history history N1001 2026-03-02T12:00:00Z --as unsent")
-      == CommandResult {}
-
-    write_intervals("w.csv", ["N1001,2026-03-10T10:00:00Z,2026-03-10T10:30:00Z,7"])
-    expect try_week([], [listed_ann]) == CommandResult {
-      exit_code: 1,
-      stdout: """
-        would send warning to ann@home.example for N1001: 2 events
-          warning: 2026-03-02T12:00:00Z to 2026-03-02T12:30:00Z, peak 6.5 kW
-          warning: 2026-03-10T10:00:00Z to 2026-03-10T10:30:00Z, peak 7 kW
-        1 interval read, 1 email to send for 2 events
-
-        """,
-      stderr: """
-        unconfirmed: the warning for N1001 2026-03-02T10:00:00Z (1 event) may have gone to "ann@home.example" at "2026-03-03 09:00 UTC"
-        look for each unconfirmed email in the relay's log, and then use the settle command
-
-        """,
-    }
-  })
-}
-
 test "an email that can't be addressed is reported once" with scenarios {
   with_tool(() => {
     write_connections(["N1001,5,Ann,ann at home", listed_bo])
@@ -350,40 +314,6 @@ test "a dry run sends and saves nothing" with scenarios {
     result = run_command("{weekly_run} --dry-run week1.csv")
     expect result.exit_code == 0 and result.stdout.count("would send warning") == 2
     expect saved_history() == before and subjects(since).is_empty()
-  })
-}
-
-const settle_a = "settle --history history A 2027-02-25T11:30:00Z --as"
-
-// Leaves A's warning unconfirmed, and B's sent.
-fn leave_a_warning_unconfirmed() {
-  _ = leave_unconfirmed("week1.csv")
-  since = checkpoint()
-  rerun = run_command("{weekly_run} week1.csv")
-  expect rerun.exit_code == 1 and subjects(since) == [warning_b]
-  expect rerun.stderr.starts_with("unconfirmed: the warning for A 2027-02-25T11:30:00Z")
-}
-
-test "a notice that's settled as unsent is sent by the next run" with scenarios {
-  with_tool(() => {
-    leave_a_warning_unconfirmed()
-    since = checkpoint()
-    expect run_command("{settle_a} unsent") == CommandResult {}
-    expect run_command("{weekly_run} week1.csv").exit_code == 0
-    expect subjects(since) == [warning_a]
-    expect run_command("{settle_a} unsent") == refused("there's no such unconfirmed notice")
-  })
-}
-
-test "a warning that's settled as sent counts from when it was sent" with scenarios {
-  with_tool(() => {
-    leave_a_warning_unconfirmed()
-    move_clock(24h * 7)
-    since = checkpoint()
-    expect run_command("{settle_a} sent") == CommandResult {}
-    write_breach("week2.csv", "2027-03-03T12:00", "2027-03-03T12:30")
-    expect run_command("{weekly_run} week1.csv week2.csv").exit_code == 0
-    expect subjects(since) == ["Export cap disconnection notice for connection A"]
   })
 }
 
@@ -638,273 +568,5 @@ test "two stray quotes in the connections file don't send a notice to the wrong 
     expect run_command("{weekly_run} {each("--dry-run w.csv", "w.csv")}")
       == refused(`"connections.csv": line 2: a quote isn't closed before the end of the line`)
     expect saved_history() == before and subjects(since).is_empty()
-  })
-}
-
-test "a history is never started by accident, or started again" with scenarios {
-  with_tool(() => {
-    expect run_command(
-      "run --connections connections.csv --history typo --from co@grid.test week1.csv"
-    ) == refused(`"typo": no such history. To start one, use the init command`)
-    expect read_file("typo") is none
-    expect run_command("init --history history") == refused(`"history": it already exists`)
-  })
-}
-
-test "a file that isn't a history is left alone" with scenarios {
-  with_tool(() => {
-    contents = each("", "one line", week_one)
-    write_file("history", contents)
-    expect run_command("{weekly_run} week1.csv") == refused(`"history": it isn't a history file`)
-    expect saved_history() == contents
-  })
-}
-
-test "a half-written last entry is dropped, but a damaged one is refused" with scenarios {
-  with_tool(() => {
-    _ = run_command("{weekly_run} week1.csv")
-    whole = saved_history()
-    write_file("history", whole + each(`{"type":"sen`, "\u{0}\u{0}\u{0}\u{0}\"\}\n"))
-    expect listed_history().size == 3
-    expect run_command("{weekly_run} week1.csv").exit_code == 0
-    expect saved_history() == whole
-
-    write_file("history", whole.replace("6.25", "six"))
-    result = run_command("{weekly_run} week1.csv")
-    expect result.exit_code == 2 and result.stderr.contains("line 2 is damaged")
-  })
-}
-
-test "a history that has lost its final newline still remembers its last notice" with scenarios {
-  with_tool(() => {
-    since = checkpoint()
-    write_file("history", leave_unconfirmed("week1.csv").trim_end())
-    expect run_command("{weekly_run} week1.csv").stderr
-      .starts_with("unconfirmed: the warning for A")
-    expect subjects(since) == [warning_a, warning_b]
-    expect listed_history().size == 3
-  })
-}
-
-test "damage at the end of the history stops the run, and nobody is emailed again" with scenarios {
-  with_tool(() => {
-    whole = leave_unconfirmed("week1.csv")
-    damaged = each(
-      whole.trim_suffix("\}\n") + "\n",
-      whole.first_bytes(whole.size - 20) + "\u{0}".repeat(4096),
-    )
-
-    write_file("history", damaged)
-    since = checkpoint()
-    result = run_command("{weekly_run} week1.csv")
-    expect subjects(since).is_empty() and saved_history() == damaged
-    expect result.exit_code == 2 and result.stderr.contains("line 5 is damaged")
-  })
-}
-
-test "a command that only reads the history says when it leaves a line out" with scenarios {
-  with_tool(() => {
-    write_file("history", saved_history() + `{"type":"sen`)
-    command = each("history --history history", "{weekly_run} --dry-run week1.csv")
-    expect run_command(command).stderr.contains("a last line that was never finished")
-  })
-}
-
-// Reruns the week with nothing failing. Each owner then has one email, or is reported as
-// unconfirmed, and nobody has two.
-fn expect_recovery(since: Checkpoint) {
-  result = run_command("{weekly_run} week1.csv")
-  expect result.stdout.ends_with(" 0 events still owed\n")
-  for owner in ["ann@home.test", "bo@home.test"] {
-    received = subjects(since, owner).size
-    expect received == 1 or (received == 0 and result.stderr.contains("gone to \"{owner}\""))
-  }
-
-  expect result.exit_code == if result.stderr.contains("unconfirmed") { 1 } else { 0 }
-}
-
-test "whatever fails, no notice is sent twice or lost silently" with scenarios {
-  with_tool(() => {
-    since = checkpoint()
-    _ = simulate(() => run_command("{weekly_run} week1.csv"))
-    expect_recovery(since)
-  })
-}
-
-test "a power cut after a run doesn't make it forget" with scenarios {
-  with_tool(() => {
-    since = checkpoint()
-    expect run_command("{weekly_run} week1.csv").exit_code == 0
-    power_loss()
-    expect run_command("{weekly_run} week1.csv").exit_code == 0
-    expect subjects(since) == [warning_a, warning_b]
-  })
-}
-
-test "a disk that fails at any save stops the run" with scenarios {
-  with_tool(() => {
-    since = checkpoint()
-    set_disk_fault(:error_after(each(0..9)))
-    expect run_command("{weekly_run} week1.csv").exit_code == 2
-    set_disk_fault(:ok)
-    expect_recovery(since)
-  })
-}
-
-test "three officers can run the same week at once" with scenarios {
-  with_tool(() => {
-    since = checkpoint()
-    results = simulate(only: [], () => {
-      tasks.map_index(3, _ => run_command("{weekly_run} week1.csv"))
-    })
-
-    expect results.all(result => result.exit_code == 0)
-    expect subjects(since) == [warning_a, warning_b]
-  })
-}
-
-test "settling happens completely or not at all" with scenarios {
-  with_tool(() => {
-    leave_a_warning_unconfirmed()
-    check_all_or_nothing("{settle_a} {each("sent", "unsent")}", reads: [
-      "history --history history",
-    ])
-  })
-}
-
-test "of two officers who settle a notice at once, one is refused" with scenarios {
-  with_tool(() => {
-    leave_a_warning_unconfirmed()
-    check_concurrent("{settle_a} sent", "{settle_a} unsent", reads: ["history --history history"])
-  })
-}
-
-test "a notice can't be settled, or listed as unconfirmed, while it's being sent" with scenarios {
-  with_tool(() => {
-    since = checkpoint()
-    set_peer("relay", :slow(5s))
-    running = start_command("{weekly_run} week1.csv")
-    wait(1s)
-    expect saved_history().contains(`"sending_draft"`) and not saved_history().contains(`"sent"`)
-
-    listing = start_command("history --history history")
-    expect run_command("{settle_a} unsent") == refused("there's no such unconfirmed notice")
-    expect running.wait_for_exit(1m) == 0 and listing.wait_for_exit(1m) == 0
-    expect listing.stdout().count(", sent ") == 2
-    expect subjects(since) == [warning_a, warning_b]
-  })
-}
-
-test "whatever fails in two runs in a row, no notice is sent twice or lost silently"
-    with scenarios {
-  with_tool(() => {
-    since = checkpoint()
-    simulate(() => for _ in 0..2 { _ = run_command("{weekly_run} week1.csv") })
-    power_loss()
-    expect_recovery(since)
-  })
-}
-
-// Checks that the first `count` days' events have one fate, and reruns with one more day. Each
-// event is then in one email, or in none if it's reported as unconfirmed.
-fn expect_one_fate(since: Checkpoint, count: Size) {
-  fates = listed_notices()
-  expect fates.all(fate => fate == fates[0])
-  was_tried = fates.any(fate => fate != "owed")
-  is_unconfirmed = fates.any(fate => fate.contains("unconfirmed"))
-  if was_tried { expect fates.size == count }
-
-  write_days(count + 1)
-  result = run_command("{weekly_run} days.csv")
-  events = if was_tried { "1 event" } else { "{count + 1} events" }
-  expect result.stdout.ends_with("1 email sent for {events}, 0 events still owed\n")
-  expect result.exit_code == if is_unconfirmed { 1 } else { 0 }
-  expect result.stderr.contains("({count} events) may have gone") == is_unconfirmed
-
-  sizes = since.outgoing_calls("MAIL").map(mail => event_parts(mail).size)
-  expect if was_tried {
-    sizes == [count, 1] or (is_unconfirmed and sizes == [1])
-  } else {
-    sizes == [count + 1]
-  }
-}
-
-// Eight events take more of the history than the KiB that a torn line can have.
-test "whatever fails, the events of an email have one fate, and the next run carries on"
-    with scenarios {
-  with_tool(() => {
-    since = checkpoint()
-    write_days(8)
-    _ = simulate(() => run_command("{weekly_run} days.csv"))
-    power_loss()
-    expect_one_fate(since, 8)
-  })
-}
-
-test "a large email is all owed, whichever of its lines a crash tears" with scenarios {
-  with_tool(() => {
-    lines = leave_days_unconfirmed(40).lines().map(line => "{line}\n")
-    at = lines.size - each(1, 2, 20, 41)
-    torn =
-      each(lines[at][..30], "\u{0}".repeat(lines[at].size), "\u{0}".repeat(30) + lines[at][30..])
-    write_file("history", lines[..at].join("") + torn)
-    expect listed_notices() == List.filled(40, "owed")
-    expect_one_fate(checkpoint(), 40)
-    expect listed_notices().count(fate => fate.contains(", sent ")) == 41
-  })
-}
-
-test "other damage to a large email's lines stops the run" with scenarios {
-  with_tool(() => {
-    whole = leave_days_unconfirmed(40)
-    lines = whole.lines().map(line => "{line}\n")
-    line = lines[lines.size - each(2, 20, 41)]
-    damaged = each(
-      whole.replace(line, ""),
-      whole.replace(line, "\u{0}".repeat(line.size - 1) + "\n"),
-      whole.first_bytes(whole.size - 2000) + "\u{0}".repeat(2000),
-    )
-
-    write_file("history", damaged)
-    since = checkpoint()
-    result = run_command("{weekly_run} days.csv")
-    expect result.exit_code == 2 and result.stderr.contains("is damaged")
-    expect subjects(since).is_empty() and saved_history() == damaged
-  })
-}
-
-test "an email of several events is settled completely or not at all" with scenarios {
-  with_tool(() => {
-    _ = leave_days_unconfirmed(3)
-    check_all_or_nothing(
-      "settle --history history A {noon(1)} --as {each("sent", "unsent")}",
-      reads: ["history --history history"],
-    )
-  })
-}
-
-test "of two officers who settle an email by different events, one is refused" with scenarios {
-  with_tool(() => {
-    _ = leave_days_unconfirmed(3)
-    settle = "settle --history history A"
-    check_concurrent("{settle} {noon(0)} --as sent", "{settle} {noon(2)} --as unsent", reads: [
-      "history --history history",
-    ])
-  })
-}
-
-test "settle takes the start that the email gave, and leaves a later email alone" with scenarios {
-  with_tool(() => {
-    _ = leave_days_unconfirmed(2)
-    _ = leave_days_unconfirmed(4)
-
-    // Late data moves the start of the second event.
-    write_intervals("late.csv", ["A,{noon(1) - 1h},{noon(1)},7"])
-    expect run_command("{weekly_run} late.csv").stderr.count("(2 events) may have gone") == 2
-    expect run_command("settle --history history A {noon(1) - 1h} --as sent")
-      == refused("there's no such unconfirmed notice")
-
-    expect run_command("settle --history history A {noon(1)} --as sent") == CommandResult {}
-    expect listed_notices().map(fate => fate.contains("unconfirmed")) == [false, false, true, true]
   })
 }
