@@ -190,3 +190,89 @@ test "the disconnection notices that rested on a withdrawn event are pointed out
     )
   })
 }
+
+test "history shows grounds that late data or a withdrawal took, and a corrected event gave back"
+    with scenarios {
+  with_tool(() => {
+    first = half_hour("N1001", "03-02")
+    second = SavedEvent { ..first, start: "03-02T12:00", end: "03-02T12:30", peak: 7 }
+    add_to_history([
+      emailed([first], "ann", "03-02T11:00"),
+      emailed([SavedEvent { ..second, level: "disconnection" }], "ann", "03-09T09:00"),
+      recorded(SavedEvent { ..first, start: first.end, end: second.start, peak: 8 }),
+      emailed([false_event("N1002")], "bo", "03-09T09:00"),
+      emailed(
+        [half_hour("N1002", "03-10", 6, "disconnection")],
+        "bo",
+        "03-16T09:00",
+        is_confirmed: false,
+      ),
+      withdrawn(false_event("N1002"), "03-17T09:00"),
+      emailed([half_hour("N1003", "01-20")], "cy", "02-25T09:00"),
+      emailed(
+        [false_event("N1003"), half_hour("N1003", "03-10", 7, "disconnection")],
+        "cy",
+        "03-16T09:00",
+      ),
+      withdrawn(false_event("N1003"), "03-17T09:00"),
+      recorded(SavedEvent { connection: "N1003", start: "03-02T10:30", end: "03-02T11:00" }),
+    ])
+
+    expect run_command("history --history history") == CommandResult {
+      stdout: """
+        CONNECTION  START                 END                   PEAK  CAP   NOTICE
+        N1001       2026-03-02T10:00:00Z  2026-03-02T12:30:00Z  8 kW  5 kW  warning to ann@home.example, sent 2026-03-02 11:00 UTC; disconnection notice to ann@home.example, sent 2026-03-09 09:00 UTC, now without grounds
+        N1002       2026-03-10T10:00:00Z  2026-03-10T10:30:00Z  6 kW  5 kW  disconnection notice to bo@home.example, unconfirmed 2026-03-16 09:00 UTC, now without grounds
+        N1003       2026-01-20T10:00:00Z  2026-01-20T10:30:00Z  6 kW  5 kW  warning to cy@home.example, sent 2026-02-25 09:00 UTC
+        N1003       2026-03-02T10:30:00Z  2026-03-02T11:00:00Z  6 kW  5 kW  emailed before it was withdrawn
+        N1003       2026-03-10T10:00:00Z  2026-03-10T10:30:00Z  7 kW  5 kW  disconnection notice to cy@home.example, sent 2026-03-16 09:00 UTC
+
+        """,
+    }
+  })
+}
+
+test "a breach at a withdrawn time that no email gave is owed a notice" with scenarios {
+  with_tool(() => {
+    // Late data extended Ann's event after her email, and Bo never had one.
+    added = SavedEvent { ..false_event("N1001"), start: "03-02T11:00", end: "03-02T13:00" }
+    past = [
+      emailed([false_event("N1001")], "ann", "03-09T09:00") + recorded(added),
+      withdrawn(SavedEvent { ..added, start: "03-02T10:00" }),
+      recorded(false_event("N1002")) + withdrawn(false_event("N1002")),
+    ]
+
+    write_intervals("w.csv", [
+      "N1001,2026-03-02T12:00:00Z,2026-03-02T12:30:00Z,6",
+      "N1002,2026-03-02T10:00:00Z,2026-03-02T10:30:00Z,9",
+    ])
+
+    expect try_week(past, [listed_ann, listed_bo]) == CommandResult {
+      stdout: """
+        would send warning to ann@home.example for N1001: 1 event
+          warning: 2026-03-02T12:00:00Z to 2026-03-02T12:30:00Z, peak 6 kW
+        would send warning to bo@home.example for N1002: 1 event
+          warning: 2026-03-02T10:00:00Z to 2026-03-02T10:30:00Z, peak 9 kW
+        2 intervals read, 2 emails to send for 2 events
+
+        """,
+    }
+  })
+}
+
+test "an event that came back under an earlier version is owed, and counts" with scenarios {
+  with_tool(() => {
+    event = false_event("N1001")
+    past = [warned_in_february(), recorded(event), withdrawn(event), recorded(event)]
+    write_intervals("w.csv", ["N1001,2026-03-18T10:00:00Z,2026-03-18T10:30:00Z,6"])
+    expect try_week(past, [listed_ann]) == CommandResult {
+      stdout: """
+        would send disconnection notice to ann@home.example for N1001: 2 events
+          warning: 2026-03-02T10:00:00Z to 2026-03-02T11:00:00Z, peak 9 kW
+          disconnection notice: 2026-03-18T10:00:00Z to 2026-03-18T10:30:00Z, peak 6 kW
+        1 interval read, 1 email to send for 2 events
+
+        """,
+    }
+  })
+}

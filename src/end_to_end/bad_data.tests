@@ -132,6 +132,36 @@ test "two readings that disagree hold back their connection, whichever comes fir
   })
 }
 
+test "a bad export and a disagreement share a line, and hold up no other connection"
+    with scenarios {
+  with_tool(() => {
+    write_intervals("w.csv", [
+      "N1001,2026-03-02T10:00:00Z,2026-03-02T10:30:00Z,40",
+      "N1001,2026-03-02T10:00:00Z,2026-03-02T10:30:00Z,4",
+      "N1001,2026-03-03T10:00:00Z,2026-03-03T10:30:00Z,n/a",
+      "N1009,2026-03-02T10:00:00Z,2026-03-02T10:30:00Z,9",
+      "N1002,2026-03-02T10:00:00Z,2026-03-02T10:29:59Z,6",
+      "N1002,2026-03-02T10:30:00Z,2026-03-02T10:59:59Z,7",
+    ])
+
+    expect try_week([], [listed_ann, listed_bo]) == CommandResult {
+      exit_code: 1,
+      stdout: """
+        would send warning to bo@home.example for N1002: 2 events
+          warning: 2026-03-02T10:00:00Z to 2026-03-02T10:29:59Z, peak 6 kW
+          warning: 2026-03-02T10:30:00Z to 2026-03-02T10:59:59Z, peak 7 kW
+        6 intervals read, 1 email to send for 2 events
+
+        """,
+      stderr: """
+        connection N1009 isn't listed, so its intervals weren't checked
+        connection N1001 is held back: "w.csv": line 4: export_kw must be a number with at most 6 decimal places, and two exports disagree for the interval from 2026-03-02T10:00:00Z. Mend it and rerun the week
+
+        """,
+    }
+  })
+}
+
 test "readings don't disagree if they're within the cap, only overlap or are in different runs"
     with scenarios {
   with_tool(() => {

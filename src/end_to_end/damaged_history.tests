@@ -1,8 +1,9 @@
 // A history that's missing, torn or damaged, or a file that isn't one.
 import server/scenarios { checkpoint, read_file, run_command, write_file }
 import ../main { with_tool }
-import ./commands { leave_days_unconfirmed, leave_unconfirmed, weekly_run }
-import ./fixtures { week_one }
+import ./commands { leave_days_unconfirmed, leave_unconfirmed, try_week, weekly_run }
+import ./fixtures { listed_ann, week_one, write_intervals }
+import ./history_lines { attempted, drafted, half_hour, recorded }
 import ./outputs { listed_history, refused, saved_history, subjects, warning_a, warning_b }
 
 test "a history is never started by accident, or started again" with scenarios {
@@ -90,5 +91,20 @@ test "other damage to a large email's lines stops the run" with scenarios {
     result = run_command("{weekly_run} days.csv")
     expect result.exit_code == 2 and result.stderr.contains("is damaged")
     expect subjects(since).is_empty() and saved_history() == damaged
+  })
+}
+
+test "an email that has lost one of its drafts stops the run" with scenarios {
+  with_tool(() => {
+    (first, second) = (half_hour("N1001", "03-02"), half_hour("N1001", "03-03", peak: 7))
+    past = [
+      recorded(first),
+      recorded(second),
+      drafted([first]),
+      attempted("N1001", 2, "ann", "03-09T09:00"),
+    ]
+    write_intervals("w.csv", ["N1001,2026-03-10T10:00:00Z,2026-03-10T10:30:00Z,6"])
+    expect try_week(past, [listed_ann])
+      == refused(`"history": line 5 is damaged: the email's events are missing or out of order`)
   })
 }

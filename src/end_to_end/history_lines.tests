@@ -48,7 +48,7 @@ pub fn warned_on_3_march(connection: Str, to: Str) -> Text {
   emailed_in_old_form(half_hour(connection, "03-02"), to, "03-03T09:00")
 }
 
-fn drafted(given: [SavedEvent]) -> Text {
+pub fn drafted(given: [SavedEvent]) -> Text {
   List
     .filled_by(given.size, position => {
       event = given[position]
@@ -58,12 +58,20 @@ fn drafted(given: [SavedEvent]) -> Text {
     .join("")
 }
 
-fn attempted(connection: Str, count: Int, to: Str, at: Str) -> Text {
+pub fn attempted(connection: Str, count: Int, to: Str, at: Str) -> Text {
   line("sending_draft", connection, ["\"count\":{count}", address(to), time("at", at)])
 }
 
 fn sent(event: SavedEvent, at: Str) -> Text {
   line("sent", event.connection, [time("start", event.start), time("at", at)])
+}
+
+pub fn not_sent(event: SavedEvent, at: Str, note: Str) -> Text {
+  line("not_sent", event.connection, [
+    time("start", event.start),
+    time("at", at),
+    text("note", note),
+  ])
 }
 
 fn SavedEvent.figures(self) -> Text {

@@ -1,8 +1,11 @@
 // Signing in to the mail relay, and what a run does when the relay refuses or goes silent.
-import server/scenarios { CommandResult, checkpoint, run_command, set_peer, start_command }
+import server/scenarios {
+  CommandResult, checkpoint, run_command, set_peer, start_command, write_file,
+}
 import ../main { with_tool, with_tool_beside }
-import ./commands { weekly_run }
+import ./commands { add_to_history, weekly_run }
 import ./fixtures { write_connections, write_intervals }
+import ./history_lines { emailed, half_hour, not_sent }
 import ./outputs { listed_history, saved_history, subjects, warning_a, warning_b }
 import ./strict_relay { Silence }
 
@@ -165,4 +168,47 @@ test "reruns reach every owner whom the relay answers about, however many it doe
   sent_count = is_bad.count(bad => not bad)
   named_count = runs.sum(run => run.stderr.count("warning for N"))
   expect strict_relay.heard(["RCPT"]).size == sent_count + named_count
+}
+
+test "a dry run lists a refused email in the history's order, though it will go last"
+    with scenarios {
+  with_tool(() => {
+    event = half_hour("N1001", "03-02")
+    add_to_history([
+      emailed([event], "ann", "03-09T09:00", is_confirmed: false),
+      not_sent(event, "03-09T09:00", "550 no such user"),
+    ])
+
+    write_file(
+      "connections.csv",
+      """
+        email,feeder,connection,owner,cap_kw
+        bo@home.example,F2,N1002,Bo,5
+        ann@home.example,F1,N1001,Ann,5
+
+        """,
+    )
+    write_file(
+      "w.csv",
+      """
+        export_kw,quality,end,start,connection
+        5.000001,good,2026-03-10T20:30:00+10:00,2026-03-10T10:00:00Z, N1002
+        7,good,2026-03-10T10:30:00Z,2026-03-10T10:00:00Z,N1001
+
+        """,
+    )
+    expect run_command("{weekly_run} --dry-run w.csv") == CommandResult {
+      stdout: """
+        would send warning to ann@home.example for N1001: 2 events
+          warning: 2026-03-02T10:00:00Z to 2026-03-02T10:30:00Z, peak 6 kW
+          warning: 2026-03-10T10:00:00Z to 2026-03-10T10:30:00Z, peak 7 kW
+        would send warning to bo@home.example for N1002: 1 event
+          warning: 2026-03-10T10:00:00Z to 2026-03-10T10:30:00Z, peak 5.000001 kW
+        2 intervals read, 2 emails to send for 3 events
+
+        """,
+    }
+
+    expect run_command("{weekly_run} w.csv").stdout.starts_with("sent warning to bo@home.example")
+  })
 }

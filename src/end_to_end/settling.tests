@@ -8,7 +8,7 @@ import ./commands {
   add_to_history, leave_days_unconfirmed, leave_unconfirmed, try_week, weekly_run,
 }
 import ./fixtures { listed_ann, noon, write_breach, write_intervals }
-import ./history_lines { SavedEvent, emailed_in_old_form, half_hour }
+import ./history_lines { SavedEvent, emailed, emailed_in_old_form, half_hour }
 import ./outputs { listed_notices, refused, saved_history, subjects, warning_a, warning_b }
 
 const settle_a = "settle --history history A 2027-02-25T11:30:00Z --as"
@@ -140,5 +140,24 @@ test "a notice can't be settled, or listed as unconfirmed, while it's being sent
     expect running.wait_for_exit(1m) == 0 and listing.wait_for_exit(1m) == 0
     expect listing.stdout().count(", sent ") == 2
     expect subjects(since) == [warning_a, warning_b]
+  })
+}
+
+test "an email whose outcome a crash tore is unconfirmed, and can be settled" with scenarios {
+  with_tool(() => {
+    given = [half_hour("N1001", "03-02"), half_hour("N1001", "03-03", peak: 7)]
+    attempt = emailed(given, "ann", "03-09T09:00", is_confirmed: false)
+    add_to_history([attempt, `{"type":"sent","connection":"N10`])
+    expect run_command("settle --history history N1001 2026-03-03T20:00:00+10:00 --as sent")
+      == CommandResult { stderr: "\"history\": leaving out a last line that was never finished\n" }
+
+    expect run_command("history --history history") == CommandResult {
+      stdout: """
+        CONNECTION  START                 END                   PEAK  CAP   NOTICE
+        N1001       2026-03-02T10:00:00Z  2026-03-02T10:30:00Z  6 kW  5 kW  warning to ann@home.example, sent 2026-03-09 09:00 UTC
+        N1001       2026-03-03T10:00:00Z  2026-03-03T10:30:00Z  7 kW  5 kW  warning to ann@home.example, sent 2026-03-09 09:00 UTC
+
+        """,
+    }
   })
 }
