@@ -62,7 +62,7 @@ pub type History {
   attempt_count: Size = 0,
   setbacks: Map<Text, Size> = Map(),
 }
-  // No two of a connection's notices are about the same moment, or about breaches that touch.
+  // No two of a connection's standing notices are about the same moment, or breaches that touch.
   claim every _, record in @records { has_no_repeats(record.emails) and is_in_order(record.draft) }
   // Only a withdrawal forgets a breach, or an email that was sent, and nothing else changes what
   // was withdrawn. `apply` and `save` claim this of every other entry.
@@ -83,11 +83,6 @@ pub fn History.new() -> History { History {} }
 // A connection that the history doesn't mention has an empty record.
 pub spec fn History.record_of(self, connection: Str) -> Record {
   @records.get(connection) else Record {}
-}
-
-// Returns true if none of the connection's notices overlaps or touches the event.
-pub spec fn History.is_untold(self, connection: Str, event: Event) -> Bool {
-  @record_of(connection).is_apart_from_notices(event)
 }
 
 // Returns true if each email in `was` is still here, unchanged, and so is each withdrawal.
@@ -128,8 +123,8 @@ spec fn Entry.fits(self, record: Record) -> Bool {
       or (item.position == record.draft.size
         and record.draft[item.position - 1].event.end < item.event.start)
     :sending_draft(attempt) => 0 < attempt.count == record.draft.size
-      and every notice in record.draft { record.is_apart_from_notices(notice.event) }
-    :sending(attempt) => record.is_apart_from_notices(attempt.event)
+      and every notice in record.draft { record.is_apart_from_standing_notices(notice.event) }
+    :sending(attempt) => record.is_apart_from_standing_notices(attempt.event)
     :sent(outcome) | :not_sent(outcome) => {
       any email in record.emails { is_unconfirmed(email, outcome.start) }
     }
@@ -457,7 +452,8 @@ pub fn History.withdraw(edit self, connection: Str, start: Moment, now: Moment) 
   // No time that was emailed about is ever owed again, and no other time stops being owed.
   claim if succeeds {
     every other: Event {
-      @record_of(connection).was_never_emailed(other) == was.was_never_emailed(other)
+      @record_of(connection).is_apart_from_all_notices(other)
+        == was.is_apart_from_all_notices(other)
     }
   }
 
@@ -470,6 +466,9 @@ pub fn History.withdraw(edit self, connection: Str, start: Moment, now: Moment) 
   event
 }
 
+// Adds the entry in memory alone. It refuses a notice that repeats one that stands, but accepts one
+// that repeats a withdrawn notice: earlier versions sent those, and their histories still have to
+// open. It's `Record.owed_events` that keeps a run from sending another.
 pub fn History.apply(edit self, entry: Entry) {
   claim succeeds == entry.fits((old self).record_of(entry.connection()))
   claim if succeeds { @follows(old self, entry) }
@@ -492,7 +491,7 @@ pub fn History.apply(edit self, entry: Entry) {
     :sending_draft(Attempt { connection, count, to, at }) => {
       edit record = @records.get(connection) else fail Conflict.broken_draft
       if count == 0 or count != record.draft.size { fail Conflict.broken_draft }
-      if record.draft.any(notice => record.has_notice_for(notice.event)) {
+      if record.draft.any(notice => record.has_standing_notice_for(notice.event)) {
         fail Conflict.already_notified
       }
 
@@ -508,7 +507,7 @@ pub fn History.apply(edit self, entry: Entry) {
     :sending(attempt) => {
       SingleAttempt { connection, event, level, to, at } = attempt
       edit record = @records.get_or_insert(connection, Record {})
-      if record.has_notice_for(event) { fail Conflict.already_notified }
+      if record.has_standing_notice_for(event) { fail Conflict.already_notified }
       record.emails.push(Email {
         notices: [Notice { event, level }],
         to,

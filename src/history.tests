@@ -239,7 +239,7 @@ test "a withdrawal leaves the other events with their figures, and owed only if 
     now = after.record()
     expect events.merge(now.breaches) == events.merge(was.breaches).filter(other => other != event)
     expect now.owed_events() == was.owed_events().filter(other => other != event)
-    expect not now.has_notice_for(event)
+    expect not now.has_standing_notice_for(event)
   }
 }
 

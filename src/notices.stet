@@ -22,8 +22,9 @@ pub type Delivery = unconfirmed | sent
 // Its notices have no delivery of their own, so they always share its fate.
 pub data Email { notices: Notices, to: Text, at: Moment, delivery: Delivery }
 
-// All that's known about one connection. `breaches` aren't merged. `draft` has the notices for an
-// email that hasn't been tried, so their events are still owed.
+// All that's known about one connection. `breaches` aren't merged. The notices in `emails` are the
+// ones that *stand*: they were or may have been sent, and haven't been withdrawn. `draft` has the
+// notices for an email that hasn't been tried, so their events are still owed.
 pub data Record {
   breaches: List<Event> = [],
   emails: List<Email> = [],
@@ -41,10 +42,10 @@ pub fn email_level(given: [Notice]) -> Level {
 // Returns the events that are owed a notice, oldest first.
 pub fn Record.owed_events(self) -> List<Event> {
   // An event is owed a notice exactly if nobody has been told about any part of it.
-  claim result == events.merge(@breaches).filter(event => @was_never_emailed(event))
+  claim result == events.merge(@breaches).filter(event => @is_apart_from_all_notices(event))
 
   events.merge(@breaches).filter(event => {
-    not @has_notice_for(event) and not @has_withdrawn_notice_for(event)
+    not @has_standing_notice_for(event) and not @has_withdrawn_notice_for(event)
   })
 }
 
@@ -175,13 +176,14 @@ pub spec fn Email.is_apart_from(self, event: Event) -> Bool {
   }
 }
 
-pub spec fn Record.is_apart_from_notices(self, event: Event) -> Bool {
+// Returns true if no notice that stands overlaps or touches the event. A withdrawn one may.
+pub spec fn Record.is_apart_from_standing_notices(self, event: Event) -> Bool {
   every email in @emails { email.is_apart_from(event) }
 }
 
-// Returns true if no notice overlaps or touches the event, not even a withdrawn one.
-pub spec fn Record.was_never_emailed(self, event: Event) -> Bool {
-  @is_apart_from_notices(event)
+// Returns true if no notice overlaps or touches the event, whether it stands or was withdrawn.
+pub spec fn Record.is_apart_from_all_notices(self, event: Event) -> Bool {
+  @is_apart_from_standing_notices(event)
     and every notice in @withdrawn_notices { is_apart(notice.event, event) }
 }
 
@@ -280,7 +282,7 @@ spec fn Email.had_reached(self, address: Str, moment: Moment) -> Bool {
   @delivery is :sent and @at <= moment and @to.bytes.equals_no_case_ascii(address)
 }
 
-pub fn Record.has_notice_for(self, event: Event) -> Bool {
+pub fn Record.has_standing_notice_for(self, event: Event) -> Bool {
   @emails.any(email => email.is_about(event))
 }
 
@@ -308,7 +310,9 @@ pub proof fn rest_ignores_event(now: Record, was: Record, event: Event) {
 
 pub proof fn rest_keeps_notices(now: Record, was: Record, event: Event) {
   require now.is_rest_of(was, event)
-  claim every other: Event { now.was_never_emailed(other) == was.was_never_emailed(other) }
+  claim every other: Event {
+    now.is_apart_from_all_notices(other) == was.is_apart_from_all_notices(other)
+  }
 }
 
 // Takes off the breaches that were merged into the event, and its notices, and notes that they were

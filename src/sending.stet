@@ -39,12 +39,18 @@ pub fn send(edit past: History, letter: Letter) -> Reply {
     }
   }
 
-  // Nothing is sent about an event that has a notice, and afterward each of these has, unless the
-  // relay said that it sent nothing.
-  claim before Mailer.send(_) { letter.is_news_to(old past) }
+  // Nothing is sent about an event whose notice stands, and afterward each of these has one that
+  // does, unless the relay said that it sent nothing.
+  claim before Mailer.send(_) {
+    every due in letter.dues {
+      (old past).record_of(letter.connection).is_apart_from_standing_notices(due.event)
+    }
+  }
+
   claim if succeeds {
     every due in letter.dues {
-      past.is_untold(letter.connection, due.event) == (result is :refused(_) | :unavailable(_))
+      past.record_of(letter.connection).is_apart_from_standing_notices(due.event)
+        == (result is :refused(_) | :unavailable(_))
     }
   }
 
@@ -107,11 +113,6 @@ spec fn is_same_but_for_drafts(now: History, was: History) -> Bool {
   now.has_breaches_of(was) and every connection: Text {
     now.record_of(connection).emails == was.record_of(connection).emails
   }
-}
-
-// Returns true if none of the letter's events has a notice.
-pub spec fn Letter.is_news_to(self, past: History) -> Bool {
-  every due in @dues { past.is_untold(@connection, due.event) }
 }
 
 spec fn was_drafted(letter: Letter, position: Int) -> Bool {

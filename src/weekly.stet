@@ -49,7 +49,7 @@ pub fn run(edit past: History, week: Week) -> Bool {
   // Together, these say that an event is notified once however often this runs. A run sends nothing
   // about an event that had a notice, even a withdrawn one, or twice to any connection, and it
   // keeps every notice, old or new.
-  claim before sending.send(_, letter) { is_first_email(letter, old past) }
+  claim before sending.send(_, letter) { is_apart_from_all_notices(letter, old past) }
   claim before sending.send(_, letter) {
     every sending.send(_, earlier) returned _ { earlier.connection != letter.connection }
   }
@@ -89,9 +89,10 @@ spec fn is_owed(letter: Letter, past: History, week: Week) -> Bool {
     }
 }
 
-spec fn is_first_email(letter: Letter, past: History) -> Bool {
+// Returns true if none of the letter's events has had a notice, standing or withdrawn.
+spec fn is_apart_from_all_notices(letter: Letter, past: History) -> Bool {
   every due in letter.dues {
-    past.record_of(letter.connection).was_never_emailed(due.event)
+    past.record_of(letter.connection).is_apart_from_all_notices(due.event)
   }
 }
 
@@ -132,8 +133,9 @@ spec fn has_one_per_connection(owed: [Letter]) -> Bool {
 // Returns true if the history has a notice for each event of the letters that may have gone out.
 spec fn has_every_attempt(past: History) -> Bool {
   every sending.send(_, letter) returned reply {
-    reply is :refused(_) | :unavailable(_)
-      or every due in letter.dues { not past.is_untold(letter.connection, due.event) }
+    reply is :refused(_) | :unavailable(_) or every due in letter.dues {
+      not past.record_of(letter.connection).is_apart_from_standing_notices(due.event)
+    }
   }
 }
 
@@ -171,7 +173,7 @@ pub fn preview(take past: History, week: Week) -> Bool {
 
 fn owed_letters(past: History, week: Week) -> List<Letter> {
   claim every letter in result { is_owed(letter, past, week) }
-  claim every letter in result { is_first_email(letter, past) }
+  claim every letter in result { is_apart_from_all_notices(letter, past) }
   claim has_one_per_connection(result)
 
   // Only an email that has no address is left out.
@@ -184,7 +186,7 @@ fn owed_letters(past: History, week: Week) -> List<Letter> {
     invariant has_one_per_connection(owed)
     invariant every letter in owed { not _rest.has(letter.connection) }
     invariant every letter in owed { is_owed(letter, past, week) }
-    invariant every letter in owed { is_first_email(letter, past) }
+    invariant every letter in owed { is_apart_from_all_notices(letter, past) }
     invariant every done, listed in past.records {
       _rest.has(done) or has_letter(owed, done, listed.due(week.address_of(done)), week)
     }
@@ -267,7 +269,7 @@ fn report_passed_over(past: History, week: Week) {
 
     // The week may have just a part of one of these, away from the time that was emailed about.
     emailed = events.merge(record.breaches).filter(whole => {
-      record.has_withdrawn_notice_for(whole) and not record.has_notice_for(whole)
+      record.has_withdrawn_notice_for(whole) and not record.has_standing_notice_for(whole)
     })
 
     for event in events.merge(found) {
