@@ -39,13 +39,30 @@ pub fn email_level(given: [Notice]) -> Level {
   if given.any(notice => notice.level is :disconnection) { :disconnection } else { :warning }
 }
 
+// An event is `notified` if a notice about any part of it stands. If only a withdrawn one is about
+// it, its owner has still had that, so it isn't owed another.
+pub type Status = owed | notified | emailed_before_withdrawal
+
+pub fn Record.status_of(self, event: Event) -> Status {
+  claim (result is :owed) == @is_apart_from_all_notices(event)
+  claim (result is :notified) == not @is_apart_from_standing_notices(event)
+
+  if @has_standing_notice_for(event) { return :notified }
+  if @has_withdrawn_notice_for(event) { :emailed_before_withdrawal } else { :owed }
+}
+
 // Returns the events that are owed a notice, oldest first.
 pub fn Record.owed_events(self) -> List<Event> {
   // An event is owed a notice exactly if nobody has been told about any part of it.
   claim result == events.merge(@breaches).filter(event => @is_apart_from_all_notices(event))
 
+  events.merge(@breaches).filter(event => @status_of(event) is :owed)
+}
+
+pub fn Record.events_emailed_before_withdrawal(self) -> List<Event> {
+  // Few notices are withdrawn, so looking at those first saves a search of all the others.
   events.merge(@breaches).filter(event => {
-    not @has_standing_notice_for(event) and not @has_withdrawn_notice_for(event)
+    @has_withdrawn_notice_for(event) and @status_of(event) is :emailed_before_withdrawal
   })
 }
 
@@ -286,12 +303,22 @@ pub fn Record.has_standing_notice_for(self, event: Event) -> Bool {
   @emails.any(email => email.is_about(event))
 }
 
-pub fn Record.has_withdrawn_notice_for(self, event: Event) -> Bool {
+fn Record.has_withdrawn_notice_for(self, event: Event) -> Bool {
   @withdrawn_notices.any(notice => notice.event.touches(event))
 }
 
 pub fn Record.has_unconfirmed_notice_for(self, event: Event) -> Bool {
   @emails.any(email => email.delivery is :unconfirmed and email.is_about(event))
+}
+
+// Returns the notices that overlap or touch the event. An email's are in order, so those are
+// together.
+pub fn Email.notices_for(self, event: Event) -> [Notice] {
+  (first, last) = (@notices[0].event, @notices[@notices.size - 1].event)
+  if event.end < first.start or last.end < event.start { return [] }
+
+  rest = @notices[@notices.partition_point(notice => notice.event.end < event.start)..]
+  rest[..rest.partition_point(notice => notice.event.start <= event.end)]
 }
 
 fn Email.is_about(self, event: Event) -> Bool {

@@ -158,3 +158,17 @@ test "grounds go by the start that the email gave, and an event is never its own
   expect joined.groundless() == [threat]
   expect joined.with_breaches([day(0)]).groundless().is_empty()
 }
+
+test "an email's notices for an event are just those that overlap or touch it" {
+  given: Notices = [1, 3, 5].map(hour => {
+    Notice { event: hour_from(day(0) + 1h * hour), level: :warning }
+  })
+
+  email = Email { notices: given, to: ann, at: day(7), delivery: :sent }
+  for from in 0..14 {
+    for to in from + 1..=14 {
+      event = Event { start: day(0) + 30m * from, end: day(0) + 30m * to, peak: 6, cap: 5 }
+      expect email.notices_for(event) == given.filter(notice => notice.event.touches(event))
+    }
+  }
+}

@@ -6,7 +6,7 @@ import unicode
 import zone
 import ./events { Event, kilowatts_text }
 import ./history { History }
-import ./notices { Email, Notice, Notices, Threat, email_level }
+import ./notices { Email, Notice, Notices, Record, Threat, email_level }
 import ./sending { Letter }
 
 fn timestamp(moment: Moment) -> Text { "{time.Timestamp.of(moment)}" }
@@ -57,27 +57,13 @@ pub fn history_table(past: History) -> Text {
   for connection, record in past.records {
     groundless = Set.of(record.groundless())
     for event in events.merge(record.breaches) {
-      statuses = record.emails.flat_map(email => {
-        email.notices
-          .filter(notice => notice.event.touches(event))
-          .map(notice => status(notice, email, groundless))
-      })
-
-      notice = if not statuses.is_empty() {
-        statuses.join("; ")
-      } else if record.has_withdrawn_notice_for(event) {
-        "emailed before it was withdrawn"
-      } else {
-        "owed"
-      }
-
       rows.push([
         connection,
         timestamp(event.start),
         timestamp(event.end),
         kilowatts_text(event.peak),
         kilowatts_text(event.cap),
-        notice,
+        status_text(record, event, groundless),
       ])
     }
   }
@@ -85,7 +71,24 @@ pub fn history_table(past: History) -> Text {
   unicode.format_table(rows, [])
 }
 
-fn status(notice: Notice, email: Email, groundless: Set<Threat>) -> Text {
+fn status_text(record: Record, event: Event, groundless: Set<Threat>) -> Text {
+  match record.status_of(event) {
+    :owed => "owed"
+    :emailed_before_withdrawal => "emailed before it was withdrawn"
+    :notified => {
+      var given = List<Text>()
+      for email in record.emails {
+        for notice in email.notices_for(event) {
+          given.push(notice_text(notice, email, groundless))
+        }
+      }
+
+      given.join("; ")
+    }
+  }
+}
+
+fn notice_text(notice: Notice, email: Email, groundless: Set<Threat>) -> Text {
   is_groundless = groundless.has(Threat { event: notice.event, to: email.to })
   "{notice.level.title} to {email.to}, {email.delivery.name} {to_the_minute(email.at)}"
     + if is_groundless { ", now without grounds" } else { "" }

@@ -268,10 +268,7 @@ fn report_passed_over(past: History, week: Week) {
     if record.withdrawn.is_empty() { continue }
 
     // The week may have just a part of one of these, away from the time that was emailed about.
-    emailed = events.merge(record.breaches).filter(whole => {
-      record.has_withdrawn_notice_for(whole) and not record.has_standing_notice_for(whole)
-    })
-
+    emailed = record.events_emailed_before_withdrawal()
     for event in events.merge(found) {
       name = report.event_name(id, event)
       if record.withdrawn.has(event) {
