@@ -3,7 +3,7 @@ import error
 import io
 import json { Json }
 import ./events { Event, is_during }
-import ./notices { Email, Level, Notice, Record, Threat, has_no_repeats, is_in_order }
+import ./notices { DisconnectionNotice, Email, Level, Notice, Record, has_no_repeats, is_in_order }
 
 // An email is saved as a `draft` for each notice, and then one `sending_draft`. So no entry grows
 // with the email, and until that last one is saved, all of its events are still owed. A `sent` or a
@@ -218,7 +218,7 @@ pub fn History.unconfirmed(self) -> List<(Text, Email)> {
 // behind all the others, so no address can stop every run before the rest are reached.
 pub fn History.turn_of(self, connection: Str) -> Size { @setbacks.get(connection) else 0 }
 
-pub fn History.groundless(self, connection: Str) -> List<Threat> {
+pub fn History.groundless(self, connection: Str) -> List<DisconnectionNotice> {
   if @records.get(connection) is some(record) { record.groundless() } else { [] }
 }
 

@@ -108,8 +108,8 @@ fn withdraw(history_path: Path, connection: Str, start: Timestamp) {
   var (past, file) = history_file.open_to_change(history_path)
   were_groundless = Set.of(past.groundless(connection))
   event = with Journal = edit file { past.withdraw(connection, start.moment(), Clock.now()) }
-  for threat in past.groundless(connection) {
-    if not were_groundless.has(threat) { Log.line(report.groundless_line(connection, threat)) }
+  for given in past.groundless(connection) {
+    if not were_groundless.has(given) { Log.line(report.groundless_line(connection, given)) }
   }
 
   io.write_stdout("{report.withdrawal_line(connection, event)}\n")

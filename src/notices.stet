@@ -11,6 +11,30 @@ pub table Level | title: Str {
   disconnection | "disconnection notice"
 }
 
+fn Record.level_for(self, event: Event, address: Str) -> Level {
+  if has_grounds(event, address, @emails, @breaches) { :disconnection } else { :warning }
+}
+
+// Returns true if the event calls for a disconnection notice to `address`. It takes the breaches
+// apart from their record because a notice that was already given is judged by merged events.
+fn has_grounds(event: Event, address: Str, emails: [Email], breaches: [Event]) -> Bool {
+  was_warned = emails.any(email => email.counts_for(event, address) and email.has_warning())
+  had_notice =
+    emails.any(email => is_recent(email.at, event.start) and email.counts_for(event, address))
+  had_breach = breaches.any(other => other.end < event.start and is_recent(other.end, event.start))
+  was_warned and had_notice and had_breach
+}
+
+fn Email.counts_for(self, event: Event, address: Str) -> Bool {
+  @delivery is :sent and @at <= event.start and @to.bytes.equals_no_case_ascii(address)
+}
+
+fn Email.has_warning(self) -> Bool { @notices.any(notice => notice.level is :warning) }
+
+fn is_recent(earlier: Moment, now: Moment) -> Bool {
+  earlier <= now and now - earlier <= 24h * escalation_days
+}
+
 // Returns the notices that are owed, oldest first. `address` is the one that's now listed.
 pub fn Record.due(self, address: Str) -> List<Notice> {
   claim result.map(owed => owed.event) == @owed_events()
@@ -22,32 +46,7 @@ pub fn Record.due(self, address: Str) -> List<Notice> {
     (owed.level is :disconnection) == @calls_for_disconnection(owed.event, address)
   }
 
-  // Nobody is threatened with disconnection over a breach that began before they'd been warned.
-  claim every owed in result {
-    if owed.level is :disconnection {
-      any email in @emails { email.delivery is :sent and email.at <= owed.event.start }
-    }
-  }
-
-  @owed_events().map(event => Notice { event, level: @level_for(event, address, @breaches) })
-}
-
-fn Record.level_for(self, event: Event, address: Str, breaches: [Event]) -> Level {
-  was_warned = @emails.any(email => email.counts_for(event, address) and email.has_warning())
-  had_notice =
-    @emails.any(email => is_recent(email.at, event.start) and email.counts_for(event, address))
-  had_breach = breaches.any(other => other.end < event.start and is_recent(other.end, event.start))
-  if was_warned and had_notice and had_breach { :disconnection } else { :warning }
-}
-
-fn Email.counts_for(self, event: Event, address: Str) -> Bool {
-  @delivery is :sent and @at <= event.start and @to.bytes.equals_no_case_ascii(address)
-}
-
-fn Email.has_warning(self) -> Bool { @notices.any(notice => notice.level is :warning) }
-
-fn is_recent(earlier: Moment, now: Moment) -> Bool {
-  earlier <= now and now - earlier <= 24h * escalation_days
+  @owed_events().map(event => Notice { event, level: @level_for(event, address) })
 }
 
 pub fn email_level(given: [Notice]) -> Level {

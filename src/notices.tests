@@ -140,14 +140,14 @@ test "a notice has no grounds once any of its conditions is withdrawn, sent or u
     Record {}.notified(day(1), day(49)).notified(day(50), day(51)),
   ).notified(day(55), day(56), :disconnection, each(Delivery.all))
 
-  threat = Threat { event: hour_from(day(55) - 1h), to: ann }
-  expect not record.groundless().has(threat)
-  expect record.without(day(50)).groundless().has(threat)
+  given = DisconnectionNotice { event: hour_from(day(55) - 1h), to: ann }
+  expect not record.groundless().has(given)
+  expect record.without(day(50)).groundless().has(given)
 }
 
 test "grounds go by the start that the email gave, and an event is never its own other breach" {
   record = Record {}.notified(day(1), day(7)).notified(day(7) + 1h, day(14), :disconnection)
-  threat = Threat { event: hour_from(day(7)), to: ann }
+  given = DisconnectionNotice { event: hour_from(day(7)), to: ann }
 
   // Late data moves the start to before the warning was sent.
   moved = record.with_breaches([day(7) - 2h, day(7) - 1h])
@@ -155,7 +155,7 @@ test "grounds go by the start that the email gave, and an event is never its own
 
   // More of it joins the event to the one that was warned about.
   joined = moved.with_breaches(List.filled_by(6 * 24, hour => day(1) + 1h * hour))
-  expect joined.groundless() == [threat]
+  expect joined.groundless() == [given]
   expect joined.with_breaches([day(0)]).groundless().is_empty()
 }
 

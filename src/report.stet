@@ -6,7 +6,7 @@ import unicode
 import zone
 import ./events { Event, kilowatts_text }
 import ./history { History }
-import ./notices { Email, Notice, Notices, Record, Threat, email_level }
+import ./notices { DisconnectionNotice, Email, Notice, Notices, Record, email_level }
 import ./sending { Letter }
 
 fn timestamp(moment: Moment) -> Text { "{time.Timestamp.of(moment)}" }
@@ -46,9 +46,9 @@ pub fn unconfirmed_line(connection: Str, email: Email) -> LogLine {
   "unconfirmed: the {name} may have gone to {email.to} at {to_the_minute(email.at)}"
 }
 
-pub fn groundless_line(connection: Str, threat: Threat) -> LogLine {
-  name = event_name(connection, threat.event)
-  "the disconnection notice to {threat.to} about the {name} is now without grounds"
+pub fn groundless_line(connection: Str, given: DisconnectionNotice) -> LogLine {
+  name = event_name(connection, given.event)
+  "the disconnection notice to {given.to} about the {name} is now without grounds"
 }
 
 // Returns a row for each event. One has several notices if late data joined it to another.
@@ -71,7 +71,7 @@ pub fn history_table(past: History) -> Text {
   unicode.format_table(rows, [])
 }
 
-fn status_text(record: Record, event: Event, groundless: Set<Threat>) -> Text {
+fn status_text(record: Record, event: Event, groundless: Set<DisconnectionNotice>) -> Text {
   match record.status_of(event) {
     :owed => "owed"
     :emailed_before_withdrawal => "emailed before it was withdrawn"
@@ -88,8 +88,8 @@ fn status_text(record: Record, event: Event, groundless: Set<Threat>) -> Text {
   }
 }
 
-fn notice_text(notice: Notice, email: Email, groundless: Set<Threat>) -> Text {
-  is_groundless = groundless.has(Threat { event: notice.event, to: email.to })
+fn notice_text(notice: Notice, email: Email, groundless: Set<DisconnectionNotice>) -> Text {
+  is_groundless = groundless.has(DisconnectionNotice { event: notice.event, to: email.to })
   "{notice.level.title} to {email.to}, {email.delivery.name} {to_the_minute(email.at)}"
     + if is_groundless { ", now without grounds" } else { "" }
 }

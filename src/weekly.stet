@@ -26,7 +26,7 @@ pub fn run(edit past: History, week: Week) -> Bool {
     }
   }
 
-  // Nobody is threatened with disconnection unless they were warned themselves before this run.
+  // Nobody gets a disconnection notice unless they were warned themselves before this run.
   claim before sending.send(_, letter) {
     every due in letter.dues {
       if due.level is :disconnection { was_warned(letter, due.event.start, old past) }

@@ -86,7 +86,7 @@ test "an unconfirmed disconnection notice doesn't keep an old warning alive" wit
   })
 }
 
-test "a new owner isn't threatened before being warned" with scenarios {
+test "a new owner gets no disconnection notice before being warned" with scenarios {
   with_tool(() => {
     past = [
       warned_on_3_march("N1001", "ann"),

@@ -1,24 +1,24 @@
 // Finds the disconnection notices whose grounds a withdrawal or late data has taken away.
 part of notices
 
-// A disconnection notice, with the event and the address that its email had.
-pub data Threat { event: Event, to: Text }
+// It has the event and the address that its email had.
+pub data DisconnectionNotice { event: Event, to: Text }
 
 // Returns the disconnection notices that wouldn't be given now, in the order that they were tried.
-pub fn Record.groundless(self) -> List<Threat> {
-  // Nobody is left threatened, unnoticed, by a notice whose three conditions don't hold.
-  claim every threat: Threat {
-    result.has(threat)
-      == (was_given(threat, @emails) and not @has_grounds(threat, events.merge(@breaches)))
+pub fn Record.groundless(self) -> List<DisconnectionNotice> {
+  // No disconnection notice whose three conditions don't hold goes unnoticed.
+  claim every given: DisconnectionNotice {
+    result.has(given)
+      == (given.is_in(@emails) and not @still_calls_for(given, events.merge(@breaches)))
   }
 
   // Late data may have moved an event's start, and an earlier part of it isn't another breach.
   known = events.merge(@breaches)
-  var found = List<Threat>()
+  var found = List<DisconnectionNotice>()
   for at, email in @emails {
     // So far, it has found just those of the emails before this one.
-    invariant every threat: Threat {
-      found.has(threat) == (was_given(threat, @emails[..at]) and not @has_grounds(threat, known))
+    invariant every given: DisconnectionNotice {
+      found.has(given) == (given.is_in(@emails[..at]) and not @still_calls_for(given, known))
     }
 
     found.append(@groundless_in(email, known))
@@ -28,24 +28,25 @@ pub fn Record.groundless(self) -> List<Threat> {
 }
 
 // `known` is the record's events.
-fn Record.groundless_in(self, email: Email, known: [Event]) -> List<Threat> {
+fn Record.groundless_in(self, email: Email, known: [Event]) -> List<DisconnectionNotice> {
   proved require have_gaps(known)
-  claim every threat: Threat {
-    result.has(threat) == (email.gave(threat) and not @has_grounds(threat, known))
+  claim every given: DisconnectionNotice {
+    result.has(given) == (email.gave(given) and not @still_calls_for(given, known))
   }
 
-  var found = List<Threat>()
+  var found = List<DisconnectionNotice>()
   for at, notice in email.notices {
-    invariant every threat: Threat {
-      found.has(threat)
-        == (threat.to == email.to
-          and email.notices[..at].has(threat.notice())
-          and not @has_grounds(threat, known))
+    invariant every given: DisconnectionNotice {
+      found.has(given)
+        == (given.to == email.to
+          and email.notices[..at].has(given.notice())
+          and not @still_calls_for(given, known))
     }
 
-    if notice.level is :warning { continue }
-    if @level_for(notice.event, email.to, last_before(known, notice.event.start)) is :warning {
-      found.push(Threat { event: notice.event, to: email.to })
+    Notice { event, level } = notice
+    if level is :disconnection
+        and not has_grounds(event, email.to, @emails, last_before(known, event.start)) {
+      found.push(DisconnectionNotice { event, to: email.to })
     }
   }
 
@@ -74,16 +75,18 @@ spec fn have_gaps(known: [Event]) -> Bool {
   }
 }
 
-spec fn Threat.notice(self) -> Notice { Notice { event: @event, level: :disconnection } }
-
-spec fn Email.gave(self, threat: Threat) -> Bool {
-  @to == threat.to and @notices.has(threat.notice())
+spec fn DisconnectionNotice.notice(self) -> Notice {
+  Notice { event: @event, level: :disconnection }
 }
 
-spec fn was_given(threat: Threat, given: [Email]) -> Bool {
-  any email in given { email.gave(threat) }
+spec fn Email.gave(self, given: DisconnectionNotice) -> Bool {
+  @to == given.to and @notices.has(given.notice())
 }
 
-spec fn Record.has_grounds(self, threat: Threat, known: [Event]) -> Bool {
-  Record { ..self, breaches: known }.calls_for_disconnection(threat.event, threat.to)
+spec fn DisconnectionNotice.is_in(self, emails: [Email]) -> Bool {
+  any email in emails { email.gave(self) }
+}
+
+spec fn Record.still_calls_for(self, given: DisconnectionNotice, known: [Event]) -> Bool {
+  Record { ..self, breaches: known }.calls_for_disconnection(given.event, given.to)
 }

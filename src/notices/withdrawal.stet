@@ -15,7 +15,9 @@ pub fn Record.remove(edit self, event: Event) {
 }
 
 fn notices_about(given: [Email], event: Event) -> List<Notice> {
-  claim every notice: Notice { result.has(notice) == is_about(notice, given, event) }
+  claim every notice: Notice {
+    result.has(notice) == is_withdrawn_with(notice, given, event)
+  }
 
   given.flat_map(email => email.notices.filter(notice => notice.event.touches(event)))
 }
@@ -55,12 +57,12 @@ pub spec fn Record.is_rest_of(self, was: Record, event: Event) -> Bool {
     and @withdrawn == was.withdrawn + [event]
     and every notice: Notice {
       @withdrawn_notices.has(notice)
-        == (was.withdrawn_notices.has(notice) or is_about(notice, was.emails, event))
+        == (was.withdrawn_notices.has(notice) or is_withdrawn_with(notice, was.emails, event))
     }
 }
 
 // Returns true if the notice is in one of the emails, and overlaps or touches the event.
-spec fn is_about(notice: Notice, given: [Email], event: Event) -> Bool {
+spec fn is_withdrawn_with(notice: Notice, given: [Email], event: Event) -> Bool {
   not is_apart(notice.event, event) and any email in given { email.notices.has(notice) }
 }
 
