@@ -4,6 +4,7 @@ import io
 import json { Json }
 import ./events { Event, is_during }
 import ./notices { DisconnectionNotice, Email, Level, Notice, Record, has_no_repeats, is_in_order }
+import ./sending_order { SendingOrder }
 
 // An email is saved as a `draft` for each notice, and then one `sending_draft`. So no entry grows
 // with the email, and until that last one is saved, all of its events are still owed. A `sent` or a
@@ -31,9 +32,12 @@ pub data DraftItem { connection: Text, position: Size, event: Event, level: Leve
 pub data Attempt { connection: Text, count: Size, to: Text, at: Moment }
 pub data SingleAttempt { connection: Text, event: Event, level: Level, to: Text, at: Moment }
 
-// `start` is that of any one of the email's events. A `sent` has a note only if a person settled
-// it.
+// `start` is that of any one of the email's events. `note` has the relay's reason for not sending
+// it, or says that a person settled it.
 pub data Outcome { connection: Text, start: Moment, at: Moment, note: Text? = none }
+
+// This is for a `sent`. One that has no note is the relay's own word that it accepted the email.
+pub fn Outcome.was_settled_by_hand(self) -> Bool { @note is not none }
 
 // `event` is the whole event, as its breaches merged at the time.
 pub data Withdrawal { connection: Text, event: Event, at: Moment }
@@ -55,12 +59,9 @@ pub port Journal {
   append(entry: Entry) keeps within forever -> saved | failed(io.Error)
 }
 
-// `setbacks` has the number of each connection's latest attempt, unless the relay said that it took
-// that email.
 pub type History {
   pub readonly records: Map<Text, Record> = Map(),
-  attempt_count: Size = 0,
-  setbacks: Map<Text, Size> = Map(),
+  pub readonly sending_order: SendingOrder = SendingOrder(),
 }
   // No two of a connection's standing notices are about the same moment, or breaches that touch.
   claim every _, record in @records { has_no_repeats(record.emails) and is_in_order(record.draft) }
@@ -213,10 +214,6 @@ pub fn History.unconfirmed(self) -> List<(Text, Email)> {
 
   found
 }
-
-// Emails are tried in this order, lowest first. One that the relay didn't take puts its connection
-// behind all the others, so no address can stop every run before the rest are reached.
-pub fn History.turn_of(self, connection: Str) -> Size { @setbacks.get(connection) else 0 }
 
 pub fn History.groundless(self, connection: Str) -> List<DisconnectionNotice> {
   if @records.get(connection) is some(record) { record.groundless() } else { [] }
@@ -501,8 +498,6 @@ pub fn History.apply(edit self, entry: Entry) {
         at,
         delivery: :unconfirmed,
       })
-
-      @move_to_back(connection)
     }
     :sending(attempt) => {
       SingleAttempt { connection, event, level, to, at } = attempt
@@ -514,14 +509,11 @@ pub fn History.apply(edit self, entry: Entry) {
         at,
         delivery: :unconfirmed,
       })
-
-      @move_to_back(connection)
     }
     :sent(outcome) => {
       edit record = @records.get(outcome.connection) else fail Conflict.nothing_unconfirmed
       edit email = record.emails[unconfirmed_index(record, outcome.start)]
       (email.delivery, email.at) = (:sent, outcome.at)
-      if outcome.note is none { _ = @setbacks.swap_remove(outcome.connection) }
     }
     :not_sent(outcome) => {
       edit record = @records.get(outcome.connection) else fail Conflict.nothing_unconfirmed
@@ -534,11 +526,8 @@ pub fn History.apply(edit self, entry: Entry) {
       record.remove(event)
     }
   }
-}
 
-fn History.move_to_back(edit self, connection: Str) {
-  @attempt_count += 1
-  @setbacks[connection] = @attempt_count
+  @sending_order.note(entry)
 }
 
 fn unconfirmed_index(record: Record, start: Moment) -> Int {

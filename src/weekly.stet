@@ -70,7 +70,8 @@ pub fn run(edit past: History, week: Week) -> Bool {
 
   past.save_breaches(week.findings.breaches)
   report_passed_over(past, week)
-  in_turn = owed_letters(past, week).sorted_by(letter => past.turn_of(letter.connection))
+  in_turn =
+    owed_letters(past, week).sorted_by(letter => past.sending_order.turn_of(letter.connection))
   (email_count, event_count) = send_all(edit past, in_turn)
   owed_count = past.owed_count()
   sent = "{email_count.with_noun("email")} sent for {report.events_text(event_count)}"
