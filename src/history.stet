@@ -3,7 +3,9 @@ import error
 import io
 import json { Json }
 import ./events { Event, is_during }
-import ./notices { DisconnectionNotice, Email, Level, Notice, Record, has_no_repeats, is_in_order }
+import ./notices {
+  DisconnectionNotice, Email, Level, Notice, Notices, Record, has_no_repeats, is_in_order,
+}
 import ./sending_order { SendingOrder }
 
 // An email is saved as a `draft` for each notice, and then one `sending_draft`. So no entry grows
@@ -134,7 +136,7 @@ spec fn Entry.fits(self, record: Record) -> Bool {
   }
 }
 
-// Returns true if the entry is all that lies between these two states of its connection's record.
+// Returns true if the entry takes its connection's breaches, emails and draft from `was` to `now`.
 spec fn Entry.leads(self, was: Record, now: Record) -> Bool {
   match self {
     :breach(breach) => {
@@ -179,12 +181,16 @@ spec fn adds_email(now: Record, was: Record, given: [Notice], to: Str, at: Momen
     and email.delivery is :unconfirmed
 }
 
-// Returns true if this is `was` with the entry added, and no other change.
+// Returns true if the records are those of `was` with the entry added, and no other change. It says
+// nothing of the sending order, which is only tested.
 pub spec fn History.follows(self, was: History, entry: Entry) -> Bool {
   connection = entry.connection()
-  entry.leads(was.record_of(connection), @record_of(connection)) and every other: Text {
-    other == connection or @records.get(other) == was.records.get(other)
-  }
+  (before, now) = (was.record_of(connection), @record_of(connection))
+  entry.leads(before, now)
+    and (entry is :withdrawn(_) or now.has_withdrawals_of(before))
+    and every other: Text {
+      other == connection or @records.get(other) == was.records.get(other)
+    }
 }
 
 pub fn History.owed_count(self) -> Int {
@@ -488,27 +494,12 @@ pub fn History.apply(edit self, entry: Entry) {
     :sending_draft(Attempt { connection, count, to, at }) => {
       edit record = @records.get(connection) else fail Conflict.broken_draft
       if count == 0 or count != record.draft.size { fail Conflict.broken_draft }
-      if record.draft.any(notice => record.has_standing_notice_for(notice.event)) {
-        fail Conflict.already_notified
-      }
-
-      record.emails.push(Email {
-        notices: replace(edit record.draft, []),
-        to,
-        at,
-        delivery: :unconfirmed,
-      })
+      add_attempt(edit record, copy record.draft, to, at)  // A refusal has to leave the draft.
+      record.draft = []
     }
-    :sending(attempt) => {
-      SingleAttempt { connection, event, level, to, at } = attempt
+    :sending(SingleAttempt { connection, event, level, to, at }) => {
       edit record = @records.get_or_insert(connection, Record {})
-      if record.has_standing_notice_for(event) { fail Conflict.already_notified }
-      record.emails.push(Email {
-        notices: [Notice { event, level }],
-        to,
-        at,
-        delivery: :unconfirmed,
-      })
+      add_attempt(edit record, [Notice { event, level }], to, at)
     }
     :sent(outcome) => {
       edit record = @records.get(outcome.connection) else fail Conflict.nothing_unconfirmed
@@ -528,6 +519,14 @@ pub fn History.apply(edit self, entry: Entry) {
   }
 
   @sending_order.note(entry)
+}
+
+fn add_attempt(edit record: Record, take given: Notices, to: Str, at: Moment) {
+  if given.any(notice => record.has_standing_notice_for(notice.event)) {
+    fail Conflict.already_notified
+  }
+
+  record.emails.push(Email { notices: given, to, at, delivery: :unconfirmed })
 }
 
 fn unconfirmed_index(record: Record, start: Moment) -> Int {
