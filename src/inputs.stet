@@ -1,11 +1,9 @@
-// Reads the two kinds of CSV file: the connections, and their meters' intervals.
+// Reads the two kinds of CSV file: the connections, and their meters' intervals. It's
+// findings.stet that judges the intervals.
 import csv
 import error
 import io
-import system
-import time
-import ./events { Event, Kilowatts }
-import ./interval_set { IntervalSet }
+import ./events { Kilowatts }
 
 pub type ConnectionId = Text where not it.is_empty(), "can't be blank"
 
@@ -15,36 +13,15 @@ Connection is csv.Csv { id as "connection", cap as "cap_kw" }
 
 pub type Connections = Map<Text, Connection>
 
-// A day has 25 hours when the clocks go back. An interval that's any longer has a mistyped time.
-const max_interval_hours = 25
-
 data IntervalRow<T> { connection: ConnectionId, start: Moment, end: Moment, export: T }
 IntervalRow<T: csv.Csv> is csv.Csv { export as "export_kw" }
 
 // A bad export says where it is, and what's wrong with it.
-type Export = measured(Kilowatts) | bad(LogLine)
-data Interval { connection: ConnectionId, start: Moment, end: Moment, export: Export }
+pub type Export = measured(Kilowatts) | bad(LogLine)
+pub data Interval { connection: ConnectionId, start: Moment, end: Moment, export: Export }
 
-// What the meter data showed. Only the breaches are kept whole, so the files can be larger than
-// memory.
-pub data Findings {
-  interval_count: Int = 0,
-  breaches: Map<Text, List<Event>> = Map(),    // by connection, and not yet merged
-  within_cap: Map<Text, IntervalSet> = Map(),  // the times of each connection's other readings
-  unknown_connections: Set<Text> = Set(),
-  missing_connections: Set<Text> = Set(),  // listed, but with no row
-  held_back: Map<Text, LogLine> = Map(),   // each connection's first bad export, or disagreement
-}
-
-// Returns true if every connection and every row could be checked.
-pub fn Findings.is_complete(self) -> Bool {
-  claim result
-    == (@unknown_connections.size == 0 and @missing_connections.size == 0 and @held_back.size == 0)
-
-  @unknown_connections.is_empty() and @missing_connections.is_empty() and @held_back.is_empty()
-}
-
-spec fn Findings.breaches_of(self, connection: Str) -> [Event] { @breaches.get(connection) else [] }
+// Stops the reading at a row. The reader adds the file's name and the line.
+pub data BadRow { problem: LogLine }
 
 pub fn read_connections(path: Path) -> Connections {
   // Each connection is filed under its own name.
@@ -65,153 +42,8 @@ pub fn read_connections(path: Path) -> Connections {
   connections
 }
 
-// Skipping a row could split one event in two, each with its own notice. So a bad or disputed
-// export holds back all of its connection's breaches, and this fails at a row that has anything
-// else wrong.
-pub fn find_breaches(paths: [Path], connections: Connections, now: Moment) -> Findings {
-  // A connection that's held back has no breaches, and nothing else is left out.
-  claim if succeeds {
-    last judge_rows(_, connections, now) returned all
-      and identical(result, Findings {
-        ..all,
-        breaches: result.breaches,
-        held_back: result.held_back,
-      })
-      and every id: Text {
-        result.breaches.get(id)
-          == if result.held_back.has(id) { none } else { all.breaches.get(id) }
-      }
-  }
-
-  // It's held back exactly if it had a bad export, or two rows that disagree about a breach.
-  claim if succeeds {
-    every id: Text {
-      result.held_back.has(id) == (has_bad_export(id) or has_dispute(id, connections))
-    }
-  }
-
-  var findings = judge_rows(paths, connections, now)
-  findings.held_back = findings.with_disputes()
-  findings.breaches.retain((id, _) => not findings.held_back.has(id))
-  findings
-}
-
-// Returns `held_back`, with the connections whose rows disagree added.
-fn Findings.with_disputes(self) -> Map<Text, LogLine> {
-  claim every id: Text {
-    result.has(id)
-      == (@held_back.has(id) or any breach in @breaches_of(id) { @disputes(id, breach) })
-  }
-
-  var problems = @held_back
-  for id in @breaches.keys() {
-    start = @disputed_start(id) else continue
-    problem =
-      system.unquoted_line("two exports disagree for the interval from {time.Timestamp.of(start)}")
-    problems[id] = if @held_back.get(id) is some(bad) { "{bad}, and {problem}" } else { problem }
-  }
-
-  problems
-}
-
-spec fn Findings.disputes(self, id: Str, breach: Event) -> Bool {
-  @was_within_cap(id, breach.start, breach.end)
-    or any other in @breaches_of(id) { disagree(breach, other) }
-}
-
-spec fn Findings.was_within_cap(self, id: Str, start: Moment, end: Moment) -> Bool {
-  start < end and @within_cap.get(id) is some(times) and times.has(start, end)
-}
-
-// Returns the start of one of a connection's breaches, if another row gave it a different export.
-fn Findings.disputed_start(self, id: Str) -> Moment? {
-  claim match result {
-    some(start) => any breach in @breaches_of(id) {
-      breach.start == start and @disputes(id, breach)
-    }
-    none => every breach in @breaches_of(id) { not @disputes(id, breach) }
-  }
-
-  breaches = try @breaches.get(id)
-  within_cap = @within_cap.get(id) else IntervalSet()
-  var exports = Map<(Moment, Moment), Kilowatts>()
-  for at, breach in breaches {
-    invariant every done in breaches[..at] {
-      exports.get((done.start, done.end)) == done.peak and not within_cap.has(done.start, done.end)
-    }
-
-    invariant every times, export in exports {
-      any done in breaches[..at] { (done.start, done.end) == times and done.peak == export }
-    }
-
-    first_export = exports.get_or_insert((breach.start, breach.end), breach.peak)
-    if first_export != breach.peak or within_cap.has(breach.start, breach.end) {
-      return breach.start
-    }
-  }
-
-  none
-}
-
-fn judge_rows(paths: [Path], connections: Connections, now: Moment) -> Findings {
-  // Every breach is over its own connection's cap, and has ended.
-  claim if succeeds {
-    every id, found in result.breaches {
-      every event in found {
-        connections.get(id) is some(connection) and event.cap == connection.cap and event.end <= now
-      }
-    }
-  }
-
-  // No single row reaches back further than the longest day.
-  claim if succeeds {
-    every _, found in result.breaches {
-      every event in found { event.end - event.start <= 25h }
-    }
-  }
-
-  // A connection is missing exactly if it's listed, and no file had a row for it.
-  claim if succeeds {
-    every id: Text {
-      result.missing_connections.has(id) == (connections.has(id) and not has_row(id))
-    }
-  }
-
-  // It's held back exactly if one of its rows had a bad export.
-  claim if succeeds {
-    every id: Text { result.held_back.has(id) == has_bad_export(id) }
-  }
-
-  // Each row's breach is kept, or else its time if it was within the cap, and nothing else is.
-  claim if succeeds {
-    every id: Text {
-      every breach: Event {
-        result.breaches_of(id).has(breach) == has_breach_row(id, breach, connections)
-      }
-    }
-  }
-
-  claim if succeeds {
-    every id: Text {
-      every start: Moment {
-        every end: Moment {
-          result.was_within_cap(id, start, end) == has_row_within_cap(id, start, end, connections)
-        }
-      }
-    }
-  }
-
-  // No interval that was refused is passed over.
-  claim if succeeds { Findings.add never failed }
-
-  var findings = Findings { missing_connections: Set.of(connections.keys()) }
-  for path in paths {
-    for_each_row<IntervalRow<Text>>(path, (file, cells) => {
-      findings.add(read_interval(file, cells), connections, now)
-    })
-  }
-
-  findings
+pub fn for_each_interval(path: Path, handle: fn(Interval) fails BadRow) {
+  for_each_row<IntervalRow<Text>>(path, (file, cells) => handle(read_interval(file, cells)))
 }
 
 fn read_interval(file: Str, cells: csv.LineReader) -> Interval {
@@ -227,120 +59,6 @@ fn read_interval(file: Str, cells: csv.LineReader) -> Interval {
 fn IntervalRow.with_export(take self, take export: Export) -> Interval {
   Interval { connection: take @connection, start: @start, end: @end, export }
 }
-
-spec fn has_row(connection: Str) -> Bool {
-  any Findings.add(_, interval, _, _) returned _ { interval.connection == connection }
-}
-
-spec fn has_bad_export(connection: Str) -> Bool {
-  any Findings.add(_, interval, _, _) returned _ {
-    interval.connection == connection and interval.export is :bad(_)
-  }
-}
-
-spec fn has_breach_row(id: Str, breach: Event, connections: Connections) -> Bool {
-  any Findings.add(_, row, _, _) returned _ {
-    row.connection == id and row.as_breaches(connections).has(breach)
-  }
-}
-
-spec fn has_row_within_cap(id: Str, start: Moment, end: Moment, connections: Connections) -> Bool {
-  any Findings.add(_, row, _, _) returned _ {
-    row.connection == id
-      and row.start == start
-      and row.end == end
-      and row.is_within_cap(connections)
-  }
-}
-
-// Returns true if a row was a breach, and another for the same time had a different export.
-spec fn has_dispute(id: Str, connections: Connections) -> Bool {
-  any breach: Event {
-    has_breach_row(id, breach, connections)
-      and (has_row_within_cap(id, breach.start, breach.end, connections) or any other: Event {
-        has_breach_row(id, other, connections) and disagree(breach, other)
-      })
-  }
-}
-
-spec fn disagree(one: Event, other: Event) -> Bool {
-  one.start == other.start and one.end == other.end and one.peak != other.peak
-}
-
-fn Findings.add(edit self, interval: Interval, connections: Connections, now: Moment) {
-  claim succeeds == (0s < interval.end - interval.start <= 25h and interval.end <= now)
-
-  // An interval is a breach exactly if it's over its own connection's cap.
-  claim if succeeds {
-    @breaches_of(interval.connection)
-      == (old self).breaches_of(interval.connection) + interval.as_breaches(connections)
-  }
-
-  claim every other: Text {
-    other == interval.connection or @breaches.get(other) == (old @breaches).get(other)
-  }
-
-  // The time of any other reading is noted.
-  claim if succeeds {
-    every id: Text {
-      every start: Moment {
-        every end: Moment {
-          @was_within_cap(id, start, end)
-            == ((old self).was_within_cap(id, start, end)
-              or ((id, start, end) == (interval.connection, interval.start, interval.end)
-                and interval.is_within_cap(connections)))
-        }
-      }
-    }
-  }
-
-  // One that has no cap to be judged by is reported.
-  claim if succeeds {
-    every id: Text {
-      @unknown_connections.has(id)
-        == ((old @unknown_connections).has(id)
-          or (id == interval.connection and not connections.has(id)))
-    }
-  }
-
-  if interval.end <= interval.start { fail BadRow { problem: "the end isn't after the start" } }
-  if interval.end > now { fail BadRow { problem: "the interval ends in the future" } }
-  if interval.end - interval.start > 1h * max_interval_hours {
-    fail BadRow { problem: "the interval is longer than {max_interval_hours} hours" }
-  }
-
-  @interval_count += 1
-
-  // The set is usually empty after the first few rows, and searching it for the rest is slow.
-  if not @missing_connections.is_empty() { @missing_connections.swap_remove(interval.connection) }
-  if interval.export is :bad(problem) { _ = @held_back.get_or_insert(interval.connection, problem) }
-  connection = connections.get(interval.connection) else {
-    @unknown_connections.add(interval.connection)
-    return
-  }
-
-  :measured(export) = interval.export else return
-  if events.breach(interval.start, interval.end, export, connection.cap) is some(breach) {
-    @breaches.get_or_insert(interval.connection, []).push(breach)
-  } else {
-    @within_cap.get_or_insert(interval.connection, IntervalSet()).add(interval.start, interval.end)
-  }
-}
-
-spec fn Interval.as_breaches(self, connections: Connections) -> [Event] {
-  connection = connections.get(@connection) else return []
-  :measured(export) = @export else return []
-  if @end <= @start or export <= connection.cap { return [] }
-  [Event { start: @start, end: @end, peak: export, cap: connection.cap }]
-}
-
-spec fn Interval.is_within_cap(self, connections: Connections) -> Bool {
-  connections.get(@connection) is some(connection)
-    and @export is :measured(export)
-    and export <= connection.cap
-}
-
-data BadRow { problem: LogLine }
 
 const trimmed = csv.RecordOptions { trim_cells: true }
 

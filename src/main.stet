@@ -6,6 +6,7 @@ import smtp
 import system
 import time { Timestamp }
 import zone
+import ./findings { find_breaches }
 import ./history { Conflict, Journal }
 import ./history_file
 import ./inputs
@@ -72,7 +73,7 @@ fn read_week(intervals: [cli.File], options: Run) -> Week {
   sender = smtp.Address.parse(options.from) else fail error.other("--from isn't an email address")
   letterhead = Letterhead { sender, zone: zone.local(system.time_zone()) }
   connections = inputs.read_connections(options.connections.path())
-  findings = inputs.find_breaches(intervals.map(file => file.path()), connections, Clock.now())
+  findings = find_breaches(intervals.map(file => file.path()), connections, Clock.now())
   Week { connections, findings, letterhead }
 }
 

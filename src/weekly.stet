@@ -3,8 +3,9 @@ import io
 import printf
 import smtp
 import ./events
+import ./findings { Findings }
 import ./history { History, Journal }
-import ./inputs { Connections, Findings }
+import ./inputs { Connections }
 import ./letters { Letterhead }
 import ./notices { Notice, Notices }
 import ./report
