@@ -1,6 +1,4 @@
 // Judges each meter interval by its connection's cap, and decides which connections to hold back.
-import system
-import time
 import ./events { Event, Kilowatts }
 import ./inputs { BadRow, Connections, Interval }
 import ./interval_set { IntervalSet }
@@ -12,12 +10,14 @@ const max_interval_hours = 25
 // memory.
 pub data Findings {
   interval_count: Int = 0,
-  breaches: Map<Text, List<Event>> = Map(),    // by connection, and not yet merged
-  within_cap: Map<Text, IntervalSet> = Map(),  // the times of each connection's other readings
+  breaches: Map<Text, List<Event>> = Map(),  // by connection, and not yet merged
   unknown_connections: Set<Text> = Set(),
-  missing_connections: Set<Text> = Set(),  // listed, but with no row
-  held_back: Map<Text, LogLine> = Map(),   // each connection's first bad export, or disagreement
+  missing_connections: Set<Text> = Set(),    // listed, but with no row
+  held_back: Map<Text, HoldReason> = Map(),  // These have no breaches here.
 }
+
+// A connection's first bad export, or the start of an interval that its rows disagree about.
+pub type HoldReason = bad_export(LogLine) | disagreement(Moment) | both(LogLine, Moment)
 
 // Returns true if every connection and every row could be checked.
 pub fn Findings.is_complete(self) -> Bool {
@@ -34,11 +34,9 @@ pub fn find_breaches(paths: [Path], connections: Connections, now: Moment) -> Fi
   // A connection that's held back has no breaches, and nothing else is left out.
   claim if succeeds {
     last judge_rows(_, connections, now) returned all
-      and identical(result, Findings {
-        ..all,
-        breaches: result.breaches,
-        held_back: result.held_back,
-      })
+      and result.interval_count == all.interval_count
+      and identical(result.unknown_connections, all.unknown_connections)
+      and identical(result.missing_connections, all.missing_connections)
       and every id: Text {
         result.breaches.get(id)
           == if result.held_back.has(id) { none } else { all.breaches.get(id) }
@@ -52,13 +50,24 @@ pub fn find_breaches(paths: [Path], connections: Connections, now: Moment) -> Fi
     }
   }
 
-  var findings = judge_rows(paths, connections, now)
-  findings.held_back = findings.with_disputes()
-  findings.breaches.retain((id, _) => not findings.held_back.has(id))
-  findings
+  var tally = judge_rows(paths, connections, now)
+  held_back = tally.hold_reasons()
+  tally.breaches.retain((id, _) => not held_back.has(id))
+  Tally { interval_count, breaches, unknown_connections, missing_connections, .. } = take tally
+  Findings { interval_count, breaches, unknown_connections, missing_connections, held_back }
 }
 
-fn judge_rows(paths: [Path], connections: Connections, now: Moment) -> Findings {
+// What the rows have shown one at a time, before any are compared or any connection is held back.
+data Tally {
+  interval_count: Int = 0,
+  breaches: Map<Text, List<Event>> = Map(),
+  within_cap: Map<Text, IntervalSet> = Map(),  // the times of each connection's other readings
+  unknown_connections: Set<Text> = Set(),
+  missing_connections: Set<Text>,
+  bad_exports: Map<Text, LogLine> = Map(),  // each connection's first
+}
+
+fn judge_rows(paths: [Path], connections: Connections, now: Moment) -> Tally {
   // Every breach is over its own connection's cap, and has ended.
   claim if succeeds {
     every id, found in result.breaches {
@@ -82,9 +91,9 @@ fn judge_rows(paths: [Path], connections: Connections, now: Moment) -> Findings 
     }
   }
 
-  // It's held back exactly if one of its rows had a bad export.
+  // A bad export is noted for it exactly if one of its rows had one.
   claim if succeeds {
-    every id: Text { result.held_back.has(id) == has_bad_export(id) }
+    every id: Text { result.bad_exports.has(id) == has_bad_export(id) }
   }
 
   // Each row's breach is kept, or else its time if it was within the cap, and nothing else is.
@@ -107,17 +116,17 @@ fn judge_rows(paths: [Path], connections: Connections, now: Moment) -> Findings 
   }
 
   // No interval that was refused is passed over.
-  claim if succeeds { Findings.add never failed }
+  claim if succeeds { Tally.add never failed }
 
-  var findings = Findings { missing_connections: Set.of(connections.keys()) }
+  var tally = Tally { missing_connections: Set.of(connections.keys()) }
   for path in paths {
-    inputs.for_each_interval(path, interval => findings.add(interval, connections, now))
+    inputs.for_each_interval(path, interval => tally.add(interval, connections, now))
   }
 
-  findings
+  tally
 }
 
-fn Findings.add(edit self, interval: Interval, connections: Connections, now: Moment) {
+fn Tally.add(edit self, interval: Interval, connections: Connections, now: Moment) {
   claim succeeds == (0s < interval.end - interval.start <= 25h and interval.end <= now)
 
   // An interval is a breach exactly if it's over its own connection's cap.
@@ -163,7 +172,10 @@ fn Findings.add(edit self, interval: Interval, connections: Connections, now: Mo
 
   // The set is usually empty after the first few rows, and searching it for the rest is slow.
   if not @missing_connections.is_empty() { @missing_connections.swap_remove(interval.connection) }
-  if interval.export is :bad(problem) { _ = @held_back.get_or_insert(interval.connection, problem) }
+  if interval.export is :bad(problem) {
+    _ = @bad_exports.get_or_insert(interval.connection, problem)
+  }
+
   connection = connections.get(interval.connection) else {
     @unknown_connections.add(interval.connection)
     return
@@ -177,26 +189,36 @@ fn Findings.add(edit self, interval: Interval, connections: Connections, now: Mo
   }
 }
 
-// Returns `held_back`, with the connections whose rows disagree added.
-fn Findings.with_disputes(self) -> Map<Text, LogLine> {
+// Returns the connections to hold back: first those with a bad export, and then the others.
+fn Tally.hold_reasons(self) -> Map<Text, HoldReason> {
   claim every id: Text {
     result.has(id)
-      == (@held_back.has(id) or any breach in @breaches_of(id) { @disputes(id, breach) })
+      == (@bad_exports.has(id) or any breach in @breaches_of(id) { @disputes(id, breach) })
   }
 
-  var problems = @held_back
+  var reasons = Map<Text, HoldReason>()
+  for id, problem in @bad_exports {
+    invariant every done: Text {
+      reasons.has(done) == (@bad_exports.has(done) and not _rest.has(done))
+    }
+
+    reasons[id] = :bad_export(problem)
+  }
+
   for id in @breaches.keys() {
     start = @disputed_start(id) else continue
-    problem =
-      system.unquoted_line("two exports disagree for the interval from {time.Timestamp.of(start)}")
-    problems[id] = if @held_back.get(id) is some(bad) { "{bad}, and {problem}" } else { problem }
+    reasons[id] = if @bad_exports.get(id) is some(problem) {
+      :both(problem, start)
+    } else {
+      :disagreement(start)
+    }
   }
 
-  problems
+  reasons
 }
 
 // Returns the start of one of a connection's breaches, if another row gave it a different export.
-fn Findings.disputed_start(self, id: Str) -> Moment? {
+fn Tally.disputed_start(self, id: Str) -> Moment? {
   claim match result {
     some(start) => any breach in @breaches_of(id) {
       breach.start == start and @disputes(id, breach)
@@ -227,13 +249,13 @@ fn Findings.disputed_start(self, id: Str) -> Moment? {
 
 // The rest of this file is only for claims and proofs.
 
-spec fn Findings.breaches_of(self, connection: Str) -> [Event] { @breaches.get(connection) else [] }
+spec fn Tally.breaches_of(self, connection: Str) -> [Event] { @breaches.get(connection) else [] }
 
-spec fn Findings.was_within_cap(self, id: Str, start: Moment, end: Moment) -> Bool {
+spec fn Tally.was_within_cap(self, id: Str, start: Moment, end: Moment) -> Bool {
   start < end and @within_cap.get(id) is some(times) and times.has(start, end)
 }
 
-spec fn Findings.disputes(self, id: Str, breach: Event) -> Bool {
+spec fn Tally.disputes(self, id: Str, breach: Event) -> Bool {
   @was_within_cap(id, breach.start, breach.end)
     or any other in @breaches_of(id) { disagree(breach, other) }
 }
@@ -256,23 +278,23 @@ spec fn is_within_cap(row: Interval, connections: Connections) -> Bool {
 }
 
 spec fn has_row(connection: Str) -> Bool {
-  any Findings.add(_, interval, _, _) returned _ { interval.connection == connection }
+  any Tally.add(_, interval, _, _) returned _ { interval.connection == connection }
 }
 
 spec fn has_bad_export(connection: Str) -> Bool {
-  any Findings.add(_, interval, _, _) returned _ {
+  any Tally.add(_, interval, _, _) returned _ {
     interval.connection == connection and interval.export is :bad(_)
   }
 }
 
 spec fn has_breach_row(id: Str, breach: Event, connections: Connections) -> Bool {
-  any Findings.add(_, row, _, _) returned _ {
+  any Tally.add(_, row, _, _) returned _ {
     row.connection == id and as_breaches(row, connections).has(breach)
   }
 }
 
 spec fn has_row_within_cap(id: Str, start: Moment, end: Moment, connections: Connections) -> Bool {
-  any Findings.add(_, row, _, _) returned _ {
+  any Tally.add(_, row, _, _) returned _ {
     row.connection == id
       and row.start == start
       and row.end == end

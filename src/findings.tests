@@ -52,7 +52,8 @@ test "a bad export holds back its connection's breaches, before and after it" {
   findings = findings_in(intervals_header + rows.join("\n"))
   expect findings.interval_count == 5 and findings.breaches.keys() == ["B"]
   expect findings.held_back.keys() == ["A"] and findings.missing_connections.is_empty()
-  expect "{findings.held_back["A"]}".starts_with("\"intervals\": line 3: export_kw {problem}")
+  expect findings.held_back["A"] is :bad_export(found)
+    and "{found}".starts_with("\"intervals\": line 3: export_kw {problem}")
 }
 
 // The starts are crowded, so that most rows overlap, in clusters that may be far apart.
@@ -98,8 +99,8 @@ test "a connection is held back exactly if two rows for one interval disagree ab
     expect findings.held_back.has(id) == not disputed.is_empty()
     expect (findings.breaches.get(id)?.size else 0)
       == if disputed.is_empty() { over.size } else { 0 }
-    if findings.held_back.get(id) is some(problem) {
-      expect disputed.any(row => "{problem}".ends_with(" {time.Timestamp.of(row.times(step).0)}"))
+    if findings.held_back.get(id) is some(reason) {
+      expect disputed.any(row => reason == :disagreement(row.times(step).0))
     }
   }
 }

@@ -5,6 +5,7 @@ import time
 import unicode
 import zone
 import ./events { Event, kilowatts_text }
+import ./findings { HoldReason }
 import ./history { History }
 import ./notices { DisconnectionNotice, Email, Notice, Notices, Record, email_level }
 import ./sending { Letter }
@@ -49,6 +50,18 @@ pub fn unconfirmed_line(connection: Str, email: Email) -> LogLine {
 pub fn groundless_line(connection: Str, given: DisconnectionNotice) -> LogLine {
   name = event_name(connection, given.event)
   "the disconnection notice to {given.to} about the {name} is now without grounds"
+}
+
+pub fn hold_text(reason: HoldReason) -> LogLine {
+  match reason {
+    :bad_export(problem) => problem
+    :disagreement(start) => disagreement_text(start)
+    :both(problem, start) => "{problem}, and {disagreement_text(start)}"
+  }
+}
+
+fn disagreement_text(start: Moment) -> LogLine {
+  system.unquoted_line("two exports disagree for the interval from {timestamp(start)}")
 }
 
 // Returns a row for each event. One has several notices if late data joined it to another.

@@ -291,14 +291,14 @@ fn report_loose_ends(past: History, week: Week) -> Bool {
     Log.line("connection {id} isn't listed, so its intervals weren't checked")
   }
 
-  for id, problem in week.findings.held_back {
+  for id, reason in week.findings.held_back {
     state: LogLine = if week.connections.has(id) {
       "is held back"
     } else {
       "isn't listed, and is held back"
     }
 
-    Log.line("connection {id} {state}: {problem}. Mend it and rerun the week")
+    Log.line("connection {id} {state}: {report.hold_text(reason)}. Mend it and rerun the week")
   }
 
   for id in week.findings.missing_connections.keys().sorted() {
