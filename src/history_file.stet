@@ -3,6 +3,7 @@ import error
 import io
 import json
 import ./history { Entry, History, Journal }
+import ./report
 
 // This keeps the tool from writing to some other file, or taking an emptied one for a new history.
 const header = "\{\"type\":\"export_breach_history\"\}\n"
@@ -111,9 +112,7 @@ fn replay(name: Str, contents: [u8]) -> History {
 fn finished_contents(file: io.File) -> List<u8> {
   var contents = file.read_all()
   finished_size = without_torn_end(contents).size
-  if header.size <= finished_size < contents.size {
-    Log.line("{file.name}: leaving out a last line that was never finished")
-  }
+  if header.size <= finished_size < contents.size { report.torn_line(file.name) }
 
   contents.truncate(finished_size)
   contents

@@ -110,10 +110,10 @@ fn withdraw(history_path: Path, connection: Str, start: Timestamp) {
   were_groundless = Set.of(past.groundless(connection))
   event = with Journal = edit file { past.withdraw(connection, start.moment(), Clock.now()) }
   for given in past.groundless(connection) {
-    if not were_groundless.has(given) { Log.line(report.groundless_line(connection, given)) }
+    if not were_groundless.has(given) { report.lost_grounds(connection, given) }
   }
 
-  io.write_stdout("{report.withdrawal_line(connection, event)}\n")
+  report.withdrawal(connection, event)
 }
 
 // Returns the exit code.
@@ -122,7 +122,7 @@ fn execute(options: Options) -> u8 {
   match options.command {
     :init => history_file.create(path)
     :run(intervals, run_options) => if not run(path, intervals, run_options) { return 1 }
-    :history => io.write_stdout(report.history_table(history_file.read(path)))
+    :history => report.history_table(history_file.read(path))
     :settle(connection, start, settled) => settle(path, connection, start.moment(), settled.outcome)
     :withdraw(connection, start) => withdraw(path, connection, start)
   }

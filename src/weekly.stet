@@ -1,6 +1,4 @@
 // The weekly run: records the new events, sends what's owed, and reports what's left.
-import io
-import printf
 import smtp
 import ./events
 import ./findings { Findings }
@@ -75,8 +73,7 @@ pub fn run(edit past: History, week: Week) -> Bool {
     owed_letters(past, week).sorted_by(letter => past.sending_order.turn_of(letter.connection))
   (email_count, event_count) = send_all(edit past, in_turn)
   owed_count = past.owed_count()
-  sent = "{email_count.with_noun("email")} sent for {report.events_text(event_count)}"
-  print_summary(week, "{sent}, {report.events_text(owed_count)} still owed")
+  report.run_summary(week.findings.interval_count, email_count, event_count, owed_count)
   has_loose_ends = report_loose_ends(past, week)
   owed_count == 0 and not has_loose_ends
 }
@@ -163,12 +160,9 @@ pub fn preview(take past: History, week: Week) -> Bool {
   for entry in past.news_in(week.findings.breaches) { past.apply(entry) }
   report_passed_over(past, week)
   owed = owed_letters(past, week)
-  for letter in owed { print_letter("would send", letter) }
+  for letter in owed { report.would_send(letter) }
   event_count = owed.sum(letter => letter.dues.size)
-  print_summary(
-    week,
-    "{owed.size.with_noun("email")} to send for {report.events_text(event_count)}",
-  )
+  report.dry_run_summary(week.findings.interval_count, owed.size, event_count)
   has_loose_ends = report_loose_ends(past, week)
   past.owed_count() == event_count and not has_loose_ends
 }
@@ -209,12 +203,12 @@ fn letter_to(id: Str, dues: Notices, week: Week) -> Letter? {
   }
 
   connection = week.connections.get(id) else {
-    Log.line("can't send the {report.email_name(id, dues)}: the connection isn't listed")
+    report.unaddressed(id, dues, none)
     return none
   }
 
   mail = week.letterhead.write(connection, dues) else {
-    Log.line("can't send the {report.email_name(id, dues)}: bad address {connection.email}")
+    report.unaddressed(id, dues, connection.email)
     return none
   }
 
@@ -239,28 +233,21 @@ fn send_all(edit past: History, owed: [Letter]) -> (Int, Int) {
       :accepted => {
         email_count += 1
         event_count += letter.dues.size
-        print_letter("sent", letter)
+        report.sent(letter)
       }
-      :refused(why) => {
-        Log.line("the relay refused the {report.email_name(letter.connection, letter.dues)}: {why}")
-      }
+      :refused(why) => report.refused(letter, why)
       :unavailable(why) => {
-        name = report.email_name(letter.connection, letter.dues)
-        Log.line("{stopped_line(why)}. The {name} is still owed")
+        report.stopped_unsent(letter, why)
         break
       }
       :unknown(why) => {
-        Log.line(stopped_line(why))  // The email is named later, as unconfirmed.
+        report.stopped_unconfirmed(why)
         break
       }
     }
   }
 
   (email_count, event_count)
-}
-
-fn stopped_line(why: Str) -> LogLine {
-  "stopped sending, because of trouble with the mail relay: {why}"
 }
 
 // Names each of the week's events that gets no notice because of a withdrawal.
@@ -272,11 +259,10 @@ fn report_passed_over(past: History, week: Week) {
     // The week may have just a part of one of these, away from the time that was emailed about.
     emailed = record.events_emailed_before_withdrawal()
     for event in events.merge(found) {
-      name = report.event_name(id, event)
       if record.withdrawn.has(event) {
-        Log.line("passed over the {name}: one with the same figures was withdrawn")
+        report.passed_over_unchanged(id, event)
       } else if emailed.any(whole => whole.touches(event)) {
-        Log.line("passed over the {name}: it was emailed before it was withdrawn")
+        report.passed_over_emailed(id, event)
       }
     }
   }
@@ -286,42 +272,8 @@ fn report_passed_over(past: History, week: Week) {
 fn report_loose_ends(past: History, week: Week) -> Bool {
   claim result == not (week.findings.is_complete() and is_all_confirmed(past))
 
-  for id in week.findings.unknown_connections {
-    if week.findings.held_back.has(id) { continue }  // It's named once, below.
-    Log.line("connection {id} isn't listed, so its intervals weren't checked")
-  }
-
-  for id, reason in week.findings.held_back {
-    state: LogLine = if week.connections.has(id) {
-      "is held back"
-    } else {
-      "isn't listed, and is held back"
-    }
-
-    Log.line("connection {id} {state}: {report.hold_text(reason)}. Mend it and rerun the week")
-  }
-
-  for id in week.findings.missing_connections.keys().sorted() {
-    Log.line("connection {id} has no intervals in these files, so it wasn't checked")
-  }
-
+  report.unchecked_connections(week.findings, week.connections)
   unconfirmed = past.unconfirmed()
-  for (id, email) in unconfirmed { Log.line(report.unconfirmed_line(id, email)) }
-  if not unconfirmed.is_empty() {
-    Log.line("look for each unconfirmed email in the relay's log, and then use the settle command")
-  }
-
+  report.unconfirmed(unconfirmed)
   unconfirmed.size > 0 or not week.findings.is_complete()
 }
-
-fn print_letter(verb: Str, letter: Letter) {
-  print("{verb} {report.letter_line(letter)}")
-  for due in letter.dues { print("  {report.notice_line(due)}") }
-}
-
-fn print_summary(week: Week, outcome: Str) {
-  print("{week.findings.interval_count.with_noun("interval", "intervals")} read, {outcome}")
-}
-
-// This isn't buffered, so a closed pipe stops the run between two emails and not during one.
-fn print(line: Str) { io.write_stdout("{printf.replace_control_chars(line)}\n") }

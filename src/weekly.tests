@@ -1,3 +1,4 @@
+import io
 import smtp
 import system { FakeStdout }
 import zone
