@@ -1,7 +1,7 @@
 // These tests run the real main on a simulated machine, whose clock starts on 2027-03-01 at 09:00.
 // This file starts it and tries an ordinary week. The other topics are in end_to_end/.
 import server/scenarios { CommandResult, checkpoint, mail_relay_address, run_command }
-import ./end_to_end/commands { try_week, weekly_run }
+import ./end_to_end/commands { add_to_history, try_week, weekly_run }
 import ./end_to_end/fixtures {
   listed_ann, listed_bo, two_connections, week_one, write_breach, write_connections,
   write_intervals,
@@ -142,6 +142,17 @@ test "an email that can't be addressed is reported once" with scenarios {
 
     expect run_command("{weekly_run} w.csv").stdout
       .ends_with("1 email sent for 1 event, 2 events still owed\n")
+  })
+}
+
+test "an owed email whose connection is no longer listed is reported" with scenarios {
+  with_tool(() => {
+    add_to_history([recorded(half_hour("N1001", "03-02"))])
+    result = run_command("{weekly_run} {each("--dry-run week1.csv", "week1.csv")}")
+    expect result.exit_code == 1
+    expect result.stderr
+      == "can't send the warning for N1001 2026-03-02T10:00:00Z (1 event): "
+        + "the connection isn't listed\n"
   })
 }
 

@@ -38,15 +38,15 @@ fn print_summary(interval_count: Int, outcome: Str) {
   print("{interval_count.with_noun("interval", "intervals")} read, {outcome}")
 }
 
-// `address` is none if the connection isn't listed.
-pub fn unaddressed(connection: Str, dues: Notices, address: Str?) {
-  problem: LogLine = if address is some(bad) {
-    "bad address {bad}"
-  } else {
-    "the connection isn't listed"
-  }
+pub fn unaddressed(emails: [(Text, Notices)], listed: Connections) {
+  for (id, dues) in emails {
+    problem: LogLine = match listed.get(id) {
+      some(connection) => "bad address {connection.email}"
+      none => "the connection isn't listed"
+    }
 
-  Log.line("can't send the {email_name(connection, dues)}: {problem}")
+    Log.line("can't send the {email_name(id, dues)}: {problem}")
+  }
 }
 
 pub fn refused(letter: Letter, why: Str) {

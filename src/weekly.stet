@@ -34,10 +34,10 @@ pub fn run(edit past: History, week: Week) -> Bool {
 
   // It tries every owed email that has an address, unless the relay itself is in trouble.
   claim if succeeds {
-    is_relay_in_trouble() or any owed_letters(_, _) returned owed { has_tried(owed) }
+    is_relay_in_trouble() or any owed_emails(_, _) returned owed { has_tried(owed.letters) }
   }
 
-  claim before owed_letters(known, given) {
+  claim before owed_emails(known, given) {
     any History.save_breaches(saved, found) returned _ {
       identical(found, week.findings.breaches)
         and identical(known, saved)
@@ -69,87 +69,14 @@ pub fn run(edit past: History, week: Week) -> Bool {
 
   past.save_breaches(week.findings.breaches)
   report_passed_over(past, week)
-  in_turn =
-    owed_letters(past, week).sorted_by(letter => past.sending_order.turn_of(letter.connection))
+  OwedEmails { letters, unaddressed } = owed_emails(past, week)
+  report.unaddressed(unaddressed, week.connections)
+  in_turn = letters.sorted_by(letter => past.sending_order.turn_of(letter.connection))
   (email_count, event_count) = send_all(edit past, in_turn)
   owed_count = past.owed_count()
   report.run_summary(week.findings.interval_count, email_count, event_count, owed_count)
   has_loose_ends = report_loose_ends(past, week)
   owed_count == 0 and not has_loose_ends
-}
-
-// Returns true if the letter is the email for all of its connection's owed notices, to its owner.
-spec fn is_owed(letter: Letter, past: History, week: Week) -> Bool {
-  past.records.get(letter.connection) is some(record)
-    and record.due(week.address_of(letter.connection)) == letter.dues
-    and is_to_owner(letter, week)
-    and every due in letter.dues {
-      (due.level is :disconnection) == record.calls_for_disconnection(due.event, letter.to)
-    }
-}
-
-// Returns true if none of the letter's events has had a notice, standing or withdrawn.
-spec fn is_apart_from_all_notices(letter: Letter, past: History) -> Bool {
-  every due in letter.dues {
-    past.record_of(letter.connection).is_apart_from_all_notices(due.event)
-  }
-}
-
-// Returns true if the letter's own address had been sent a warning by `start`.
-spec fn was_warned(letter: Letter, start: Moment, past: History) -> Bool {
-  any email in past.record_of(letter.connection).emails {
-    email.delivery is :sent
-      and email.to.bytes.equals_no_case_ascii(letter.to)
-      and email.at <= start
-      and any notice in email.notices { notice.level is :warning }
-  }
-}
-
-spec fn is_to_owner(letter: Letter, week: Week) -> Bool {
-  week.connections.get(letter.connection) is some(connection)
-    and letter.to == connection.email
-    and week.letterhead.write(connection, letter.dues) == letter.mail
-}
-
-spec fn has_address(id: Str, week: Week) -> Bool {
-  week.connections.get(id) is some(connection)
-    and smtp.Address.parse_international(connection.email) is not none
-}
-
-// Returns true if there's a letter with a connection's notices, unless it has none or no address.
-spec fn has_letter(owed: [Letter], id: Str, dues: [Notice], week: Week) -> Bool {
-  if not dues.is_empty() and has_address(id, week) {
-    any letter in owed { letter.connection == id and letter.dues == dues }
-  }
-}
-
-spec fn has_one_per_connection(owed: [Letter]) -> Bool {
-  every later in 0..owed.size {
-    every earlier in 0..later { owed[earlier].connection != owed[later].connection }
-  }
-}
-
-// Returns true if the history has a notice for each event of the letters that may have gone out.
-spec fn has_every_attempt(past: History) -> Bool {
-  every sending.send(_, letter) returned reply {
-    reply is :refused(_) | :unavailable(_) or every due in letter.dues {
-      not past.record_of(letter.connection).is_apart_from_standing_notices(due.event)
-    }
-  }
-}
-
-spec fn is_all_confirmed(past: History) -> Bool {
-  every _, record in past.records {
-    every email in record.emails { email.delivery is :sent }
-  }
-}
-
-spec fn is_relay_in_trouble() -> Bool { last sending.send returned :unavailable(_) | :unknown(_) }
-
-spec fn has_tried(owed: [Letter]) -> Bool {
-  every letter in owed {
-    any sending.send(_, tried) returned _ { tried == letter }
-  }
 }
 
 // Lists the emails that `run` would send, and returns what it would if they were all accepted.
@@ -159,59 +86,58 @@ pub fn preview(take past: History, week: Week) -> Bool {
 
   for entry in past.news_in(week.findings.breaches) { past.apply(entry) }
   report_passed_over(past, week)
-  owed = owed_letters(past, week)
-  for letter in owed { report.would_send(letter) }
-  event_count = owed.sum(letter => letter.dues.size)
-  report.dry_run_summary(week.findings.interval_count, owed.size, event_count)
+  OwedEmails { letters, unaddressed } = owed_emails(past, week)
+  report.unaddressed(unaddressed, week.connections)
+  for letter in letters { report.would_send(letter) }
+  event_count = letters.sum(letter => letter.dues.size)
+  report.dry_run_summary(week.findings.interval_count, letters.size, event_count)
   has_loose_ends = report_loose_ends(past, week)
   past.owed_count() == event_count and not has_loose_ends
 }
 
-fn owed_letters(past: History, week: Week) -> List<Letter> {
-  claim every letter in result { is_owed(letter, past, week) }
-  claim every letter in result { is_apart_from_all_notices(letter, past) }
-  claim has_one_per_connection(result)
+// `unaddressed` has the notices of each connection that isn't listed, or has a bad address. Those
+// stay owed until the connections file is mended.
+data OwedEmails { letters: List<Letter>, unaddressed: List<(Text, Notices)> }
 
-  // Only an email that has no address is left out.
+fn owed_emails(past: History, week: Week) -> OwedEmails {
+  claim every letter in result.letters { is_owed(letter, past, week) }
+  claim every letter in result.letters { is_apart_from_all_notices(letter, past) }
+  claim has_one_per_connection(result.letters)
+
+  // Only an email that has no address gets no letter.
   claim every id, record in past.records {
-    has_letter(result, id, record.due(week.address_of(id)), week)
+    has_letter(result.letters, id, record.due(week.address_of(id)), week)
   }
 
-  var owed = List<Letter>()
+  var letters = List<Letter>(), unaddressed = List<(Text, Notices)>()
   for id, record in past.records {
-    invariant has_one_per_connection(owed)
-    invariant every letter in owed { not _rest.has(letter.connection) }
-    invariant every letter in owed { is_owed(letter, past, week) }
-    invariant every letter in owed { is_apart_from_all_notices(letter, past) }
+    invariant has_one_per_connection(letters)
+    invariant every letter in letters { not _rest.has(letter.connection) }
+    invariant every letter in letters { is_owed(letter, past, week) }
+    invariant every letter in letters { is_apart_from_all_notices(letter, past) }
     invariant every done, listed in past.records {
-      _rest.has(done) or has_letter(owed, done, listed.due(week.address_of(done)), week)
+      _rest.has(done) or has_letter(letters, done, listed.due(week.address_of(done)), week)
     }
 
     dues = record.due(week.address_of(id))
-    if not dues.is_empty() and letter_to(id, dues, week) is some(letter) { owed.push(letter) }
+    if dues.is_empty() { continue }
+    match letter_to(id, dues, week) {
+      some(letter) => letters.push(letter)
+      none => unaddressed.push((id, dues))
+    }
   }
 
-  owed
+  OwedEmails { letters, unaddressed }
 }
 
-// Reports an email that can't be addressed. Its events stay owed until the connections file is
-// mended.
 fn letter_to(id: Str, dues: Notices, week: Week) -> Letter? {
   claim (result is not none) == has_address(id, week)
   claim if result is some(letter) {
     letter.connection == id and letter.dues == dues and is_to_owner(letter, week)
   }
 
-  connection = week.connections.get(id) else {
-    report.unaddressed(id, dues, none)
-    return none
-  }
-
-  mail = week.letterhead.write(connection, dues) else {
-    report.unaddressed(id, dues, connection.email)
-    return none
-  }
-
+  connection = try week.connections.get(id)
+  mail = try week.letterhead.write(connection, dues)
   Letter { connection: id, dues, to: connection.email, mail }
 }
 
@@ -276,4 +202,80 @@ fn report_loose_ends(past: History, week: Week) -> Bool {
   unconfirmed = past.unconfirmed()
   report.unconfirmed(unconfirmed)
   unconfirmed.size > 0 or not week.findings.is_complete()
+}
+
+// The rest of this file is only for claims and proofs.
+
+// Returns true if the letter is the email for all of its connection's owed notices, to its owner.
+spec fn is_owed(letter: Letter, past: History, week: Week) -> Bool {
+  past.records.get(letter.connection) is some(record)
+    and record.due(week.address_of(letter.connection)) == letter.dues
+    and is_to_owner(letter, week)
+    and every due in letter.dues {
+      (due.level is :disconnection) == record.calls_for_disconnection(due.event, letter.to)
+    }
+}
+
+spec fn is_to_owner(letter: Letter, week: Week) -> Bool {
+  week.connections.get(letter.connection) is some(connection)
+    and letter.to == connection.email
+    and week.letterhead.write(connection, letter.dues) == letter.mail
+}
+
+// Returns true if none of the letter's events has had a notice, standing or withdrawn.
+spec fn is_apart_from_all_notices(letter: Letter, past: History) -> Bool {
+  every due in letter.dues {
+    past.record_of(letter.connection).is_apart_from_all_notices(due.event)
+  }
+}
+
+// Returns true if the letter's own address had been sent a warning by `start`.
+spec fn was_warned(letter: Letter, start: Moment, past: History) -> Bool {
+  any email in past.record_of(letter.connection).emails {
+    email.delivery is :sent
+      and email.to.bytes.equals_no_case_ascii(letter.to)
+      and email.at <= start
+      and any notice in email.notices { notice.level is :warning }
+  }
+}
+
+spec fn has_address(id: Str, week: Week) -> Bool {
+  week.connections.get(id) is some(connection)
+    and smtp.Address.parse_international(connection.email) is not none
+}
+
+// Returns true if there's a letter with a connection's notices, unless it has none or no address.
+spec fn has_letter(owed: [Letter], id: Str, dues: [Notice], week: Week) -> Bool {
+  if not dues.is_empty() and has_address(id, week) {
+    any letter in owed { letter.connection == id and letter.dues == dues }
+  }
+}
+
+spec fn has_one_per_connection(owed: [Letter]) -> Bool {
+  every later in 0..owed.size {
+    every earlier in 0..later { owed[earlier].connection != owed[later].connection }
+  }
+}
+
+// Returns true if the history has a notice for each event of the letters that may have gone out.
+spec fn has_every_attempt(past: History) -> Bool {
+  every sending.send(_, letter) returned reply {
+    reply is :refused(_) | :unavailable(_) or every due in letter.dues {
+      not past.record_of(letter.connection).is_apart_from_standing_notices(due.event)
+    }
+  }
+}
+
+spec fn is_all_confirmed(past: History) -> Bool {
+  every _, record in past.records {
+    every email in record.emails { email.delivery is :sent }
+  }
+}
+
+spec fn is_relay_in_trouble() -> Bool { last sending.send returned :unavailable(_) | :unknown(_) }
+
+spec fn has_tried(owed: [Letter]) -> Bool {
+  every letter in owed {
+    any sending.send(_, tried) returned _ { tried == letter }
+  }
 }
