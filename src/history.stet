@@ -221,10 +221,6 @@ pub fn History.unconfirmed(self) -> List<(Text, Email)> {
   found
 }
 
-pub fn History.groundless(self, connection: Str) -> List<DisconnectionNotice> {
-  if @records.get(connection) is some(record) { record.groundless() } else { [] }
-}
-
 // Returns the entries that would record these breaches, leaving out what's already recorded, and
 // any event that has the very figures of a withdrawn one.
 pub fn History.news_in(self, breaches: Map<Text, List<Event>>) -> List<Entry> {
@@ -405,18 +401,26 @@ pub fn History.settle(edit self, connection: Str, start: Moment, was_sent: Bool,
   @save(if was_sent { :sent(Outcome { ..outcome, at: attempted_at }) } else { :not_sent(outcome) })
 }
 
-// Takes the event that starts at `start` off the record, with its notices, and returns it.
-pub fn History.withdraw(edit self, connection: Str, start: Moment, now: Moment) -> Event {
+// `lost_grounds` has the disconnection notices that had grounds until the event was withdrawn.
+pub data WithdrawalResult { event: Event, lost_grounds: List<DisconnectionNotice> }
+
+// Takes the event that starts at `start` off the record, with its notices.
+pub fn History.withdraw(
+  edit self,
+  connection: Str,
+  start: Moment,
+  now: Moment,
+) -> WithdrawalResult {
   spec was = (old self).record_of(connection)
   claim if succeeds {
-    events.merge(was.breaches).has(result) and result.start == start
+    events.merge(was.breaches).has(result.event) and result.event.start == start
   }
 
   // It's saved as one entry, with the event's figures and the time, and changes no other record.
   claim Journal.append.calls.size <= 1
   claim if succeeds {
     last Journal.append(entry) returned :saved
-      and entry == :withdrawn(Withdrawal { connection, event: result, at: now })
+      and entry == :withdrawn(Withdrawal { connection, event: result.event, at: now })
       and @follows(old self, entry)
   }
 
@@ -430,7 +434,7 @@ pub fn History.withdraw(edit self, connection: Str, start: Moment, now: Moment) 
     every later: Event {
       every address: Text {
         @record_of(connection).calls_for_disconnection(later, address)
-          == was.calls_for_disconnection_without(result, later, address)
+          == was.calls_for_disconnection_without(result.event, later, address)
       }
     }
   }
@@ -439,7 +443,8 @@ pub fn History.withdraw(edit self, connection: Str, start: Moment, now: Moment) 
   claim if succeeds {
     every moment: Moment {
       is_during(@record_of(connection).breaches, moment)
-        == (is_during(was.breaches, moment) and not (result.start <= moment < result.end))
+        == (is_during(was.breaches, moment)
+          and not (result.event.start <= moment < result.event.end))
     }
   }
 
@@ -447,7 +452,9 @@ pub fn History.withdraw(edit self, connection: Str, start: Moment, now: Moment) 
   claim if succeeds {
     every other in events.merge(was.breaches) {
       every part in was.breaches {
-        if other != result and other.includes(part) { @record_of(connection).breaches.has(part) }
+        if other != result.event and other.includes(part) {
+          @record_of(connection).breaches.has(part)
+        }
       }
     }
   }
@@ -463,10 +470,12 @@ pub fn History.withdraw(edit self, connection: Str, start: Moment, now: Moment) 
   record = @records.get(connection) else fail Conflict.no_such_event
   known = events.merge(record.breaches)
   event = known.first_where(each => each.start == start) else fail Conflict.no_such_event
+  were_groundless = Set.of(record.groundless())
   @save(:withdrawn(Withdrawal { connection, event, at: now }))
   proof notices.rest_ignores_event(@record_of(connection), was, event)
   proof notices.rest_keeps_notices(@record_of(connection), was, event)
-  event
+  lost_grounds = @records[connection].groundless().filter(given => not were_groundless.has(given))
+  WithdrawalResult { event, lost_grounds }
 }
 
 // Adds the entry in memory alone. It refuses a notice that repeats one that stands, but accepts one

@@ -107,13 +107,8 @@ fn withdraw(history_path: Path, connection: Str, start: Timestamp) {
   if Timestamp.of(start.moment()) != start { fail Conflict.no_such_event }
 
   var (past, file) = history_file.open_to_change(history_path)
-  were_groundless = Set.of(past.groundless(connection))
-  event = with Journal = edit file { past.withdraw(connection, start.moment(), Clock.now()) }
-  for given in past.groundless(connection) {
-    if not were_groundless.has(given) { report.lost_grounds(connection, given) }
-  }
-
-  report.withdrawal(connection, event)
+  withdrawn = with Journal = edit file { past.withdraw(connection, start.moment(), Clock.now()) }
+  report.withdrawal(connection, withdrawn)
 }
 
 // Returns the exit code.

@@ -9,7 +9,7 @@ import unicode
 import zone
 import ./events { Event, kilowatts_text }
 import ./findings { Findings, HoldReason }
-import ./history { History }
+import ./history { History, WithdrawalResult }
 import ./inputs { Connections }
 import ./notices { DisconnectionNotice, Email, Notice, Notices, Record, email_level }
 import ./sending { Letter }
@@ -116,13 +116,13 @@ fn disagreement_text(start: Moment) -> LogLine {
   system.unquoted_line("two exports disagree for the interval from {timestamp(start)}")
 }
 
-pub fn lost_grounds(connection: Str, given: DisconnectionNotice) {
-  name = event_name(connection, given.event)
-  Log.line("the disconnection notice to {given.to} about the {name} is now without grounds")
-}
+pub fn withdrawal(connection: Str, withdrawn: WithdrawalResult) {
+  for given in withdrawn.lost_grounds {
+    name = event_name(connection, given.event)
+    Log.line("the disconnection notice to {given.to} about the {name} is now without grounds")
+  }
 
-pub fn withdrawal(connection: Str, event: Event) {
-  print("withdrew {connection}: {figures(event)}")
+  print("withdrew {connection}: {figures(withdrawn.event)}")
 }
 
 pub fn torn_line(file: Str) {
