@@ -66,7 +66,8 @@ pub fn Record.has_unconfirmed_notice_for(self, event: Event) -> Bool {
 }
 
 fn Email.is_about(self, event: Event) -> Bool {
-  @notices.any(notice => notice.event.touches(event))
+  // This way around, one comparison rules out each earlier notice, and most are earlier.
+  @notices.any(notice => event.touches(notice.event))
 }
 
 // Returns the notices that overlap or touch the event. An email's are in order, so those are
