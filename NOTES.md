@@ -69,7 +69,8 @@
 ### Withdrawing
 
 - `withdraw` takes an event's start as `history` lists it now, to the nanosecond. It takes off all
-  that was merged into that event, and every notice about any part of it.
+  that was merged into that event, and every notice about any part of it. The history keeps its old
+  lines, and gains a `withdrawn` line with the event's figures and the time.
 - The other notices in a withdrawn event's email still count, each at the level that it was sent
   with. So that email only counts as a warning if one of them is a warning.
 - A run's event is compared with the withdrawn ones before it's joined to anything in the history.
