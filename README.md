@@ -58,7 +58,8 @@ somewhere safe, since it's what stops an owner from being emailed twice.
 ## When a run needs attention
 
 `run` exits with 0 if all is done, with 1 if it reports one of the problems below, and with 2 if an
-error stopped it, such as a bad row or a full disk. It's safe to run it again, with that week's caps.
+error stopped it, such as a bad row or a full disk. It's safe to run it again, with that week's
+caps.
 
 - **Events are still owed** if their address is bad or the relay didn't take their email. Every run
   tries them again, even without that week's data. If the account is closed, withdraw them.
